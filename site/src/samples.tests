@@ -1,0 +1,34 @@
+// Small drafts for the tests, and ways to write them down.
+import ./weaving { Card, Cell, Draft, Dye, Loom, Turn }
+
+// Reads turns such as "FFB".
+pub fn turns(letters: Str) -> List<Turn> {
+  letters.bytes.map(letter => if letter == 'F' { Turn.forward } else { Turn.back })
+}
+
+// Three cards. The outer two are one pack, and are threaded from opposite sides.
+pub fn small_draft() -> Draft {
+  cards: List<Card> = [
+    Card { pack: 0, twist: :s },
+    Card { pack: 1, twist: :s },
+    Card { pack: 0, twist: :z },
+  ]
+  threading: List<[Dye; 4]> = [
+    [:red, :gold, :blue, :white],
+    [:white, :white, :red, :blue],
+    [:blue, :red, :red, :gold],
+  ]
+  Draft(Loom(cards, 2, 6), threading, [turns("FFFFBB"), turns("BBBFFF")])
+}
+
+// Each row's stitches, as the dye's initial and then < for a lean to the left, or > to the right.
+pub fn cloth(draft: Draft) -> List<Text> {
+  List.filled_by(draft.loom.row_count, row => {
+    List
+      .filled_by(draft.loom.cards.size, card => {
+        stitch = draft.stitch(Cell { row, card })
+        "{stitch.dye.name[..1]}{if stitch.slant == :left { "<" } else { ">" }}"
+      })
+      .join(" ")
+  })
+}
