@@ -71,7 +71,16 @@ pub fn Twist.turn_for(self, slant: Slant) -> Turn {
 // How many quarter turns forward these add up to.
 pub fn net_turn(turns: [Turn]) -> Int { turns.sum(turn => turn.step) }
 
+proof fn each_turn_changes_parity(turns: [Turn]) {
+  claim (net_turn(turns) + turns.size) % 2 == 0
+
+  if turns.size > 0 { each_turn_changes_parity(turns[1..]) }
+}
+
 pub fn top_after(turns: [Turn]) -> Hole {
+  claim if turns.size % 2 == 1 { result is :a | :c } else { result is :b | :d }
+
+  proof each_turn_changes_parity(turns)
   Hole.all[(Int(first_top) + net_turn(turns)).floor_mod(4)]
 }
 

@@ -1,0 +1,50 @@
+// A worn belt, which is the evidence that the player works from.
+import ./weaving { Cell, Draft, Dye, Loom, Slant }
+
+// A stitch may keep its dye, its slant, both or neither.
+pub type Belt {
+  pub readonly loom: Loom,
+  pub readonly dyes: Map<Cell, Dye>,
+  pub readonly slants: Map<Cell, Slant>,
+}
+  claim every cell, _ in @dyes { @loom.has(cell) }
+  claim every cell, _ in @slants { @loom.has(cell) }
+
+// Whether this draft could have woven the belt.
+pub spec fn Belt.fits(self, draft: Draft) -> Bool {
+  draft.loom == @loom
+    and (every cell, dye in @dyes { draft.stitch(cell).dye == dye })
+    and (every cell, slant in @slants { draft.stitch(cell).slant == slant })
+}
+
+// The belt as it came off the loom.
+pub fn Belt.woven_from(draft: Draft) -> Belt {
+  claim result.fits(draft)
+
+  var belt = Belt { loom: draft.loom, dyes: Map(), slants: Map() }
+  for row in 0..draft.loom.row_count {
+    for card in 0..draft.loom.cards.size {
+      cell = Cell { row, card }
+      stitch = draft.stitch(cell)
+      belt.dyes[cell] = stitch.dye
+      belt.slants[cell] = stitch.slant
+    }
+  }
+
+  belt
+}
+
+// A faded stitch has lost its dye, a frayed one its slant, and a rotted one both.
+pub type Damage = fade | fray | rot
+
+pub fn Belt.damage(edit self, cells: [Cell], damage: Damage) {
+  // Wear only takes evidence away. It never changes any.
+  claim every draft: Draft {
+    if (old self).fits(draft) { @fits(draft) }
+  }
+
+  for cell in cells {
+    if damage != :fray { _ = @dyes.swap_remove(cell) }
+    if damage != :fade { _ = @slants.swap_remove(cell) }
+  }
+}

@@ -1,0 +1,126 @@
+// The reasoning that recovers a draft. The generator, the hints and the letters in the turning plan
+// all use it, so a belt never needs a step that a hint can't explain.
+import ./belt { Belt }
+import ./notes { Fact, Move, Notes, Thread }
+import ./weaving { Cell, Draft, Dye, Hole, Loom, first_top }
+
+// Somewhere to look: a stitch's slant, a stitch's dye, or the holes on either side of a move.
+pub type Clue = slant(Cell) | dye(Cell) | move(Move)
+
+pub fn move_of(loom: Loom, cell: Cell) -> Move {
+  Move { pack: loom.cards[cell.card].pack, row: cell.row }
+}
+
+// Every row moves a card by one hole, so only two of its holes can be on top in any one row.
+pub fn possible_tops(row: Size) -> (Hole, Hole) {
+  if row % 2 == 0 { (:a, :c) } else { (:b, :d) }
+}
+
+pub fn top_before(notes: Notes, move: Move) -> Hole? {
+  if move.row == 0 { return first_top }
+  notes.tops.get(Move { ..move, row: move.row - 1 })
+}
+
+// Whether a fact holds for every draft that agrees with the belt and the notes.
+pub spec fn follows(belt: Belt, notes: Notes, fact: Fact) -> Bool {
+  every draft: Draft {
+    if belt.fits(draft) and notes.are_true_of(draft) { fact.is_true_of(draft) }
+  }
+}
+
+// Returns something new that follows from this clue and the notes, if anything does.
+pub fn deduce(belt: Belt, notes: Notes, clue: Clue) -> Fact? {
+  claim if result is some(fact) { follows(belt, notes, fact) }
+
+  match clue {
+    :slant(cell) => read_slant(belt, notes, cell)
+    :dye(cell) => read_dye(belt, notes, cell)
+    :move(move) => follow_move(notes, move)
+  }
+}
+
+// A slant gives away the turn of its card's whole pack.
+fn read_slant(belt: Belt, notes: Notes, cell: Cell) -> Fact? {
+  claim if result is some(fact) { follows(belt, notes, fact) }
+
+  slant = try belt.slants.get(cell)
+  move = move_of(belt.loom, cell)
+  if notes.turns.has(move) { return none }
+  :turn(move, belt.loom.cards[cell.card].twist.turn_for(slant))
+}
+
+// A dye belongs to the hole that's on top. If that isn't known, the dye may rule out one of the two
+// that it could be.
+fn read_dye(belt: Belt, notes: Notes, cell: Cell) -> Fact? {
+  claim if result is some(fact) { follows(belt, notes, fact) }
+
+  dye = try belt.dyes.get(cell)
+  move = move_of(belt.loom, cell)
+  if notes.tops.get(move) is some(hole) {
+    thread = Thread { card: cell.card, hole }
+    return if notes.threads.has(thread) { none } else { :thread(thread, dye) }
+  }
+
+  (one, other) = possible_tops(cell.row)
+  if has_other_dye(notes, Thread { card: cell.card, hole: one }, dye) { return :top(move, other) }
+  if has_other_dye(notes, Thread { card: cell.card, hole: other }, dye) { return :top(move, one) }
+  none
+}
+
+fn has_other_dye(notes: Notes, thread: Thread, dye: Dye) -> Bool {
+  notes.threads.get(thread) is some(known) and known != dye
+}
+
+// Any two of the hole before, the turn and the hole after give the third.
+fn follow_move(notes: Notes, move: Move) -> Fact? {
+  claim if result is some(fact) {
+    every draft: Draft {
+      if notes.are_true_of(draft) { fact.is_true_of(draft) }
+    }
+  }
+
+  match (top_before(notes, move), notes.turns.get(move), notes.tops.get(move)) {
+    (some(before), some(turn), none) => :top(move, before.after(turn))
+    (none, some(turn), some(after)) =>
+      :top(Move { ..move, row: move.row - 1 }, after.after(turn.opposite()))
+    (some(before), none, some(after)) =>
+      :turn(move, if before.after(:forward) == after { :forward } else { :back })
+    else => none
+  }
+}
+
+// The belt's clues, from its first row to its last.
+pub fn clues(belt: Belt) -> List<Clue> {
+  var found = List<Clue>()
+  for row in 0..belt.loom.row_count {
+    for card in 0..belt.loom.cards.size {
+      if belt.slants.has(Cell { row, card }) { found.push(:slant(Cell { row, card })) }
+    }
+
+    for pack in 0..belt.loom.pack_count { found.push(:move(Move { pack, row })) }
+    for card in 0..belt.loom.cards.size {
+      if belt.dyes.has(Cell { row, card }) { found.push(:dye(Cell { row, card })) }
+    }
+  }
+
+  found
+}
+
+// Everything that can be deduced from the belt, without a guess.
+pub fn solve(belt: Belt) -> Notes {
+  claim every draft: Draft {
+    if belt.fits(draft) { result.are_true_of(draft) }
+  }
+
+  all_clues = clues(belt)
+  var notes = Notes {}, is_stuck = false
+  while not is_stuck {
+    is_stuck = true
+    for clue in all_clues {
+      notes.add(deduce(belt, notes, clue) else continue)
+      is_stuck = false
+    }
+  }
+
+  notes
+}

@@ -1,0 +1,69 @@
+// What's known, or believed, about a draft. Both the player and the solver keep notes.
+import json { Json }
+import ./weaving { Draft, Dye, Hole, Loom, Turn }
+
+// One hole of one card.
+pub data Thread is Json { card: Size, hole: Hole }
+
+// One row of one pack.
+pub data Move is Json { pack: Size, row: Size }
+
+// The threads and turns make up the draft. Which hole is on top after a move follows from them,
+// but it's often what the stitches give away first.
+pub type Fact = thread(Thread, Dye) | turn(Move, Turn) | top(Move, Hole)
+
+pub data Notes is Json {
+  threads: Map<Thread, Dye> = Map(),
+  turns: Map<Move, Turn> = Map(),
+  tops: Map<Move, Hole> = Map(),
+}
+
+pub fn has_move(loom: Loom, move: Move) -> Bool {
+  move.pack < loom.pack_count and move.row < loom.row_count
+}
+
+pub fn Fact.is_true_of(self, draft: Draft) -> Bool {
+  match self {
+    :thread(thread, dye) =>
+      thread.card < draft.threading.size and draft.threading[thread.card][Int(thread.hole)] == dye
+    :turn(move, turn) => has_move(draft.loom, move) and draft.plan[move.pack][move.row] == turn
+    :top(move, hole) => has_move(draft.loom, move) and draft.top(move.pack, move.row) == hole
+  }
+}
+
+pub spec fn Notes.are_true_of(self, draft: Draft) -> Bool {
+  (every thread, dye in @threads { Fact.thread(thread, dye).is_true_of(draft) })
+    and (every move, turn in @turns { Fact.turn(move, turn).is_true_of(draft) })
+    and (every move, hole in @tops { Fact.top(move, hole).is_true_of(draft) })
+}
+
+pub fn Notes.add(edit self, fact: Fact) {
+  match fact {
+    :thread(thread, dye) => @threads[thread] = dye
+    :turn(move, turn) => @turns[move] = turn
+    :top(move, hole) => @tops[move] = hole
+  }
+}
+
+// Whether the notes give this draft's dye for every hole, and its turn for every move.
+pub fn Notes.spell_out(self, draft: Draft) -> Bool {
+  claim result
+    == ((every card, dyes in draft.threading {
+      every hole: Hole { @threads.get(Thread { card, hole }) == dyes[Int(hole)] }
+    })
+      and (every pack, turns in draft.plan {
+        every row, turn in turns { @turns.get(Move { pack, row }) == turn }
+      }))
+
+  for card, dyes in draft.threading {
+    if Hole.all.any(hole => @threads.get(Thread { card, hole }) != dyes[Int(hole)]) { return false }
+  }
+
+  for pack, turns in draft.plan {
+    for row, turn in turns {
+      if @turns.get(Move { pack, row }) != turn { return false }
+    }
+  }
+
+  true
+}

@@ -1,0 +1,33 @@
+// A belt that has exactly one answer.
+import ./belt { Belt, Damage }
+import ./deduction { solve }
+import ./weaving { Cell, Draft }
+
+pub type Puzzle { pub readonly belt: Belt, pub readonly answer: Draft }
+  // The surviving stitches are the answer's own.
+  claim @belt.fits(@answer)
+  // They determine every hole's dye and every pack's turns.
+  claim every draft: Draft {
+    if @belt.fits(draft) {
+      draft.threading == @answer.threading and draft.plan == @answer.plan
+    }
+  }
+
+// The puzzle of an unworn belt. There's none if some hole never comes to the top.
+pub fn Puzzle.unworn(answer: Draft) -> Puzzle? {
+  claim if result is some(puzzle) { puzzle.answer == answer }
+
+  belt = Belt.woven_from(answer)
+  if solve(belt).spell_out(answer) { Puzzle { belt, answer } } else { none }
+}
+
+// Damages these stitches, unless the draft could then no longer be deduced.
+pub fn Puzzle.wear(edit self, cells: [Cell], damage: Damage) -> ignorable Bool {
+  claim @answer == old @answer
+
+  var worn = @belt
+  worn.damage(cells, damage)
+  if not solve(worn).spell_out(@answer) { return false }
+  @belt = worn
+  true
+}
