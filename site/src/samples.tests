@@ -1,4 +1,5 @@
 // Small drafts for the tests, and ways to write them down.
+import ./belt { Belt }
 import ./weaving { Card, Cell, Draft, Dye, Loom, Turn }
 
 // Reads turns such as "FFB".
@@ -31,4 +32,16 @@ pub fn cloth(draft: Draft) -> List<Text> {
       })
       .join(" ")
   })
+}
+
+// The same for a worn belt, with a dot for whatever is lost.
+pub fn remains(belt: Belt) -> List<Text> {
+  belt.loom.cells()
+    .map(cell => {
+      dye = belt.dyes.get(cell).map(dye => dye.name[..1]) else "."
+      slant = belt.slants.get(cell).map(slant => if slant == :left { "<" } else { ">" }) else "."
+      "{dye}{slant}"
+    })
+    .chunks(belt.loom.cards.size)
+    .map(row => row.join(" "))
 }

@@ -106,6 +106,12 @@ pub fn Loom.new(take cards: List<Card>, pack_count: Size, row_count: Size) -> Lo
 
 pub fn Loom.has(self, cell: Cell) -> Bool { cell.row < @row_count and cell.card < @cards.size }
 
+// Every cell, row by row.
+pub fn Loom.cells(self) -> List<Cell> {
+  width = @cards.size
+  List.filled_by(@row_count * width, at => Cell { row: at / width, card: at % width })
+}
+
 // All that's needed to weave a belt. A card has no turns of its own, only its pack's, so there's
 // no way to write a draft in which a pack comes apart.
 pub type Draft {

@@ -1,0 +1,94 @@
+// Designs a belt's draft, in the traditional manner: diagonals that meet in the middle, and that
+// reversing the cards folds into chevrons and diamonds.
+import random { Rng }
+import ./catalog { BeltId, Kind }
+import ./weaving { Card, Draft, Dye, Loom, Turn, Twist }
+
+// Each has a ground and then the dyes of the figure, chosen to stand out from each other.
+const palettes: List<[Dye; 4]> = [
+  [:red, :white, :blue, :gold],
+  [:blue, :gold, :red, :white],
+  [:blue, :white, :green, :gold],
+  [:green, :gold, :red, :white],
+  [:white, :red, :gold, :blue],
+  [:red, :gold, :green, :white],
+  [:white, :blue, :gold, :green],
+]
+
+// The order of a palette's dyes round a card. In each, some hole differs from the one opposite,
+// which is what lets a dye show where a card stands.
+const motifs: List<[Int; 4]> = [
+  [0, 0, 1, 2],
+  [0, 1, 2, 1],
+  [0, 1, 0, 2],
+  [0, 0, 1, 3],
+  [0, 1, 2, 3],
+]
+
+pub fn design(id: BeltId) -> Draft {
+  var rng = id.rng(:pattern)
+  kind = id.kind
+  left = left_cards(kind)
+  right = left.reversed().map(card => Card { ..card, twist: Twist.z })
+  threading = thread_cards(kind, left, edit rng)
+  Draft(Loom(left + right, kind.packs, kind.rows), threading, plan_turns(kind, edit rng))
+}
+
+// The packs lie in stripes, from the edge of the belt to its middle.
+fn left_cards(kind: Kind) -> List<Card> {
+  half = kind.cards / 2
+  List.filled_by(half, at => Card { pack: ((at + 1) * kind.packs - 1) / half, twist: :s })
+}
+
+fn thread_cards(kind: Kind, left: [Card], edit rng: Rng) -> List<[Dye; 4]> {
+  palette = pick(palettes, edit rng)
+  stripes = rng.sample(motifs, kind.packs)
+  start = rng.below(4)
+
+  // Each card's dyes are one hole on from its neighbor's, which draws the diagonals.
+  half = List.filled_by(left.size, at => {
+    motif = stripes[left[at].pack]
+    [0, 1, 2, 3].map(hole => palette[motif[(start + hole - at).floor_mod(4)]])
+  })
+
+  // On the larger belts the halves trade two dyes, so that one isn't just a copy of the other.
+  trades = kind is :girdle | :sash
+  other_half = half.reversed().map(dyes => {
+    dyes.map(dye => if trades { trade(dye, palette[1], palette[3]) } else { dye })
+  })
+
+  (half + other_half).map(dyes => [dyes[0], dyes[1], dyes[2], dyes[3]])
+}
+
+fn trade(dye: Dye, one: Dye, other: Dye) -> Dye {
+  if dye == one { other } else if dye == other { one } else { dye }
+}
+
+// No two packs turn alike all the way, or they'd really be one pack.
+fn plan_turns(kind: Kind, edit rng: Rng) -> List<List<Turn>> {
+  var plan = List<List<Turn>>()
+  while plan.size < kind.packs {
+    turns = runs_of_turns(kind.rows, edit rng)
+    if not plan.has(turns) { plan.push(turns) }
+  }
+
+  plan
+}
+
+// Turns one way for a few rows, and then the other. One run is four rows long, so that every hole
+// comes to the top.
+fn runs_of_turns(row_count: Size, edit rng: Rng) -> List<Turn> {
+  var runs: List<Int> = [4]
+  while runs.sum() < row_count { runs.push(min(rng.between(2, 5), row_count - runs.sum())) }
+  rng.shuffle(edit runs)
+
+  var turns = List<Turn>(), turn = pick(Turn.all, edit rng)
+  for length in runs {
+    turns.grow_by(length, turn)
+    turn = turn.opposite()
+  }
+
+  turns
+}
+
+fn pick<T: Copy>(choices: [T], edit rng: Rng) -> T { choices[rng.below(choices.size)] }
