@@ -72,7 +72,7 @@ fn has_other_dye(notes: Notes, thread: Thread, dye: Dye) -> Bool {
 }
 
 // Any two of the hole before, the turn and the hole after give the third.
-fn follow_move(notes: Notes, move: Move) -> Fact? {
+pub fn follow_move(notes: Notes, move: Move) -> Fact? {
   claim if result is some(fact) {
     every draft: Draft {
       if notes.are_true_of(draft) { fact.is_true_of(draft) }

@@ -1,6 +1,7 @@
 // Small drafts for the tests, and ways to write them down.
 import ./belt { Belt }
-import ./weaving { Card, Cell, Draft, Dye, Loom, Turn }
+import ./notes { Fact, Move, Notes, Thread }
+import ./weaving { Card, Cell, Draft, Dye, Hole, Loom, Turn }
 
 // Reads turns such as "FFB".
 pub fn turns(letters: Str) -> List<Turn> {
@@ -44,4 +45,24 @@ pub fn remains(belt: Belt) -> List<Text> {
     })
     .chunks(belt.loom.cards.size)
     .map(row => row.join(" "))
+}
+
+// A mark for every thread and every turn of a draft.
+pub fn facts_of(draft: Draft) -> List<Fact> {
+  var facts = List<Fact>()
+  for card, dyes in draft.threading {
+    for hole in Hole.all { facts.push(:thread(Thread { card, hole }, dyes[Int(hole)])) }
+  }
+
+  for pack, made in draft.plan {
+    for row, turn in made { facts.push(:turn(Move { pack, row }, turn)) }
+  }
+
+  facts
+}
+
+pub fn notes_of(facts: [Fact]) -> Notes {
+  var notes = Notes {}
+  for fact in facts { notes.add(fact) }
+  notes
 }
