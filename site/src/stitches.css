@@ -1,0 +1,16 @@
+.shapes { position: absolute; width: 0; height: 0 }
+
+.lean-left { rotate: 45deg }
+
+.lean-right { rotate: -45deg }
+
+.yarn { fill: var(--dye) }
+.frayed { fill: var(--dye); stroke: var(--dye) }
+
+.faded {
+  fill: #4c433b;
+  stroke: #9b8f7f;
+  stroke-width: 0.8;
+  stroke-dasharray: 2 1.4;
+  scale: 0.9;
+}
