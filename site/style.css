@@ -20,7 +20,7 @@
   --lamp: #ffd977;
 }
 
-body { background: var(--paper) }
+html, body { background: var(--paper) }
 
 .dye-red { --dye: #d1402f; --on-dye: #fff }
 .dye-gold { --dye: #eab02e; --on-dye: #2a1c05 }
@@ -28,15 +28,13 @@ body { background: var(--paper) }
 .dye-green { --dye: #3f9560; --on-dye: #fff }
 .dye-white { --dye: #f7f0e0; --on-dye: #2a1c05 }
 
+.pack-sun { --pack: #f2c98a }
+.pack-moon { --pack: #b4d0e8 }
+.pack-star { --pack: #e3b5d2 }
+:where(.dark) .pack-icon { color: var(--pack) }
+
 .workshop {
   max-width: 76rem;
   margin-inline: auto;
   padding: 0.75rem 1.25rem 2rem;
-}
-
-.tray {
-  container-type: inline-size;
-  padding: 0.9rem;
-  border-radius: 0.9rem;
-  background: radial-gradient(ellipse at 50% 30%, #382d25, var(--tray) 75%);
 }

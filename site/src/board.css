@@ -37,5 +37,4 @@
   box-shadow: 0 0 0 2px var(--ground), 0 0.4rem 1.2rem #0008;
 }
 
-.stitch { position: relative; padding: 0; border-radius: 0; background: none }
 .stitch svg { position: absolute; inset: 0; width: 100%; height: 100%; overflow: visible; pointer-events: none }

@@ -1,10 +1,13 @@
 // The tray on which the belt lies.
-import ./belt { Belt }
+import ./game { game }
+import ./plan { Plan }
+import ./spot_button { SpotButton }
+import ./threading { Threading }
 import ./stitches { Remnant, describe_remnant }
 import ./weaving { Cell }
 
-pub view Board(belt: Belt) {
-  loom = belt.loom
+pub view Board(game: game) {
+  loom = game.loom
 
   <div
     class="board"
@@ -12,25 +15,29 @@ pub view Board(belt: Belt) {
     style.--packs={loom.pack_count}
     style.--rows={loom.row_count}
   >
+    <Threading game={game}/>
     <div class="row-numbers" aria-hidden="true">
       for row in 0..loom.row_count { <span>"{row + 1}"</span> }
     </div>
     <div class="belt" role="group" aria-label="The worn belt">
-      for cell in loom.cells() key cell { <BeltCell belt={belt} cell={cell}/> }
+      for cell in loom.cells() key cell { <BeltCell game={game} cell={cell}/> }
     </div>
+    <Plan game={game}/>
   </div>
 }
 
-view BeltCell(belt: Belt, cell: Cell) {
-  live dye = belt.dyes.get(cell)
-  live slant = belt.slants.get(cell)
+view BeltCell(game: game, cell: Cell) {
+  live dye = game.belt.dyes.get(cell)
+  live slant = game.belt.slants.get(cell)
 
-  <button
-    class="plain stitch"
+  <SpotButton
+    game={game}
+    spot={:stitch(cell)}
+    class="stitch"
     aria-label="Row {cell.row + 1}, card {cell.card + 1}: {describe_remnant(@dye, @slant)}"
   >
     <svg viewBox="-10 -10 20 20" preserveAspectRatio="none" aria-hidden="true">
       <Remnant dye={@dye} slant={@slant}/>
     </svg>
-  </button>
+  </SpotButton>
 }

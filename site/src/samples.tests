@@ -23,13 +23,18 @@ pub fn small_draft() -> Draft {
   Draft(Loom(cards, 2, 6), threading, [turns("FFFFBB"), turns("BBBFFF")])
 }
 
+// Gold has the g, so green is v for vert.
+fn initial(dye: Dye) -> Text {
+  if dye == :green { "v" } else { dye.name[..1] }
+}
+
 // Each row's stitches, as the dye's initial and then < for a lean to the left, or > to the right.
 pub fn cloth(draft: Draft) -> List<Text> {
   List.filled_by(draft.loom.row_count, row => {
     List
       .filled_by(draft.loom.cards.size, card => {
         stitch = draft.stitch(Cell { row, card })
-        "{stitch.dye.name[..1]}{if stitch.slant == :left { "<" } else { ">" }}"
+        "{initial(stitch.dye)}{if stitch.slant == :left { "<" } else { ">" }}"
       })
       .join(" ")
   })
@@ -39,7 +44,7 @@ pub fn cloth(draft: Draft) -> List<Text> {
 pub fn remains(belt: Belt) -> List<Text> {
   belt.loom.cells()
     .map(cell => {
-      dye = belt.dyes.get(cell).map(dye => dye.name[..1]) else "."
+      dye = belt.dyes.get(cell).map(initial) else "."
       slant = belt.slants.get(cell).map(slant => if slant == :left { "<" } else { ">" }) else "."
       "{dye}{slant}"
     })

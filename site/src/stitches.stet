@@ -5,10 +5,10 @@ import ./weaving { Dye, Slant }
 pub view StitchShapes() {
   <svg class="shapes" aria-hidden="true">
     <defs>
-      <path id="leaf" d="M-16 0C-10-9.4 10-9.4 16 0C10 9.4-10 9.4-16 0Z"/>
+      <path id="leaf" d="M-16.5 0C-12-9.9 12-9.9 16.5 0C12 9.9-12 9.9-16.5 0Z"/>
       <g id="yarn">
         <use href="#leaf"/>
-        <path d="M-16 0C-10 9.4 10 9.4 16 0C9 5-9 5-16 0Z" fill="#000" opacity="0.2"/>
+        <path d="M-16.5 0C-12 9.9 12 9.9 16.5 0C10 6-10 6-16.5 0Z" fill="#000" opacity="0.2"/>
         <path
           d="M-11-1C-6-4.6 2-5.2 8-3.6M-8 1.4C-2-1.4 5-2 11-.8"
           fill="none"
@@ -19,10 +19,11 @@ pub view StitchShapes() {
         />
       </g>
       <g id="tuft">
-        <circle r="6.2"/>
+        <circle r="5.4"/>
         <path
-          d="M0-8.6V8.6M-8.6 0H8.6M-6-6 6 6M-6 6 6-6M-3-7.2 3 7.2M3-7.2-3 7.2M-7.2-3 7.2 3M-7.2 3 7.2-3"
-          stroke-width="1.1"
+          d="M1-8.6Q-2 0 1 8M-8.4 1Q0-3 8 1M-6-5.6Q2-2 5 6.6M-6.4 5Q2 3 6.2-5.8M-3-7Q-3 2 4 6.4M4-6.6Q2 2-2.6 8M-7.4-2.6Q0 3 7.6 3.6M-4.4 6Q-3-2 7.8-2.4"
+          fill="none"
+          stroke-width="0.9"
           stroke-linecap="round"
         />
       </g>

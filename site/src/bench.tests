@@ -1,0 +1,61 @@
+import test_tabs { css, open_tab }
+import ./playing { hole, letters, mark_hole, mark_turns, reading, stitch, top, turn }
+
+with test_tabs
+
+test "a hole takes the dye in hand, and gives it up at a second click" {
+  tab = open_tab("/")
+  mark_hole(tab, 2, "C", "gold")
+  expect reading(tab, hole(2, "C")) == "gold" and tab.count(css(".hole.dye-gold")) == 1
+  mark_hole(tab, 2, "C", "white")
+  expect reading(tab, hole(2, "C")) == "white"
+  tab.click(hole(2, "C"))
+  expect reading(tab, hole(2, "C")) == "blank" and tab.count(css(".threaded")) == 0
+}
+
+test "a click on a stitch picks up its dye, unless it has none" {
+  tab = open_tab("/")
+  tab.click(stitch(3, 5))
+  tab.click(stitch(2, 1))
+  expect tab.attribute("Pick up gold", "aria-pressed") == "true"
+  tab.click(hole(1, "A"))
+  expect reading(tab, hole(1, "A")) == "gold"
+}
+
+test "a turn goes forward, back and blank, and the letters follow" {
+  tab = open_tab("/")
+  for (name, letter) in [("forward", "A"), ("back", "C"), ("blank", "unknown")] {
+    tab.click(turn(1))
+    expect reading(tab, turn(1)) == name and reading(tab, top(1)) == letter
+  }
+
+  mark_turns(tab, "FFB.FFB")
+  expect letters(tab) == "ABA·····"
+}
+
+test "a pinned letter is counted from, past a gap" {
+  tab = open_tab("/")
+  mark_turns(tab, "....FFB")
+  tab.click(top(6))
+  expect letters(tab) == "···DABA·" and reading(tab, top(6)) == "B, pinned"
+  tab.click(top(6))
+  expect letters(tab) == "···BCDC·"
+  tab.click(top(6))
+  expect letters(tab) == "········"
+}
+
+test "each pack has its own turns" {
+  tab = open_tab("/?belt=garter-1")
+  mark_turns(tab, "BB", pack: "moon")
+  expect letters(tab, pack: "moon") == "CB··········" and letters(tab) == "············"
+}
+
+test "each belt keeps its own marks, through a reload" {
+  tab = open_tab("/")
+  mark_turns(tab, "FB")
+  tab.visit("/?belt=bookmark-2")
+  expect letters(tab) == "········"
+  tab.visit("/?belt=bookmark-1")
+  tab.reload()
+  expect letters(tab) == "AD······"
+}

@@ -1,0 +1,33 @@
+// Steps and questions for the page tests. Rows and cards count from 1, as they do on the page.
+import test_tabs { BrowserTab, css }
+
+fn labeled(start: Str) -> Text { css("button[aria-label^=\"{start}:\"]") }
+
+pub fn hole(card: Int, letter: Str) -> Text { labeled("Card {card}, hole {letter}") }
+pub fn turn(row: Int, pack: Str = "sun") -> Text { labeled("Row {row}, {pack} turn") }
+pub fn top(row: Int, pack: Str = "sun") -> Text { labeled("Row {row}, {pack} top") }
+pub fn stitch(row: Int, card: Int) -> Text { labeled("Row {row}, card {card}") }
+
+// What a spot's label says is in it.
+pub fn reading(tab: BrowserTab, spot: Str) -> Text {
+  label = tab.attribute(spot, "aria-label") else panic("every spot has a label")
+  (label.cut(':').1 else "").trim()
+}
+
+// A pack's column of top holes.
+pub fn letters(tab: BrowserTab, pack: Str = "sun") -> Text {
+  tab.texts(css(".plan .pack-{pack} .top")).join("")
+}
+
+// Fills in blank turns from the first row on. A dot skips a row.
+pub fn mark_turns(tab: BrowserTab, turns: Str, pack: Str = "sun") {
+  for at, letter in turns.bytes {
+    if letter != '.' { tab.click(turn(at + 1, pack: pack)) }
+    if letter == 'B' { tab.click(turn(at + 1, pack: pack)) }
+  }
+}
+
+pub fn mark_hole(tab: BrowserTab, card: Int, letter: Str, dye: Str) {
+  tab.click("Pick up {dye}")
+  tab.click(hole(card, letter))
+}
