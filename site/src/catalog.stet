@@ -1,14 +1,14 @@
 // The belts that there are to restore. A belt's kind and number decide all the rest.
 import random { Rng }
 
-// `tears` is how many whole rows are lost. `fray` is the percentage of moves that lose all their
-// slants, and `rot` the percentage of stitches that decay gets a try at.
-pub table Kind | label: Str | cards: Size | packs: Size | rows: Size | tears: Size | fray: Int
+// `tears` is how many whole rows are lost. `hidden` is the percentage of moves that may lose all
+// their slants, and `rot` the percentage of stitches that decay may reach.
+pub table Kind | label: Str | cards: Size | packs: Size | rows: Size | tears: Size | hidden: Int
     | rot: Int {
-  bookmark | "Bookmark" | 6  | 1 | 8  | 1 | 0  | 35
-  garter   | "Garter"   | 8  | 2 | 12 | 2 | 15 | 50
-  girdle   | "Girdle"   | 10 | 2 | 14 | 2 | 35 | 75
-  sash     | "Sash"     | 12 | 3 | 16 | 3 | 55 | 100
+  bookmark | "Bookmark" | 6  | 1 | 8  | 1 | 0  | 40
+  garter   | "Garter"   | 8  | 2 | 12 | 2 | 10 | 40
+  girdle   | "Girdle"   | 10 | 2 | 14 | 2 | 25 | 60
+  sash     | "Sash"     | 12 | 3 | 16 | 2 | 40 | 85
 }
 
 pub const last_number = 999

@@ -3,6 +3,8 @@
 import random { Rng }
 import ./belt { Damage }
 import ./catalog { BeltId }
+import ./deduction { move_of }
+import ./notes { Move }
 import ./pattern { design }
 import ./puzzle { Puzzle }
 import ./weaving { Cell }
@@ -11,7 +13,7 @@ pub fn unearth(id: BeltId) -> Puzzle {
   var puzzle = Puzzle.unworn(design(id)) else panic("every design shows all of its holes")
   var rng = id.rng(:wear)
   tear_rows(edit puzzle, id.kind.tears, edit rng)
-  fray_moves(edit puzzle, id.kind.fray, edit rng)
+  hide_moves(edit puzzle, id.kind.hidden, edit rng)
   rot_patches(edit puzzle, id.kind.rot, edit rng)
   puzzle
 }
@@ -27,22 +29,23 @@ fn tear_rows(edit puzzle: Puzzle, count: Size, edit rng: Rng) {
   }
 }
 
-// With none of its slants left, a move has to be worked out from the dyes.
-fn fray_moves(edit puzzle: Puzzle, percent: Int, edit rng: Rng) {
+// With none of its slants left, a move has to be worked out from the dyes. Most such moves lose
+// their stitches altogether, and the rest are frayed.
+fn hide_moves(edit puzzle: Puzzle, percent: Int, edit rng: Rng) {
   loom = copy puzzle.belt.loom
   for row in 0..loom.row_count {
     for pack in 0..loom.pack_count {
       if rng.below(100) >= percent { continue }
-      puzzle.wear(
-        loom.cells().filter(cell => cell.row == row and loom.cards[cell.card].pack == pack),
-        :fray,
-      )
+      cells = loom.cells().filter(cell => move_of(loom, cell) == Move { pack, row })
+      is_gone = rng.below(3) > 0 and puzzle.wear(cells, :rot)
+      if not is_gone { puzzle.wear(cells, :fray) }
     }
   }
 }
 
-// Decay spreads from two places. It only fades every fourth stitch, and takes as much as it can of
-// the others.
+// Decay spreads from two places. Most of the stitches that it reaches rot, and a few fade or fray.
+const decay: List<Damage> = [:fade, :rot, :rot, :fray, :rot, :fade, :rot, :rot]
+
 fn rot_patches(edit puzzle: Puzzle, percent: Int, edit rng: Rng) {
   var cells = puzzle.belt.loom.cells()
   sources = rng.sample(cells, 2)
@@ -52,8 +55,7 @@ fn rot_patches(edit puzzle: Puzzle, percent: Int, edit rng: Rng) {
     .sorted_by(((distance, _)) => distance)
 
   for at, (_, cell) in order[..cells.size * percent / 100] {
-    first = if at % 4 == 0 { Damage.fade } else { Damage.rot }
-    _ = puzzle.wear([cell], first) or puzzle.wear([cell], :fade) or puzzle.wear([cell], :fray)
+    puzzle.wear([cell], decay[at % decay.size])
   }
 }
 

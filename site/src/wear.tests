@@ -1,4 +1,6 @@
 import ./catalog { Kind, first_belt }
+import ./hint { next_hint, take_hint }
+import ./notes { Notes }
 import ./samples { cloth, remains }
 
 fn lost_rows(puzzle: Puzzle) -> Int {
@@ -14,4 +16,24 @@ test "every kind of belt has lost whole rows, and has faded and frayed stitches"
   expect lost_rows(puzzle) >= id.kind.tears
   expect belt.slants.any((cell, _) => not belt.dyes.has(cell))
   expect id.kind == :bookmark or belt.dyes.any((cell, _) => not belt.slants.has(cell))
+}
+
+// How often a dye has to rule out a hole, which is the step that takes some thought.
+fn count_insights(puzzle: Puzzle) -> Int {
+  var marks = Notes {}, count = 0
+  while next_hint(puzzle, marks) is some(hint) {
+    if hint is :step(:dye(_), :top(_, _)) { count += 1 }
+    take_hint(edit marks, hint)
+  }
+
+  count
+}
+
+test "each kind of belt takes more thought than the one before" {
+  set_time_limit(120s)
+  totals = Kind.all.map(kind => {
+    [1, 2, 3, 4].sum(number => count_insights(unearth(BeltId { kind, number })))
+  })
+
+  expect 0 < totals[0] < totals[1] < totals[2] < totals[3]
 }
