@@ -38,3 +38,16 @@ html, body { background: var(--paper) }
   margin-inline: auto;
   padding: 0.75rem 1.25rem 2rem;
 }
+
+.panel {
+  display: grid;
+  align-content: start;
+  gap: 0.4rem;
+  padding: 0.85rem 1rem;
+  border: 1px solid var(--rule);
+  border-radius: 0.7rem;
+  background: var(--panel);
+}
+
+.panel h3 { font-family: var(--font-heading); font-size: 1.15rem }
+.panel p { margin: 0 }

@@ -4,3 +4,12 @@
   border-radius: 0.9rem;
   background: radial-gradient(ellipse at 50% 30%, #382d25, var(--tray) 75%);
 }
+
+.bench { display: grid; grid-template-columns: minmax(0, 1fr) 22rem; gap: 1.25rem; align-items: start }
+
+aside { display: grid; gap: 0.9rem }
+
+@media (width < 56rem) {
+  .bench { grid-template-columns: minmax(0, 1fr); gap: 0.9rem }
+  .tray { padding: 0.7rem 0.3rem }
+}

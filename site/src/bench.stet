@@ -1,4 +1,5 @@
 // The work on one belt.
+import ./advice { Advice, Progress }
 import ./board { Board }
 import ./catalog { BeltId }
 import ./game { game }
@@ -12,5 +13,9 @@ pub view Bench(id: BeltId) {
       <Tools game={@work}/>
       <Board game={@work}/>
     </div>
+    <aside>
+      <Progress game={@work}/>
+      <Advice game={@work}/>
+    </aside>
   </div>
 }

@@ -9,6 +9,7 @@
   grid-template-columns: calc(var(--wide) * 0.8) auto auto;
   justify-content: center;
   row-gap: 0.6rem;
+  padding-bottom: 0.9rem;
   color: var(--chalk);
   user-select: none;
 }
@@ -27,6 +28,7 @@
 /* Where the stitches are lost, the bare weft shows. */
 .belt {
   grid-area: belt;
+  position: relative;
   display: grid;
   grid-template-columns: repeat(var(--cards), var(--wide));
   grid-auto-rows: var(--tall);
@@ -37,4 +39,16 @@
   box-shadow: 0 0 0 2px var(--ground), 0 0.4rem 1.2rem #0008;
 }
 
-.stitch svg { position: absolute; inset: 0; width: 100%; height: 100%; overflow: visible; pointer-events: none }
+.stitch.survives { background: #ffffff12; border-radius: 0 }
+.stitch svg { z-index: 1; position: absolute; inset: 0; width: 100%; height: 100%; overflow: visible; pointer-events: none }
+
+/* The warp runs from the cards into the belt, and out of it again as a fringe. */
+.belt::before, .belt::after {
+  content: "";
+  position: absolute;
+  inset-inline: 0;
+  background: linear-gradient(90deg, transparent 35%, #8b7a62 35% 60%, transparent 60%) 0 0 / calc(var(--wide) / 4) 100%;
+}
+
+.belt::before { bottom: 100%; height: 0.6rem }
+.belt::after { top: 100%; height: 1.1rem; mask-image: linear-gradient(#000 20%, transparent) }

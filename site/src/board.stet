@@ -1,9 +1,10 @@
 // The tray on which the belt lies.
 import ./game { game }
 import ./plan { Plan }
+import ./sheet { dye_from, slant_from }
 import ./spot_button { SpotButton }
 import ./threading { Threading }
-import ./stitches { Remnant, describe_remnant }
+import ./stitches { Mend, Remnant, describe_remnant }
 import ./weaving { Cell }
 
 pub view Board(game: game) {
@@ -29,15 +30,23 @@ pub view Board(game: game) {
 view BeltCell(game: game, cell: Cell) {
   live dye = game.belt.dyes.get(cell)
   live slant = game.belt.slants.get(cell)
+  live woven_dye = dye_from(game.loom, game.notes, cell)
+  live woven_slant = slant_from(game.loom, game.notes, cell)
 
   <SpotButton
     game={game}
     spot={:stitch(cell)}
     class="stitch"
+    class.survives={@dye is not none or @slant is not none or game.is_solved}
     aria-label="Row {cell.row + 1}, card {cell.card + 1}: {describe_remnant(@dye, @slant)}"
   >
     <svg viewBox="-10 -10 20 20" preserveAspectRatio="none" aria-hidden="true">
-      <Remnant dye={@dye} slant={@slant}/>
+      if game.is_solved {
+        <Remnant dye={@woven_dye} slant={@woven_slant}/>
+      } else {
+        <Remnant dye={@dye} slant={@slant}/>
+        if @dye is none or @slant is none { <Mend dye={@woven_dye} slant={@woven_slant}/> }
+      }
     </svg>
   </SpotButton>
 }

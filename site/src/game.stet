@@ -3,7 +3,7 @@ import storage
 import ./catalog { BeltId }
 import ./marking { Spot }
 import ./notes { Notes, Thread }
-import ./sheet { count_off, keep_on_sheet }
+import ./sheet { count_off, find_clashes, keep_on_sheet }
 import ./wear { unearth }
 import ./weaving { Dye }
 
@@ -16,6 +16,8 @@ pub helper game(id: BeltId) {
   pub live loom = @belt.loom
   pub live marks = keep_on_sheet(@loom, @saved.value)
   pub live notes = count_off(@loom, @marks)
+  pub live clashes = find_clashes(@belt, @notes)
+  pub live is_solved = @marks.spell_out(@puzzle.answer)
 
   // Every hole's dye survives somewhere, so these are all that the draft needs.
   pub live dyes = Dye.all.filter(dye => @belt.dyes.any((_, found) => found == dye))
@@ -29,6 +31,7 @@ pub helper game(id: BeltId) {
   pub fn click(spot: Spot) {
     @cursor = spot
     if spot is :stitch(cell) and @belt.dyes.get(cell) is some(dye) { @brush = dye }
+    if @is_solved { return }
 
     var after = copy @marks
     marking.click(edit after, spot, @brush)

@@ -1,9 +1,16 @@
 // The places on the board, and what a click on each one writes.
-import ./deduction { possible_tops }
+import ./deduction { Clue, possible_tops }
 import ./notes { Fact, Move, Notes, Thread }
 import ./weaving { Cell, Dye }
 
 pub type Spot = thread(Thread) | turn(Move) | top(Move) | stitch(Cell)
+
+pub fn spot_of_clue(clue: Clue) -> Spot {
+  match clue {
+    :slant(cell) | :dye(cell) => :stitch(cell)
+    :move(move) => :turn(move)
+  }
+}
 
 // Writing the same thing twice rubs it out.
 pub fn toggle(edit marks: Notes, fact: Fact) {

@@ -31,3 +31,29 @@ pub fn mark_hole(tab: BrowserTab, card: Int, letter: Str, dye: Str) {
   tab.click("Pick up {dye}")
   tab.click(hole(card, letter))
 }
+
+pub fn advice(tab: BrowserTab) -> List<Text> { tab.texts(css(".advice h3, .advice p")) }
+
+// The classes of the shapes that match, which give their dyes and slants.
+pub fn drawn(tab: BrowserTab, selector: Str) -> Text {
+  classes = tab.attribute(css(selector), "class") else ""
+  classes.words().list().filter(it => it.starts_with("dye-") or it.starts_with("lean-")).join(" ")
+}
+
+// The first bookmark, as worked out by hand from its stitches.
+pub const first_turns = "FFFBFFFF"
+
+const first_threading = [
+  ["white", "gold", "white", "red"],
+  ["red", "white", "gold", "white"],
+  ["white", "red", "white", "gold"],
+  ["white", "red", "white", "gold"],
+  ["red", "white", "gold", "white"],
+  ["white", "gold", "white", "red"],
+]
+
+pub fn thread_first_belt(tab: BrowserTab) {
+  for card, dyes in first_threading {
+    for at, letter in ["A", "B", "C", "D"] { mark_hole(tab, card + 1, letter, dyes[at]) }
+  }
+}

@@ -22,3 +22,21 @@
 
 .spot:hover::after { box-shadow: 0 0 0 1.5px #fff9 }
 .spot.current::after { box-shadow: 0 0 0 2px #fff, 0 0 0 3.5px #000a }
+
+/* A clash gets a badge as well as a color. */
+.spot[aria-invalid] { background: #ff4d6d59 }
+
+.spot[aria-invalid]::before {
+  content: "!";
+  position: absolute;
+  top: -0.15rem;
+  right: -0.15rem;
+  z-index: 3;
+  width: 0.9rem;
+  border-radius: 50%;
+  background: #ff8fa3;
+  box-shadow: 0 0 0 1.5px #000;
+  color: #000;
+  font: 800 0.7rem/0.9rem var(--font-sans);
+  text-align: center;
+}

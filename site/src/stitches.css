@@ -5,6 +5,8 @@
 .lean-right { rotate: -45deg }
 
 .yarn { fill: var(--dye) }
+.mend { fill: var(--dye); opacity: 0.85 }
+.chalk { stroke: #8d8170; stroke-width: 1; stroke-linecap: round }
 .frayed { fill: var(--dye); stroke: var(--dye) }
 
 .faded {

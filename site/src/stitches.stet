@@ -41,6 +41,20 @@ pub view Remnant(dye: Dye?, slant: Slant?) {
   }
 }
 
+// As much of a stitch as the player's marks give. It's thin, so that it's never taken for evidence.
+pub view Mend(dye: Dye?, slant: Slant?) {
+  match (dye, slant) {
+    (some(color), some(lean)) => <ellipse
+      rx="12"
+      ry="3"
+      class="mend dye-{color.name} lean-{lean.name}"
+    />
+    (none, some(lean)) => <path d="M-8 0H8" class="chalk lean-{lean.name}"/>
+    (some(color), none) => <circle r="2.4" class="mend dye-{color.name}"/>
+    (none, none) => {}
+  }
+}
+
 pub fn describe_remnant(dye: Dye?, slant: Slant?) -> Text {
   match (dye, slant) {
     (some(color), some(lean)) => "{color.label}, leaning {lean.name}"

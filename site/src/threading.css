@@ -12,7 +12,7 @@
   color: var(--chalk-dim);
 }
 
-.letters :first-child { grid-row: 2 }
+.letters::before { content: "" }
 
 .threading {
   grid-area: threading;

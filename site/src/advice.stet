@@ -1,0 +1,52 @@
+// Tells the player how far they've got, and what to look at next.
+import ./game { game }
+import ./wording { explain_clash }
+
+pub view Progress(game: game) {
+  <div class="tallies">
+    <Tally label="Holes" done={game.marks.threads.size} total={game.loom.cards.size * 4}/>
+    <Tally
+      label="Turns"
+      done={game.marks.turns.size}
+      total={game.loom.pack_count * game.loom.row_count}
+    />
+  </div>
+}
+
+view Tally(label: Str, done: Int, total: Int) {
+  <div class="tally">
+    <span>{label}</span>
+    <b>"{done} of {total}"</b>
+    <progress aria-label={label} max={total} value={done}></progress>
+  </div>
+}
+
+pub view Advice(game: game) {
+  <div class="advice panel" class.clashing={not game.clashes.is_empty()} role="status">
+    if game.is_solved {
+      <h3>"Restored"</h3>
+      <p>"This is the one draft that could have woven the belt."</p>
+    } else if game.clashes.first() is some(clash) {
+      <h3>{game.clashes.size.with_noun("clash", "clashes")}</h3>
+      <p>{explain_clash(game.belt, game.notes, clash)}</p>
+    } else if game.marks.turns.is_empty() {
+      <h3>"Start with the slants"</h3>
+      <p>
+        "A stitch that leans like the stroke on its card was turned forward ↓. One that leans the "
+        "other way was turned back ↑. Mark each row's turn in the boxes beside the belt."
+      </p>
+    } else if game.marks.threads.is_empty() {
+      <h3>"Now thread the cards"</h3>
+      <p>
+        "The letter beside a turn is the hole that it brings to the top. Pick up a stitch's color, "
+        "and put it in that hole of the card above."
+      </p>
+    } else {
+      <h3>"Cross the gaps"</h3>
+      <p>
+        "Where a turn is lost, look below it. Only two holes can be on top in a row, and a color "
+        "may rule one out. Click the dot in the “top” column to pin the other."
+      </p>
+    }
+  </div>
+}

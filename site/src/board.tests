@@ -1,0 +1,81 @@
+import test_tabs { css, open_tab }
+import ./catalog { BeltId }
+import ./packs { pack_name }
+import ./playing {
+  advice, drawn, first_turns, hole, mark_hole, mark_turns, reading, stitch, thread_first_belt, top,
+  turn,
+}
+import ./wear { unearth }
+
+with test_tabs
+
+fn shape(row: Int, card: Int, kind: Str) -> Text {
+  "button[aria-label^=\"Row {row}, card {card}:\"] {kind}"
+}
+
+test "the board shows just what survives, and each card's pack and twist" {
+  belt = unearth(BeltId { kind: :sash, number: 1 }).belt
+  tab = open_tab("/?belt=sash-1")
+  for cell in belt.loom.cells() {
+    target = shape(cell.row + 1, cell.card + 1, "use")
+    dye = belt.dyes.get(cell).map(it => "dye-{it.name}") else ""
+    slant = belt.slants.get(cell).map(it => "lean-{it.name}") else ""
+    expect (if tab.count(css(target)) == 0 { "" } else { drawn(tab, target) })
+      == "{dye} {slant}".trim()
+  }
+
+  for index, card in belt.loom.cards {
+    tablet = ".tablet:nth-child({index + 1})"
+    expect tab.count(css("{tablet} .pack-{pack_name(card.pack)}")) == 1
+    expect tab.texts(css("{tablet} .twist")) == [if index < 6 { "S" } else { "Z" }]
+    expect drawn(tab, "{tablet} .twist i") == if index < 6 { "lean-left" } else { "lean-right" }
+  }
+}
+
+test "a lost stitch is mended as far as the marks go" {
+  tab = open_tab("/")
+  expect tab.count(css(".mend, .chalk")) == 0
+  mark_turns(tab, "FB")
+  expect drawn(tab, shape(2, 1, ".chalk")) == "lean-right"
+  expect drawn(tab, shape(2, 6, ".chalk")) == "lean-left"
+  mark_hole(tab, 1, "D", "red")
+  expect drawn(tab, shape(2, 1, ".mend")) == "dye-red lean-right"
+  expect reading(tab, stitch(2, 1)) == "lost"
+  expect tab.texts(css(".tally b")) == ["1 of 24", "2 of 8"]
+}
+
+test "a turn against the slants clashes until it's put right" {
+  tab = open_tab("/")
+  mark_turns(tab, "B")
+  expect tab.count(css("[aria-invalid]")) == 6
+  expect advice(tab)
+    == ["6 clashes", "In row 1, card 1 leans left, but your turn would make it lean right."]
+  tab.click(turn(1))
+  expect tab.count(css("[aria-invalid]")) == 0 and advice(tab)[0] == "Start with the slants"
+}
+
+test "a wrong dye and a wrong pin each clash" {
+  tab = open_tab("/")
+  mark_turns(tab, "F")
+  mark_hole(tab, 2, "A", "gold")
+  expect tab.attribute(stitch(1, 2), "aria-invalid") == "true"
+  expect advice(tab)
+    == ["1 clash", "In row 1, card 2 shows red, but your draft has A on top, which is gold."]
+  tab.click(hole(2, "A"))
+  tab.click(top(1))
+  tab.click(top(1))
+  expect tab.attribute(turn(1), "aria-invalid") == "true"
+  expect advice(tab)[1] == "In row 1, the sun pack can't get from D to C by turning forward."
+}
+
+test "the whole draft restores the belt, which then can't be smudged" {
+  tab = open_tab("/")
+  thread_first_belt(tab)
+  mark_turns(tab, first_turns[..7])
+  expect advice(tab)[0] == "Cross the gaps"
+  tab.click(turn(8))
+  expect advice(tab)[0] == "Restored" and tab.count(css(".belt .yarn")) == 48
+  expect drawn(tab, shape(2, 3, "use")) == "dye-red lean-left"
+  tab.click(turn(8))
+  expect reading(tab, turn(8)) == "forward"
+}
