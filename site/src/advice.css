@@ -9,3 +9,4 @@
 .advice { min-height: 9.5rem }
 .clashing { border-color: var(--destructive) }
 .clashing h3 { color: var(--destructive) }
+.advice button { justify-self: start; margin-top: 0.2rem }

@@ -1,6 +1,6 @@
 // Tells the player how far they've got, and what to look at next.
 import ./game { game }
-import ./wording { explain_clash }
+import ./wording { explain_clash, explain_hint }
 
 pub view Progress(game: game) {
   <div class="tallies">
@@ -22,10 +22,22 @@ view Tally(label: Str, done: Int, total: Int) {
 }
 
 pub view Advice(game: game) {
-  <div class="advice panel" class.clashing={not game.clashes.is_empty()} role="status">
+  <div
+    class="advice panel"
+    class.clashing={game.hint is none and not game.clashes.is_empty()}
+    role="status"
+  >
     if game.is_solved {
       <h3>"Restored"</h3>
       <p>"This is the one draft that could have woven the belt."</p>
+    } else if game.hint is some(hint) {
+      <h3>
+        if hint is :mistake(_) { "A slip" } else { "Look here" }
+      </h3>
+      <p>{explain_hint(game.belt, game.notes, hint)}</p>
+      <button class="small primary" on.click={game.accept_hint()}>
+        if hint is :mistake(_) { "Rub it out" } else { "Mark it" }
+      </button>
     } else if game.clashes.first() is some(clash) {
       <h3>{game.clashes.size.with_noun("clash", "clashes")}</h3>
       <p>{explain_clash(game.belt, game.notes, clash)}</p>

@@ -1,7 +1,8 @@
 // The state of the work on one belt.
 import storage
 import ./catalog { BeltId }
-import ./marking { Spot }
+import ./hint { next_hint, take_hint }
+import ./marking { Spot, spots_of_hint }
 import ./notes { Notes, Thread }
 import ./sheet { count_off, find_clashes, keep_on_sheet }
 import ./wear { unearth }
@@ -25,6 +26,11 @@ pub helper game(id: BeltId) {
   pub var brush = @dyes[0]
   pub var cursor = Spot.thread(Thread { card: 0, hole: :a })
 
+  var wants_hint = false
+
+  pub live hint = if @wants_hint { next_hint(@puzzle, @marks) } else { none }
+  pub live hinted_spots = if @hint is some(hint) { spots_of_hint(@loom, hint) } else { [] }
+
   pub fn pick_up(dye: Dye) { @brush = dye }
 
   // A click on a stitch picks up its dye.
@@ -38,7 +44,18 @@ pub helper game(id: BeltId) {
     write(after)
   }
 
+  pub fn toggle_hint() { @wants_hint = not @wants_hint }
+
+  pub fn accept_hint() {
+    var after = copy @marks
+    take_hint(edit after, @hint else return)
+    @cursor = @hinted_spots[0]
+    write(after)
+  }
+
   fn write(after: Notes) {
-    if after != @marks { @saved.set(after) }
+    if after == @marks { return }
+    @wants_hint = false
+    @saved.set(after)
   }
 }

@@ -1,7 +1,8 @@
 // The places on the board, and what a click on each one writes.
-import ./deduction { Clue, possible_tops }
+import ./deduction { Clue, move_of, possible_tops }
+import ./hint { Hint }
 import ./notes { Fact, Move, Notes, Thread }
-import ./weaving { Cell, Dye }
+import ./weaving { Cell, Dye, Loom }
 
 pub type Spot = thread(Thread) | turn(Move) | top(Move) | stitch(Cell)
 
@@ -9,6 +10,31 @@ pub fn spot_of_clue(clue: Clue) -> Spot {
   match clue {
     :slant(cell) | :dye(cell) => :stitch(cell)
     :move(move) => :turn(move)
+  }
+}
+
+pub fn spot_of_fact(fact: Fact) -> Spot {
+  match fact {
+    :thread(thread, _) => :thread(thread)
+    :turn(move, _) => :turn(move)
+    :top(move, _) => :top(move)
+  }
+}
+
+// The spots that a hint talks about, beginning with the one that it would change.
+pub fn spots_of_hint(loom: Loom, hint: Hint) -> List<Spot> {
+  match hint {
+    :mistake(fact) => [spot_of_fact(fact)]
+    :step(clue, fact) => [spot_of_fact(fact)] + match (clue, fact) {
+      (:slant(cell), _) => [Spot.stitch(cell)]
+      (:dye(cell), :top(_, hole)) => [
+        Spot.stitch(cell),
+        Spot.thread(Thread { card: cell.card, hole: hole.opposite() }),
+      ]
+      (:dye(cell), _) => [Spot.stitch(cell), Spot.top(move_of(loom, cell))]
+      (:move(move), _) if move.row == 0 => [Spot.top(move)]
+      (:move(move), _) => [Spot.top(Move { ..move, row: move.row - 1 }), Spot.top(move)]
+    }
   }
 }
 

@@ -40,3 +40,7 @@
   font: 800 0.7rem/0.9rem var(--font-sans);
   text-align: center;
 }
+
+.spot.hinted::after {
+  box-shadow: 0 0 0 2.5px var(--lamp), 0 0 0 4px #000, 0 0 0.9rem 4px var(--lamp);
+}

@@ -9,6 +9,7 @@ pub view SpotButton(game: game, spot: Spot, children: view(), ...button) {
     aria-invalid={if @is_clashing { "true" }}
     class="plain spot"
     class.current={game.cursor == spot}
+    class.hinted={game.hinted_spots.has(spot)}
     on.click={game.click(spot)}
     ...
   >

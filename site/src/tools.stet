@@ -1,4 +1,5 @@
 // The tools along the top of the tray.
+import icons { Icon }
 import ./game { game }
 
 pub view Tools(game: game) {
@@ -13,5 +14,12 @@ pub view Tools(game: game) {
         ></button>
       }
     </div>
+    <button
+      disabled={game.is_solved}
+      aria-pressed={game.hint is not none}
+      on.click={game.toggle_hint()}
+    >
+      <Icon name={icons.lightbulb}/>"Hint"
+    </button>
   </div>
 }

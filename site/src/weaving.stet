@@ -54,6 +54,8 @@ pub table Hole.after(self, turn: Turn) -> Hole {
   :d | :back    => :c
 }
 
+pub fn Hole.opposite(self) -> Hole { @after(:forward).after(:forward) }
+
 pub table Twist.slant(self, turn: Turn) -> Slant {
   :s | :forward => :left
   :s | :back    => :right
