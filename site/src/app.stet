@@ -1,5 +1,6 @@
 import router
 import site
+import widgets/tooltips
 import ./bench { Bench }
 import ./catalog { BeltId, first_belt }
 import ./stitches { StitchShapes }
@@ -13,5 +14,6 @@ view Page() {
     <h1>{@id.title()}</h1>
     <Bench id={@id} key={@id}/>
     <StitchShapes/>
+    <tooltips.Tooltips/>
   </main>
 }

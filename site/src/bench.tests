@@ -59,3 +59,48 @@ test "each belt keeps its own marks, through a reload" {
   tab.reload()
   expect letters(tab) == "AD······"
 }
+
+test "undo and redo step through the marks, and through starting over" {
+  tab = open_tab("/")
+  expect tab.is_disabled("Undo") and tab.is_disabled("Redo") and tab.is_disabled("Start over")
+  mark_turns(tab, "FF")
+  tab.click(stitch(1, 1))
+  tab.click("Start over")
+  expect letters(tab) == "········"
+  tab.click("Undo")
+  expect letters(tab) == "AB······"
+  tab.click("Undo")
+  expect letters(tab) == "A·······"
+  tab.click("Redo")
+  expect letters(tab) == "AB······"
+  tab.click(turn(3))
+  expect tab.is_disabled("Redo")
+}
+
+test "two tabs share a belt, and neither can undo the other's work" {
+  (one, other) = (open_tab("/"), open_tab("/"))
+  one.click(turn(1))
+  other.click(turn(2))
+  expect letters(one) == "AB······" and one.is_disabled("Undo")
+  other.click("Undo")
+  expect letters(one) == "A·······" and other.is_disabled("Undo")
+}
+
+test "damaged saves don't stop play" {
+  tab = open_tab("/")
+  tab.store(
+    :local,
+    "marks-bookmark-1",
+    each("nonsense", `{"turns":[[{"pack":7,"row":99},"back"]]}`),
+  )
+  tab.reload()
+  mark_turns(tab, "F")
+  expect tab.texts(css(".tally b")) == ["0 of 24", "1 of 8"]
+}
+
+test "play goes on when nothing can be saved" {
+  tab = open_tab("/")
+  tab.set_storage_full(true)
+  mark_turns(tab, "FF")
+  expect letters(tab) == "AB······"
+}

@@ -1,5 +1,6 @@
 // The state of the work on one belt.
 import storage
+import extra/undo
 import ./catalog { BeltId }
 import ./hint { next_hint, take_hint }
 import ./marking { Spot, spots_of_hint }
@@ -10,7 +11,9 @@ import ./weaving { Dye }
 
 // The view that has this needs the belt as its key, since the slot's name is only read once.
 pub helper game(id: BeltId) {
-  live saved = storage.slot("marks-{id.slug()}", Notes {})
+  // Undo mustn't take back what was done in another tab.
+  var history = undo.History<Notes>.new()
+  live saved = storage.slot("marks-{id.slug()}", Notes {}, on.outside_change: @history.clear())
 
   pub live puzzle = unearth(id)
   pub live belt = @puzzle.belt
@@ -53,8 +56,28 @@ pub helper game(id: BeltId) {
     write(after)
   }
 
+  pub live can_undo = @history.can_undo()
+  pub live can_redo = @history.can_redo()
+
+  pub fn undo_step() {
+    var marks_then = copy @marks
+    if @history.undo(edit marks_then) { save(marks_then) }
+  }
+
+  pub fn redo_step() {
+    var marks_then = copy @marks
+    if @history.redo(edit marks_then) { save(marks_then) }
+  }
+
+  pub fn start_over() { write(Notes {}) }
+
   fn write(after: Notes) {
     if after == @marks { return }
+    @history.record(@marks)
+    save(after)
+  }
+
+  fn save(after: Notes) {
     @wants_hint = false
     @saved.set(after)
   }

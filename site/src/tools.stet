@@ -1,6 +1,7 @@
 // The tools along the top of the tray.
 import icons { Icon }
 import ./game { game }
+import ./notes { Notes }
 
 pub view Tools(game: game) {
   <div class="tools">
@@ -14,6 +15,24 @@ pub view Tools(game: game) {
         ></button>
       }
     </div>
+    <Tool
+      label="Undo"
+      icon={icons.undo_2}
+      disabled={not game.can_undo}
+      on.click={game.undo_step()}
+    />
+    <Tool
+      label="Redo"
+      icon={icons.redo_2}
+      disabled={not game.can_redo}
+      on.click={game.redo_step()}
+    />
+    <Tool
+      label="Start over"
+      icon={icons.eraser}
+      disabled={game.marks == Notes {}}
+      on.click={game.start_over()}
+    />
     <button
       disabled={game.is_solved}
       aria-pressed={game.hint is not none}
@@ -22,4 +41,8 @@ pub view Tools(game: game) {
       <Icon name={icons.lightbulb}/>"Hint"
     </button>
   </div>
+}
+
+view Tool(label: Str, icon: icons.Drawing, ...button) {
+  <button class="ghost icon" aria-label={label} data-tip={label} ...><Icon name={icon}/></button>
 }
