@@ -10,10 +10,8 @@ const config = site.Config { base: "./" }
 live id = BeltId.parse(router.query("belt") else "") else first_belt
 
 view Page() {
-  <main class="workshop">
-    <h1>{@id.title()}</h1>
-    <Bench id={@id} key={@id}/>
-    <StitchShapes/>
-    <tooltips.Tooltips/>
-  </main>
+  <h1>{@id.title()}</h1>
+  <Bench id={@id} key={@id}/>
+  <StitchShapes/>
+  <tooltips.Tooltips/>
 }

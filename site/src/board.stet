@@ -1,5 +1,6 @@
 // The tray on which the belt lies.
 import ./game { game }
+import ./keys { arrow }
 import ./plan { Plan }
 import ./sheet { dye_from, slant_from }
 import ./spot_button { SpotButton }
@@ -15,6 +16,10 @@ pub view Board(game: game) {
     style.--cards={loom.cards.size}
     style.--packs={loom.pack_count}
     style.--rows={loom.row_count}
+    on.keydown={
+      game.move_cursor(arrow(event.key) else return)
+      event.prevent_default()
+    }
   >
     <Threading game={game}/>
     <div class="row-numbers" aria-hidden="true">

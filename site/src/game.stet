@@ -2,12 +2,13 @@
 import storage
 import extra/undo
 import ./catalog { BeltId }
-import ./hint { next_hint, take_hint }
-import ./marking { Spot, spots_of_hint }
+import ./cursor { Direction, spot_id, step }
+import ./hint { next_hint }
+import ./marking { Spot, move_at, spots_of_hint, take_hint }
 import ./notes { Notes, Thread }
 import ./sheet { count_off, find_clashes, keep_on_sheet }
 import ./wear { unearth }
-import ./weaving { Dye }
+import ./weaving { Dye, Turn }
 
 // The view that has this needs the belt as its key, since the slot's name is only read once.
 pub helper game(id: BeltId) {
@@ -36,23 +37,39 @@ pub helper game(id: BeltId) {
 
   pub fn pick_up(dye: Dye) { @brush = dye }
 
+  pub fn move_cursor(direction: Direction) { go_to(step(@loom, @cursor, direction)) }
+
   // A click on a stitch picks up its dye.
   pub fn click(spot: Spot) {
-    @cursor = spot
+    go_to(spot)
     if spot is :stitch(cell) and @belt.dyes.get(cell) is some(dye) { @brush = dye }
-    if @is_solved { return }
-
-    var after = copy @marks
-    marking.click(edit after, spot, @brush)
-    write(after)
+    write(marking.click(@marks, spot, @brush))
   }
 
-  pub fn toggle_hint() { @wants_hint = not @wants_hint }
+  // Typing moves down, so that a card or a pack can be filled in without the arrows.
+  pub fn type_dye(dye: Dye) {
+    @brush = dye
+    :thread(thread) = copy @cursor else return
+    write(@marks.with_fact(:thread(thread, dye)))
+    if thread.hole == :d and thread.card + 1 < @loom.cards.size {
+      go_to(:thread(Thread { card: thread.card + 1, hole: :a }))
+    } else {
+      move_cursor(:down)
+    }
+  }
+
+  pub fn type_turn(turn: Turn) {
+    write(@marks.with_fact(:turn(move_at(@loom, @cursor) else return, turn)))
+    move_cursor(:down)
+  }
+
+  pub fn rub_out() { write(marking.rub_out(@marks, @cursor)) }
+
+  pub fn toggle_hint() { @wants_hint = not @wants_hint and not @is_solved }
 
   pub fn accept_hint() {
-    var after = copy @marks
-    take_hint(edit after, @hint else return)
-    @cursor = @hinted_spots[0]
+    after = take_hint(@marks, @hint else return)
+    go_to(@hinted_spots[0])
     write(after)
   }
 
@@ -69,9 +86,19 @@ pub helper game(id: BeltId) {
     if @history.redo(edit marks_then) { save(marks_then) }
   }
 
-  pub fn start_over() { write(Notes {}) }
+  pub fn start_over() { record(Notes {}) }
 
+  fn go_to(spot: Spot) {
+    @cursor = spot
+    Window.focus(spot_id(@loom, spot))
+  }
+
+  // A stray click or key can't spoil a belt that's restored.
   fn write(after: Notes) {
+    if not @is_solved { record(after) }
+  }
+
+  fn record(after: Notes) {
     if after == @marks { return }
     @history.record(@marks)
     save(after)

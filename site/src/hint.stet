@@ -43,10 +43,3 @@ fn find_mistake(marks: Notes, answer: Draft) -> Fact? {
 
   none
 }
-
-pub fn take_hint(edit marks: Notes, hint: Hint) {
-  match hint {
-    :mistake(fact) => marks.remove(fact)
-    :step(_, fact) => marks.add(fact)
-  }
-}

@@ -1,14 +1,15 @@
 import ./catalog { BeltId, Kind }
 import ./samples { notes_of }
 import ./wear { unearth }
+import ./marking { take_hint }
 import ./notes { Move, Thread }
 import ./weaving { Dye, Hole, Turn }
 
 fn follow_hints(puzzle: Puzzle, take marks: Notes) -> Notes {
   while next_hint(puzzle, marks) is some(hint) {
-    before = copy marks
-    take_hint(edit marks, hint)
-    expect marks != before
+    after = take_hint(marks, hint)
+    expect after != marks
+    marks = after
   }
 
   marks

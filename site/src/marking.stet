@@ -6,6 +6,15 @@ import ./weaving { Cell, Dye, Loom }
 
 pub type Spot = thread(Thread) | turn(Move) | top(Move) | stitch(Cell)
 
+// The move that a spot is level with. The threading has none.
+pub fn move_at(loom: Loom, spot: Spot) -> Move? {
+  match spot {
+    :thread(_) => none
+    :turn(move) | :top(move) => move
+    :stitch(cell) => move_of(loom, cell)
+  }
+}
+
 pub fn spot_of_clue(clue: Clue) -> Spot {
   match clue {
     :slant(cell) | :dye(cell) => :stitch(cell)
@@ -38,24 +47,41 @@ pub fn spots_of_hint(loom: Loom, hint: Hint) -> List<Spot> {
   }
 }
 
-// Writing the same thing twice rubs it out.
-pub fn toggle(edit marks: Notes, fact: Fact) {
-  if marks.has(fact) { marks.remove(fact) } else { marks.add(fact) }
-}
-
 // A hole takes the dye in hand. A turn or a letter steps through its two choices, and then blank.
-pub fn click(edit marks: Notes, spot: Spot, brush: Dye) {
+pub fn click(marks: Notes, spot: Spot, brush: Dye) -> Notes {
   match spot {
-    :thread(thread) => toggle(edit marks, :thread(thread, brush))
-    :turn(move) => cycle(edit marks, :turn(move, :forward), :turn(move, :back))
+    :thread(thread) => toggle(marks, :thread(thread, brush))
+    :turn(move) => cycle(marks, :turn(move, :forward), :turn(move, :back))
     :top(move) => {
       (one, other) = possible_tops(move.row)
-      cycle(edit marks, :top(move, one), :top(move, other))
+      cycle(marks, :top(move, one), :top(move, other))
     }
-    :stitch(_) => {}
+    :stitch(_) => marks
   }
 }
 
-fn cycle(edit marks: Notes, first: Fact, second: Fact) {
-  toggle(edit marks, if marks.has(first) or marks.has(second) { second } else { first })
+pub fn rub_out(take marks: Notes, spot: Spot) -> Notes {
+  match spot {
+    :thread(thread) => _ = marks.threads.swap_remove(thread)
+    :turn(move) => _ = marks.turns.swap_remove(move)
+    :top(move) => _ = marks.tops.swap_remove(move)
+    :stitch(_) => {}
+  }
+
+  marks
+}
+
+pub fn take_hint(marks: Notes, hint: Hint) -> Notes {
+  match hint {
+    :mistake(fact) => rub_out(marks, spot_of_fact(fact))
+    :step(_, fact) => marks.with_fact(fact)
+  }
+}
+
+fn toggle(marks: Notes, fact: Fact) -> Notes {
+  if marks.has(fact) { rub_out(marks, spot_of_fact(fact)) } else { marks.with_fact(fact) }
+}
+
+fn cycle(marks: Notes, first: Fact, second: Fact) -> Notes {
+  toggle(marks, if marks.has(first) or marks.has(second) { second } else { first })
 }

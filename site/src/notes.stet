@@ -45,20 +45,16 @@ pub fn Notes.add(edit self, fact: Fact) {
   }
 }
 
+pub fn Notes.with_fact(take self, fact: Fact) -> Notes {
+  @add(fact)
+  self
+}
+
 pub fn Notes.has(self, fact: Fact) -> Bool {
   match fact {
     :thread(thread, dye) => @threads.get(thread) == dye
     :turn(move, turn) => @turns.get(move) == turn
     :top(move, hole) => @tops.get(move) == hole
-  }
-}
-
-// Rubs out whatever is written in this fact's place.
-pub fn Notes.remove(edit self, fact: Fact) {
-  match fact {
-    :thread(thread, _) => _ = @threads.swap_remove(thread)
-    :turn(move, _) => _ = @turns.swap_remove(move)
-    :top(move, _) => _ = @tops.swap_remove(move)
   }
 }
 

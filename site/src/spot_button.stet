@@ -1,11 +1,14 @@
+import ./cursor { spot_id }
 import ./game { game }
 import ./marking { Spot, spot_of_clue }
 
-// One place on the board.
+// One place on the board. Tab stops only at the cursor, and the arrows do the rest.
 pub view SpotButton(game: game, spot: Spot, children: view(), ...button) {
   live is_clashing = game.clashes.any(clue => spot_of_clue(clue) == spot)
 
   <button
+    id={spot_id(game.loom, spot)}
+    tabindex={if game.cursor == spot { 0 } else { -1 }}
     aria-invalid={if @is_clashing { "true" }}
     class="plain spot"
     class.current={game.cursor == spot}

@@ -1,5 +1,6 @@
 import ./catalog { Kind, first_belt }
-import ./hint { next_hint, take_hint }
+import ./hint { next_hint }
+import ./marking { take_hint }
 import ./notes { Notes }
 import ./samples { cloth, remains }
 
@@ -23,7 +24,7 @@ fn count_insights(puzzle: Puzzle) -> Int {
   var marks = Notes {}, count = 0
   while next_hint(puzzle, marks) is some(hint) {
     if hint is :step(:dye(_), :top(_, _)) { count += 1 }
-    take_hint(edit marks, hint)
+    marks = take_hint(marks, hint)
   }
 
   count

@@ -1,0 +1,40 @@
+import test_tabs { BrowserTab, css, open_tab }
+import ./playing { advice, hole, letters, reading, stitch, top, turn }
+
+with test_tabs
+
+fn press_all(tab: BrowserTab, keys: Str) {
+  for key in keys.words() { tab.press(key) }
+}
+
+test "the first belt can be restored from the keyboard alone" {
+  tab = open_tab("/")
+  press_all(tab, "3 2 3 1  1 3 2 3  3 1 3 2  3 1 3 2  1 3 2 3  3 2 3 1")
+  expect tab.is_focused(stitch(1, 6))
+  press_all(tab, "f f f b f f f f")
+  expect advice(tab)[0] == "Restored"
+}
+
+test "the arrows cross from the threading to the plan, and stop at the edges" {
+  tab = open_tab("/")
+  tab.click(hole(6, "A"))
+  press_all(tab, "up right")
+  expect tab.is_focused(hole(6, "A"))
+  press_all(tab, "down down down down right up")
+  expect tab.is_focused(turn(1))
+  press_all(tab, "right right down")
+  expect tab.is_focused(top(2)) and tab.count(css(".spot[tabindex=\"0\"]")) == 1
+}
+
+test "keys rub out, undo, redo and ask for a hint" {
+  tab = open_tab("/")
+  tab.press("f")
+  expect letters(tab) == "········"
+  tab.click(turn(1))
+  press_all(tab, "f b up backspace")
+  expect letters(tab) == "A·······"
+  tab.press("ctrl+z")
+  expect reading(tab, turn(2)) == "back"
+  press_all(tab, "ctrl+shift+z h")
+  expect reading(tab, turn(2)) == "blank" and tab.is_visible("Mark it")
+}
