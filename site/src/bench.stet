@@ -4,6 +4,7 @@ import ./advice { Advice, Progress }
 import ./board { Board }
 import ./catalog { BeltId }
 import ./game { game }
+import ./inspector { Inspector }
 import ./keys { commands, obey }
 import ./tools { Tools }
 
@@ -24,6 +25,7 @@ pub view Bench(id: BeltId) {
     <aside>
       <Progress game={@work}/>
       <Advice game={@work}/>
+      <Inspector game={@work}/>
     </aside>
   </div>
 }

@@ -15,6 +15,26 @@ pub fn move_at(loom: Loom, spot: Spot) -> Move? {
   }
 }
 
+// The card that a spot belongs to. In the turning plan, a pack's first card stands for the rest.
+pub fn card_at(loom: Loom, spot: Spot) -> Size {
+  match spot {
+    :thread(thread) => thread.card
+    :stitch(cell) => cell.card
+    :turn(move) | :top(move) =>
+      loom.cards.find_where(card => card.pack == move.pack) else panic("no pack is empty")
+  }
+}
+
+// Whether a spot has a direct bearing on the cursor's. A move goes with its pack's stitches in that
+// row, and a hole with the stitches that it's known to show in.
+pub fn are_linked(loom: Loom, notes: Notes, cursor: Spot, spot: Spot) -> Bool {
+  match (cursor, spot) {
+    (:thread(thread), :stitch(cell)) | (:stitch(cell), :thread(thread)) =>
+      thread.card == cell.card and notes.tops.get(move_of(loom, cell)) == thread.hole
+    else => move_at(loom, cursor) is some(move) and move_at(loom, spot) == move
+  }
+}
+
 pub fn spot_of_clue(clue: Clue) -> Spot {
   match clue {
     :slant(cell) | :dye(cell) => :stitch(cell)

@@ -20,6 +20,7 @@
   pointer-events: none;
 }
 
+.spot.linked::after { box-shadow: inset 0 0 0 1.5px #ffffff8c; background: #ffffff14 }
 .spot:hover::after { box-shadow: 0 0 0 1.5px #fff9 }
 .spot.current::after { box-shadow: 0 0 0 2px #fff, 0 0 0 3.5px #000a }
 

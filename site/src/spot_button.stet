@@ -1,6 +1,6 @@
 import ./cursor { spot_id }
 import ./game { game }
-import ./marking { Spot, spot_of_clue }
+import ./marking { Spot, are_linked, spot_of_clue }
 
 // One place on the board. Tab stops only at the cursor, and the arrows do the rest.
 pub view SpotButton(game: game, spot: Spot, children: view(), ...button) {
@@ -12,6 +12,7 @@ pub view SpotButton(game: game, spot: Spot, children: view(), ...button) {
     aria-invalid={if @is_clashing { "true" }}
     class="plain spot"
     class.current={game.cursor == spot}
+    class.linked={are_linked(game.loom, game.notes, game.cursor, spot)}
     class.hinted={game.hinted_spots.has(spot)}
     on.click={game.click(spot)}
     ...
