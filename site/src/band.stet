@@ -1,0 +1,46 @@
+// Lengthens a finished draft into a band.
+import ./weaving { Draft, Loom, Turn, net_turn }
+
+// Weaves the plan, then undoes its turns from last to first, and does all that `repeats` times.
+// That's how a weaver keeps the threads behind the cards from twisting up, and it mirrors the
+// pattern.
+pub fn lengthen(draft: Draft, repeats: Size) -> Draft {
+  require repeats > 0
+  claim result.threading == draft.threading and result.loom.cards == draft.loom.cards
+  claim result.loom.row_count == 2 * repeats * draft.loom.row_count
+  claim every pack, turns in draft.plan {
+    result.plan[pack][..turns.size] == turns and net_turn(result.plan[pack]) == 0
+  }
+
+  loom = Loom(draft.loom.cards, draft.loom.pack_count, 2 * repeats * draft.loom.row_count)
+  Draft(loom, draft.threading, draft.plan.map(turns => there_and_back(turns, repeats)))
+}
+
+fn there_and_back(turns: [Turn], repeats: Size) -> List<Turn> {
+  claim result.size == 2 * repeats * turns.size and net_turn(result) == 0
+  claim if repeats > 0 { result[..turns.size] == turns }
+
+  once = turns + undoing(turns)
+  var made = List<Turn>()
+  for done in 0..repeats {
+    invariant made.size == 2 * done * turns.size and net_turn(made) == 0
+    invariant if done > 0 { made[..turns.size] == turns }
+
+    made.extend(once)
+  }
+
+  made
+}
+
+fn undoing(turns: [Turn]) -> List<Turn> {
+  claim result.size == turns.size and net_turn(result) == -net_turn(turns)
+
+  var made = List<Turn>()
+  for at, turn in turns {
+    invariant made.size == at and net_turn(made) == -net_turn(turns[..at])
+
+    made.insert(0, turn.opposite())
+  }
+
+  made
+}
