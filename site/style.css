@@ -20,7 +20,7 @@
   --lamp: #ffd977;
 }
 
-html, body { background: var(--paper) }
+html { background: var(--paper) }
 
 .dye-red { --dye: #d1402f; --on-dye: #fff }
 .dye-gold { --dye: #eab02e; --on-dye: #2a1c05 }
@@ -33,7 +33,7 @@ html, body { background: var(--paper) }
 .pack-star { --pack: #e3b5d2 }
 :where(.dark) .pack-icon { color: var(--pack) }
 
-.workshop {
+body {
   max-width: 76rem;
   margin-inline: auto;
   padding: 0.75rem 1.25rem 2rem;
@@ -51,3 +51,8 @@ html, body { background: var(--paper) }
 
 .panel h3 { font-family: var(--font-heading); font-size: 1.15rem }
 .panel p { margin: 0 }
+
+@media print {
+  html { background: none; print-color-adjust: exact }
+  body { padding: 0 }
+}

@@ -21,7 +21,7 @@ view Tally(label: Str, done: Int, total: Int) {
   </div>
 }
 
-pub view Advice(game: game) {
+pub view Advice(game: game, on.weave) {
   <div
     class="advice panel"
     class.clashing={game.hint is none and not game.clashes.is_empty()}
@@ -30,6 +30,7 @@ pub view Advice(game: game) {
     if game.is_solved {
       <h3>"Restored"</h3>
       <p>"This is the one draft that could have woven the belt."</p>
+      <button class="small primary" on.click={on.weave()}>"Weave the band"</button>
     } else if game.hint is some(hint) {
       <h3>
         if hint is :mistake(_) { "A slip" } else { "Look here" }

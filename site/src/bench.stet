@@ -3,29 +3,50 @@ import widgets/shortcuts
 import ./advice { Advice, Progress }
 import ./board { Board }
 import ./catalog { BeltId }
+import ./finale { Finale }
 import ./game { game }
 import ./inspector { Inspector }
 import ./keys { commands, obey }
 import ./tools { Tools }
 
+// This is long enough to see the belt made whole, before the band takes its place.
+const pause_to_admire = 1.5s
+
 pub view Bench(id: BeltId) {
   live work = game(id)
-  var listener = shortcuts.Listener()
 
-  <div
-    class="bench"
-    on.keydown={
-      if @listener.press(event, commands(@work.dyes)) is some(order) { obey(@work, order) }
+  var listener = shortcuts.Listener()
+  var shows_band = false
+
+  task start_weaving {
+    restart on @work.is_solved
+
+    @shows_band = false
+    if not @work.is_solved { return }
+    await sleep(pause_to_admire)
+    @shows_band = true
+  }
+
+  fn hear(key: KeyEvent) {
+    if @shows_band { return }
+    obey(@work, @listener.press(key, commands(@work.dyes)) else return)
+  }
+
+  <main on.keydown={hear(event)}>
+    if @shows_band and @work.is_solved {
+      <Finale id={id} draft={@work.puzzle.answer} on.back={@shows_band = false}/>
+    } else {
+      <div class="bench">
+        <div class="tray dark">
+          <Tools game={@work}/>
+          <Board game={@work}/>
+        </div>
+        <aside>
+          <Progress game={@work}/>
+          <Advice game={@work} on.weave={@shows_band = true}/>
+          <Inspector game={@work}/>
+        </aside>
+      </div>
     }
-  >
-    <div class="tray dark">
-      <Tools game={@work}/>
-      <Board game={@work}/>
-    </div>
-    <aside>
-      <Progress game={@work}/>
-      <Advice game={@work}/>
-      <Inspector game={@work}/>
-    </aside>
-  </div>
+  </main>
 }

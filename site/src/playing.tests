@@ -1,5 +1,9 @@
 // Steps and questions for the page tests. Rows and cards count from 1, as they do on the page.
+import json
 import test_tabs { BrowserTab, css }
+import ./catalog { BeltId }
+import ./pattern { design }
+import ./samples { facts_of, notes_of }
 
 fn labeled(start: Str) -> Text { css("button[aria-label^=\"{start}:\"]") }
 
@@ -56,4 +60,14 @@ pub fn thread_first_belt(tab: BrowserTab) {
   for card, dyes in first_threading {
     for at, letter in ["A", "B", "C", "D"] { mark_hole(tab, card + 1, letter, dyes[at]) }
   }
+}
+
+pub fn restore_first_belt(tab: BrowserTab) {
+  thread_first_belt(tab)
+  mark_turns(tab, first_turns)
+}
+
+// Saves the whole of a belt's draft, as if it had been restored on an earlier visit.
+pub fn save_restored(tab: BrowserTab, id: BeltId) {
+  tab.store(:local, "marks-{id.slug()}", json.encode(notes_of(facts_of(design(id)))))
 }

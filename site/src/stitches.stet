@@ -1,5 +1,5 @@
 // Draws stitches. Each is centered on the origin, in a cell that's 20 units square.
-import ./weaving { Dye, Slant }
+import ./weaving { Cell, Draft, Dye, Slant }
 
 // The shapes that the views below refer to. The page draws this once.
 pub view StitchShapes() {
@@ -39,6 +39,18 @@ pub view Remnant(dye: Dye?, slant: Slant?) {
     (some(color), none) => <use href="#tuft" class="frayed dye-{color.name}"/>
     (none, none) => {}
   }
+}
+
+// One row of a new band, in its place below the band's top left corner.
+pub view WovenRow(draft: Draft, row: Size) {
+  <g class="woven-row">
+    for card in 0..draft.loom.cards.size {
+      stitch = draft.stitch(Cell { row, card })
+      <g transform="translate({card * 20 + 10} {row * 20 + 10})">
+        <Remnant dye={stitch.dye} slant={stitch.slant}/>
+      </g>
+    }
+  </g>
 }
 
 // As much of a stitch as the player's marks give. It's thin, so that it's never taken for evidence.

@@ -1,0 +1,103 @@
+import test_tabs { BrowserTab, css, open_tab, wait }
+import ./catalog { Kind, first_belt }
+import ./playing { advice, drawn, restore_first_belt, save_restored }
+
+with test_tabs
+
+fn open_band(id: BeltId) -> BrowserTab {
+  tab = open_tab("/?belt={id.slug()}")
+  save_restored(tab, id)
+  wait(1.6s)
+  tab
+}
+
+// The stitches that one card weaves in a strip, each as a dye's initial and a lean.
+fn column(tab: BrowserTab, strip: Int, card: Int, rows: Int) -> Text {
+  List
+    .filled_by(rows, row => {
+      classes = drawn(
+        tab,
+        ".strip:nth-of-type({strip}) > g > :nth-child({row + 1}) .woven-row > :nth-child({card}) use",
+      )
+      "{classes[4..5]}{if classes.ends_with("left") { "<" } else { ">" }}"
+    })
+    .join(" ")
+}
+
+test "a restored belt weaves itself, a row at a time" {
+  tab = open_tab("/")
+  restore_first_belt(tab)
+  expect not tab.is_visible("Print the band")
+  wait(3s)
+  expect tab.is_visible("Print the band") and tab.texts(css(".count")) == ["Row 11 of 192"]
+  expect tab.count(css(".scene .woven-row")) == 11 and tab.count(css(".unwoven")) == 192 - 11
+  tab.click("Finish now")
+  wait(1s)
+  expect tab.texts(css(".count")) == ["Row 192 of 192"] and tab.count(css(".unwoven")) == 0
+  tab.click("Weave again")
+  wait(200ms)
+  expect tab.texts(css(".count")) == ["Row 2 of 192"]
+}
+
+test "the cards in the scene show the row that was just woven" {
+  tab = open_band(first_belt)
+  for dye in "white gold white gold white red white gold".words() {
+    expect drawn(tab, ".scene > svg:first-of-type .uppermost") == "dye-{dye}"
+    wait(140ms)
+  }
+}
+
+test "the band and the charts are the first belt's" {
+  tab = open_band(first_belt)
+  expected = "w< g< w< g> w< r< w< g< w> r> w> g> w< g> w> r> w<"
+  expect column(tab, 1, 1, 17) == expected and column(tab, 3, 1, 17) == expected
+  expect column(tab, 2, 5, 4) == "r> w> g> w<"
+  expect tab.texts(css(".threading-chart td:nth-child(3)"))
+    == ["red", "white", "gold", "white", "S", "sun"]
+  expect tab.texts(css(".plan-chart td")).map(word => word[..1].upper_ascii()).join("")
+    == "FFFBFFFF"
+}
+
+test "every kind of band fills its strips" {
+  set_time_limit(120s)
+  (kind, repeats, rows) = each((Kind.garter, 9, 216), (Kind.girdle, 6, 168), (Kind.sash, 6, 192))
+  tab = open_band(BeltId { kind, number: 1 })
+  expect tab.count(css(".strip .yarn")) == rows * kind.cards
+  expect tab.has_text(css(".recipe"), "Doing that {repeats} times makes these {rows} rows.")
+}
+
+test "the band can be left and come back to, and starting over puts it away" {
+  tab = open_band(first_belt)
+  tab.click("Back to the belt")
+  wait(5s)
+  expect advice(tab)[0] == "Restored"
+  tab.click("Weave the band")
+  tab.click("Back to the belt")
+  tab.click("Start over")
+  wait(5s)
+  expect advice(tab)[0] == "Start with the slants" and not tab.is_visible("Weave the band")
+}
+
+test "undoing the last mark in time calls off the weaving" {
+  tab = open_tab("/")
+  restore_first_belt(tab)
+  tab.click("Undo")
+  wait(5s)
+  expect tab.count(css(".finale")) == 0
+}
+
+test "paper gets the whole band, even in the middle of weaving" {
+  tab = open_band(first_belt)
+  last_row = css(".strip:nth-of-type(3) > g > :last-child")
+  expect not tab.is_visible(last_row)
+  tab.set_printing(true)
+  expect tab.is_visible(last_row) and not tab.is_visible("Print the band")
+}
+
+test "with reduced motion, the band is simply there" {
+  tab = open_tab("/")
+  tab.set_reduced_motion(true)
+  save_restored(tab, first_belt)
+  wait(1.6s)
+  expect tab.texts(css(".count")) == ["Row 192 of 192"]
+}

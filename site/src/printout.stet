@@ -1,0 +1,82 @@
+// The sheet that's printed: the whole band, in strips, and the draft that weaves it.
+import ./packs { PackIcon, pack_name }
+import ./plan { TurnIcon }
+import ./stitches { WovenRow }
+import ./weaving { Draft, Hole }
+
+pub const strip_count = 3
+
+// On the screen, only the rows that have been woven so far are shown. Paper gets them all.
+pub view Strips(band: Draft, woven: Size) {
+  length = band.loom.row_count / strip_count
+  height = band.loom.cards.size * 20
+  for strip in 0..strip_count {
+    first = strip * length
+    <svg
+      class="strip"
+      viewBox="0 -4 {length * 20} {height + 8}"
+      role="img"
+      aria-label="Rows {first + 1} to {first + length} of the band"
+    >
+      <g transform="translate({-first * 20} {height}) rotate(-90)">
+        for row in first..first + length {
+          <g class.unwoven={row >= woven}><WovenRow draft={band} row={row}/></g>
+        }
+      </g>
+    </svg>
+  }
+}
+
+pub view ThreadingChart(draft: Draft) {
+  <table class="chart threading-chart">
+    <caption>"Threading"</caption>
+    <tbody>
+      <tr>
+        <th scope="row">"Card"</th>
+        for index in 0..draft.loom.cards.size { <th scope="col">"{index + 1}"</th> }
+      </tr>
+      for hole in Hole.all {
+        <tr>
+          <th scope="row">{hole.letter}</th>
+          for index, dyes in draft.threading key index {
+            dye = dyes[Int(hole)]
+            <td class="swatch dye-{dye.name}"><span class="sr-only">{dye.label}</span></td>
+          }
+        </tr>
+      }
+      <tr>
+        <th scope="row">"Side"</th>
+        for index, card in draft.loom.cards key index { <td>{card.twist.letter}</td> }
+      </tr>
+      <tr>
+        <th scope="row">"Pack"</th>
+        for index, card in draft.loom.cards key index { <td><PackLabel pack={card.pack}/></td> }
+      </tr>
+    </tbody>
+  </table>
+}
+
+pub view PlanChart(draft: Draft) {
+  <table class="chart plan-chart">
+    <caption>"Turning plan"</caption>
+    <tbody>
+      <tr>
+        <th scope="row">"Row"</th>
+        for row in 0..draft.loom.row_count { <th scope="col">"{row + 1}"</th> }
+      </tr>
+      for pack, turns in draft.plan key pack {
+        <tr>
+          <th scope="row"><PackLabel pack={pack}/></th>
+          for row, turn in turns key row {
+            <td class="turn-{turn.name}"><TurnIcon turn={turn}/><span class="sr-only">{turn.name}</span></td>
+          }
+        </tr>
+      }
+    </tbody>
+  </table>
+}
+
+view PackLabel(pack: Size) {
+  <PackIcon pack={pack}/>
+  <span class="sr-only">{pack_name(pack)}</span>
+}
