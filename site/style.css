@@ -49,8 +49,17 @@ body {
   background: var(--panel);
 }
 
-.panel h3 { font-family: var(--font-heading); font-size: 1.15rem }
+h2, h3 { font-family: var(--font-heading); font-weight: 700 }
+.panel h3 { margin: 0; font-size: 1.15rem }
 .panel p { margin: 0 }
+
+dialog.wide-dialog { width: min(44rem, 100vw - 1rem); max-width: none; background: var(--panel) }
+.wide-dialog > header { display: flex; align-items: center; justify-content: space-between }
+.wide-dialog h2 { font-size: 1.5rem }
+
+@media (width < 56rem) {
+  body { padding-inline: 0.5rem }
+}
 
 @media print {
   html { background: none; print-color-adjust: exact }

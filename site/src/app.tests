@@ -1,7 +1,63 @@
-import test_tabs { css, open_tab }
+import test_tabs { BrowserTab, css, open_tab, wait }
+import ./catalog { BeltId }
+import ./playing { letters, mark_turns, restore_first_belt, save_restored, stitch }
 
-test "the address chooses the belt" with test_tabs {
-  tab = open_tab("/?belt=garter-7")
-  expect tab.texts(css("h1")) == ["Garter no. 7"]
-  expect tab.count(css(".stitch")) == 8 * 12
+with test_tabs
+
+fn title(tab: BrowserTab) -> Text { tab.texts(css(".belt-title h2")).join("") }
+
+test "the address chooses the belt, and a bad one gives the first" {
+  tab = open_tab("/?belt=scarf-9")
+  expect title(tab) == "Bookmark no. 1" and tab.count(css("[aria-label=\"Previous belt\"]")) == 0
+  tab.visit("/?belt=garter-999")
+  expect title(tab) == "Garter no. 999" and tab.count(css(".stitch")) == 8 * 12
+  expect tab.count(css("[aria-label=\"Next belt\"]")) == 0
+  tab.click("Previous belt")
+  expect title(tab) == "Garter no. 998"
+}
+
+test "moving to a smaller belt leaves the cursor, the hint and the undo steps behind" {
+  tab = open_tab("/")
+  tab.click("Sash")
+  mark_turns(tab, "F", pack: "star")
+  tab.click(stitch(16, 12))
+  tab.click("Hint")
+  tab.back()
+  expect title(tab) == "Bookmark no. 1" and letters(tab) == "········"
+  expect tab.is_disabled("Undo") and tab.count(css(".hinted")) == 0
+}
+
+test "the page opens at the last belt, but doesn't follow another tab" {
+  first = open_tab("/")
+  second = open_tab("/?belt=garter-4")
+  second.click("Next belt")
+  expect title(first) == "Bookmark no. 1" and title(open_tab("/")) == "Garter no. 5"
+}
+
+test "a restored belt goes in the chest once, and stays when it's started over" {
+  tab = open_tab("/")
+  tab.click("Chest")
+  expect tab.count(css("dialog .empty")) == 1
+  tab.click("Close")
+  restore_first_belt(tab)
+  tab.reload()
+  tab.click("Start over")
+  tab.click("Garter")
+  tab.click("Chest")
+  expect tab.texts(css("dialog li")) == ["Bookmark no. 1"] and tab.count(css("dialog .empty")) == 0
+  tab.click("Bookmark no. 1")
+  expect title(tab) == "Bookmark no. 1" and tab.count(css("dialog")) == 0
+}
+
+test "the links lead to belts that are still to be restored" {
+  tab = open_tab("/?belt=garter-1")
+  save_restored(tab, BeltId { kind: :garter, number: 1 })
+  wait(2s)
+  tab.click("Another garter")
+  expect title(tab) == "Garter no. 2"
+  tab.click("Bookmark")
+  restore_first_belt(tab)
+  wait(2s)
+  tab.click("Try a garter")
+  expect title(tab) == "Garter no. 2"
 }

@@ -3,10 +3,12 @@ import widgets/shortcuts
 import ./advice { Advice, Progress }
 import ./board { Board }
 import ./catalog { BeltId }
+import ./chest
 import ./finale { Finale }
 import ./game { game }
 import ./inspector { Inspector }
 import ./keys { commands, obey }
+import ./masthead { BeltTitle }
 import ./tools { Tools }
 
 // This is long enough to see the belt made whole, before the band takes its place.
@@ -23,6 +25,7 @@ pub view Bench(id: BeltId) {
 
     @shows_band = false
     if not @work.is_solved { return }
+    chest.keep(id)
     await sleep(pause_to_admire)
     @shows_band = true
   }
@@ -42,6 +45,7 @@ pub view Bench(id: BeltId) {
           <Board game={@work}/>
         </div>
         <aside>
+          <BeltTitle id={id}/>
           <Progress game={@work}/>
           <Advice game={@work} on.weave={@shows_band = true}/>
           <Inspector game={@work}/>

@@ -1,7 +1,8 @@
 // The reward for a restored belt, in which its draft weaves a long band.
 import icons { Icon }
 import ./band { lengthen }
-import ./catalog { BeltId }
+import ./catalog { BeltId, Kind }
+import ./chest
 import ./loom_scene { LoomScene }
 import ./printout { PlanChart, Strips, ThreadingChart, strip_count }
 import ./weaving { Draft, first_top }
@@ -41,6 +42,10 @@ pub view Finale(id: BeltId, draft: Draft, on.back) {
         <button class="ghost" on.click={on.back()}>
           <Icon name={icons.arrow_left}/>"Back to the belt"
         </button>
+        <a class="button" href={chest.link(chest.next_of(id.kind))}>"Another {id.kind.name}"</a>
+        if Kind.all.get(Int(id.kind) + 1) is some(harder) {
+          <a class="button" href={chest.link(chest.next_of(harder))}>"Try a {harder.name}"</a>
+        }
         <button class="primary" on.click={Window.print()}>
           <Icon name={icons.printer}/>"Print the band"
         </button>

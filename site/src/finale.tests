@@ -1,5 +1,5 @@
 import test_tabs { BrowserTab, css, open_tab, wait }
-import ./catalog { Kind, first_belt }
+import ./catalog { first_belt }
 import ./playing { advice, drawn, restore_first_belt, save_restored }
 
 with test_tabs

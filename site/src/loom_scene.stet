@@ -10,6 +10,7 @@ const scene_width = fell + 200
 
 pub view LoomScene(band: Draft, woven: Size) {
   height = band.loom.cards.size * 20
+
   <svg
     class="scene"
     viewBox="0 -24 {scene_width} {height + 48}"
@@ -35,9 +36,13 @@ pub view LoomScene(band: Draft, woven: Size) {
 // The cards stand in two files, since each is wider than its stitches.
 view CardAtWork(index: Size, y: Int, dyes: List<Dye?>, quarters: Int) {
   x = fell + 90 + index % 2 * 42
+
   for hole, dye in dyes key hole {
     spread = (hole * 2 - 3) * 2
-    <path class="warp dye-{dye?.name else "none"}" d="M{fell - 4} {y}L{x} {y + spread}L{scene_width} {y + spread / 2}"/>
+    <path
+      class="warp dye-{dye?.name else "none"}"
+      d="M{fell - 4} {y}L{x} {y + spread}L{scene_width} {y + spread / 2}"
+    />
   }
   <CardFace dyes={dyes} quarters={quarters} x={x - 19} y={y - 19} width="38" height="38"/>
 }

@@ -10,6 +10,7 @@ pub const strip_count = 3
 pub view Strips(band: Draft, woven: Size) {
   length = band.loom.row_count / strip_count
   height = band.loom.cards.size * 20
+
   for strip in 0..strip_count {
     first = strip * length
     <svg
@@ -68,7 +69,9 @@ pub view PlanChart(draft: Draft) {
         <tr>
           <th scope="row"><PackLabel pack={pack}/></th>
           for row, turn in turns key row {
-            <td class="turn-{turn.name}"><TurnIcon turn={turn}/><span class="sr-only">{turn.name}</span></td>
+            <td class="turn-{turn.name}">
+              <TurnIcon turn={turn}/><span class="sr-only">{turn.name}</span>
+            </td>
           }
         </tr>
       }

@@ -1,0 +1,35 @@
+// Which belt is open, and which have been restored.
+import router
+import storage
+import ./catalog { BeltId, Kind, first_belt, last_number }
+
+live restored_slugs = storage.slot("restored", List<Text>())
+live last_slug = storage.slot("last-belt", "")
+
+// It's read just once, so that opening a belt in another tab doesn't change the one in this tab.
+var belt_from_last_time = BeltId.parse(@last_slug.value) else first_belt
+
+pub live open_belt = BeltId.parse(router.query("belt") else "") else @belt_from_last_time
+pub live restored = @restored_slugs.value.filter_map(slug => BeltId.parse(slug))
+
+task remember_belt {
+  restart on @open_belt
+
+  @last_slug.set(@open_belt.slug())
+}
+
+pub fn keep(id: BeltId) {
+  slug = id.slug()
+  @restored_slugs.change(slugs => if not slugs.has(slug) { slugs.push(slug) })
+}
+
+// The lowest number of this kind that's still to be restored.
+pub fn next_of(kind: Kind) -> BeltId {
+  for number in 1..=last_number {
+    if not @restored.has(BeltId { kind, number }) { return BeltId { kind, number } }
+  }
+
+  BeltId { kind, number: 1 }
+}
+
+pub fn link(id: BeltId) -> Href { "?belt={id.slug()}" }

@@ -1,0 +1,36 @@
+.masthead { display: flex; flex-wrap: wrap; align-items: center; gap: 0.4rem 0.5rem; margin-bottom: 0.75rem }
+.masthead > :global(svg) { width: 2.2rem }
+.masthead :global(text) { display: none }
+
+h1 { margin: 0 auto 0 0; font-size: 1.55rem }
+
+nav { display: flex; margin-right: 0.5rem; padding: 0.2rem; border-radius: 0.6rem; background: color-mix(in srgb, var(--rule) 55%, transparent) }
+
+nav a {
+  flex: 1;
+  padding: 0.3rem 0.85rem;
+  border-radius: 0.45rem;
+  color: inherit;
+  text-align: center;
+  text-decoration: none;
+}
+
+nav a:hover { background: color-mix(in srgb, var(--panel) 60%, transparent) }
+nav a[aria-current] { background: var(--panel); box-shadow: 0 1px 2px #0003; font-weight: 600 }
+
+.belt-title { display: flex; align-items: center; min-height: 2.25rem }
+.belt-title h2 { margin: 0 auto 0 0; font-size: 1.4rem }
+
+@media (width < 56rem) {
+  .masthead { column-gap: 0.25rem }
+  .masthead > :global(svg) { width: 1.6rem }
+  h1 { font-size: clamp(1rem, 4.8vw, 1.55rem) }
+  nav { order: 1; width: 100%; margin: 0 }
+  nav a { padding-inline: 0.3rem }
+  button { padding-inline: 0.55rem }
+  .word { position: absolute; width: 1px; overflow: hidden; clip-path: inset(50%) }
+}
+
+@media print {
+  .masthead { display: none }
+}

@@ -1,0 +1,52 @@
+// The top of the page, where a belt is chosen.
+import icons { Icon }
+import ./card_face { CardFace }
+import ./catalog { BeltId, Kind, Number }
+import ./chest
+import ./chest_dialog { ChestDialog }
+
+pub view Masthead() {
+  var shows_chest = false
+
+  <header class="masthead">
+    <CardFace dyes={[:red, :gold, :blue, :white]} quarters={0} aria-hidden="true"/>
+    <h1>"The Card Weaver’s Draft"</h1>
+    <nav aria-label="Kinds of belt, from easiest to hardest">
+      for kind in Kind.all {
+        is_open = kind == chest.open_belt.kind
+        <a
+          href={chest.link(if is_open { chest.open_belt } else { chest.next_of(kind) })}
+          aria-current={if is_open { "page" }}
+          data-tip="{kind.cards} cards, {kind.packs.with_noun("pack", "packs")}, {kind.rows} rows"
+        >
+          {kind.label}
+        </a>
+      }
+    </nav>
+    <button class="ghost" on.click={@shows_chest = true}>
+      <Icon name={icons.archive}/><span class="word">"Chest"</span>
+    </button>
+  </header>
+  if @shows_chest { <ChestDialog on.close={@shows_chest = false}/> }
+}
+
+pub view BeltTitle(id: BeltId) {
+  <div class="belt-title">
+    <h2>{id.title()}</h2>
+    <Neighbor id={id} offset={-1} label="Previous belt" icon={icons.chevron_left}/>
+    <Neighbor id={id} offset={1} label="Next belt" icon={icons.chevron_right}/>
+  </div>
+}
+
+view Neighbor(id: BeltId, offset: Int, label: Str, icon: icons.Drawing) {
+  if Number.of(id.number + offset) is some(number) {
+    <a
+      class="button ghost icon"
+      href={chest.link(BeltId { ..id, number })}
+      aria-label={label}
+      data-tip={label}
+    >
+      <Icon name={icon}/>
+    </a>
+  }
+}
