@@ -19,10 +19,10 @@ const palettes: List<[Dye; 4]> = [
 // which is what lets a dye show where a card stands.
 const motifs: List<[Int; 4]> = [
   [0, 0, 1, 2],
-  [0, 1, 2, 1],
+  [0, 0, 1, 1],
   [0, 1, 0, 2],
-  [0, 0, 1, 3],
-  [0, 1, 2, 3],
+  [0, 0, 2, 1],
+  [0, 1, 1, 2],
 ]
 
 pub fn design(id: BeltId) -> Draft {
@@ -42,26 +42,27 @@ fn left_cards(kind: Kind) -> List<Card> {
 
 fn thread_cards(kind: Kind, left: [Card], edit rng: Rng) -> List<[Dye; 4]> {
   palette = pick(palettes, edit rng)
-  stripes = rng.sample(motifs, kind.packs)
+  motif = pick(motifs, edit rng)
   start = rng.below(4)
 
   // Each card's dyes are one hole on from its neighbor's, which draws the diagonals.
   half = List.filled_by(left.size, at => {
-    motif = stripes[left[at].pack]
-    [0, 1, 2, 3].map(hole => palette[motif[(start + hole - at).floor_mod(4)]])
+    dyes = [0, 1, 2, 3].map(hole => palette[motif[(start + hole - at).floor_mod(4)]])
+    if left[at].pack % 2 == 1 { counterchange(dyes, palette) } else { dyes }
   })
 
-  // On the larger belts the halves trade two dyes, so that one isn't just a copy of the other.
-  trades = kind is :girdle | :sash
+  // On the larger belts, one half isn't just a copy of the other.
   other_half = half.reversed().map(dyes => {
-    dyes.map(dye => if trades { trade(dye, palette[1], palette[3]) } else { dye })
+    if kind is :girdle | :sash { counterchange(dyes, palette) } else { dyes }
   })
 
   (half + other_half).map(dyes => [dyes[0], dyes[1], dyes[2], dyes[3]])
 }
 
-fn trade(dye: Dye, one: Dye, other: Dye) -> Dye {
-  if dye == one { other } else if dye == other { one } else { dye }
+// Trades two of the figure's dyes, and leaves the ground as it is.
+fn counterchange(dyes: [Dye], palette: [Dye; 4]) -> List<Dye> {
+  (one, other) = (palette[1], palette[3])
+  dyes.map(dye => if dye == one { other } else if dye == other { one } else { dye })
 }
 
 // No two packs turn alike all the way, or they'd really be one pack.

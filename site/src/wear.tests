@@ -38,3 +38,14 @@ test "each kind of belt takes more thought than the one before" {
 
   expect 0 < totals[0] < totals[1] < totals[2] < totals[3]
 }
+
+// Saved work and shared links name a belt only by its number, so the generator mustn't drift.
+test "a belt's number always gives the same belt" {
+  last_rows = Kind.all.filter_map(kind => remains(unearth(BeltId { kind, number: 7 }).belt).last())
+  expect last_rows == [
+    ".. .. .. w> w> r>",
+    "v. .. .> .. .. .< .. v.",
+    "v> g> .. r> v> v< r< .. .. ..",
+    "w. w. .. b. .. .. g> .. b. .. g. ..",
+  ]
+}
