@@ -7,7 +7,8 @@
 
 .bench { display: grid; grid-template-columns: minmax(0, 1fr) 22rem; gap: 1.25rem; align-items: start }
 
-aside { display: grid; gap: 0.9rem }
+aside { display: grid; gap: 0.8rem }
+.brief { margin: -0.7rem 0 0; color: var(--muted-foreground) }
 
 @media (width < 56rem) {
   .bench { grid-template-columns: minmax(0, 1fr); gap: 0.9rem }

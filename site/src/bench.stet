@@ -8,6 +8,7 @@ import ./finale { Finale }
 import ./game { game }
 import ./inspector { Inspector }
 import ./keys { commands, obey }
+import ./legend { Legend }
 import ./masthead { BeltTitle }
 import ./tools { Tools }
 
@@ -32,7 +33,7 @@ pub view Bench(id: BeltId) {
 
   fn hear(key: KeyEvent) {
     if @shows_band { return }
-    obey(@work, @listener.press(key, commands(@work.dyes)) else return)
+    obey(@work, @listener.press(key, commands) else return)
   }
 
   <main on.keydown={hear(event)}>
@@ -46,9 +47,14 @@ pub view Bench(id: BeltId) {
         </div>
         <aside>
           <BeltTitle id={id}/>
+          <p class="brief">
+            "Each card wove the column below it, by a quarter turn for every row. From what survives, "
+            "work out its four threads and how it was turned."
+          </p>
           <Progress game={@work}/>
           <Advice game={@work} on.weave={@shows_band = true}/>
           <Inspector game={@work}/>
+          <Legend/>
         </aside>
       </div>
     }

@@ -34,7 +34,7 @@ test "the board shows just what survives, and each card's pack and twist" {
 
 test "a lost stitch is mended as far as the marks go" {
   tab = open_tab("/")
-  expect tab.count(css(".mend, .chalk")) == 0
+  expect tab.count(css(".belt .mend, .belt .chalk")) == 0
   mark_turns(tab, "FB")
   expect drawn(tab, shape(2, 1, ".chalk")) == "lean-right"
   expect drawn(tab, shape(2, 6, ".chalk")) == "lean-left"

@@ -2,29 +2,28 @@
 import widgets/shortcuts { Command }
 import ./cursor { Direction }
 import ./game { game }
-import ./weaving { Dye, Turn }
+import ./weaving { Turn }
 
-pub type Order = turn(Turn) | dye(Dye) | rub_out | hint | undo | redo
+// A spool is a position among the belt's dyes.
+pub type Order = turn(Turn) | spool(Size) | rub_out | hint | undo | redo
 
-pub fn commands(dyes: [Dye]) -> List<Command<Order>> {
-  digits: List<shortcuts.Keys> = ["1", "2", "3", "4", "5"]
-  List.filled_by(dyes.size, at => {
-    Command { id: Order.dye(dyes[at]), label: "Thread {dyes[at].label}", keys: digits[at] }
-  })
-    + [
-      Command { id: Order.turn(:forward), label: "Turn forward", keys: "f" },
-      Command { id: Order.turn(:back), label: "Turn back", keys: "b" },
-      Command { id: Order.rub_out, label: "Rub out", keys: "backspace" },
-      Command { id: Order.hint, label: "Hint", keys: "h" },
-      Command { id: Order.undo, label: "Undo", keys: "mod+z" },
-      Command { id: Order.redo, label: "Redo", keys: "mod+shift+z" },
-    ]
-}
+pub const commands: List<Command<Order>> = [
+  Command { id: :turn(:forward), label: "Turn forward", keys: "f" },
+  Command { id: :turn(:back), label: "Turn back", keys: "b" },
+  Command { id: :spool(0), label: "Thread the first color", keys: "1" },
+  Command { id: :spool(1), label: "Thread the second color", keys: "2" },
+  Command { id: :spool(2), label: "Thread the third color", keys: "3" },
+  Command { id: :spool(3), label: "Thread the fourth color", keys: "4" },
+  Command { id: :rub_out, label: "Rub out", keys: "backspace" },
+  Command { id: :hint, label: "Hint", keys: "h" },
+  Command { id: :undo, label: "Undo", keys: "mod+z" },
+  Command { id: :redo, label: "Redo", keys: "mod+shift+z" },
+]
 
 pub fn obey(game: game, order: Order) {
   match order {
     :turn(turn) => game.type_turn(turn)
-    :dye(dye) => game.type_dye(dye)
+    :spool(at) => game.type_dye(game.dyes.get(at) else return)
     :rub_out => game.rub_out()
     :hint => game.toggle_hint()
     :undo => game.undo_step()

@@ -38,3 +38,9 @@ test "keys rub out, undo, redo and ask for a hint" {
   press_all(tab, "ctrl+shift+z h")
   expect reading(tab, turn(2)) == "blank" and tab.is_visible("Mark it")
 }
+
+test "a number that has no spool does nothing" {
+  tab = open_tab("/")
+  tab.press("4")
+  expect reading(tab, hole(1, "A")) == "blank"
+}

@@ -4,8 +4,10 @@ import ./card_face { CardFace }
 import ./catalog { BeltId, Kind, Number }
 import ./chest
 import ./chest_dialog { ChestDialog }
+import ./help { HelpDialog }
 
 pub view Masthead() {
+  var shows_help = false
   var shows_chest = false
 
   <header class="masthead">
@@ -23,10 +25,14 @@ pub view Masthead() {
         </a>
       }
     </nav>
+    <button class="ghost" on.click={@shows_help = true}>
+      <Icon name={icons.book_open}/><span class="word">"How to play"</span>
+    </button>
     <button class="ghost" on.click={@shows_chest = true}>
       <Icon name={icons.archive}/><span class="word">"Chest"</span>
     </button>
   </header>
+  if @shows_help { <HelpDialog on.close={@shows_help = false}/> }
   if @shows_chest { <ChestDialog on.close={@shows_chest = false}/> }
 }
 
