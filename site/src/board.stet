@@ -3,6 +3,7 @@ import ./game { game }
 import ./keys { arrow }
 import ./plan { Plan }
 import ./sheet { dye_from, slant_from }
+import ./signs { Sign }
 import ./spot_button { SpotButton }
 import ./threading { Threading }
 import ./stitches { Mend, Remnant, describe_remnant }
@@ -53,5 +54,6 @@ view BeltCell(game: game, cell: Cell) {
         if @dye is none or @slant is none { <Mend dye={@woven_dye} slant={@woven_slant}/> }
       }
     </svg>
+    <Sign dye={if game.is_solved { @woven_dye } else { @dye }}/>
   </SpotButton>
 }

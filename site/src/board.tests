@@ -79,3 +79,14 @@ test "the whole draft restores the belt, which then can't be smudged" {
   tab.click(turn(8))
   expect reading(tab, turn(8)) == "forward"
 }
+
+test "shapes can stand in for the colors, and the choice is kept" {
+  tab = open_tab("/")
+  mark_hole(tab, 1, "A", "gold")
+  expect tab.count(css(".sign")) == 0
+  tab.click("Shapes for colors")
+  tab.reload()
+  expect drawn(tab, shape(1, 2, ".sign")) == "dye-red"
+    and drawn(tab, ".threading .sign") == "dye-gold"
+  expect tab.count(css(shape(8, 6, ".sign"))) == 0 and tab.count(css(".spools .sign")) == 3
+}

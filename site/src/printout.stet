@@ -1,6 +1,7 @@
 // The sheet that's printed: the whole band, in strips, and the draft that weaves it.
 import ./packs { PackIcon, pack_name }
 import ./plan { TurnIcon }
+import ./signs { Sign }
 import ./stitches { WovenRow }
 import ./weaving { Draft, Hole }
 
@@ -41,7 +42,7 @@ pub view ThreadingChart(draft: Draft) {
           <th scope="row">{hole.letter}</th>
           for index, dyes in draft.threading key index {
             dye = dyes[Int(hole)]
-            <td class="swatch dye-{dye.name}"><span class="sr-only">{dye.label}</span></td>
+            <td class="swatch dye-{dye.name}"><span class="sr-only">{dye.label}</span><Sign dye={dye}/></td>
           }
         </tr>
       }

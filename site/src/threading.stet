@@ -2,6 +2,7 @@
 import ./game { game }
 import ./notes { Thread }
 import ./packs { PackIcon, pack_name }
+import ./signs { Sign }
 import ./spot_button { SpotButton }
 import ./weaving { Card, Hole }
 
@@ -42,5 +43,6 @@ view HoleButton(game: game, thread: Thread) {
     } else {
       <span class="hole"></span>
     }
+    <Sign dye={@dye}/>
   </SpotButton>
 }

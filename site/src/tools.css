@@ -3,8 +3,7 @@
 
 /* A ball of yarn. */
 .spool, .spool:hover, .spool[aria-pressed] {
-  display: grid;
-  place-items: center;
+  position: relative;
   width: 2rem;
   height: 2rem;
   padding: 0;
@@ -14,3 +13,8 @@
 }
 
 .spool[aria-pressed="true"] { box-shadow: inset 0 -3px 5px #0005, 0 0 0 2px var(--tray), 0 0 0 4px #fff }
+
+@media (width < 30rem) {
+  .tools { gap: 0 }
+  .spools { gap: 0.45rem }
+}

@@ -2,6 +2,7 @@
 import icons { Icon }
 import ./game { game }
 import ./notes { Notes }
+import ./signs { Sign }
 
 pub view Tools(game: game) {
   <div class="tools">
@@ -12,9 +13,10 @@ pub view Tools(game: game) {
           aria-label="Pick up {dye.label}"
           aria-pressed={game.brush == dye}
           on.click={game.pick_up(dye)}
-        ></button>
+        ><Sign dye={dye}/></button>
       }
     </div>
+    <Tool label="Shapes for colors" icon={icons.shapes} aria-pressed={signs.are_shown} on.click={signs.toggle()}/>
     <Tool
       label="Undo"
       icon={icons.undo_2}
