@@ -62,6 +62,6 @@ dialog.wide-dialog { width: min(44rem, 100vw - 1rem); max-width: none; backgroun
 }
 
 @media print {
-  html { background: none; print-color-adjust: exact }
+  html { color-scheme: light; background: none; print-color-adjust: exact }
   body { padding: 0 }
 }

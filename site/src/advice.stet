@@ -25,6 +25,7 @@ pub view Advice(game: game, on.weave) {
   <div
     class="advice panel"
     class.clashing={game.hint is none and not game.clashes.is_empty()}
+    class.hinting={game.hint is not none}
     role="status"
   >
     if game.is_solved {
@@ -46,7 +47,7 @@ pub view Advice(game: game, on.weave) {
       <h3>"Start with the slants"</h3>
       <p>
         "A stitch that leans like the stroke on its card was turned forward ↓. One that leans the "
-        "other way was turned back ↑. Mark each row's turn in the boxes beside the belt."
+        "other way was turned back ↑. Click a row's box once for forward, or twice for back."
       </p>
     } else if game.marks.threads.is_empty() {
       <h3>"Now thread the cards"</h3>

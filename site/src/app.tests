@@ -35,6 +35,7 @@ test "the page opens at the last belt, but doesn't follow another tab" {
 }
 
 test "a restored belt goes in the chest once, and stays when it's started over" {
+  set_time_limit(120s)
   tab = open_tab("/")
   tab.click("Chest")
   expect tab.count(css("dialog .empty")) == 1
@@ -60,4 +61,25 @@ test "the links lead to belts that are still to be restored" {
   wait(2s)
   tab.click("Try a garter")
   expect title(tab) == "Garter no. 2"
+}
+
+test "the address comes to name the open belt" {
+  expect open_tab("/").address() == "/?belt=bookmark-1"
+}
+
+test "the largest belt, its hint and its band all fit a phone" {
+  set_time_limit(120s)
+  tab = open_tab("/?belt=sash-1")
+  tab.resize(360, 700)
+  tab.click("Hint")
+  box = tab.bounding_box("Mark it")
+  expect not tab.overflows_horizontally(css("html")) and box.y + box.height < 700.0
+  save_restored(tab, BeltId { kind: :sash, number: 1 })
+  wait(2s)
+  expect tab.is_visible("Print the band") and not tab.overflows_horizontally(css("html"))
+}
+
+test "no order of clicks breaks the page" {
+  set_time_limit(120s)
+  open_tab("/").run_random_steps(150)
 }

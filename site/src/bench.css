@@ -13,4 +13,13 @@ aside { display: grid; gap: 0.8rem }
 @media (width < 56rem) {
   .bench { grid-template-columns: minmax(0, 1fr); gap: 0.9rem }
   .tray { padding: 0.7rem 0.3rem }
+
+  /* What the puzzle is has to come before the board, and the rest of the side can go below it. */
+  aside { display: contents }
+  .brief { order: -1; margin: 0 0.25rem }
+}
+
+@media print {
+  .bench { display: block }
+  aside { display: none }
 }

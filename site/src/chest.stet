@@ -16,6 +16,9 @@ task remember_belt {
   restart on @open_belt
 
   @last_slug.set(@open_belt.slug())
+
+  // The address always names the belt, so that it can be shared.
+  if router.query("belt") != @open_belt.slug() { router.replace(link(@open_belt)) }
 }
 
 pub fn keep(id: BeltId) {

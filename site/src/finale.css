@@ -1,7 +1,7 @@
 .finale { display: grid; grid-template-columns: minmax(0, 1fr); gap: 1rem }
 
 header { display: flex; flex-wrap: wrap; align-items: center; justify-content: space-between; gap: 0.6rem }
-h2 { font-size: 1.6rem; outline: none }
+h2 { margin: 0; font-size: 1.6rem; outline: none }
 
 .loom { overflow: hidden; padding-top: 0.5rem; border-radius: 0.9rem; background: var(--tray); color: var(--chalk) }
 .loom footer { display: flex; align-items: center; justify-content: end; gap: 0.75rem; padding: 0 0.75rem 0.6rem }

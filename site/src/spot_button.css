@@ -24,8 +24,8 @@
 .spot:hover::after { box-shadow: 0 0 0 1.5px #fff9 }
 .spot.current::after { box-shadow: 0 0 0 2px #fff, 0 0 0 3.5px #000a }
 
-/* A clash gets a badge as well as a color. */
-.spot[aria-invalid] { background: #ff4d6d59 }
+/* A clash gets a badge. It waits a moment, since a click for back goes by way of forward. */
+@keyframes appear { from { opacity: 0 } }
 
 .spot[aria-invalid]::before {
   content: "!";
@@ -40,6 +40,7 @@
   color: #000;
   font: 800 0.7rem/0.9rem var(--font-sans);
   text-align: center;
+  animation: appear 150ms 350ms backwards;
 }
 
 .spot.hinted::after {

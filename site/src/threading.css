@@ -46,7 +46,6 @@
   border-radius: 50%;
   background: #5b452b;
   box-shadow: inset 0 1px 2px #000a, 0 1px 0 #fff5;
-  transition: width 120ms;
 }
 
 .threaded {

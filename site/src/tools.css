@@ -16,5 +16,7 @@
 
 @media (width < 30rem) {
   .tools { gap: 0 }
-  .spools { gap: 0.45rem }
+  .spools { gap: 0.4rem }
+  .spool, .spool:hover, .spool[aria-pressed] { width: 1.75rem; height: 1.75rem; min-height: 0 }
+  button.icon { width: 2rem; min-width: 0 }
 }
