@@ -1,16 +1,19 @@
 // Which belt is open, and which have been restored.
+import json { Json }
 import router
 import storage
 import ./catalog { BeltId, Kind, first_belt, last_number }
 
-live restored_slugs = storage.slot("restored", List<Text>())
+data Chest is Json { slugs: List<Text> = [] }
+
+live chest = storage.slot("chest", Chest {})
 live last_slug = storage.slot("last-belt", "")
 
 // It's read just once, so that opening a belt in another tab doesn't change the one in this tab.
 var belt_from_last_time = BeltId.parse(@last_slug.value) else first_belt
 
 pub live open_belt = BeltId.parse(router.query("belt") else "") else @belt_from_last_time
-pub live restored = @restored_slugs.value.filter_map(slug => BeltId.parse(slug))
+pub live restored = @chest.value.slugs.filter_map(slug => BeltId.parse(slug))
 
 task remember_belt {
   restart on @open_belt
@@ -23,7 +26,7 @@ task remember_belt {
 
 pub fn keep(id: BeltId) {
   slug = id.slug()
-  @restored_slugs.change(slugs => if not slugs.has(slug) { slugs.push(slug) })
+  @chest.change(it => if not it.slugs.has(slug) { it.slugs.push(slug) })
 }
 
 // The lowest number of this kind that's still to be restored.

@@ -42,7 +42,9 @@ pub view ThreadingChart(draft: Draft) {
           <th scope="row">{hole.letter}</th>
           for index, dyes in draft.threading key index {
             dye = dyes[Int(hole)]
-            <td class="swatch dye-{dye.name}"><span class="sr-only">{dye.label}</span><Sign dye={dye}/></td>
+            <td class="swatch dye-{dye.name}">
+              <span class="sr-only">{dye.label}</span><Sign dye={dye}/>
+            </td>
           }
         </tr>
       }

@@ -8,9 +8,9 @@ pub live are_shown = @setting.value
 pub fn toggle() { @setting.set(not @are_shown) }
 
 table outline(dye: Dye) -> Str {
-  :red => "M0-4.4A4.4 4.4 0 0 0 0 4.4A4.4 4.4 0 0 0 0-4.4"
-  :gold => "M0-5 5 4H-5Z"
-  :blue => "M-4-4H4V4H-4Z"
+  :red   => "M0-4.4A4.4 4.4 0 0 0 0 4.4A4.4 4.4 0 0 0 0-4.4"
+  :gold  => "M0-5 5 4H-5Z"
+  :blue  => "M-4-4H4V4H-4Z"
   :green => "M-1.5-5H1.5V-1.5H5V1.5H1.5V5H-1.5V1.5H-5V-1.5H-1.5Z"
   :white => "M-5-1.4H5V1.4H-5Z"
 }
@@ -18,6 +18,8 @@ table outline(dye: Dye) -> Str {
 // It's drawn in the middle of the nearest positioned element.
 pub view Sign(dye: Dye?) {
   if @are_shown and dye is some(shown) {
-    <svg class="sign dye-{shown.name}" viewBox="-5 -5 10 10" aria-hidden="true"><path d={outline(shown)}/></svg>
+    <svg class="sign dye-{shown.name}" viewBox="-5 -5 10 10" aria-hidden="true">
+      <path d={outline(shown)}/>
+    </svg>
   }
 }

@@ -13,10 +13,17 @@ pub view Tools(game: game) {
           aria-label="Pick up {dye.label}"
           aria-pressed={game.brush == dye}
           on.click={game.pick_up(dye)}
-        ><Sign dye={dye}/></button>
+        >
+          <Sign dye={dye}/>
+        </button>
       }
     </div>
-    <Tool label="Shapes for colors" icon={icons.shapes} aria-pressed={signs.are_shown} on.click={signs.toggle()}/>
+    <Tool
+      label="Shapes for colors"
+      icon={icons.shapes}
+      aria-pressed={signs.are_shown}
+      on.click={signs.toggle()}
+    />
     <Tool
       label="Undo"
       icon={icons.undo_2}
