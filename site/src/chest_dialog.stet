@@ -5,7 +5,7 @@ import ./band { lengthen }
 import ./catalog { BeltId }
 import ./chest
 import ./pattern { design }
-import ./stitches { WovenRow }
+import ./stitches { Cloth }
 
 const sample_rows = 48
 
@@ -33,11 +33,5 @@ pub view ChestDialog(on.close) {
 view Sample(id: BeltId) {
   live band = lengthen(design(id), sample_rows.ceil_div(2 * id.kind.rows))
 
-  height = id.kind.cards * 20
-
-  <svg viewBox="0 0 {sample_rows * 20} {height}" aria-hidden="true">
-    <g transform="translate(0 {height}) rotate(-90)">
-      for row in 0..sample_rows { <WovenRow draft={@band} row={row}/> }
-    </g>
-  </svg>
+  <Cloth band={@band} first={0} length={sample_rows}/>
 }

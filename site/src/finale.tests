@@ -1,6 +1,7 @@
 import test_tabs { BrowserTab, css, open_tab, wait }
 import ./catalog { first_belt }
 import ./playing { advice, drawn, restore_first_belt, save_restored }
+import ./weaving { Dye }
 
 with test_tabs
 
@@ -11,17 +12,38 @@ fn open_band(id: BeltId) -> BrowserTab {
   tab
 }
 
-// The stitches that one card weaves in a strip, each as a dye's initial and a lean.
+// Reads a drawing's stitches back from its paths, by their centers. Each is a dye's initial and a
+// lean. On a band that runs to the right, a stitch that leans left begins below its center.
+fn stitches_in(tab: BrowserTab, drawing: Str) -> Map<Text, Text> {
+  var found = Map<Text, Text>()
+  for dye in Dye.all {
+    path = tab.attribute(css("{drawing} .dye-{dye.name} > .layer-body"), "d") else ""
+    for stitch in path.split('M') {
+      (center, some(shape)) = stitch.cut('m') else continue
+      begins_above = shape.words().list()[1].starts_with("-")
+      found[center] = "{dye.name[..1]}{if begins_above { ">" } else { "<" }}"
+    }
+  }
+
+  found
+}
+
+// The first stitches that one of the six cards weaves in a strip of 64 rows.
 fn column(tab: BrowserTab, strip: Int, card: Int, rows: Int) -> Text {
+  found = stitches_in(tab, ".strip:nth-child({strip})")
   List
     .filled_by(rows, row => {
-      classes = drawn(
-        tab,
-        ".strip:nth-of-type({strip}) > g > :nth-child({row + 1}) .woven-row > :nth-child({card}) use",
-      )
-      "{classes[4..5]}{if classes.ends_with("left") { "<" } else { ">" }}"
+      found.get("{((strip - 1) * 64 + row) * 20 + 10} {130 - card * 20}") else "lost"
     })
     .join(" ")
+}
+
+// How far each strip's cover has been drawn aside.
+fn covers(tab: BrowserTab) -> List<Text> {
+  [1, 2, 3].map(strip => {
+    style = tab.attribute(css(".strip:nth-child({strip}) .cover"), "style") else ""
+    style.replace("translate:", "").replace(";", "").trim()
+  })
 }
 
 test "a restored belt weaves itself, a row at a time" {
@@ -30,10 +52,11 @@ test "a restored belt weaves itself, a row at a time" {
   expect not tab.is_visible("Print the band")
   wait(3s)
   expect tab.is_visible("Print the band") and tab.texts(css(".count")) == ["Row 11 of 192"]
-  expect tab.count(css(".scene .woven-row")) == 11 and tab.count(css(".unwoven")) == 192 - 11
+  expect stitches_in(tab, ".scene").size == 11 * 6 and covers(tab) == ["17.19%", "0%", "0%"]
   tab.click("Finish now")
   wait(1s)
-  expect tab.texts(css(".count")) == ["Row 192 of 192"] and tab.count(css(".unwoven")) == 0
+  expect tab.texts(css(".count")) == ["Row 192 of 192"]
+  expect covers(tab) == ["100%", "100%", "100%"]
   tab.click("Weave again")
   wait(200ms)
   expect tab.texts(css(".count")) == ["Row 2 of 192"]
@@ -62,7 +85,8 @@ test "every kind of band fills its strips" {
   set_time_limit(120s)
   (kind, repeats, rows) = each((Kind.garter, 9, 216), (Kind.girdle, 6, 168), (Kind.sash, 6, 192))
   tab = open_band(BeltId { kind, number: 1 })
-  expect tab.count(css(".strip .yarn")) == rows * kind.cards
+  expect [1, 2, 3].sum(strip => stitches_in(tab, ".strip:nth-child({strip})").size)
+    == rows * kind.cards
   expect tab.has_text(css(".recipe"), "Doing that {repeats} times makes these {rows} rows.")
 }
 
@@ -88,10 +112,11 @@ test "undoing the last mark in time calls off the weaving" {
 
 test "paper gets the whole band, even in the middle of weaving" {
   tab = open_band(first_belt)
-  last_row = css(".strip:nth-of-type(3) > g > :last-child")
-  expect not tab.is_visible(last_row)
+  last_cover = css(".strip:nth-child(3) .cover")
+  expect tab.is_visible(last_cover)
   tab.set_printing(true)
-  expect tab.is_visible(last_row) and not tab.is_visible("Print the band")
+  expect tab.is_visible(css(".strip:nth-child(3) .cloth")) and not tab.is_visible(last_cover)
+  expect not tab.is_visible("Print the band")
 }
 
 test "with reduced motion, the band is simply there" {

@@ -1,15 +1,17 @@
 // The cards at work, with the band flowing away to their left.
 import ./card_face { CardFace }
-import ./stitches { WovenRow }
+import ./stitches { WovenRows }
 import ./weaving { Draft, Dye, first_top, net_turn }
+import ./yarn { pitch }
 
-// The scene is measured in stitches, which are 20 units square.
 const rows_in_view = 30
-const fell = rows_in_view * 20
+
+// The fell is the edge of the cloth, where each new row is woven.
+const fell = rows_in_view * pitch
 const scene_width = fell + 200
 
 pub view LoomScene(band: Draft, woven: Size) {
-  height = band.loom.cards.size * 20
+  height = band.loom.cards.size * pitch
 
   <svg
     class="scene"
@@ -20,15 +22,13 @@ pub view LoomScene(band: Draft, woven: Size) {
     for index, card in band.loom.cards key index {
       <CardAtWork
         index={index}
-        y={height - 10 - index * 20}
+        y={height - pitch / 2 - index * pitch}
         dyes={band.threading[index][..].map(dye => some(dye))}
         quarters={Int(first_top) + net_turn(band.plan[card.pack][..woven])}
       />
     }
-    <g class="cloth" style.translate="{fell - woven * 20}px {height}px">
-      <g transform="rotate(-90)">
-        for row in max(0, woven - rows_in_view - 2)..woven { <WovenRow draft={band} row={row}/> }
-      </g>
+    <g class="flowing" style.translate="{fell - woven * pitch}px">
+      <WovenRows band={band} first={max(0, woven - rows_in_view - 2)} end={woven}/>
     </g>
   </svg>
 }

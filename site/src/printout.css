@@ -1,7 +1,18 @@
-.strip { display: block; width: 100%; background: var(--ground); break-inside: avoid }
+.strip { position: relative; overflow: hidden; break-inside: avoid }
+
+/* It looks like bare warp. */
+.cover {
+  position: absolute;
+  inset: 0;
+  background: repeating-linear-gradient(var(--rule) 0 1px, var(--panel) 1px 5px);
+}
 
 @media screen {
-  .unwoven { visibility: hidden }
+  .cover, .strip > :global(svg) { will-change: transform }
+}
+
+@media print {
+  .cover { display: none }
 }
 
 .chart { width: 100%; max-width: max-content; border-collapse: collapse; font-size: 0.75rem }

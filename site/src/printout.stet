@@ -2,32 +2,29 @@
 import ./packs { PackIcon, pack_name }
 import ./plan { TurnIcon }
 import ./signs { Sign }
-import ./stitches { WovenRow }
+import ./stitches { Cloth }
 import ./weaving { Draft, Hole }
 
 pub const strip_count = 3
 
-// On the screen, only the rows that have been woven so far are shown. Paper gets them all.
+// On the screen, a cover hides the rows that haven't been woven yet. Moving it costs far less than
+// drawing the strip again for every row, and paper simply leaves it off.
 pub view Strips(band: Draft, woven: Size) {
   length = band.loom.row_count / strip_count
-  height = band.loom.cards.size * 20
 
   for strip in 0..strip_count {
     first = strip * length
-    <svg
-      class="strip"
-      viewBox="0 -4 {length * 20} {height + 8}"
-      role="img"
-      aria-label="Rows {first + 1} to {first + length} of the band"
-    >
-      <g transform="translate({-first * 20} {height}) rotate(-90)">
-        for row in first..first + length {
-          <g class.unwoven={row >= woven}><WovenRow draft={band} row={row}/></g>
-        }
-      </g>
-    </svg>
+    <div class="strip" role="img" aria-label="Rows {first + 1} to {first + length} of the band">
+      <Cloth band={band} first={first} length={length}/>
+      <div
+        class="cover"
+        style.translate="{percent_woven(woven - first, length).round_to(2)}%"
+      ></div>
+    </div>
   }
 }
+
+fn percent_woven(rows: Int, length: Size) -> F64 { F64(rows.clamp(0, length) * 100) / F64(length) }
 
 pub view ThreadingChart(draft: Draft) {
   <table class="chart threading-chart">

@@ -5,7 +5,10 @@
 .lean-right { rotate: -45deg }
 
 .yarn { fill: var(--dye) }
-.mend { fill: var(--dye); opacity: 0.85 }
+.layer-shadow { fill: #00000033 }
+.layer-fibers { fill: none; stroke: #ffffff59; stroke-width: 0.7; stroke-linecap: round; stroke-linejoin: round }
+
+.mend { fill: var(--dye); fill-opacity: 0.85 }
 .chalk { stroke: #8d8170; stroke-width: 1; stroke-linecap: round }
 .frayed { fill: var(--dye); stroke: var(--dye) }
 
@@ -16,3 +19,5 @@
   stroke-dasharray: 2 1.4;
   scale: 0.9;
 }
+
+.cloth { display: block; width: 100%; background: var(--ground) }

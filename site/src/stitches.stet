@@ -1,22 +1,16 @@
-// Draws stitches. Each is centered on the origin, in a cell that's 20 units square.
-import ./weaving { Cell, Draft, Dye, Slant }
+// Draws stitches. A single one is centered on the origin.
+import ./weaving { Draft, Dye, Slant }
+import ./yarn { Layer, lay_out, outline, path_of, pitch }
 
 // The shapes that the views below refer to. The page draws this once.
 pub view StitchShapes() {
   <svg class="shapes" aria-hidden="true">
     <defs>
-      <path id="leaf" d="M-16.5 0C-12-9.9 12-9.9 16.5 0C12 9.9-12 9.9-16.5 0Z"/>
+      <path id="leaf" d="M0 0{outline(:body, 0.0)}"/>
       <g id="yarn">
-        <use href="#leaf"/>
-        <path d="M-16.5 0C-12 9.9 12 9.9 16.5 0C10 6-10 6-16.5 0Z" fill="#000" opacity="0.2"/>
-        <path
-          d="M-11-1C-6-4.6 2-5.2 8-3.6M-8 1.4C-2-1.4 5-2 11-.8"
-          fill="none"
-          stroke="#fff"
-          stroke-width="0.7"
-          stroke-linecap="round"
-          opacity="0.35"
-        />
+        for layer in Layer.all {
+          <path class="layer-{layer.name}" d="M0 0{outline(layer, 0.0)}"/>
+        }
       </g>
       <g id="tuft">
         <circle r="5.4"/>
@@ -41,16 +35,26 @@ pub view Remnant(dye: Dye?, slant: Slant?) {
   }
 }
 
-// One row of a new band, in its place below the band's top left corner.
-pub view WovenRow(draft: Draft, row: Size) {
-  <g class="woven-row">
-    for card in 0..draft.loom.cards.size {
-      stitch = draft.stitch(Cell { row, card })
-      <g transform="translate({card * 20 + 10} {row * 20 + 10})">
-        <Remnant dye={stitch.dye} slant={stitch.slant}/>
-      </g>
-    }
-  </g>
+// A length of new band, by itself.
+pub view Cloth(band: Draft, first: Size, length: Size) {
+  height = band.loom.cards.size * pitch
+
+  <svg class="cloth" viewBox="{first * pitch} -4 {length * pitch} {height + 8}" aria-hidden="true">
+    <WovenRows band={band} first={first} end={first + length}/>
+  </svg>
+}
+
+pub view WovenRows(band: Draft, first: Size, end: Size) {
+  laid = lay_out(band, first, end)
+
+  for dye in Dye.all {
+    of_dye = laid.filter(stitch => stitch.dye == dye)
+    <g class="yarn dye-{dye.name}">
+      for layer in Layer.all {
+        <path class="layer-{layer.name}" d={path_of(of_dye, layer)}/>
+      }
+    </g>
+  }
 }
 
 // As much of a stitch as the player's marks give. It's thin, so that it's never taken for evidence.
