@@ -1,15 +1,14 @@
 // Tells the player how far they've got, and what to look at next.
 import ./game { game }
+import ./weaving { Loom }
 import ./wording { explain_clash, explain_hint }
+
+fn move_count(loom: Loom) -> Int { loom.pack_count * loom.row_count }
 
 pub view Progress(game: game) {
   <div class="tallies">
     <Tally label="Holes" done={game.marks.threads.size} total={game.loom.cards.size * 4}/>
-    <Tally
-      label="Turns"
-      done={game.marks.turns.size}
-      total={game.loom.pack_count * game.loom.row_count}
-    />
+    <Tally label="Turns" done={game.marks.turns.size} total={move_count(game.loom)}/>
   </div>
 }
 
@@ -49,7 +48,7 @@ pub view Advice(game: game, on.weave) {
         "A stitch that leans like the stroke on its card was turned forward ↓. One that leans the "
         "other way was turned back ↑. Click a row's box once for forward, or twice for back."
       </p>
-    } else if game.marks.threads.is_empty() {
+    } else if game.marks.threads.is_empty() or game.marks.turns.size == move_count(game.loom) {
       <h3>"Now thread the cards"</h3>
       <p>
         "The letter beside a turn is the hole that it brings to the top. Pick up a stitch's color, "

@@ -64,3 +64,12 @@ test "every hint on the way through a belt of two packs can be shown and taken" 
 
   expect tab.texts(css(".tally b")) == ["32 of 32", "24 of 24"] and advice(tab)[0] == "Restored"
 }
+
+test "with every turn marked, the advice is about the threading" {
+  tab = open_tab("/")
+  mark_hole(tab, 1, "A", "white")
+  mark_turns(tab, "FFFBFFF")
+  expect advice(tab)[0] == "Cross the gaps"
+  tab.click(turn(8))
+  expect advice(tab)[0] == "Now thread the cards"
+}

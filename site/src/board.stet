@@ -18,7 +18,7 @@ pub view Board(game: game) {
     style.--packs={loom.pack_count}
     style.--rows={loom.row_count}
     on.keydown={
-      game.move_cursor(arrow(event.key) else return)
+      game.move_cursor(arrow(event) else return)
       event.prevent_default()
     }
   >

@@ -90,3 +90,13 @@ test "shapes can stand in for the colors, and the choice is kept" {
     and drawn(tab, ".threading .sign") == "dye-gold"
   expect tab.count(css(shape(8, 6, ".sign"))) == 0 and tab.count(css(".spools .sign")) == 3
 }
+
+test "a wrong pin that's left behind doesn't spoil the restored belt" {
+  tab = open_tab("/")
+  tab.click(top(2))
+  tab.click(top(2))
+  thread_first_belt(tab)
+  mark_turns(tab, first_turns)
+  expect advice(tab)[0] == "Restored" and tab.count(css("[aria-invalid]")) == 0
+  expect reading(tab, top(2)) == "B" and drawn(tab, shape(2, 1, "use")) == "dye-gold lean-left"
+}

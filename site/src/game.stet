@@ -5,10 +5,10 @@ import ./catalog { BeltId }
 import ./cursor { Direction, spot_id, step }
 import ./hint { next_hint }
 import ./marking { Spot, move_at, spots_of_hint, take_hint }
-import ./notes { Notes, Thread }
+import ./notes { Move, Notes, Thread }
 import ./sheet { count_off, find_clashes, keep_on_sheet }
 import ./wear { unearth }
-import ./weaving { Dye, Turn }
+import ./weaving { Dye, Hole, Turn }
 
 // The view that has this needs the belt as its key, since the slot's name is only read once.
 pub helper game(id: BeltId) {
@@ -20,9 +20,12 @@ pub helper game(id: BeltId) {
   pub live belt = @puzzle.belt
   pub live loom = @belt.loom
   pub live marks = keep_on_sheet(@loom, @saved.value)
-  pub live notes = count_off(@loom, @marks)
-  pub live clashes = find_clashes(@belt, @notes)
   pub live is_solved = @marks.spell_out(@puzzle.answer)
+
+  // Pins are only working notes, so a wrong one mustn't show in a belt that's restored.
+  pub live pins = if @is_solved { Map<Move, Hole>() } else { @marks.tops }
+  pub live notes = count_off(@loom, Notes { ..@marks, tops: @pins })
+  pub live clashes = find_clashes(@belt, @notes)
 
   // Every hole's dye survives somewhere, so these are all that the draft needs.
   pub live dyes = Dye.all.filter(dye => @belt.dyes.any((_, found) => found == dye))

@@ -31,6 +31,7 @@ pub fn obey(game: game, order: Order) {
   }
 }
 
-pub fn arrow(key: Str) -> Direction? {
-  Direction.from_name((try key.strip_prefix("Arrow")).lower_ascii())
+pub fn arrow(press: KeyEvent) -> Direction? {
+  if press.alt or press.ctrl or press.meta { return none }
+  Direction.from_name((try press.key.strip_prefix("Arrow")).lower_ascii())
 }

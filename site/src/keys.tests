@@ -44,3 +44,10 @@ test "a number that has no spool does nothing" {
   tab.press("4")
   expect reading(tab, hole(1, "A")) == "blank"
 }
+
+test "an arrow with Alt is left to the browser" {
+  tab = open_tab("/")
+  tab.click(stitch(1, 2))
+  tab.press("alt+down")
+  expect tab.is_focused(stitch(1, 2))
+}

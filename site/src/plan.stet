@@ -47,7 +47,7 @@ view TurnButton(game: game, move: Move) {
 
 view TopButton(game: game, move: Move) {
   live letter = game.notes.tops.get(move)?.letter
-  live is_pinned = game.marks.tops.has(move)
+  live is_pinned = game.pins.has(move)
 
   <SpotButton
     game={game}
