@@ -158,3 +158,15 @@ pub proof fn each_row_is_one_turn(draft: Draft, pack: Size, row: Size) {
   spec before = if row == 0 { first_top } else { draft.top(pack, row - 1) }
   claim draft.top(pack, row) == before.after(draft.plan[pack][row])
 }
+
+// A stitch shows the thread that its row's turn brought up, and its slant tells which turn that
+// was. Since that's the pack's turn, the cards of a pack never disagree.
+pub proof fn a_stitch_follows_from_its_move(draft: Draft, cell: Cell) {
+  require draft.loom.has(cell)
+
+  spec card = draft.loom.cards[cell.card]
+  spec turn = draft.plan[card.pack][cell.row]
+  spec before = if cell.row == 0 { first_top } else { draft.top(card.pack, cell.row - 1) }
+  claim draft.stitch(cell).dye == draft.threading[cell.card][Int(before.after(turn))]
+  claim (draft.stitch(cell).slant == :left) == ((card.twist == :s) == (turn == :forward))
+}
