@@ -46,6 +46,10 @@ test "a restored belt goes in the chest once, and stays when it's started over" 
   tab.click("Garter")
   tab.click("Chest")
   expect tab.texts(css("dialog li")) == ["Bookmark no. 1"] and tab.count(css("dialog .empty")) == 0
+
+  // The belt's own band is six cards wide, and the first stitch of its second card is red.
+  expect tab.attribute(css("dialog .cloth"), "viewBox") == "0 -4 960 128"
+  expect tab.count(css("dialog .dye-red > .layer-body[d^=\"M10 90m\"]")) == 1
   tab.click("Bookmark no. 1")
   expect title(tab) == "Bookmark no. 1" and tab.count(css("dialog")) == 0
 }

@@ -104,3 +104,11 @@ test "play goes on when nothing can be saved" {
   mark_turns(tab, "FF")
   expect letters(tab) == "AB······"
 }
+
+test "forward is drawn as an arrow that points down" {
+  tab = open_tab("/")
+  mark_turns(tab, "FB")
+  downward_tip = "path[d*=\"l-7 7-7-7\"]"
+  expect tab.count("{turn(1)} .turn-forward {downward_tip}") == 1
+  expect tab.count("{turn(2)} .turn-back") == 1 and tab.count("{turn(2)} {downward_tip}") == 0
+}

@@ -1,7 +1,8 @@
 import test_tabs { BrowserTab, css, open_tab, wait }
 import ./catalog { first_belt }
+import ./pattern { design }
 import ./playing { advice, drawn, restore_first_belt, save_restored }
-import ./weaving { Dye }
+import ./weaving { Cell, Dye }
 
 with test_tabs
 
@@ -125,4 +126,25 @@ test "with reduced motion, the band is simply there" {
   save_restored(tab, first_belt)
   wait(1.6s)
   expect tab.texts(css(".count")) == ["Row 192 of 192"]
+}
+
+test "with three packs, the charts and the turning cards are each card's own" {
+  id = BeltId { kind: :sash, number: 1 }
+  draft = design(id)
+  tab = open_band(id)
+  wait(6 * 140ms)
+  expect tab.texts(css(".count")) == ["Row 7 of 192"]
+  expect tab.texts(css(".threading-chart tr:last-child td")).join(" ")
+    == "sun sun moon moon star star star star moon moon sun sun"
+  expect tab.texts(css(".plan-chart td"))
+    == draft.plan.flat_map(turns => turns.map(it => "{it.name}"))
+  for card, dyes in draft.threading {
+    for hole, dye in dyes {
+      expect drawn(tab, ".threading-chart tr:nth-child({hole + 2}) td:nth-child({card + 2})")
+        == "dye-{dye.name}"
+    }
+
+    on_top = draft.stitch(Cell { row: 6, card }).dye
+    expect drawn(tab, ".scene > svg:nth-of-type({card + 1}) .uppermost") == "dye-{on_top.name}"
+  }
 }
