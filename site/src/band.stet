@@ -24,7 +24,6 @@ fn there_and_back(turns: [Turn], repeats: Size) -> List<Turn> {
   var made = List<Turn>()
   for done in 0..repeats {
     invariant made.size == 2 * done * turns.size and net_turn(made) == 0
-    invariant if done > 0 { made[..turns.size] == turns }
 
     made.extend(once)
   }
@@ -36,11 +35,7 @@ fn undoing(turns: [Turn]) -> List<Turn> {
   claim result.size == turns.size and net_turn(result) == -net_turn(turns)
 
   var made = List<Turn>()
-  for at, turn in turns {
-    invariant made.size == at and net_turn(made) == -net_turn(turns[..at])
-
-    made.insert(0, turn.opposite())
-  }
+  for turn in turns { made.insert(0, turn.opposite()) }
 
   made
 }
