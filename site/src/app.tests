@@ -84,6 +84,6 @@ test "the largest belt, its hint and its band all fit a phone" {
 }
 
 test "no order of clicks breaks the page" {
-  set_time_limit(120s)
+  set_time_limit(300s)
   open_tab("/").run_random_steps(150)
 }

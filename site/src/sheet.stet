@@ -57,6 +57,10 @@ pub fn is_clash(belt: Belt, notes: Notes, clue: Clue) -> Bool {
 }
 
 pub fn find_clashes(belt: Belt, notes: Notes) -> List<Clue> {
+  claim every draft: Draft {
+    if belt.fits(draft) and notes.are_true_of(draft) { result.is_empty() }
+  }
+
   clues(belt).filter(clue => is_clash(belt, notes, clue))
 }
 
