@@ -1,6 +1,8 @@
-import test_tabs { BrowserTab, css, open_tab, wait }
+import test_tabs { BrowserTab, css, open_blank_tab, open_tab, wait }
 import ./catalog { BeltId }
-import ./playing { letters, mark_turns, restore_first_belt, save_restored, stitch }
+import ./playing {
+  hole, letters, mark_turns, reading, restore_first_belt, save_restored, stitch, top, turn,
+}
 
 with test_tabs
 
@@ -86,4 +88,23 @@ test "the largest belt, its hint and its band all fit a phone" {
 test "no order of clicks breaks the page" {
   set_time_limit(300s)
   open_tab("/").run_random_steps(150)
+}
+
+// The names and the text are written out, since they're what's in players' browsers already.
+test "what an earlier visit saved is still read" {
+  marks = `{"threads":[[{"card":2,"hole":"b"},"gold"]],`
+    + `"turns":[[{"pack":1,"row":1},"back"]],`
+    + `"tops":[[{"pack":0,"row":4},"c"]]}`
+  tab = open_blank_tab()
+  tab.store(:local, "last-belt", `"garter-3"`)
+  tab.store(:local, "shows-signs", "true")
+  tab.store(:local, "chest", `{"slugs":["sash-12","bookmark-2"]}`)
+  tab.store(:local, "marks-garter-3", marks)
+  tab.visit("/")
+  expect title(tab) == "Garter no. 3"
+    and tab.attribute("Shapes for colors", "aria-pressed") == "true"
+  expect reading(tab, hole(3, "B")) == "gold" and reading(tab, turn(2, pack: "moon")) == "back"
+  expect reading(tab, top(5)) == "C, pinned"
+  tab.click("Chest")
+  expect tab.texts(css("dialog li")) == ["Bookmark no. 2", "Sash no. 12"]
 }

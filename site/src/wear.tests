@@ -1,4 +1,6 @@
-import ./catalog { Kind, first_belt }
+import codec
+import sha256 { Sha256 }
+import ./catalog { Kind, last_number }
 import ./hint { next_hint }
 import ./marking { take_hint }
 import ./notes { Notes }
@@ -48,4 +50,31 @@ test "a belt's number always gives the same belt" {
     "v> g> .. r> v> v< r< .. .. ..",
     "w. w. .. b. .. .. g> .. b. .. g. ..",
   ]
+}
+
+// A belt's cards, its answer and what survives of it.
+fn describe(puzzle: Puzzle) -> Text {
+  cards = puzzle.belt.loom.cards.map(card => "{card.pack}{card.twist.letter}")
+  threading = puzzle.answer.threading.flat_map(dyes => dyes[..].map(dye => "{dye.name}"))
+  plan = puzzle.answer.plan.flat_map(turns => turns.map(turn => "{turn.name}"))
+  (cards + threading + plan + remains(puzzle.belt)).join(" ")
+}
+
+fn fingerprint(kind: Kind) -> Text {
+  var hash = Sha256()
+  for number in 1..=last_number { hash.add("{describe(unearth(BeltId { kind, number }))}\n") }
+  codec.hex(hash.digest()[..8])
+}
+
+// If this fails, a belt has changed under someone's saved marks or shared link. Put the generator
+// back, or give the new belts new slugs, before you touch these fingerprints.
+test "all 999 belts of each kind are the ones that players already have" {
+  set_time_limit(600s)
+  (kind, expected) = each(
+    (Kind.bookmark, "7d68d9755817dd4a"),
+    (Kind.garter, "7382c76dca73b387"),
+    (Kind.girdle, "babbbf68abd526e3"),
+    (Kind.sash, "f56f87d638705688"),
+  )
+  expect fingerprint(kind) == expected
 }
