@@ -1,5 +1,5 @@
 // Lengthens a finished draft into a band.
-import ./weaving { Draft, Loom, Turn, net_turn }
+import ./weaving { Cell, Draft, Loom, Turn, net_turn }
 
 // Weaves the plan, then undoes its turns from last to first, and does all that `repeats` times.
 // That's how a weaver keeps the threads behind the cards from twisting up, and it mirrors the
@@ -12,13 +12,28 @@ pub fn lengthen(draft: Draft, repeats: Size) -> Draft {
     result.plan[pack][..turns.size] == turns and net_turn(result.plan[pack]) == 0
   }
 
+  // Every row has the turn that the printed sheet calls for.
+  claim every pack, turns in draft.plan {
+    every row, turn in result.plan[pack] { turn == turn_as_printed(turns, row) }
+  }
+
   loom = Loom(draft.loom.cards, draft.loom.pack_count, 2 * repeats * draft.loom.row_count)
   Draft(loom, draft.threading, draft.plan.map(turns => there_and_back(turns, repeats)))
+}
+
+// "Weave the plan, and then undo its turns from last to first", over and over.
+spec fn turn_as_printed(plan: [Turn], row: Size) -> Turn {
+  require plan.size > 0
+
+  at = row % (2 * plan.size)
+  if at < plan.size { return plan[at] }
+  if plan[2 * plan.size - 1 - at] == :forward { :back } else { :forward }
 }
 
 fn there_and_back(turns: [Turn], repeats: Size) -> List<Turn> {
   claim result.size == 2 * repeats * turns.size and net_turn(result) == 0
   claim if repeats > 0 { result[..turns.size] == turns }
+  claim every row, turn in result { turn == turn_as_printed(turns, row) }
 
   once = turns + undoing(turns)
   var made = List<Turn>()
@@ -33,9 +48,17 @@ fn there_and_back(turns: [Turn], repeats: Size) -> List<Turn> {
 
 fn undoing(turns: [Turn]) -> List<Turn> {
   claim result.size == turns.size and net_turn(result) == -net_turn(turns)
+  claim every at, turn in result { turn != turns[turns.size - 1 - at] }
 
   var made = List<Turn>()
   for turn in turns { made.insert(0, turn.opposite()) }
 
   made
+}
+
+// The band begins with the very belt that the player restored.
+pub proof fn a_band_begins_with_its_belt(draft: Draft, repeats: Size, cell: Cell) {
+  require repeats > 0 and draft.loom.has(cell)
+
+  claim if lengthen(draft, repeats) returns band { band.stitch(cell) == draft.stitch(cell) }
 }

@@ -2,6 +2,7 @@ import test_tabs { BrowserTab, css, open_tab, wait }
 import ./catalog { first_belt }
 import ./pattern { design }
 import ./playing { advice, drawn, restore_first_belt, save_restored }
+import ./samples { initial }
 import ./weaving { Cell, Dye }
 
 with test_tabs
@@ -22,7 +23,7 @@ fn stitches_in(tab: BrowserTab, drawing: Str) -> Map<Text, Text> {
     for stitch in path.split('M') {
       (center, some(shape)) = stitch.cut('m') else continue
       begins_above = shape.words().list()[1].starts_with("-")
-      found[center] = "{dye.name[..1]}{if begins_above { ">" } else { "<" }}"
+      found[center] = "{initial(dye)}{if begins_above { ">" } else { "<" }}"
     }
   }
 
@@ -147,4 +148,56 @@ test "with three packs, the charts and the turning cards are each card's own" {
     on_top = draft.stitch(Cell { row: 6, card }).dye
     expect drawn(tab, ".scene > svg:nth-of-type({card + 1}) .uppermost") == "dye-{on_top.name}"
   }
+}
+
+fn chart_row(tab: BrowserTab, chart: Str, row: Int) -> List<Text> {
+  tab.texts(css(".{chart}-chart tr:nth-child({row}) td"))
+}
+
+// What a weaver would make of the printed charts and their recipe, in the form that `stitches_in`
+// gives. It reads only the page's words, and shares no code with the weaving.
+fn weave_from_sheet(tab: BrowserTab, repeats: Int) -> Map<Text, Text> {
+  holes = [2, 3, 4, 5].map(row => chart_row(tab, "threading", row))
+  (sides, packs) = (chart_row(tab, "threading", 6), chart_row(tab, "threading", 7))
+  plan_labels = tab.texts(css(".plan-chart th[scope=\"row\"]"))
+  var woven = Map<Text, Text>()
+  for card, side in sides {
+    plan_row = plan_labels.find(packs[card]) else panic("every pack has a plan")
+    plan = chart_row(tab, "plan", plan_row + 1).map(word => word == "forward")
+    once = plan + plan.reversed().map(is_forward => not is_forward)
+    var top = 3
+    for row in 0..repeats * once.size {
+      is_forward = once[row % once.size]
+      top = (top + (if is_forward { 1 } else { 3 })) % 4
+      dye = Dye.from_name(holes[top][card]) else panic("every hole has a dye")
+      lean = if is_forward == (side == "S") { "<" } else { ">" }
+      woven["{row * 20 + 10} {(sides.size - card) * 20 - 10}"] = "{initial(dye)}{lean}"
+    }
+  }
+
+  woven
+}
+
+test "doing what the printed sheet says weaves every stitch of its strips" {
+  set_time_limit(120s)
+  (kind, repeats) = each((Kind.bookmark, 12), (Kind.garter, 9), (Kind.girdle, 6), (Kind.sash, 6))
+  tab = open_band(BeltId { kind, number: 7 })
+  expect tab.texts(css(".recipe p")) == [
+    "Start with D on top. ↓ is a turn forward, and ↑ a turn back. Weave the plan, and then undo "
+      + "its turns from last to first. Doing that {repeats} times makes these "
+      + "{2 * repeats * kind.rows} rows. The strips join end to end.",
+  ]
+
+  var printed = Map<Text, Text>()
+  for strip in 1..=3 {
+    for center, stitch in stitches_in(tab, ".strip:nth-child({strip})") { printed[center] = stitch }
+  }
+
+  expect printed.size == 2 * repeats * kind.rows * kind.cards
+  expect printed == weave_from_sheet(tab, repeats)
+
+  // The words were read above, but paper shows only the arrows.
+  down = tab.count(css(".plan-chart td.turn-forward path[d*=\"l-7 7-7-7\"]"))
+  expect down == tab.texts(css(".plan-chart td")).count(word => word == "forward")
+    and down == tab.count(css(".plan-chart td path[d*=\"l-7 7-7-7\"]"))
 }

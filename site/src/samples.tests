@@ -24,7 +24,7 @@ pub fn small_draft() -> Draft {
 }
 
 // Gold has the g, so green is v for vert.
-fn initial(dye: Dye) -> Text {
+pub fn initial(dye: Dye) -> Text {
   if dye == :green { "v" } else { dye.name[..1] }
 }
 
