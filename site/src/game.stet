@@ -4,7 +4,7 @@ import extra/undo
 import ./catalog { BeltId }
 import ./cursor { Direction, spot_id, step }
 import ./hint { next_hint }
-import ./marking { Spot, move_at, spots_of_hint, take_hint }
+import ./marking { Spot, move_at, put, spots_of_hint, take_hint }
 import ./notes { Move, Notes, Thread }
 import ./sheet { count_off, find_clashes, keep_on_sheet }
 import ./wear { unearth }
@@ -53,7 +53,7 @@ pub helper game(id: BeltId) {
   pub fn type_dye(dye: Dye) {
     @brush = dye
     :thread(thread) = copy @cursor else return
-    write(@marks.with_fact(:thread(thread, dye)))
+    write(put(@marks, :thread(thread, dye)))
     if thread.hole == :d and thread.card + 1 < @loom.cards.size {
       go_to(:thread(Thread { card: thread.card + 1, hole: :a }))
     } else {
@@ -62,7 +62,7 @@ pub helper game(id: BeltId) {
   }
 
   pub fn type_turn(turn: Turn) {
-    write(@marks.with_fact(:turn(move_at(@loom, @cursor) else return, turn)))
+    write(put(@marks, :turn(move_at(@loom, @cursor) else return, turn)))
     move_cursor(:down)
   }
 

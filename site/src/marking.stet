@@ -2,7 +2,7 @@
 import ./deduction { Clue, move_of, possible_tops }
 import ./hint { Hint }
 import ./notes { Fact, Move, Notes, Thread }
-import ./weaving { Cell, Dye, Loom }
+import ./weaving { Cell, Dye, Hole, Loom, Turn }
 
 pub type Spot = thread(Thread) | turn(Move) | top(Move) | stitch(Cell)
 
@@ -67,8 +67,49 @@ pub fn spots_of_hint(loom: Loom, hint: Hint) -> List<Spot> {
   }
 }
 
+// What's written at a spot. Nothing ever is at a stitch.
+pub spec fn mark_at(marks: Notes, spot: Spot) -> Fact? {
+  match spot {
+    :thread(thread) => :thread(thread, try marks.threads.get(thread))
+    :turn(move) => :turn(move, try marks.turns.get(move))
+    :top(move) => :top(move, try marks.tops.get(move))
+    :stitch(_) => none
+  }
+}
+
+pub spec fn differ_only_at(spot: Spot, before: Notes, after: Notes) -> Bool {
+  every other: Spot {
+    other == spot or mark_at(after, other) == mark_at(before, other)
+  }
+}
+
 // A hole takes the dye in hand. A turn or a letter steps through its two choices, and then blank.
 pub fn click(marks: Notes, spot: Spot, brush: Dye) -> Notes {
+  claim differ_only_at(spot, marks, result)
+  claim if spot is :thread(thread) {
+    result.threads.get(thread)
+      == if marks.threads.get(thread) == brush { none } else { some(brush) }
+  }
+
+  claim if spot is :turn(move) {
+    match marks.turns.get(move) {
+      none => result.turns.get(move) == Turn.forward
+      some(:forward) => result.turns.get(move) == Turn.back
+      some(:back) => not result.turns.has(move)
+    }
+  }
+
+  // Odd rows, as the page counts them, offer A and then C. Even rows offer B and then D.
+  claim if spot is :top(move) {
+    result.tops.get(move) == match (move.row % 2 == 0, marks.tops.get(move)) {
+      (true, some(:a)) => some(Hole.c)
+      (false, some(:b)) => some(Hole.d)
+      (true, some(:c)) | (false, some(:d)) => none
+      (true, _) => some(Hole.a)
+      (false, _) => some(Hole.b)
+    }
+  }
+
   match spot {
     :thread(thread) => toggle(marks, :thread(thread, brush))
     :turn(move) => cycle(marks, :turn(move, :forward), :turn(move, :back))
@@ -80,7 +121,17 @@ pub fn click(marks: Notes, spot: Spot, brush: Dye) -> Notes {
   }
 }
 
+// Writes a mark in place of whatever its spot had, as typing does.
+pub fn put(marks: Notes, fact: Fact) -> Notes {
+  claim mark_at(result, spot_of_fact(fact)) == fact
+  claim differ_only_at(spot_of_fact(fact), marks, result)
+
+  marks.with_fact(fact)
+}
+
 pub fn rub_out(take marks: Notes, spot: Spot) -> Notes {
+  claim mark_at(result, spot) is none and differ_only_at(spot, old marks, result)
+
   match spot {
     :thread(thread) => _ = marks.threads.swap_remove(thread)
     :turn(move) => _ = marks.turns.swap_remove(move)
@@ -92,14 +143,21 @@ pub fn rub_out(take marks: Notes, spot: Spot) -> Notes {
 }
 
 pub fn take_hint(marks: Notes, hint: Hint) -> Notes {
+  claim match hint {
+    :mistake(fact) => mark_at(result, spot_of_fact(fact)) is none
+      and differ_only_at(spot_of_fact(fact), marks, result)
+    :step(_, fact) => mark_at(result, spot_of_fact(fact)) == fact
+      and differ_only_at(spot_of_fact(fact), marks, result)
+  }
+
   match hint {
     :mistake(fact) => rub_out(marks, spot_of_fact(fact))
-    :step(_, fact) => marks.with_fact(fact)
+    :step(_, fact) => put(marks, fact)
   }
 }
 
 fn toggle(marks: Notes, fact: Fact) -> Notes {
-  if marks.has(fact) { rub_out(marks, spot_of_fact(fact)) } else { marks.with_fact(fact) }
+  if marks.has(fact) { rub_out(marks, spot_of_fact(fact)) } else { put(marks, fact) }
 }
 
 fn cycle(marks: Notes, first: Fact, second: Fact) -> Notes {

@@ -66,6 +66,20 @@ pub fn find_clashes(belt: Belt, notes: Notes) -> List<Clue> {
 
 // Saved marks may have been edited by hand, and one that's off the sheet could never be rubbed out.
 pub fn keep_on_sheet(loom: Loom, take marks: Notes) -> Notes {
+  claim every thread: Thread {
+    result.threads.get(thread)
+      == if thread.card < loom.cards.size { (old marks).threads.get(thread) } else { none }
+  }
+
+  claim every move: Move {
+    if move.pack < loom.pack_count and move.row < loom.row_count {
+      result.turns.get(move) == (old marks).turns.get(move)
+        and result.tops.get(move) == (old marks).tops.get(move)
+    } else {
+      not result.turns.has(move) and not result.tops.has(move)
+    }
+  }
+
   marks.threads.retain((thread, _) => thread.card < loom.cards.size)
   marks.turns.retain((move, _) => has_move(loom, move))
   marks.tops.retain((move, _) => has_move(loom, move))
