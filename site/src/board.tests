@@ -100,3 +100,17 @@ test "a wrong pin that's left behind doesn't spoil the restored belt" {
   expect advice(tab)[0] == "Restored" and tab.count(css("[aria-invalid]")) == 0
   expect reading(tab, top(2)) == "B" and drawn(tab, shape(2, 1, "use")) == "dye-gold lean-left"
 }
+
+test "a full sheet that's wrong only in the lost row isn't restored, and shows a clash" {
+  tab = open_tab("/")
+  thread_first_belt(tab)
+  mark_turns(tab, "FBFBFFFF")
+  expect tab.texts(css(".tally b")) == ["24 of 24", "8 of 8"]
+  expect advice(tab)[1] == "In row 3, card 5 shows gold, but your draft has A on top, which is red."
+
+  // Pinning the right letter below the gap only moves the clash.
+  tab.click(top(3))
+  tab.click(top(3))
+  expect advice(tab)
+    == ["1 clash", "In row 3, the sun pack can't get from D to C by turning forward."]
+}

@@ -1,11 +1,19 @@
 // The reasoning that recovers a draft. The generator, the hints and the letters in the turning plan
 // all use it, so a belt never needs a step that a hint can't explain.
 import ./belt { Belt }
-import ./notes { Fact, Move, Notes, Thread }
+import ./notes { Fact, Move, Notes, Thread, has_move }
 import ./weaving { Cell, Draft, Dye, Hole, Loom, first_top }
 
 // Somewhere to look: a stitch's slant, a stitch's dye, or the holes on either side of a move.
 pub type Clue = slant(Cell) | dye(Cell) | move(Move)
+
+pub spec fn is_clue(belt: Belt, clue: Clue) -> Bool {
+  match clue {
+    :slant(cell) => belt.slants.has(cell)
+    :dye(cell) => belt.dyes.has(cell)
+    :move(move) => has_move(belt.loom, move)
+  }
+}
 
 pub fn move_of(loom: Loom, cell: Cell) -> Move {
   Move { pack: loom.cards[cell.card].pack, row: cell.row }
@@ -91,16 +99,47 @@ pub fn follow_move(notes: Notes, move: Move) -> Fact? {
 
 // The belt's clues, from its first row to its last.
 pub fn clues(belt: Belt) -> List<Clue> {
+  claim every clue: Clue { result.has(clue) == is_clue(belt, clue) }
+
   var found = List<Clue>()
   for row in 0..belt.loom.row_count {
-    for card in 0..belt.loom.cards.size {
-      if belt.slants.has(Cell { row, card }) { found.push(:slant(Cell { row, card })) }
+    invariant every clue: Clue {
+      found.has(clue) == (is_clue(belt, clue) and row_of(clue) < row)
     }
 
-    for pack in 0..belt.loom.pack_count { found.push(:move(Move { pack, row })) }
-    for card in 0..belt.loom.cards.size {
-      if belt.dyes.has(Cell { row, card }) { found.push(:dye(Cell { row, card })) }
-    }
+    found.append(clues_in_row(belt, row))
+  }
+
+  found
+}
+
+spec fn row_of(clue: Clue) -> Int {
+  match clue {
+    :slant(cell) | :dye(cell) => cell.row
+    :move(move) => move.row
+  }
+}
+
+fn clues_in_row(belt: Belt, row: Size) -> List<Clue> {
+  require row < belt.loom.row_count
+  claim every clue in result { is_clue(belt, clue) and row_of(clue) == row }
+  claim every pack in 0..belt.loom.pack_count { result.has(:move(Move { pack, row })) }
+  claim every card in 0..belt.loom.cards.size {
+    if belt.slants.has(Cell { row, card }) { result.has(:slant(Cell { row, card })) }
+  }
+
+  claim every card in 0..belt.loom.cards.size {
+    if belt.dyes.has(Cell { row, card }) { result.has(:dye(Cell { row, card })) }
+  }
+
+  var found = List<Clue>()
+  for card in 0..belt.loom.cards.size {
+    if belt.slants.has(Cell { row, card }) { found.push(:slant(Cell { row, card })) }
+  }
+
+  for pack in 0..belt.loom.pack_count { found.push(:move(Move { pack, row })) }
+  for card in 0..belt.loom.cards.size {
+    if belt.dyes.has(Cell { row, card }) { found.push(:dye(Cell { row, card })) }
   }
 
   found

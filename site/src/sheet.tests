@@ -1,4 +1,4 @@
-import ./catalog { BeltId }
+import ./catalog { BeltId, Kind }
 import ./notes { Fact }
 import ./samples { facts_of, notes_of, small_draft }
 import ./wear { unearth }
@@ -37,7 +37,7 @@ test "each kind of clash is found where it is" {
 }
 
 test "a full sheet with any one mistake shows a clash" {
-  puzzle = unearth(BeltId { kind: :girdle, number: 1 })
+  puzzle = unearth(BeltId { kind: each(Kind.all), number: 1 })
   facts = facts_of(puzzle.answer)
   for fact in facts {
     var marks = notes_of(facts)
