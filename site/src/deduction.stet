@@ -36,9 +36,28 @@ pub spec fn follows(belt: Belt, notes: Notes, fact: Fact) -> Bool {
   }
 }
 
+// Whether a draft agrees with this one clue, whatever it makes of the rest of the belt. A move
+// isn't evidence, so any draft on the loom agrees with it.
+pub spec fn agrees_with_clue(belt: Belt, clue: Clue, draft: Draft) -> Bool {
+  draft.loom == belt.loom and match clue {
+    :slant(cell) => belt.slants.get(cell) is some(slant) and draft.stitch(cell).slant == slant
+    :dye(cell) => belt.dyes.get(cell) is some(dye) and draft.stitch(cell).dye == dye
+    :move(_) => true
+  }
+}
+
+// Whether this clue and the notes are enough to force a fact.
+pub spec fn follows_from_clue(belt: Belt, notes: Notes, clue: Clue, fact: Fact) -> Bool {
+  every draft: Draft {
+    if agrees_with_clue(belt, clue, draft) and notes.are_true_of(draft) { fact.is_true_of(draft) }
+  }
+}
+
 // Returns something new that follows from this clue and the notes, if anything does.
 pub fn deduce(belt: Belt, notes: Notes, clue: Clue) -> Fact? {
   claim if result is some(fact) { follows(belt, notes, fact) }
+  claim if result is some(fact) { follows_from_clue(belt, notes, clue, fact) }
+  claim if result is some(fact) { notes.leave_open(fact) }
 
   match clue {
     :slant(cell) => read_slant(belt, notes, cell)
@@ -50,6 +69,7 @@ pub fn deduce(belt: Belt, notes: Notes, clue: Clue) -> Fact? {
 // A slant gives away the turn of its card's whole pack.
 fn read_slant(belt: Belt, notes: Notes, cell: Cell) -> Fact? {
   claim if result is some(fact) { follows(belt, notes, fact) }
+  claim if result is some(fact) { follows_from_clue(belt, notes, :slant(cell), fact) }
 
   slant = try belt.slants.get(cell)
   move = move_of(belt.loom, cell)
@@ -61,6 +81,7 @@ fn read_slant(belt: Belt, notes: Notes, cell: Cell) -> Fact? {
 // that it could be.
 fn read_dye(belt: Belt, notes: Notes, cell: Cell) -> Fact? {
   claim if result is some(fact) { follows(belt, notes, fact) }
+  claim if result is some(fact) { follows_from_clue(belt, notes, :dye(cell), fact) }
 
   dye = try belt.dyes.get(cell)
   move = move_of(belt.loom, cell)

@@ -1,5 +1,5 @@
 // The next thing that a stuck player should do.
-import ./deduction { Clue, clues, deduce }
+import ./deduction { Clue, clues, deduce, follows_from_clue, is_clue }
 import ./notes { Fact, Notes }
 import ./puzzle { Puzzle }
 import ./sheet { count_off }
@@ -12,6 +12,19 @@ pub fn next_hint(puzzle: Puzzle, marks: Notes) -> Hint? {
   claim if result is some(:mistake(fact)) { marks.has(fact) and not fact.is_true_of(puzzle.answer) }
   claim if result is some(:step(_, fact)) { fact.is_true_of(puzzle.answer) }
   claim if not marks.are_true_of(puzzle.answer) { result is some(:mistake(_)) }
+
+  // A step is news. It's neither marked already, nor a letter that the plan shows by counting.
+  claim if result is some(:step(_, fact)) {
+    marks.leave_open(fact) and count_off(puzzle.belt.loom, marks).leave_open(fact)
+  }
+
+  // The clue that it points to is on the belt, and with the player's marks it's reason enough.
+  claim if result is some(:step(clue, fact)) {
+    is_clue(puzzle.belt, clue) and follows_from_clue(puzzle.belt, marks, clue, fact)
+  }
+
+  // Between two letters, the step is that row's turn, which is what its explanation says.
+  claim if result is some(:step(:move(move), fact)) { fact is :turn(at, _) and at == move }
 
   if find_mistake(marks, puzzle.answer) is some(fact) { return :mistake(fact) }
   notes = count_off(puzzle.belt.loom, marks)

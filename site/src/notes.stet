@@ -58,6 +58,15 @@ pub fn Notes.has(self, fact: Fact) -> Bool {
   }
 }
 
+// Whether the notes say nothing yet of the hole or the move that a fact is about.
+pub spec fn Notes.leave_open(self, fact: Fact) -> Bool {
+  match fact {
+    :thread(thread, _) => not @threads.has(thread)
+    :turn(move, _) => not @turns.has(move)
+    :top(move, _) => not @tops.has(move)
+  }
+}
+
 // Whether the notes give this draft's dye for every hole, and its turn for every move.
 pub fn Notes.spell_out(self, draft: Draft) -> Bool {
   claim result
