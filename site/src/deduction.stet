@@ -53,11 +53,52 @@ pub spec fn follows_from_clue(belt: Belt, notes: Notes, clue: Clue, fact: Fact) 
   }
 }
 
+// Whether the notes already have all that this clue can tell.
+spec fn is_spent(belt: Belt, notes: Notes, clue: Clue) -> Bool {
+  match clue {
+    :slant(cell) => if belt.slants.has(cell) { notes.turns.has(move_of(belt.loom, cell)) }
+    :dye(cell) => if belt.dyes.get(cell) is some(dye) {
+      if notes.tops.get(move_of(belt.loom, cell)) is some(hole) {
+        notes.threads.has(Thread { card: cell.card, hole })
+      } else {
+        (one, other) = possible_tops(cell.row)
+        not has_other_dye(notes, Thread { card: cell.card, hole: one }, dye)
+          and not has_other_dye(notes, Thread { card: cell.card, hole: other }, dye)
+      }
+    }
+    :move(move) => match (top_before(notes, move), notes.turns.get(move), notes.tops.get(move)) {
+      (some(_), some(_), none) | (none, some(_), some(_)) | (some(_), none, some(_)) => false
+      else => true
+    }
+  }
+}
+
+pub spec fn is_dead_end(belt: Belt, notes: Notes) -> Bool {
+  every clue: Clue {
+    if is_clue(belt, clue) { is_spent(belt, notes, clue) }
+  }
+}
+
 // Returns something new that follows from this clue and the notes, if anything does.
 pub fn deduce(belt: Belt, notes: Notes, clue: Clue) -> Fact? {
   claim if result is some(fact) { follows(belt, notes, fact) }
   claim if result is some(fact) { follows_from_clue(belt, notes, clue, fact) }
   claim if result is some(fact) { notes.leave_open(fact) }
+  claim (result is none) == is_spent(belt, notes, clue)
+
+  // No order of reasoning can miss this fact for good.
+  claim if result is some(fact) and is_clue(belt, clue) {
+    every draft: Draft {
+      every later: Notes {
+        if belt.fits(draft)
+            and later.are_true_of(draft)
+            and notes.are_among(later)
+            and is_spent(belt, later, clue) {
+          later.has(fact)
+        }
+      }
+    }
+  }
 
   match clue {
     :slant(cell) => read_slant(belt, notes, cell)
@@ -166,17 +207,34 @@ fn clues_in_row(belt: Belt, row: Size) -> List<Clue> {
   found
 }
 
+pub spec fn is_unmissable(belt: Belt, notes: Notes) -> Bool {
+  every draft: Draft {
+    every later: Notes {
+      if belt.fits(draft) and later.are_true_of(draft) and is_dead_end(belt, later) {
+        notes.are_among(later)
+      }
+    }
+  }
+}
+
 // Everything that can be deduced from the belt, without a guess.
 pub fn solve(belt: Belt) -> Notes {
   claim every draft: Draft {
     if belt.fits(draft) { result.are_true_of(draft) }
   }
 
+  // A player who makes no mistake, and goes on while any clue has more to tell, finds all of it.
+  claim is_unmissable(belt, result)
+
   all_clues = clues(belt)
   var notes = Notes {}, is_stuck = false
   while not is_stuck {
+    invariant is_unmissable(belt, notes)
+
     is_stuck = true
     for clue in all_clues {
+      invariant is_unmissable(belt, notes)
+
       notes.add(deduce(belt, notes, clue) else continue)
       is_stuck = false
     }

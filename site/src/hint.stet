@@ -13,6 +13,9 @@ pub fn next_hint(puzzle: Puzzle, marks: Notes) -> Hint? {
   claim if result is some(:step(_, fact)) { fact.is_true_of(puzzle.answer) }
   claim if not marks.are_true_of(puzzle.answer) { result is some(:mistake(_)) }
 
+  // There's a hint until the belt is restored.
+  claim if result is none { marks.spell_out(puzzle.answer) }
+
   // A step is news. It's neither marked already, nor a letter that the plan shows by counting.
   claim if result is some(:step(_, fact)) {
     marks.leave_open(fact) and count_off(puzzle.belt.loom, marks).leave_open(fact)

@@ -58,6 +58,12 @@ pub fn Notes.has(self, fact: Fact) -> Bool {
   }
 }
 
+pub spec fn Notes.are_among(self, others: Notes) -> Bool {
+  (every thread, dye in @threads { others.threads.get(thread) == dye })
+    and (every move, turn in @turns { others.turns.get(move) == turn })
+    and (every move, hole in @tops { others.tops.get(move) == hole })
+}
+
 // Whether the notes say nothing yet of the hole or the move that a fact is about.
 pub spec fn Notes.leave_open(self, fact: Fact) -> Bool {
   match fact {

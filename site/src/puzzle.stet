@@ -1,6 +1,7 @@
 // A belt that has exactly one answer.
 import ./belt { Belt, Damage }
-import ./deduction { solve }
+import ./deduction { is_dead_end, solve }
+import ./notes { Notes }
 import ./weaving { Cell, Draft }
 
 pub type Puzzle { pub readonly belt: Belt, pub readonly answer: Draft }
@@ -11,6 +12,11 @@ pub type Puzzle { pub readonly belt: Belt, pub readonly answer: Draft }
     if @belt.fits(draft) {
       draft.threading == @answer.threading and draft.plan == @answer.plan
     }
+  }
+  // Nobody has to guess. In whatever order right marks are made, some clue has more to tell until
+  // they spell out the answer.
+  claim every notes: Notes {
+    if notes.are_true_of(@answer) and is_dead_end(@belt, notes) { notes.spell_out(@answer) }
   }
 
 // The puzzle of an unworn belt. There's none if some hole never comes to the top.
