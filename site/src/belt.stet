@@ -17,6 +17,16 @@ pub spec fn Belt.fits(self, draft: Draft) -> Bool {
     and (every cell, slant in @slants { draft.stitch(cell).slant == slant })
 }
 
+pub spec fn Belt.shows(self, dye: Dye) -> Bool {
+  any _, found in @dyes { found == dye }
+}
+
+pub fn Belt.surviving_dyes(self) -> List<Dye> {
+  claim every dye: Dye { result.has(dye) == @shows(dye) }
+
+  Dye.all.filter(dye => @dyes.any((_, found) => found == dye))
+}
+
 // The belt as it came off the loom.
 pub fn Belt.woven_from(draft: Draft) -> Belt {
   claim result.fits(draft)

@@ -15,6 +15,12 @@ pub table Direction | columns: Int | rows: Int {
 pub fn step(loom: Loom, from: Spot, direction: Direction) -> Spot {
   claim if is_on_board(loom, from) { is_on_board(loom, result) }
 
+  // It goes to the spot that's next in that direction, wherever there is one.
+  claim result == from or is_next_to(loom, from, direction, result)
+  claim every spot: Spot {
+    if is_on_board(loom, spot) and is_next_to(loom, from, direction, spot) { result == spot }
+  }
+
   (column, row) = position(loom, from)
   spot_at(loom, column + direction.columns, row + direction.rows) else from
 }
@@ -24,6 +30,16 @@ spec fn is_on_board(loom: Loom, spot: Spot) -> Bool {
     :thread(thread) => thread.card < loom.cards.size
     :stitch(cell) => loom.has(cell)
     :turn(move) | :top(move) => has_move(loom, move)
+  }
+}
+
+spec fn is_next_to(loom: Loom, from: Spot, direction: Direction, spot: Spot) -> Bool {
+  ((column, row), (to_column, to_row)) = (position(loom, from), position(loom, spot))
+  match direction {
+    :left => to_column == column - 1 and to_row == row
+    :right => to_column == column + 1 and to_row == row
+    :up => to_column == column and to_row == row - 1
+    :down => to_column == column and to_row == row + 1
   }
 }
 

@@ -84,6 +84,7 @@ pub fn deduce(belt: Belt, notes: Notes, clue: Clue) -> Fact? {
   claim if result is some(fact) { follows(belt, notes, fact) }
   claim if result is some(fact) { follows_from_clue(belt, notes, clue, fact) }
   claim if result is some(fact) { notes.leave_open(fact) }
+  claim if result is some(:thread(_, dye)) { belt.shows(dye) }
   claim (result is none) == is_spent(belt, notes, clue)
 
   // No order of reasoning can miss this fact for good.
@@ -225,6 +226,7 @@ pub fn solve(belt: Belt) -> Notes {
 
   // A player who makes no mistake, and goes on while any clue has more to tell, finds all of it.
   claim is_unmissable(belt, result)
+  claim every _, dye in result.threads { belt.shows(dye) }
 
   all_clues = clues(belt)
   var notes = Notes {}, is_stuck = false

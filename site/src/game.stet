@@ -28,7 +28,7 @@ pub helper game(id: BeltId) {
   pub live clashes = find_clashes(@belt, @notes)
 
   // Every hole's dye survives somewhere, so these are all that the draft needs.
-  pub live dyes = Dye.all.filter(dye => @belt.dyes.any((_, found) => found == dye))
+  pub live dyes = @belt.surviving_dyes()
 
   pub var brush = @dyes[0]
   pub var cursor = Spot.thread(Thread { card: 0, hole: :a })

@@ -52,6 +52,12 @@ pub fn spot_of_fact(fact: Fact) -> Spot {
 
 // The spots that a hint talks about, beginning with the one that it would change.
 pub fn spots_of_hint(loom: Loom, hint: Hint) -> List<Spot> {
+  claim match hint {
+    :mistake(fact) | :step(_, fact) => result.first() == spot_of_fact(fact)
+  }
+
+  claim if hint is :step(:slant(cell) | :dye(cell), _) { result.has(:stitch(cell)) }
+
   match hint {
     :mistake(fact) => [spot_of_fact(fact)]
     :step(clue, fact) => [spot_of_fact(fact)] + match (clue, fact) {

@@ -8,6 +8,9 @@ test "every design has its kind's size, uses every pack and shows every hole" {
       draft = design(BeltId { kind, number })
       expect draft.loom.cards.size == kind.cards and draft.loom.row_count == kind.rows
       expect Set.of(draft.plan).size == kind.packs
+
+      // There are keys for only four spools.
+      expect Set.of(draft.threading.flat_map(dyes => dyes[..].map(dye => dye))).size <= 4
       for pack in 0..kind.packs {
         expect draft.loom.cards.any(card => card.pack == pack)
         expect Set.of(List.filled_by(kind.rows, row => draft.top(pack, row))).size == Hole.all.size

@@ -2,7 +2,7 @@
 import ./belt { Belt, Damage }
 import ./deduction { is_dead_end, solve }
 import ./notes { Notes }
-import ./weaving { Cell, Draft }
+import ./weaving { Cell, Draft, Hole }
 
 pub type Puzzle { pub readonly belt: Belt, pub readonly answer: Draft }
   // The surviving stitches are the answer's own.
@@ -18,6 +18,10 @@ pub type Puzzle { pub readonly belt: Belt, pub readonly answer: Draft }
   claim every notes: Notes {
     if notes.are_true_of(@answer) and is_dead_end(@belt, notes) { notes.spell_out(@answer) }
   }
+  // Every hole's dye survives somewhere, so there's a spool for it.
+  claim every dyes in @answer.threading {
+    every hole: Hole { @belt.shows(dyes[Int(hole)]) }
+  }
 
 // The puzzle of an unworn belt. There's none if some hole never comes to the top.
 pub fn Puzzle.unworn(answer: Draft) -> Puzzle? {
@@ -30,6 +34,7 @@ pub fn Puzzle.unworn(answer: Draft) -> Puzzle? {
 // Damages these stitches, unless the draft could then no longer be deduced.
 pub fn Puzzle.wear(edit self, cells: [Cell], damage: Damage) -> ignorable Bool {
   claim @answer == old @answer
+  claim if not result { identical(self, old self) }
 
   var worn = @belt
   worn.damage(cells, damage)

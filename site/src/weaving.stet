@@ -155,7 +155,7 @@ pub proof fn a_turn_moves_one_hole(hole: Hole, turn: Turn) {
 pub proof fn each_row_is_one_turn(draft: Draft, pack: Size, row: Size) {
   require pack < draft.loom.pack_count and row < draft.loom.row_count
 
-  spec before = if row == 0 { first_top } else { draft.top(pack, row - 1) }
+  spec before = if row == 0 { Hole.d } else { draft.top(pack, row - 1) }
   claim draft.top(pack, row) == before.after(draft.plan[pack][row])
 }
 
@@ -166,7 +166,7 @@ pub proof fn a_stitch_follows_from_its_move(draft: Draft, cell: Cell) {
 
   spec card = draft.loom.cards[cell.card]
   spec turn = draft.plan[card.pack][cell.row]
-  spec before = if cell.row == 0 { first_top } else { draft.top(card.pack, cell.row - 1) }
+  spec before = if cell.row == 0 { Hole.d } else { draft.top(card.pack, cell.row - 1) }
   claim draft.stitch(cell).dye == draft.threading[cell.card][Int(before.after(turn))]
   claim (draft.stitch(cell).slant == :left) == ((card.twist == :s) == (turn == :forward))
 }
