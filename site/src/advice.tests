@@ -1,5 +1,7 @@
 import test_tabs { BrowserTab, css, open_tab }
-import ./playing { advice, hole, mark_hole, mark_turns, reading, stitch, top, turn }
+import ./playing {
+  advice, first_turns, thread_first_belt, hole, mark_hole, mark_turns, reading, stitch, top, turn,
+}
 
 with test_tabs
 
@@ -72,4 +74,15 @@ test "with every turn marked, the advice is about the threading" {
   expect advice(tab)[0] == "Cross the gaps"
   tab.click(turn(8))
   expect advice(tab)[0] == "Now thread the cards"
+}
+
+test "an open hint goes out when another tab restores the belt, even with a wrong pin" {
+  (one, other) = (open_tab("/"), open_tab("/"))
+  one.click(top(2))
+  one.click(top(2))
+  one.click("Hint")
+  expect are_lit(one, [top(2)])
+  thread_first_belt(other)
+  mark_turns(other, first_turns)
+  expect advice(one)[0] == "Restored" and are_lit(one, [])
 }

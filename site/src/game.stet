@@ -35,7 +35,8 @@ pub helper game(id: BeltId) {
 
   var wants_hint = false
 
-  pub live hint = if @wants_hint { next_hint(@puzzle, @marks) } else { none }
+  // Another tab may restore the belt while a hint is open.
+  pub live hint = if @wants_hint and not @is_solved { next_hint(@puzzle, @marks) } else { none }
   pub live hinted_spots = if @hint is some(hint) { spots_of_hint(@loom, hint) } else { [] }
 
   pub fn pick_up(dye: Dye) { @brush = dye }
