@@ -1,10 +1,15 @@
 // What a player really sees, once the style sheets have had their say. These need `--scripts`.
-import colors { Color }
-import test_tabs { BoundingBox, BrowserTab, css, open_blank_tab }
-import ./catalog { BeltId, Kind }
-import ./seeing { Picture, Screenshots, dye_of, lightness, look_at }
+import json
+import test_tabs { BoundingBox, BrowserTab, css, open_blank_tab, wait }
+import ./catalog { BeltId, Kind, first_belt }
+import ./band { lengthen }
+import ./notes { Fact, Move, Thread }
+import ./pattern { design }
+import ./playing { save_restored }
+import ./samples { notes_of }
+import ./seeing { Picture, Screenshots, difference, dye_of, lightness, look_at }
 import ./wear { unearth }
-import ./weaving { Cell, Slant }
+import ./weaving { Cell, Dye, Slant }
 
 with test_tabs, Screenshots = process("../host/screenshots.mjs")
 
@@ -60,11 +65,114 @@ test "each stitch is seen in its own place, with just the color and the slant th
 }
 
 test "the stroke on an S card is seen as \\, and on a Z card as /" {
-  tab = open_belt(BeltId { kind: :bookmark, number: 1 }, :desk)
+  tab = open_belt(first_belt, :desk)
   picture = look_at(tab, "strokes")
   strokes = tab.bounding_boxes(css(".twist i"))
     .map(box => { picture.slant_in(box, 0.25, color => lightness(color) < 0.6) })
 
   expect tab.texts(css(".twist")) == ["S", "S", "S", "Z", "Z", "Z"]
   expect strokes == [:left, :left, :left, :right, :right, :right]
+}
+
+fn open_first_belt_with(marks: [Fact]) -> BrowserTab {
+  tab = open_belt(first_belt, :desk)
+  tab.store(:local, "marks-bookmark-1", json.encode(notes_of(marks)))
+  tab
+}
+
+// No belt has all five dyes, but saved marks can.
+fn open_with_every_dye() -> BrowserTab {
+  open_first_belt_with(Dye.all.map(dye => Fact.thread(Thread { card: Int(dye), hole: :b }, dye)))
+}
+
+test "every dye looks like its name, and unlike each of the others" {
+  tab = open_with_every_dye()
+  picture = look_at(tab, "dyes")
+  seen = tab.bounding_boxes(css(".threaded")).map(box => picture.color_in(box))
+  expect seen.map(color => dye_of(color)) == Dye.all.map(dye => some(dye))
+  for at, color in seen {
+    expect seen[..at].all(other => difference(color, other) > 0.15)
+  }
+}
+
+test "every dye has a shape of its own, which stands out from it" {
+  tab = open_with_every_dye()
+  plain = look_at(tab, "without-signs")
+  tab.click("Shapes for colors")
+  signed = look_at(tab, "with-signs")
+  outlines = Dye.all.filter_map(dye => tab.attribute(css(".threading .dye-{dye.name} path"), "d"))
+  expect Set.of(outlines).size == Dye.all.size
+  signs = tab.bounding_boxes(css(".threading .sign"))
+  expect signs.size == Dye.all.size
+  for box in signs {
+    expect (lightness(signed.color_in(box)) - lightness(plain.color_in(box))).abs() > 0.3
+  }
+}
+
+test "a spool looks like the dye that it threads" {
+  id = BeltId { kind: each(Kind.sash, Kind.girdle), number: 7 }
+  tab = open_belt(id, :desk)
+  picture = look_at(tab, "spools-{id.slug()}")
+  dyes = unearth(id).belt.surviving_dyes()
+  expect tab.count(css(".spool")) == dyes.size
+  for dye in dyes {
+    expect dye_of(picture.color_in(tab.bounding_box("Pick up {dye.label}"))) == dye
+  }
+}
+
+test "a mend is seen to lean as the player's turn would weave it" {
+  tab = open_first_belt_with([
+    :turn(Move { pack: 0, row: 0 }, :forward),
+    :turn(Move { pack: 0, row: 1 }, :back),
+    :thread(Thread { card: 1, hole: :d }, :gold),
+    :thread(Thread { card: 4, hole: :d }, :red),
+  ])
+  picture = look_at(tab, "mends")
+  boxes = cell_boxes(tab)
+
+  // Row 2 is lost. Four of its cards have only a chalk line, and two have a dye as well.
+  row = List.filled_by(6, card => boxes[Cell { row: 1, card }])
+  expect row.map(box => picture.slant_in(box, 0.25, color => lightness(color) > 0.35))
+    == [:right, :right, :right, :left, :left, :left]
+  expect row.map(box => dye_of(picture.color_in(box))) == [none, :gold, none, none, :red, none]
+}
+
+test "a restored belt is seen whole" {
+  id = BeltId { kind: :girdle, number: 7 }
+  draft = design(id)
+  tab = open_belt(id, :desk)
+  save_restored(tab, id)
+  picture = look_at(tab, "restored")
+  for cell, box in cell_boxes(tab) {
+    expect (cell, dye_of(picture.color_in(box))) == (cell, some(draft.stitch(cell).dye))
+    expect (cell, stitch_slant(picture, box)) == (cell, some(draft.stitch(cell).slant))
+  }
+}
+
+test "with print styles, the strips and the threading are seen as the draft has them" {
+  set_time_limit(120s)
+  id = BeltId { kind: :girdle, number: 7 }
+  band = lengthen(design(id), 6)
+  tab = open_belt(id, :desk)
+  save_restored(tab, id)
+  wait(2s)
+  tab.set_printing(true)
+  picture = look_at(tab, "printed")
+  strips = tab.bounding_boxes(css(".strip .cloth"))
+  expect strips.size == 3
+  length = band.loom.row_count / 3
+  for cell in band.loom.cells() {
+    // The band lies on its side, with its first card at the bottom, so \ is seen as /.
+    strip = strips[cell.row / length]
+    side = strip.width / F64(length)
+    x = strip.x + side * F64(cell.row % length)
+    y = strip.y + strip.height / 2.0 + side * F64(id.kind.cards / 2 - 1 - cell.card)
+    box = BoundingBox { x, y, width: side, height: side }
+    turned = if band.stitch(cell).slant == :left { Slant.right } else { Slant.left }
+    expect (cell, dye_of(picture.color_in(box))) == (cell, some(band.stitch(cell).dye))
+    expect (cell, stitch_slant(picture, box)) == (cell, some(turned))
+  }
+
+  swatches = tab.bounding_boxes(css(".swatch")).map(box => dye_of(picture.color_in(box)))
+  expect swatches == [0, 1, 2, 3].flat_map(hole => band.threading.map(dyes => some(dyes[hole])))
 }
