@@ -16,6 +16,9 @@ pub spec fn is_clue(belt: Belt, clue: Clue) -> Bool {
 }
 
 pub fn move_of(loom: Loom, cell: Cell) -> Move {
+  require cell.card < loom.cards.size
+  claim never panics
+
   Move { pack: loom.cards[cell.card].pack, row: cell.row }
 }
 
@@ -54,7 +57,7 @@ pub spec fn follows_from_clue(belt: Belt, notes: Notes, clue: Clue, fact: Fact) 
 }
 
 // Whether the notes already have all that this clue can tell.
-spec fn is_spent(belt: Belt, notes: Notes, clue: Clue) -> Bool {
+pub spec fn is_spent(belt: Belt, notes: Notes, clue: Clue) -> Bool {
   match clue {
     :slant(cell) => if belt.slants.has(cell) { notes.turns.has(move_of(belt.loom, cell)) }
     :dye(cell) => if belt.dyes.get(cell) is some(dye) {

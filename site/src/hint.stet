@@ -1,5 +1,5 @@
 // The next thing that a stuck player should do.
-import ./deduction { Clue, clues, deduce, follows_from_clue, is_clue }
+import ./deduction { Clue, clues, deduce, follows_from_clue, is_clue, is_dead_end, is_spent }
 import ./notes { Fact, Notes }
 import ./puzzle { Puzzle }
 import ./sheet { count_off }
@@ -31,10 +31,16 @@ pub fn next_hint(puzzle: Puzzle, marks: Notes) -> Hint? {
 
   if find_mistake(marks, puzzle.answer) is some(fact) { return :mistake(fact) }
   notes = count_off(puzzle.belt.loom, marks)
-  for clue in clues(puzzle.belt) {
+  all_clues = clues(puzzle.belt)
+  for at, clue in all_clues {
+    invariant every tried in all_clues[..at] { is_spent(puzzle.belt, notes, tried) }
+
     if deduce(puzzle.belt, notes, clue) is some(fact) { return :step(clue, fact) }
   }
 
+  // A Puzzle has no dead end short of its answer.
+  prove is_dead_end(puzzle.belt, notes)
+  prove notes.are_true_of(puzzle.answer) and notes.spell_out(puzzle.answer)
   none
 }
 

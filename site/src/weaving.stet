@@ -136,9 +136,17 @@ pub fn Draft.new(
 }
 
 // The hole that's on top of a pack's cards once this row has been turned.
-pub fn Draft.top(self, pack: Size, row: Size) -> Hole { top_after(@plan[pack][..row + 1]) }
+pub fn Draft.top(self, pack: Size, row: Size) -> Hole {
+  require pack < @loom.pack_count and row < @loom.row_count
+  claim never panics
+
+  top_after(@plan[pack][..row + 1])
+}
 
 pub fn Draft.stitch(self, cell: Cell) -> Stitch {
+  require @loom.has(cell)
+  claim never panics
+
   card = @loom.cards[cell.card]
   Stitch {
     dye: @threading[cell.card][Int(@top(card.pack, cell.row))],
