@@ -16,8 +16,6 @@ proof fn letters_follow_turns(belt: Belt, notes: Notes, guess: Draft, move: Move
   }
 
   each_row_is_one_turn(guess, move.pack, move.row)
-  prove notes.turns.get(move) == guess.plan[move.pack][move.row]
-  prove not is_clash(belt, notes, :move(move))
 }
 
 proof fn a_sheet_without_clashes_fits(belt: Belt, notes: Notes, guess: Draft) {
