@@ -7,10 +7,10 @@ then weaves a long band, which you can print.
 It's a web page written in Stet. Stet's pages are experimental, and this one has been tried only in
 Chromium.
 
-    stet run --watch    # serves it at http://127.0.0.1:8080 (needs Node 22.15 or later)
-    stet prove          # proves the claims
-    stet test           # runs the tests
-    stet release        # writes the site to site/dist
+    stet run --watch      # serves it at http://127.0.0.1:8080 (needs Node 22.15 or later)
+    stet prove            # proves the claims
+    stet test --scripts   # runs the tests (without --scripts, all but those that read pixels)
+    stet release          # writes the site to site/dist
 
 ## How to play
 
@@ -32,6 +32,7 @@ restored, are kept in the browser. Undo lasts until you leave the belt, or anoth
   threaded S leans `\` and one that's threaded Z leans `/`. Turned back, each leans the other way.
 - The cards of a pack always turn together.
 - The surviving stitches determine every hole's color and every pack's turns.
+- A belt's number always gives the same belt, since saved marks and shared links rely on it.
 
 Two things were decided here. Each card's pack, and its S or Z, are given. And every turn shows a
 new hole, as the brief says. On a real loom, the row after a reversal shows the same thread again, so
@@ -39,36 +40,61 @@ weaving a printed draft would give a band that differs from the picture.
 
 ## What's proved
 
-- Each row moves a card by one hole, and each stitch's color and slant follow from that move. A
-  pack can't come apart, since a draft has turns only for packs. (weaving.stet)
-- A puzzle's surviving stitches are its answer's own, and no other threading or turning plan fits
-  them. The generator checks each bit of wear with a solver, and refuses it if the solver can't
-  finish. What's proved is that the solver never concludes anything false, and so that this check
-  is enough. (puzzle.stet, deduction.stet)
-- The test for a restored belt passes just when every hole and turn is marked as in the answer.
-  (notes.stet)
-- Marks that are all right never clash. (sheet.stet)
-- A step that a hint gives is true, and a mark that it calls wrong is wrong. If any mark is wrong,
-  the hint is about such a mark. (hint.stet)
-- The long band has the draft's threading, begins with its turns, and leaves no twist in any pack.
-  (band.stet)
-- An arrow key never takes the cursor off the board. (cursor.stet)
+The proofs are about the rules' functions, for calls that return. They stop at game.stet, which joins
+those functions to the page, and at the views and style sheets.
+
+- **Weaving.** From D, each row moves a card by one hole, and each stitch's color and slant follow
+  from that move. A pack can't come apart, since a draft has turns only for packs. (weaving.stet)
+- **Puzzles.** The surviving stitches are the answer's own, and no other threading or turning plan
+  fits them. Every dye that the answer needs survives somewhere, and is among the spools. Nobody has
+  to guess: whichever right marks are made, some clue has more to tell until they spell out the
+  answer. (puzzle.stet, deduction.stet, belt.stet)
+- **Restoring.** The test for a restored belt passes just when every hole and turn is marked as in
+  the answer. (notes.stet)
+- **Marking.** A click, a typed mark, a rub-out or a taken hint writes what it should at its own
+  spot, and changes no other mark. Of the saved marks, just those that are off the sheet are
+  dropped. (marking.stet, sheet.stet)
+- **Clashes.** Marks that are all right never clash. A wrong turn clashes with every slant that its
+  move left, and a wrong dye with every stitch that shows its hole, once that row has the right
+  letter. A full sheet is either restored or has a clash, whatever is pinned. (sheet.stet)
+- **Hints.** There's a hint until the belt is restored. If any mark is wrong, the hint is about such
+  a mark, and it never calls a right one wrong. Otherwise it's a step that's true, isn't marked or
+  counted off already, and follows from the player's marks and the one clue that it names. The spots
+  to light include the one that it would change, and the clue's stitch. (hint.stet, marking.stet)
+- **The band.** It has the draft's cards and threading, and every row has the turn that the printed
+  sheet calls for: the plan, then its undoing from last to first, over and over. It begins with the
+  belt's own stitches, and leaves no twist in any pack. (band.stet)
+- **The cursor.** An arrow takes it to the next spot of its grid in that direction, if there is one,
+  and never off the board. (cursor.stet)
+
+## What's checked at run time
+
+Each time that a belt is opened, the generator checks its design, and then each bit of wear, with a
+solver. It refuses any wear that the solver can't see through, and panics on such a design. What's
+proved under Puzzles is that passing this check is enough, and not that anything passes it.
 
 ## What's only tested
 
-- That every design brings all of its holes to the top, so that it makes a puzzle. All 3,996 are tried.
+- That every number gives a puzzle, with at most four dyes, and the same one as before. All 3,996
+  are generated, and their cards, answers and wear are compared with fingerprints in wear.tests.
+  That runs as native code, and the page's own JavaScript is compared with it on a few belts. If a
+  fingerprint changes, put the generator back, or give the new belts new slugs.
 - That the solver refuses no more wear than it has to. On tiny belts, it's compared with trying
   every plan.
-- That hints always reach the end, that a full sheet with a mistake shows a clash, and that each
-  kind of belt is harder than the last. These are tried on a sample of belts.
-- That a belt's number keeps giving the same belt. Saved marks rely on that, so a change to
-  pattern.stet, wear.stet or the table of kinds needs new names for the saved slots.
-- All that the page draws, says, saves and prints. Page tests read back the board, the hints, the
-  charts and the band.
+- That each kind of belt is harder than the last, that taking hint after hint comes to an end, and
+  that a hint's sentences are true. These are tried on a sample of belts.
+- The colors and slants that a player really sees. looks.tests reads them from Chromium's pixels,
+  for a few belts: the stitches at a desk and on a phone, the cards' strokes, the spools, holes,
+  mends and shapes, and the strips and threading with print styles. Each dye has to look like its
+  name, and unlike the others, to ordinary color vision. Nothing is tried on paper.
+- That weaving from the printed charts gives the printed strips, for one belt of each kind.
+- Undo, saving, two tabs on one belt, and all else that the page draws and says. Page tests play
+  beside a plain table of marks, load a save that's written out by hand, and read back the board,
+  the clashes, the hints and the chest.
 
 ## The code
 
-It's all in site/src.
+It's all in site/src, but for site/host/screenshots.mjs, which hands screenshots back to the tests.
 
 | Files | What they have |
 |-|-|
@@ -76,6 +102,7 @@ It's all in site/src.
 | deduction, puzzle | The solver, and the belt that has one answer |
 | catalog, pattern, wear | The generator |
 | sheet, hint, marking, cursor, band | The rules of play |
+| proofs/ | Lemmas that only proofs use |
 | game, chest, signs | The state |
 | The rest | The views, their wording and their keys |
 
