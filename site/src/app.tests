@@ -1,5 +1,5 @@
 import test_tabs { BrowserTab, css, open_blank_tab, open_tab, wait }
-import ./catalog { BeltId }
+import ./catalog { BeltId, first_belt }
 import ./playing {
   hole, letters, mark_turns, reading, restore_first_belt, save_restored, stitch, top, turn,
 }
@@ -54,6 +54,17 @@ test "a restored belt goes in the chest once, and stays when it's started over" 
   expect tab.count(css("dialog .dye-red > .layer-body[d^=\"M10 90m\"]")) == 1
   tab.click("Bookmark no. 1")
   expect title(tab) == "Bookmark no. 1" and tab.count(css("dialog")) == 0
+}
+
+test "a belt in the chest can be printed again after it's started over" {
+  tab = open_tab("/")
+  save_restored(tab, first_belt)
+  tab.click("Start over")
+  tab.click("Garter")
+  tab.click("Chest")
+  tab.click("Bookmark no. 1")
+  tab.click("See its band")
+  expect tab.is_visible("Print the band")
 }
 
 test "the links lead to belts that are still to be restored" {
