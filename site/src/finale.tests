@@ -1,8 +1,9 @@
+import json
 import test_tabs { BrowserTab, css, open_tab, wait }
 import ./catalog { first_belt }
 import ./pattern { design }
 import ./playing { advice, drawn, restore_first_belt, save_restored }
-import ./samples { initial }
+import ./samples { facts_of, initial, notes_of }
 import ./weaving { Cell, Dye }
 
 with test_tabs
@@ -102,6 +103,29 @@ test "the band can be left and come back to, and starting over puts it away" {
   tab.click("Start over")
   wait(5s)
   expect advice(tab)[0] == "Start with the slants" and not tab.is_visible("Weave the band")
+}
+
+test "whatever an unfinished belt's marks are, its band is on offer just if it's in the chest" {
+  set_time_limit(120s)
+  id = BeltId { kind: :garter, number: 7 }
+  facts = facts_of(design(id))
+  marks = each(none, some("nonsense"), some("\{}"), some(json.encode(notes_of(facts[1..]))))
+  tab = open_tab("/?belt=garter-7")
+  tab.store(:local, "marks-garter-7", marks)
+  tab.store(:local, "chest", `{"slugs":["garter-8","sash-7"]}`)
+  wait(2s)
+  expect not tab.is_visible("See its band") and not tab.is_visible("Weave the band")
+
+  tab.store(:local, "chest", `{"slugs":["garter-8","garter-7","sash-7"]}`)
+  wait(2s)
+  tab.click("See its band")
+  expect tab.is_visible("Print the band")
+  expect tab.texts(css(".plan-chart td"))
+    == design(id).plan.flat_map(turns => turns.map(it => "{it.name}"))
+
+  // Looking at the band leaves a second attempt as it was.
+  tab.click("Back to the belt")
+  expect tab.stored(:local, "marks-garter-7") == marks and tab.is_visible("See its band")
 }
 
 test "undoing the last mark in time calls off the weaving" {
