@@ -9,6 +9,7 @@
 
 aside { display: grid; gap: 0.8rem }
 .brief { margin: -0.7rem 0 0; color: var(--muted-foreground) }
+.kept { display: flex; align-items: center; justify-content: space-between; gap: 0.5rem; margin: 0 }
 
 @media (width < 56rem) {
   .bench { grid-template-columns: minmax(0, 1fr); gap: 0.9rem }

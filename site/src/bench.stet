@@ -37,7 +37,7 @@ pub view Bench(id: BeltId) {
   }
 
   <main on.keydown={hear(event)}>
-    if @shows_band and @work.is_solved {
+    if @shows_band {
       <Finale id={id} draft={@work.puzzle.answer} on.back={@shows_band = false}/>
     } else {
       <div class="bench">
@@ -53,6 +53,12 @@ pub view Bench(id: BeltId) {
           </p>
           <Progress game={@work}/>
           <Advice game={@work} on.weave={@shows_band = true}/>
+          if chest.restored.has(id) and not @work.is_solved {
+            <p class="kept">
+              "You've restored this belt before."
+              <button class="small" on.click={@shows_band = true}>"See its band"</button>
+            </p>
+          }
           <Inspector game={@work}/>
           <Legend/>
         </aside>
