@@ -51,3 +51,19 @@ test "an arrow with Alt is left to the browser" {
   tab.press("alt+down")
   expect tab.is_focused(stitch(1, 2))
 }
+
+test "the keys work straight after reading about them" {
+  tab = open_tab("/")
+  tab.click(turn(1))
+  tab.click("How to play")
+  tab.press("escape")
+  tab.press("ctrl+z")
+  expect reading(tab, turn(1)) == "blank"
+}
+
+test "the keys work straight after choosing a kind of belt" {
+  tab = open_tab("/")
+  tab.click("Garter")
+  tab.press("h")
+  expect tab.is_visible("Mark it")
+}
