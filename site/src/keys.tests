@@ -1,4 +1,4 @@
-import test_tabs { BrowserTab, css, open_tab }
+import test_tabs { BrowserTab, css, open_tab, role }
 import ./playing { advice, hole, letters, reading, stitch, top, turn }
 
 with test_tabs
@@ -66,4 +66,22 @@ test "the keys work straight after choosing a kind of belt" {
   tab.click("Garter")
   tab.press("h")
   expect tab.is_visible("Mark it")
+}
+
+test "the keys are heard whichever control has the focus" {
+  tab = open_tab("/?belt=bookmark-2")
+  press_all(tab, "1 1 ctrl+z")
+  links = ["Bookmark", "Garter", "Girdle", "Sash", "Previous belt", "Next belt"]
+  buttons = ["How to play", "Chest", "Shapes for colors", "Undo", "Redo", "Start over", "Hint"]
+  controls = links.map(name => role(:link, name))
+    + buttons.map(name => role(:button, name))
+    + [1, 2, 3].map(spool => css(".spool:nth-child({spool})"))
+  expect controls.size == tab.count(css("a, button:not(.spot)"))
+
+  for control in controls {
+    tab.focus(control)
+    tab.press("h")
+    expect (control, tab.count(css(".hinting"))) == (control, 1)
+    tab.press("h")
+  }
 }
