@@ -8,8 +8,7 @@ import ./stitches { StitchShapes }
 const config = site.Config { base: "./" }
 
 view Page() {
-  <Masthead/>
-  <Bench id={chest.open_belt} key={chest.open_belt}/>
+  <Bench id={chest.open_belt} key={chest.open_belt}><Masthead/></Bench>
   <StitchShapes/>
   <tooltips.Tooltips/>
 }

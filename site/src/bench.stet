@@ -15,7 +15,8 @@ import ./tools { Tools }
 // This is long enough to see the belt made whole, before the band takes its place.
 const pause_to_admire = 1.5s
 
-pub view Bench(id: BeltId) {
+// The children go above the belt. They're drawn here so that its keys are heard from them too.
+pub view Bench(id: BeltId, children: view()) {
   live work = game(id)
 
   var listener = shortcuts.Listener()
@@ -36,33 +37,36 @@ pub view Bench(id: BeltId) {
     obey(@work, @listener.press(key, commands) else return)
   }
 
-  <main on.keydown={hear(event)}>
-    if @shows_band {
-      <Finale id={id} draft={@work.puzzle.answer} on.back={@shows_band = false}/>
-    } else {
-      <div class="bench">
-        <div class="tray dark">
-          <Tools game={@work}/>
-          <Board game={@work}/>
-        </div>
-        <aside>
-          <BeltTitle id={id}/>
-          <p class="brief">
-            "Each card wove the column below it, by a quarter turn for every row. From what survives, "
-            "work out its four threads and how it was turned."
-          </p>
-          <Progress game={@work}/>
-          <Advice game={@work} on.weave={@shows_band = true}/>
-          if chest.restored.has(id) and not @work.is_solved {
-            <p class="kept">
-              "You've restored this belt before."
-              <button class="small" on.click={@shows_band = true}>"See its band"</button>
+  <div on.keydown={hear(event)}>
+    children()
+    <main>
+      if @shows_band {
+        <Finale id={id} draft={@work.puzzle.answer} on.back={@shows_band = false}/>
+      } else {
+        <div class="bench">
+          <div class="tray dark">
+            <Tools game={@work}/>
+            <Board game={@work}/>
+          </div>
+          <aside>
+            <BeltTitle id={id}/>
+            <p class="brief">
+              "Each card wove the column below it, by a quarter turn for every row. From what survives, "
+              "work out its four threads and how it was turned."
             </p>
-          }
-          <Inspector game={@work}/>
-          <Legend/>
-        </aside>
-      </div>
-    }
-  </main>
+            <Progress game={@work}/>
+            <Advice game={@work} on.weave={@shows_band = true}/>
+            if chest.restored.has(id) and not @work.is_solved {
+              <p class="kept">
+                "You've restored this belt before."
+                <button class="small" on.click={@shows_band = true}>"See its band"</button>
+              </p>
+            }
+            <Inspector game={@work}/>
+            <Legend/>
+          </aside>
+        </div>
+      }
+    </main>
+  </div>
 }
