@@ -85,3 +85,13 @@ test "the keys are heard whichever control has the focus" {
     tab.press("h")
   }
 }
+
+// A screen reader moves the focus without a click, and so does a press that slides off its button.
+test "a key doesn't rub out a spot that the focus has left" {
+  tab = open_tab("/")
+  tab.click(turn(5))
+  tab.click(turn(2))
+  tab.focus(turn(5))
+  tab.press("backspace")
+  expect (reading(tab, turn(2)), reading(tab, turn(5))) == ("forward", "blank")
+}
