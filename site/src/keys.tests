@@ -95,3 +95,16 @@ test "a key doesn't rub out a spot that the focus has left" {
   tab.press("backspace")
   expect (reading(tab, turn(2)), reading(tab, turn(5))) == ("forward", "blank")
 }
+
+test "whichever spot is given the focus becomes the cursor, and isn't marked" {
+  set_time_limit(120s)
+  tab = open_tab("/?belt=garter-1")
+  spots = [1, 4, 8].flat_map(card => [hole(card, "D"), stitch(1, card), hole(card, "A")])
+    + ["sun", "moon"].flat_map(pack => [turn(12, pack: pack), top(1, pack: pack)])
+  for spot in spots {
+    tab.focus(spot)
+    expect tab.count(css(".current")) == 1 and tab.count("{spot}.current") == 1
+  }
+
+  expect tab.is_disabled("Start over")
+}
