@@ -41,6 +41,9 @@ pub helper game(id: BeltId) {
 
   pub fn pick_up(dye: Dye) { @brush = dye }
 
+  // The focus can reach a spot without a click or an arrow, and the keys have to act there.
+  pub fn follow_focus(spot: Spot) { @cursor = spot }
+
   pub fn move_cursor(direction: Direction) { go_to(step(@loom, @cursor, direction)) }
 
   // A click on a stitch picks up its dye.

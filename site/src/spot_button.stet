@@ -14,6 +14,7 @@ pub view SpotButton(game: game, spot: Spot, children: view(), ...button) {
     class.current={game.cursor == spot}
     class.linked={are_linked(game.loom, game.notes, game.cursor, spot)}
     class.hinted={game.hinted_spots.has(spot)}
+    on.focus={game.follow_focus(spot)}
     on.click={game.click(spot)}
     ...
   >
