@@ -1,0 +1,95 @@
+#!/usr/bin/env node
+// Looks at the built page in a high-contrast theme, in which the browser replaces a page's colors
+// with the person's own. A page test can't turn that on.
+import assert from "node:assert/strict";
+import { spawn } from "node:child_process";
+import { once } from "node:events";
+import { existsSync, mkdtempSync, readFileSync, rmSync } from "node:fs";
+import { createServer } from "node:http";
+import { tmpdir } from "node:os";
+import { extname, join } from "node:path";
+import { setTimeout as sleep } from "node:timers/promises";
+
+const types = { ".html": "text/html", ".js": "text/javascript", ".css": "text/css" };
+const server = createServer((request, response) => {
+  const { pathname } = new URL(request.url, "http://localhost");
+  const file = join(process.env.SITE, pathname === "/" ? "index.html" : pathname);
+  if (!existsSync(file)) return response.writeHead(404).end();
+  response.writeHead(200, { "content-type": types[extname(file)] ?? "text/plain" });
+  response.end(readFileSync(file));
+}).listen(0, "127.0.0.1").unref();
+await once(server, "listening");
+
+const profile = mkdtempSync(join(tmpdir(), "high-contrast-"));
+const chromium = spawn(
+  process.env.CHROME_PATH ?? "chromium",
+  ["--headless", "--no-sandbox", "--hide-scrollbars", "--remote-debugging-pipe", `--user-data-dir=${profile}`],
+  { stdio: ["ignore", "ignore", "ignore", "pipe", "pipe"], timeout: 300_000 },
+);
+
+const waiting = new Map();
+let unread = "", lastId = 0, sessionId;
+chromium.stdio[4].setEncoding("utf8").on("data", (text) => {
+  const messages = (unread + text).split("\0");
+  unread = messages.pop();
+  for (const reply of messages.map((it) => JSON.parse(it))) waiting.get(reply.id)?.(reply);
+});
+
+async function call(method, params) {
+  const id = ++lastId;
+  chromium.stdio[3].write(`${JSON.stringify({ id, method, params, sessionId })}\0`);
+  const { result, error } = await new Promise((resolve) => waiting.set(id, resolve));
+  assert.equal(error ?? result.exceptionDetails, undefined);
+  return result;
+}
+
+async function run(expression) {
+  return (await call("Runtime.evaluate", { expression, returnByValue: true })).result.value;
+}
+
+const find = (selector) => `document.querySelector(${JSON.stringify(selector)})`;
+
+async function waitFor(selector) {
+  while (!(await run(`${find(selector)} !== null`))) await sleep(20);
+}
+
+async function click(selector) {
+  await waitFor(selector);
+  await run(`${find(selector)}.click()`);
+}
+
+async function setContrast(value) {
+  const features = [{ name: "forced-colors", value }, { name: "prefers-reduced-motion", value: "reduce" }];
+  await call("Emulation.setEmulatedMedia", { features });
+}
+
+async function picture(selector) {
+  await waitFor(selector);
+  const box = await run(`${find(selector)}.getBoundingClientRect().toJSON()`);
+
+  // The edge is left out, since it blends with what's behind.
+  const clip = { x: box.x + 2, y: box.y + 2, width: box.width - 4, height: box.height - 4, scale: 1 };
+  return (await call("Page.captureScreenshot", { clip })).data;
+}
+
+try {
+  const { targetId } = await call("Target.createTarget", { url: "about:blank" });
+  ({ sessionId } = await call("Target.attachToTarget", { targetId, flatten: true }));
+  await call("Emulation.setDeviceMetricsOverride", { width: 1280, height: 1600, deviceScaleFactor: 1, mobile: false });
+  await setContrast("active");
+  await call("Page.navigate", { url: `http://127.0.0.1:${server.address().port}/?belt=bookmark-1` });
+
+  const hole = '[aria-label^="Card 1, hole A"]';
+  await click(hole);
+  await waitFor(`${hole} .dye-red`);
+  const red = await picture(hole);
+  await click('[aria-label="Pick up gold"]');
+  await click(hole);
+  await waitFor(`${hole} .dye-gold`);
+  assert.ok((await picture(hole)) !== red, "a red hole looks just like a gold one");
+} finally {
+  chromium.kill();
+  await once(chromium, "close");
+  server.close();
+  rmSync(profile, { recursive: true, force: true, maxRetries: 10 });
+}
