@@ -23,7 +23,10 @@ await once(server, "listening");
 const profile = mkdtempSync(join(tmpdir(), "high-contrast-"));
 const chromium = spawn(
   process.env.CHROME_PATH ?? "chromium",
-  ["--headless", "--no-sandbox", "--hide-scrollbars", "--remote-debugging-pipe", `--user-data-dir=${profile}`],
+  [
+    "--headless", "--no-sandbox", "--hide-scrollbars", "--remote-debugging-pipe", `--user-data-dir=${profile}`,
+    "--disable-partial-raster", // Otherwise an edge's pixels depend on what was repainted last.
+  ],
   { stdio: ["ignore", "ignore", "ignore", "pipe", "pipe"], timeout: 300_000 },
 );
 
@@ -65,11 +68,19 @@ async function setContrast(value) {
 
 async function picture(selector) {
   await waitFor(selector);
+  await run("document.getAnimations().forEach((it) => it.finish())");
   const box = await run(`${find(selector)}.getBoundingClientRect().toJSON()`);
 
   // The edge is left out, since it blends with what's behind.
   const clip = { x: box.x + 2, y: box.y + 2, width: box.width - 4, height: box.height - 4, scale: 1 };
   return (await call("Page.captureScreenshot", { clip })).data;
+}
+
+async function expectSameInHighContrast(selector) {
+  await setContrast("none");
+  const usual = await picture(selector);
+  await setContrast("active");
+  assert.ok((await picture(selector)) === usual, `${selector} looks different in high contrast`);
 }
 
 try {
@@ -87,8 +98,24 @@ try {
   await click(hole);
   await waitFor(`${hole} .dye-gold`);
   assert.ok((await picture(hole)) !== red, "a red hole looks just like a gold one");
+
+  // The board now has a mark, a letter, a clash, the cursor and a hint on it.
+  await click('[aria-label^="Row 1, sun turn"]');
+  await click(".tools > :last-child");
+  await waitFor(".hinted");
+  await expectSameInHighContrast(".board");
+  await expectSameInHighContrast(".spools");
+
+  do {
+    await click(".hinting button");
+    await click(".tools > :last-child");
+  } while (await run(`${find(".hinting")} !== null`));
+  await expectSameInHighContrast(".strip");
+  for (const dye of ["red", "gold", "white"]) await expectSameInHighContrast(`.swatch.dye-${dye}`);
 } finally {
-  chromium.kill();
+  // If it were killed, its helpers could go on writing to the profile.
+  sessionId = undefined;
+  call("Browser.close");
   await once(chromium, "close");
   server.close();
   rmSync(profile, { recursive: true, force: true, maxRetries: 10 });
