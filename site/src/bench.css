@@ -3,6 +3,9 @@
   padding: 0.9rem;
   border-radius: 0.9rem;
   background: radial-gradient(ellipse at 50% 30%, #382d25, var(--tray) 75%);
+
+  /* Its colors are the puzzle, so a high-contrast theme mustn't replace them. */
+  forced-color-adjust: none;
 }
 
 .bench { display: grid; grid-template-columns: minmax(0, 1fr) 22rem; gap: 1.25rem; align-items: start }

@@ -5,6 +5,7 @@
   min-width: 0;
   min-height: 0;
   padding: 0;
+  border: 0;
   border-radius: 0.25rem;
   cursor: pointer;
   touch-action: manipulation;

@@ -7,6 +7,7 @@
   width: 2rem;
   height: 2rem;
   padding: 0;
+  border: 0;
   border-radius: 50%;
   background: repeating-linear-gradient(55deg, transparent 0 3px, #00000026 3px 4.5px), var(--dye);
   box-shadow: inset 0 -3px 5px #0005;
