@@ -30,3 +30,11 @@ test "the cursor lights up what bears on it" {
   expect tab.count(css(".linked")) == 2
   expect [1, 3].all(row => tab.count("{stitch(row, 4)}.linked") == 1)
 }
+
+test "in the turning plan, the card in hand is one of that pack's" {
+  tab = open_tab("/?belt=sash-1")
+  for (pack, card) in [("star", 5), ("moon", 3), ("sun", 1)] {
+    tab.click(turn(1, pack: pack))
+    expect words(tab)[..2] == ["Card {card}", "In the {pack} pack, threaded S."]
+  }
+}

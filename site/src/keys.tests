@@ -1,5 +1,8 @@
 import test_tabs { BrowserTab, css, open_tab, role }
+import ./catalog { BeltId }
+import ./pattern { design }
 import ./playing { advice, hole, letters, reading, stitch, top, turn }
+import ./weaving { Dye }
 
 with test_tabs
 
@@ -107,4 +110,40 @@ test "whichever spot is given the focus becomes the cursor, and isn't marked" {
   }
 
   expect tab.is_disabled("Start over")
+}
+
+test "a belt of three packs and four dyes can be restored from the keyboard alone" {
+  set_time_limit(120s)
+  draft = design(BeltId { kind: :sash, number: 1 })
+  tab = open_tab("/?belt=sash-1")
+  spools: List<Dye> = [:red, :gold, :blue, :white]
+  for dyes in draft.threading {
+    for dye in dyes {
+      tab.press("{(spools.find(dye) else panic("it has a spool")) + 1}")
+    }
+  }
+
+  // The first pack is typed from its last card's stitches, and the others from the plan.
+  for pack, turns in draft.plan {
+    for turn in turns {
+      tab.press(if turn == :forward { "f" } else { "b" })
+    }
+
+    if pack < 2 { press_all(tab, "up ".repeat(15) + "right ".repeat(3 - pack)) }
+  }
+
+  expect advice(tab)[0] == "Restored"
+}
+
+// The cursor's claims share their grid with its code, and can't tell how that grid is drawn.
+test "the right arrow goes across the belt and the plan in the order that they're drawn" {
+  set_time_limit(120s)
+  tab = open_tab("/?belt=sash-1")
+  drawn = tab.bounding_boxes(css(".spot[aria-label^=\"Row 3,\"]")).sorted_by(box => box.x)
+  expect drawn.size == 12 + 2 * 3
+  tab.click(stitch(3, 1))
+  for box in drawn {
+    expect tab.bounding_box(css(".current")) == box
+    tab.press("right")
+  }
 }

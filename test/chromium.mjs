@@ -1,6 +1,6 @@
 #!/usr/bin/env node
-// Looks at the built page in a high-contrast theme, in which the browser replaces a page's colors
-// with the person's own. A page test can't turn that on.
+// Tries two things on the built page that a page test can't: a high-contrast theme, in which the
+// browser replaces a page's colors with the person's own, and the button that prints.
 import assert from "node:assert/strict";
 import { spawn } from "node:child_process";
 import { once } from "node:events";
@@ -20,7 +20,7 @@ const server = createServer((request, response) => {
 }).listen(0, "127.0.0.1").unref();
 await once(server, "listening");
 
-const profile = mkdtempSync(join(tmpdir(), "high-contrast-"));
+const profile = mkdtempSync(join(tmpdir(), "card-weaver-"));
 const chromium = spawn(
   process.env.CHROME_PATH ?? "chromium",
   [
@@ -112,6 +112,10 @@ try {
   } while (await run(`${find(".hinting")} !== null`));
   await expectSameInHighContrast(".strip");
   for (const dye of ["red", "gold", "white"]) await expectSameInHighContrast(`.swatch.dye-${dye}`);
+
+  await run("var prints = 0; window.print = () => { prints += 1 }");
+  await click(".actions .primary");
+  assert.equal(await run("prints"), 1, "the button didn't ask the browser to print");
 } finally {
   // If it were killed, its helpers could go on writing to the profile.
   sessionId = undefined;
