@@ -60,5 +60,6 @@ fn rot_patches(edit puzzle: Puzzle, percent: Int, edit rng: Rng) {
 }
 
 fn distance_to_nearest(cell: Cell, others: [Cell]) -> Int {
-  others.map(other => (other.row - cell.row).abs() + (other.card - cell.card).abs()).min() else 0
+  distances = others.map(other => (other.row - cell.row).abs() + (other.card - cell.card).abs())
+  distances.min() else panic("decay starts somewhere")
 }
