@@ -12,6 +12,19 @@ Chromium.
     stet test --scripts   # runs the tests (without --scripts, all but those that read pixels)
     stet release          # writes the site to site/dist
 
+## Open questions
+
+- **Should the printed sheet work on a real loom?** Here every turn shows a new hole, as the brief
+  says. On a real loom, the row after a reversal shows the same thread again, so over a third of the
+  stitches would differ in color from the picture. The sheet reads as a recipe, and doesn't say so.
+  A sentence there could warn a weaver. Following the real rule would change every belt.
+- **Should marks outlast a crash?** A browser that's killed can lose up to a minute of them.
+  Storage's `:unsent` area would keep them, but players' saves would have to be moved there.
+- **Should Start over ask first?** It doesn't, and once the belt is left or reloaded, Undo can't
+  bring its marks back.
+- **Should unfinished belts be listed?** A kind's link opens its lowest unrestored number, so
+  half-done work on another is found only by its address, Back, or the previous and next links.
+
 ## How to play
 
 1. **Read the slants.** A stitch that leans like the stroke on its card was turned forward. Click
@@ -23,7 +36,9 @@ Chromium.
 Hint explains one step, or finds a wrong mark. "How to play" has a card to practice on, and the keys.
 There are four kinds of belt, from a bookmark of 6 cards to a sash of 12 cards in three packs, and
 999 of each. A belt's address can be shared. Your marks, and a chest of the belts that you've
-restored, are kept in the browser. Undo lasts until you leave the belt, or another tab changes it.
+restored, are kept in the browser. A belt in the chest can be printed even after it's started over.
+Undo lasts until you leave the belt, or another tab changes it. The arrows work while the board has
+the focus, and the other keys anywhere outside a dialog.
 
 ## The rules that it keeps
 
@@ -34,9 +49,7 @@ restored, are kept in the browser. Undo lasts until you leave the belt, or anoth
 - The surviving stitches determine every hole's color and every pack's turns.
 - A belt's number always gives the same belt, since saved marks and shared links rely on it.
 
-Two things were decided here. Each card's pack, and its S or Z, are given. And every turn shows a
-new hole, as the brief says. On a real loom, the row after a reversal shows the same thread again, so
-weaving a printed draft would give a band that differs from the picture.
+The brief leaves open what the player is told. Each card's pack, and its S or Z, are given.
 
 ## What's proved
 
@@ -65,7 +78,7 @@ those functions to the page, and at the views and style sheets.
   sheet calls for: the plan, then its undoing from last to first, over and over. It begins with the
   belt's own stitches, and leaves no twist in any pack. (band.stet)
 - **The cursor.** An arrow takes it to the next spot of its grid in that direction, if there is one,
-  and never off the board. (cursor.stet)
+  and never off the board. That this grid is the one that's drawn is only tested. (cursor.stet)
 
 ## What's checked at run time
 
@@ -87,6 +100,8 @@ proved under Puzzles is that passing this check is enough, and not that anything
   for a few belts: the stitches at a desk and on a phone, the cards' strokes, the spools, holes,
   mends and shapes, and the strips and threading with print styles. Each dye has to look like its
   name, and unlike the others, to ordinary color vision. Nothing is tried on paper.
+- That a high-contrast theme leaves the board, the spools and the sheet's dyes as they are, and that
+  the Print button asks the browser to print. test/chromium.mjs tries those on one belt.
 - That weaving from the printed charts gives the printed strips, for one belt of each kind.
 - Undo, saving, two tabs on one belt, and all else that the page draws and says. Page tests play
   beside a plain table of marks, load a save that's written out by hand, and read back the board,
@@ -94,7 +109,8 @@ proved under Puzzles is that passing this check is enough, and not that anything
 
 ## The code
 
-It's all in site/src, but for site/host/screenshots.mjs, which hands screenshots back to the tests.
+It's all in site/src, but for test/chromium.mjs, and site/host/screenshots.mjs, which hands
+screenshots back to the tests.
 
 | Files | What they have |
 |-|-|
