@@ -12,19 +12,6 @@ Chromium.
     stet test --scripts   # runs the tests (without --scripts, all but those that read pixels)
     stet release          # writes the site to site/dist
 
-## Open questions
-
-- **Should the printed sheet work on a real loom?** Here every turn shows a new hole, as the brief
-  says. On a real loom, the row after a reversal shows the same thread again, so over a third of the
-  stitches would differ in color from the picture. The sheet reads as a recipe, and doesn't say so.
-  A sentence there could warn a weaver. Following the real rule would change every belt.
-- **Should marks outlast a crash?** A browser that's killed can lose up to a minute of them.
-  Storage's `:unsent` area would keep them, but players' saves would have to be moved there.
-- **Should Start over ask first?** It doesn't, and once the belt is left or reloaded, Undo can't
-  bring its marks back.
-- **Should unfinished belts be listed?** A kind's link opens its lowest unrestored number, so
-  half-done work on another is found only by its address, Back, or the previous and next links.
-
 ## How to play
 
 1. **Read the slants.** A stitch that leans like the stroke on its card was turned forward. Click
@@ -50,6 +37,26 @@ the focus, and the other keys anywhere outside a dialog.
 - A belt's number always gives the same belt, since saved marks and shared links rely on it.
 
 The brief leaves open what the player is told. Each card's pack, and its S or Z, are given.
+
+- **The real loom.** Here every turn shows a new hole. On a real loom, a change of direction shows
+  the same thread again, so a woven band will look different. The weaving instructions say so, on
+  the screen and on paper. Every sheet fits one upright A4 page.
+- **Clashes.** The number that the panel gives is the number of badges on the board. A stitch that's
+  wrong in both color and slant counts once.
+- **Start over** asks first, and erases nothing unless the answer is "Rub them out". "Keep them" has
+  the focus, and Escape does the same. While the question is open, no key changes a mark. After
+  either answer the keys work at once, and Undo brings back what was rubbed out.
+- **Unfinished belts** are listed in the chest, above the restored ones: each belt that has any mark,
+  even just a pin, and whose marks don't restore it. They go from bookmarks to sashes, and by number
+  within a kind. An entry is a link with the belt's title and its board's two tallies, and shows
+  nothing of the answer. A belt that was restored, started over and marked again is in both lists.
+  The chest calls itself empty only when both lists are. A kind's link opens its lowest
+  unrestored number.
+- **Shapes for colors** marks the spools, the holes, the stitches, the mends, the card in hand and
+  the band's threading chart. Where a stitch's own color survives, the shape is that color's, and a
+  mend is never made to look like a survivor. The band's screen has the same switch, which isn't
+  printed. The woven strips and the loom stay plain pictures.
+- **A crash** may lose the last minute of marks, since the browser doesn't write them to disk at once.
 
 ## What's proved
 
