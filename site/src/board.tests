@@ -54,6 +54,23 @@ test "a turn against the slants clashes until it's put right" {
   expect tab.count(css("[aria-invalid]")) == 0 and advice(tab)[0] == "Start with the slants"
 }
 
+test "a stitch that's wrong in both color and slant is one clash" {
+  tab = open_tab("/")
+  mark_hole(tab, 1, "C", "gold")
+  mark_turns(tab, "B")
+  expect tab.count(css("[aria-invalid]")) == 6 and advice(tab)[0] == "6 clashes"
+}
+
+test "with every card rightly threaded, a wrong turn clashes once for each stitch" {
+  tab = open_tab("/")
+  thread_first_belt(tab)
+  mark_turns(tab, "B")
+  expect tab.count(css("[aria-invalid]")) == 6 and advice(tab)[0] == "6 clashes"
+  tab.press("f")
+  expect reading(tab, turn(1)) == "forward"
+  expect tab.count(css("[aria-invalid]")) == 0 and advice(tab)[0] == "Cross the gaps"
+}
+
 test "a wrong dye and a wrong pin each clash" {
   tab = open_tab("/")
   mark_turns(tab, "F")
