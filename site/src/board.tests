@@ -1,10 +1,13 @@
+import json
+import random
 import test_tabs { css, open_tab }
-import ./catalog { BeltId }
+import ./catalog { BeltId, Kind }
 import ./packs { pack_name }
 import ./playing {
   advice, drawn, first_turns, hole, mark_hole, mark_turns, reading, stitch, thread_first_belt, top,
   turn,
 }
+import ./samples { scribble }
 import ./wear { unearth }
 
 with test_tabs
@@ -69,6 +72,21 @@ test "with every card rightly threaded, a wrong turn clashes once for each stitc
   tab.press("f")
   expect reading(tab, turn(1)) == "forward"
   expect tab.count(css("[aria-invalid]")) == 0 and advice(tab)[0] == "Cross the gaps"
+}
+
+test "whatever the marks are, the number of clashes that's told is the number of badges" {
+  set_time_limit(120s)
+  id = BeltId { kind: each(Kind.all), number: 3 }
+  loom = unearth(id).belt.loom
+  var rng = random.new(Int(id.kind))
+  tab = open_tab("/?belt={id.slug()}")
+  for percent in 0..=100 by 10 {
+    tab.store(:local, "marks-{id.slug()}", json.encode(scribble(loom, percent, edit rng)))
+    told = advice(tab)[0].cut(' ').0.to_int() else 0
+    expect told == tab.count(css("[aria-invalid]"))
+  }
+
+  expect tab.count(css(".belt [aria-invalid]")) > 0 and tab.count(css(".plan [aria-invalid]")) > 0
 }
 
 test "a wrong dye and a wrong pin each clash" {

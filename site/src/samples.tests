@@ -1,4 +1,5 @@
 // Small drafts for the tests, and ways to write them down.
+import random { Rng }
 import ./belt { Belt }
 import ./notes { Fact, Move, Notes, Thread }
 import ./weaving { Card, Cell, Draft, Dye, Hole, Loom, Turn }
@@ -70,4 +71,21 @@ pub fn notes_of(facts: [Fact]) -> Notes {
   var notes = Notes {}
   for fact in facts { notes.add(fact) }
   notes
+}
+
+// Marks of every sort, made without a look at the belt, in about this percentage of the spots.
+pub fn scribble(loom: Loom, percent: Int, edit rng: Rng) -> Notes {
+  var facts = List<Fact>()
+  for card in 0..loom.cards.size {
+    for hole in Hole.all { facts.push(:thread(Thread { card, hole }, Dye.all[rng.below(5)])) }
+  }
+
+  for pack in 0..loom.pack_count {
+    for row in 0..loom.row_count {
+      facts.push(:turn(Move { pack, row }, Turn.all[rng.below(2)]))
+      facts.push(:top(Move { pack, row }, Hole.all[row % 2 + 2 * rng.below(2)]))
+    }
+  }
+
+  notes_of(facts.filter(_ => rng.below(100) < percent))
 }
