@@ -40,7 +40,7 @@ pub view Advice(game: game, on.weave) {
         if hint is :mistake(_) { "Rub it out" } else { "Mark it" }
       </button>
     } else if game.clashes.first() is some(clash) {
-      <h3>{game.clashes.size.with_noun("clash", "clashes")}</h3>
+      <h3>{game.clashing_spots.size.with_noun("clash", "clashes")}</h3>
       <p>{explain_clash(game.belt, game.notes, clash)}</p>
     } else if game.marks.turns.is_empty() {
       <h3>"Start with the slants"</h3>

@@ -4,7 +4,7 @@ import extra/undo
 import ./catalog { BeltId }
 import ./cursor { Direction, spot_id, step }
 import ./hint { next_hint }
-import ./marking { Spot, move_at, put, spots_of_hint, take_hint }
+import ./marking { Spot, move_at, put, spots_of_clashes, spots_of_hint, take_hint }
 import ./notes { Move, Notes, Thread }
 import ./sheet { count_off, find_clashes, keep_on_sheet }
 import ./wear { unearth }
@@ -26,6 +26,7 @@ pub helper game(id: BeltId) {
   pub live pins = if @is_solved { Map<Move, Hole>() } else { @marks.tops }
   pub live notes = count_off(@loom, Notes { ..@marks, tops: @pins })
   pub live clashes = find_clashes(@belt, @notes)
+  pub live clashing_spots = spots_of_clashes(@clashes)
 
   // Every hole's dye survives somewhere, so these are all that the draft needs.
   pub live dyes = @belt.surviving_dyes()

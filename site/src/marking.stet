@@ -35,11 +35,24 @@ pub fn are_linked(loom: Loom, notes: Notes, cursor: Spot, spot: Spot) -> Bool {
   }
 }
 
-pub fn spot_of_clue(clue: Clue) -> Spot {
+fn spot_of_clue(clue: Clue) -> Spot {
   match clue {
     :slant(cell) | :dye(cell) => :stitch(cell)
     :move(move) => :turn(move)
   }
+}
+
+// The spots that get a badge. A stitch that's wrong in both dye and slant is among them once.
+pub fn spots_of_clashes(clashes: [Clue]) -> List<Spot> {
+  claim every spot: Spot {
+    result.has(spot) == any clash in clashes { spot_of_clue(clash) == spot }
+  }
+
+  claim result.all_distinct(spot => spot)
+
+  var spots = List<Spot>()
+  for clash in clashes { spots.push_unique(spot_of_clue(clash)) }
+  spots
 }
 
 pub fn spot_of_fact(fact: Fact) -> Spot {

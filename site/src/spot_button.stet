@@ -1,10 +1,10 @@
 import ./cursor { spot_id }
 import ./game { game }
-import ./marking { Spot, are_linked, spot_of_clue }
+import ./marking { Spot, are_linked }
 
 // One place on the board. Tab stops only at the cursor, and the arrows do the rest.
 pub view SpotButton(game: game, spot: Spot, children: view(), ...button) {
-  live is_clashing = game.clashes.any(clue => spot_of_clue(clue) == spot)
+  live is_clashing = game.clashing_spots.has(spot)
 
   <button
     id={spot_id(game.loom, spot)}
