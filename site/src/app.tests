@@ -1,7 +1,8 @@
 import test_tabs { BrowserTab, css, open_blank_tab, open_tab, wait }
 import ./catalog { BeltId, first_belt }
 import ./playing {
-  hole, letters, mark_turns, reading, restore_first_belt, save_restored, stitch, top, turn,
+  hole, letters, mark_turns, reading, restore_first_belt, save_restored, start_over, stitch, top,
+  turn,
 }
 
 with test_tabs
@@ -44,7 +45,7 @@ test "a restored belt goes in the chest once, and stays when it's started over" 
   tab.click("Close")
   restore_first_belt(tab)
   tab.reload()
-  tab.click("Start over")
+  start_over(tab)
   tab.click("Garter")
   tab.click("Chest")
   expect tab.texts(css("dialog li")) == ["Bookmark no. 1"] and tab.count(css("dialog .empty")) == 0
@@ -59,7 +60,7 @@ test "a restored belt goes in the chest once, and stays when it's started over" 
 test "a belt in the chest can be printed again after it's started over" {
   tab = open_tab("/")
   save_restored(tab, first_belt)
-  tab.click("Start over")
+  start_over(tab)
   tab.click("Garter")
   tab.click("Chest")
   tab.click("Bookmark no. 1")

@@ -29,6 +29,7 @@ pub view Bench(id: BeltId, children: view()) {
     if not @work.is_solved { return }
     chest.keep(id)
     await sleep(pause_to_admire)
+    await until not @work.is_asking
     @shows_band = true
   }
 

@@ -1,5 +1,5 @@
 import test_tabs { css, open_tab }
-import ./playing { hole, letters, mark_hole, mark_turns, reading, stitch, top, turn }
+import ./playing { hole, letters, mark_hole, mark_turns, reading, start_over, stitch, top, turn }
 
 with test_tabs
 
@@ -65,7 +65,7 @@ test "undo and redo step through the marks, and through starting over" {
   expect tab.is_disabled("Undo") and tab.is_disabled("Redo") and tab.is_disabled("Start over")
   mark_turns(tab, "FF")
   tab.click(stitch(1, 1))
-  tab.click("Start over")
+  start_over(tab)
   expect letters(tab) == "········"
   tab.click("Undo")
   expect letters(tab) == "AB······"

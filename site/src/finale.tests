@@ -2,7 +2,7 @@ import json
 import test_tabs { BrowserTab, css, open_tab, wait }
 import ./catalog { first_belt }
 import ./pattern { design }
-import ./playing { advice, drawn, restore_first_belt, save_restored }
+import ./playing { advice, drawn, restore_first_belt, save_restored, start_over }
 import ./samples { facts_of, initial, notes_of }
 import ./weaving { Cell, Dye }
 
@@ -100,7 +100,7 @@ test "the band can be left and come back to, and starting over puts it away" {
   expect advice(tab)[0] == "Restored"
   tab.click("Weave the band")
   tab.click("Back to the belt")
-  tab.click("Start over")
+  start_over(tab)
   wait(5s)
   expect advice(tab)[0] == "Start with the slants" and not tab.is_visible("Weave the band")
 }

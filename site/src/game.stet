@@ -1,6 +1,7 @@
 // The state of the work on one belt.
 import storage
 import extra/undo
+import widgets/dialog
 import ./catalog { BeltId }
 import ./cursor { Direction, spot_id, step }
 import ./hint { next_hint }
@@ -94,7 +95,24 @@ pub helper game(id: BeltId) {
     if @history.redo(edit marks_then) { save(marks_then) }
   }
 
-  pub fn start_over() { record(Notes {}) }
+  pub action start_over() {
+    skip if running
+
+    is_sure = await dialog.confirm(
+      "Rub out all your marks on this belt?",
+      accept: "Rub them out",
+      decline: "Keep them",
+      is_destructive: true,
+    )
+    if is_sure { rub_out_all() }
+
+    // Every key works on the board, and the button that asked may now be disabled.
+    go_to(@cursor)
+  }
+
+  pub live is_asking = start_over.running
+
+  fn rub_out_all() { record(Notes {}) }
 
   fn go_to(spot: Spot) {
     @cursor = spot

@@ -1,6 +1,6 @@
 import random
-import test_tabs { BrowserTab, open_tab, role }
-import ./playing { hole, reading, top, turn }
+import test_tabs { BrowserTab, open_tab }
+import ./playing { hole, reading, start_over, tool, top, turn }
 
 with test_tabs
 
@@ -36,9 +36,6 @@ table choices(place: Place) -> List<Text> {
   :sun_top_2                                 => ["B, pinned", "D, pinned"]
 }
 
-// A tool's tooltip has the same words as the tool.
-fn tool(name: Str) -> Text { role(:button, name) }
-
 // A letter that was only counted off isn't a mark.
 fn marks_shown(tab: BrowserTab) -> Map<Place, Text> {
   var shown = Map<Place, Text>()
@@ -50,7 +47,7 @@ fn marks_shown(tab: BrowserTab) -> Map<Place, Text> {
   shown
 }
 
-type Action = click(Place) | rub_out | start_over | undo | redo | reload
+type Action = click(Place) | rub_out | start_over | think_again | undo | redo | reload
 
 // Plays beside a plain table of marks, and compares the two after every action.
 fn play(actions: [Action]) {
@@ -73,8 +70,13 @@ fn play(actions: [Action]) {
         _ = marks.swap_remove(cursor)
       }
       :start_over => if marks.size > 0 {
-        tab.click(tool("Start over"))
+        start_over(tab)
         marks = Map()
+      }
+      :think_again => if marks.size > 0 {
+        tab.click(tool("Start over"))
+        tab.press("backspace")
+        tab.click("Keep them")
       }
       :undo => if past.pop() is some(earlier) {
         tab.click(tool("Undo"))
@@ -107,7 +109,7 @@ test "the board's marks are those of a plain table, through a session of random 
   set_time_limit(120s)
   var rng = random.new(each(1, 2))
   actions = Place.all.map(place => Action.click(place))
-    + [:rub_out, :rub_out, :undo, :undo, :redo, :redo, :start_over, :reload]
+    + [:rub_out, :rub_out, :undo, :undo, :redo, :redo, :start_over, :think_again, :reload]
   play(List.filled_by(60, _ => actions[rng.below(actions.size)]))
 }
 

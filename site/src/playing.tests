@@ -1,6 +1,6 @@
 // Steps and questions for the page tests. Rows and cards count from 1, as they do on the page.
 import json
-import test_tabs { BrowserTab, css }
+import test_tabs { BrowserTab, css, role }
 import ./catalog { BeltId }
 import ./pattern { design }
 import ./samples { facts_of, notes_of }
@@ -34,6 +34,14 @@ pub fn mark_turns(tab: BrowserTab, turns: Str, pack: Str = "sun") {
 pub fn mark_hole(tab: BrowserTab, card: Int, letter: Str, dye: Str) {
   tab.click("Pick up {dye}")
   tab.click(hole(card, letter))
+}
+
+// A tool's tooltip has the same words as the tool.
+pub fn tool(name: Str) -> Text { role(:button, name) }
+
+pub fn start_over(tab: BrowserTab) {
+  tab.click(tool("Start over"))
+  tab.click("Rub them out")
 }
 
 pub fn advice(tab: BrowserTab) -> List<Text> { tab.texts(css(".advice h3, .advice p")) }

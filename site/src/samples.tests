@@ -77,7 +77,9 @@ pub fn notes_of(facts: [Fact]) -> Notes {
 pub fn scribble(loom: Loom, percent: Int, edit rng: Rng) -> Notes {
   var facts = List<Fact>()
   for card in 0..loom.cards.size {
-    for hole in Hole.all { facts.push(:thread(Thread { card, hole }, Dye.all[rng.below(5)])) }
+    for hole in Hole.all {
+      facts.push(:thread(Thread { card, hole }, Dye.all[rng.below(5)]))
+    }
   }
 
   for pack in 0..loom.pack_count {
