@@ -1,6 +1,6 @@
 #!/usr/bin/env node
-// Tries two things on the built page that a page test can't: a high-contrast theme, in which the
-// browser replaces a page's colors with the person's own, and the button that prints.
+// Tries things on the built page that a page test can't: a high-contrast theme, in which the browser
+// replaces a page's colors with the person's own, printing, and a chest that has every belt.
 import assert from "node:assert/strict";
 import { spawn } from "node:child_process";
 import { once } from "node:events";
@@ -61,6 +61,11 @@ async function click(selector) {
   await run(`${find(selector)}.click()`);
 }
 
+async function visit(slug) {
+  await call("Page.navigate", { url: `http://127.0.0.1:${server.address().port}/?belt=${slug}` });
+  await waitFor(`[aria-current][href$="=${slug}"]`);
+}
+
 async function setContrast(value) {
   const features = [{ name: "forced-colors", value }, { name: "prefers-reduced-motion", value: "reduce" }];
   await call("Emulation.setEmulatedMedia", { features });
@@ -88,7 +93,7 @@ try {
   ({ sessionId } = await call("Target.attachToTarget", { targetId, flatten: true }));
   await call("Emulation.setDeviceMetricsOverride", { width: 1280, height: 1600, deviceScaleFactor: 1, mobile: false });
   await setContrast("active");
-  await call("Page.navigate", { url: `http://127.0.0.1:${server.address().port}/?belt=bookmark-1` });
+  await visit("bookmark-1");
 
   const hole = '[aria-label^="Card 1, hole A"]';
   await click(hole);
@@ -116,6 +121,17 @@ try {
   await run("var prints = 0; window.print = () => { prints += 1 }");
   await click(".actions .primary");
   assert.equal(await run("prints"), 1, "the button didn't ask the browser to print");
+
+  const kinds = ["bookmark", "garter", "girdle", "sash"];
+  await run(`for (const kind of ${JSON.stringify(kinds)}) for (let number = 1; number <= 999; number++) {
+    localStorage.setItem("marks-" + kind + "-" + number, '{"turns":[[{"pack":0,"row":0},"back"]]}');
+  }`);
+  await visit("garter-500");
+  await click(".masthead > :last-child");
+  await waitFor('.unfinished [href$="=bookmark-1"]');
+  assert.equal(await run(`${find(".unfinished li")}.ariaSetSize`), "3996");
+  await run(`${find("dialog")}.scrollTop = 1e9`);
+  await waitFor('.unfinished [href$="=sash-999"]');
 } finally {
   // If it were killed, its helpers could go on writing to the profile.
   sessionId = undefined;

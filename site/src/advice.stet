@@ -1,14 +1,15 @@
 // Tells the player how far they've got, and what to look at next.
 import ./game { game }
+import ./notes { Notes }
 import ./weaving { Loom }
 import ./wording { explain_clash, explain_hint }
 
 fn move_count(loom: Loom) -> Int { loom.pack_count * loom.row_count }
 
-pub view Progress(game: game) {
+pub view Progress(loom: Loom, marks: Notes) {
   <div class="tallies">
-    <Tally label="Holes" done={game.marks.threads.size} total={game.loom.cards.size * 4}/>
-    <Tally label="Turns" done={game.marks.turns.size} total={move_count(game.loom)}/>
+    <Tally label="Holes" done={marks.threads.size} total={loom.cards.size * 4}/>
+    <Tally label="Turns" done={marks.turns.size} total={move_count(loom)}/>
   </div>
 }
 

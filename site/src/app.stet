@@ -4,7 +4,6 @@ import widgets/tooltips
 import ./bench { Bench }
 import ./chest
 import ./game
-import ./masthead { Masthead }
 import ./stitches { StitchShapes }
 
 const config = site.Config { base: "./" }
@@ -13,7 +12,7 @@ const config = site.Config { base: "./" }
 claim before game.game.rub_out_all() { dialog.confirm returned true }
 
 view Page() {
-  <Bench id={chest.open_belt} key={chest.open_belt}><Masthead/></Bench>
+  <Bench id={chest.open_belt} key={chest.open_belt}/>
   <StitchShapes/>
   <dialog.ConfirmDialog/>
   <tooltips.Tooltips/>

@@ -118,5 +118,6 @@ test "what an earlier visit saved is still read" {
   expect reading(tab, hole(3, "B")) == "gold" and reading(tab, turn(2, pack: "moon")) == "back"
   expect reading(tab, top(5)) == "C, pinned"
   tab.click("Chest")
-  expect tab.texts(css("dialog li")) == ["Bookmark no. 2", "Sash no. 12"]
+  expect tab.texts(css("dialog li"))
+    == ["Garter no. 3 Holes 1 of 32 Turns 1 of 24", "Bookmark no. 2", "Sash no. 12"]
 }

@@ -9,14 +9,14 @@ import ./game { game }
 import ./inspector { Inspector }
 import ./keys { commands, obey }
 import ./legend { Legend }
-import ./masthead { BeltTitle }
+import ./masthead { BeltTitle, Masthead }
 import ./tools { Tools }
 
 // This is long enough to see the belt made whole, before the band takes its place.
 const pause_to_admire = 1.5s
 
-// The children go above the belt. They're drawn here so that its keys are heard from them too.
-pub view Bench(id: BeltId, children: view()) {
+// The masthead is drawn here so that the belt's keys are heard from it too.
+pub view Bench(id: BeltId) {
   live work = game(id)
 
   var listener = shortcuts.Listener()
@@ -39,7 +39,7 @@ pub view Bench(id: BeltId, children: view()) {
   }
 
   <div on.keydown={hear(event)}>
-    children()
+    <Masthead on.resume={@shows_band = false}/>
     <main>
       if @shows_band {
         <Finale id={id} draft={@work.puzzle.answer} on.back={@shows_band = false}/>
@@ -55,7 +55,7 @@ pub view Bench(id: BeltId, children: view()) {
               "Each card wove the column below it, by a quarter turn for every row. From what survives, "
               "work out its four threads and how it was turned."
             </p>
-            <Progress game={@work}/>
+            <Progress loom={@work.loom} marks={@work.marks}/>
             <Advice game={@work} on.weave={@shows_band = true}/>
             if chest.restored.has(id) and not @work.is_solved {
               <p class="kept">

@@ -1,8 +1,12 @@
-// Which belt is open, and which have been restored.
+// Which belt is open, and which are unfinished or have been restored.
 import json { Json }
 import router
 import storage
 import ./catalog { BeltId, Kind, first_belt, last_number }
+import ./game { marks_prefix }
+import ./notes { Notes }
+import ./pattern { design }
+import ./unfinished { Attempt, Unfinished, list_unfinished }
 
 data Chest is Json { slugs: List<Text> = [] }
 
@@ -27,6 +31,20 @@ task remember_belt {
 pub fn keep(id: BeltId) {
   slug = id.slug()
   @chest.change(it => if not it.slugs.has(slug) { it.slugs.push(slug) })
+}
+
+// This reads the saved marks themselves, so there's no list that could fall out of step with them.
+pub fn find_unfinished() -> List<Unfinished> {
+  list_unfinished(Storage.keys(:local).filter_map(key => attempt_under(key)))
+}
+
+// Marks that can't be read leave the board blank, so they aren't an attempt.
+fn attempt_under(key: Str) -> Attempt? {
+  slug = try key.strip_prefix(marks_prefix)
+  id = try BeltId.parse(slug)
+  if id.slug() != slug { return none }
+  saved = try json.try_decode<Notes>(try Storage.get(:local, key))
+  Attempt { id, answer: design(id), saved }
 }
 
 // The lowest number of this kind that's still to be restored.

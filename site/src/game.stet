@@ -11,11 +11,14 @@ import ./sheet { count_off, find_clashes, keep_on_sheet }
 import ./wear { unearth }
 import ./weaving { Dye, Hole, Turn }
 
+// A belt's marks are saved under this and its slug.
+pub const marks_prefix = "marks-"
+
 // The view that has this needs the belt as its key, since the slot's name is only read once.
 pub helper game(id: BeltId) {
   // Undo mustn't take back what was done in another tab.
   var history = undo.History<Notes>.new()
-  live saved = storage.slot("marks-{id.slug()}", Notes {}, on.outside_change: @history.clear())
+  live saved = storage.slot("{marks_prefix}{id.slug()}", Notes {}, on.outside_change: @history.clear())
 
   pub live puzzle = unearth(id)
   pub live belt = @puzzle.belt

@@ -6,7 +6,7 @@ import ./chest
 import ./chest_dialog { ChestDialog }
 import ./help { HelpDialog }
 
-pub view Masthead() {
+pub view Masthead(on.resume) {
   var shows_help = false
   var shows_chest = false
 
@@ -33,7 +33,7 @@ pub view Masthead() {
     </button>
   </header>
   if @shows_help { <HelpDialog on.close={@shows_help = false}/> }
-  if @shows_chest { <ChestDialog on.close={@shows_chest = false}/> }
+  if @shows_chest { <ChestDialog on.close={@shows_chest = false} on.resume={on.resume()}/> }
 }
 
 pub view BeltTitle(id: BeltId) {
