@@ -88,6 +88,13 @@ async function expectSameInHighContrast(selector) {
   assert.ok((await picture(selector)) === usual, `${selector} looks different in high contrast`);
 }
 
+// The sizes are in inches, and the margins are wider than Chromium's own.
+async function countPagesOnA4() {
+  const margins = { marginTop: 0.5, marginBottom: 0.5, marginLeft: 0.5, marginRight: 0.5 };
+  const { data } = await call("Page.printToPDF", { paperWidth: 8.27, paperHeight: 11.69, ...margins });
+  return atob(data).match(/\/Type \/Page\b/g).length;
+}
+
 try {
   const { targetId } = await call("Target.createTarget", { url: "about:blank" });
   ({ sessionId } = await call("Target.attachToTarget", { targetId, flatten: true }));
@@ -123,6 +130,15 @@ try {
   assert.equal(await run("prints"), 1, "the button didn't ask the browser to print");
 
   const kinds = ["bookmark", "garter", "girdle", "sash"];
+  await run(`localStorage.setItem("chest", '${JSON.stringify({ slugs: kinds.map((it) => `${it}-1`) })}')`);
+  await run(`localStorage.removeItem("marks-bookmark-1")`);
+  for (const kind of kinds) {
+    await visit(`${kind}-1`);
+    await click(".kept button");
+    await waitFor(".loom-warning");
+    assert.equal(await countPagesOnA4(), 1, `a ${kind}'s sheet doesn't fit one page`);
+  }
+
   await run(`for (const kind of ${JSON.stringify(kinds)}) for (let number = 1; number <= 999; number++) {
     localStorage.setItem("marks-" + kind + "-" + number, '{"turns":[[{"pack":0,"row":0},"back"]]}');
   }`);

@@ -71,6 +71,10 @@ pub view Finale(id: BeltId, draft: Draft, on.back) {
             "plan, and then undo its turns from last to first. Doing that {@repeats} times makes "
             "these {@length} rows. The strips join end to end."
           </p>
+          <p class="loom-warning">
+            "The picture follows the puzzle's rule, that every turn shows a new hole. On a real loom, "
+            "a change of direction shows the same thread again, so a woven band will look different."
+          </p>
         </div>
       </div>
     </div>

@@ -145,6 +145,18 @@ test "paper gets the whole band, even in the middle of weaving" {
   expect not tab.is_visible("Print the band")
 }
 
+const loom_warning = "The picture follows the puzzle's rule, that every turn shows a new hole. On "
+  + "a real loom, a change of direction shows the same thread again, so a woven band will look "
+  + "different."
+
+test "a weaver is warned about a real loom, on the screen and on paper" {
+  set_time_limit(120s)
+  tab = open_band(BeltId { kind: :sash, number: 1 })
+  expect tab.is_visible(loom_warning)
+  tab.set_printing(true)
+  expect tab.is_visible(loom_warning)
+}
+
 test "with reduced motion, the band is simply there" {
   tab = open_tab("/")
   tab.set_reduced_motion(true)
@@ -210,6 +222,7 @@ test "doing what the printed sheet says weaves every stitch of its strips" {
     "Start with D on top. ↓ is a turn forward, and ↑ a turn back. Weave the plan, and then undo "
       + "its turns from last to first. Doing that {repeats} times makes these "
       + "{2 * repeats * kind.rows} rows. The strips join end to end.",
+    loom_warning,
   ]
 
   var printed = Map<Text, Text>()
