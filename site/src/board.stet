@@ -54,6 +54,9 @@ view BeltCell(game: game, cell: Cell) {
         if @dye is none or @slant is none { <Mend dye={@woven_dye} slant={@woven_slant}/> }
       }
     </svg>
-    <Sign dye={if game.is_solved { @woven_dye } else { @dye }}/>
+    <Sign
+      dye={if @dye is none { @woven_dye } else { @dye }}
+      is_mend={@dye is none and not game.is_solved}
+    />
   </SpotButton>
 }

@@ -18,7 +18,9 @@ pub const marks_prefix = "marks-"
 pub helper game(id: BeltId) {
   // Undo mustn't take back what was done in another tab.
   var history = undo.History<Notes>.new()
-  live saved = storage.slot("{marks_prefix}{id.slug()}", Notes {}, on.outside_change: @history.clear())
+
+  live saved =
+    storage.slot("{marks_prefix}{id.slug()}", Notes {}, on.outside_change: @history.clear())
 
   pub live puzzle = unearth(id)
   pub live belt = @puzzle.belt

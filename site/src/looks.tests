@@ -6,7 +6,7 @@ import ./band { lengthen }
 import ./notes { Fact, Move, Thread }
 import ./pattern { design }
 import ./playing { save_restored }
-import ./samples { notes_of }
+import ./samples { facts_of, notes_of }
 import ./seeing { Picture, Screenshots, difference, dye_of, lightness, look_at }
 import ./wear { unearth }
 import ./weaving { Cell, Dye, Slant }
@@ -135,6 +135,53 @@ test "a mend is seen to lean as the player's turn would weave it" {
   expect row.map(box => picture.slant_in(box, 0.25, color => lightness(color) > 0.35))
     == [:right, :right, :right, :left, :left, :left]
   expect row.map(box => dye_of(picture.color_in(box))) == [none, :gold, none, none, :red, none]
+}
+
+// How much of a box is lighter than the cloth and its weft.
+fn share_lit(picture: Picture, box: BoundingBox) -> F64 {
+  picture.share_in(box, color => lightness(color) > 0.45)
+}
+
+test "with shapes on, a mend keeps its slant, and is seen to be far slighter than a whole stitch" {
+  set_time_limit(120s)
+  screen = each(Screen.all)
+  id = BeltId { kind: :sash, number: 1 }
+  puzzle = unearth(id)
+  tab = open_belt(id, screen)
+  tab.store(:local, "marks-sash-1", json.encode(notes_of(facts_of(puzzle.answer)[1..])))
+  tab.store(:local, "shows-signs", "true")
+  picture = look_at(tab, "signed-mends-{screen.name}")
+  var mends = List<F64>(), whole = List<F64>()
+  for cell, box in cell_boxes(tab) {
+    (dye, slant) = (puzzle.belt.dyes.get(cell), puzzle.belt.slants.get(cell))
+    if dye is not none and slant is not none { whole.push(share_lit(picture, box)) }
+    if dye is not none or slant is not none or cell.card == 0 { continue }
+    mends.push(share_lit(picture, box))
+
+    // The shape is in the middle, and the mend runs on beyond it toward a corner.
+    stitch = puzzle.answer.stitch(cell)
+    across = box.width * (if stitch.slant == :left { 0.28 } else { -0.28 })
+    tip = BoundingBox { ..box, x: box.x + across, y: box.y + box.height * 0.28 }
+    expect (cell, dye_of(picture.color_in(tip))) == (cell, some(stitch.dye))
+  }
+
+  expect (mends.max() else panic("it has mends")) * 1.5 < (whole.min() else panic("some are whole"))
+}
+
+test "a shape stands out from a mend of any color, on a lost stitch and on a frayed one" {
+  set_time_limit(120s)
+  dye = each(Dye.all)
+  facts = facts_of(design(first_belt)) + [Fact.thread(Thread { card: 2, hole: :b }, dye)]
+  tab = open_first_belt_with(facts[1..])
+  tab.store(:local, "shows-signs", "true")
+  picture = look_at(tab, "sign-on-{dye.name}")
+
+  // These are card 3's stitches in rows 2 and 8. Its mend crosses each sign's upper left corner.
+  for at in [9, 45] {
+    sign = tab.bounding_box(css(".stitch:nth-child({at}) .sign"))
+    corner = BoundingBox { ..sign, x: sign.x - sign.width * 0.42, y: sign.y - sign.height * 0.42 }
+    expect difference(picture.color_in(sign), picture.color_in(corner)) > 0.3
+  }
 }
 
 test "a restored belt is seen whole" {

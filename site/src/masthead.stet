@@ -33,7 +33,9 @@ pub view Masthead(on.resume) {
     </button>
   </header>
   if @shows_help { <HelpDialog on.close={@shows_help = false}/> }
-  if @shows_chest { <ChestDialog on.close={@shows_chest = false} on.resume={on.resume()}/> }
+  if @shows_chest {
+    <ChestDialog on.close={@shows_chest = false} on.resume={on.resume()}/>
+  }
 }
 
 pub view BeltTitle(id: BeltId) {

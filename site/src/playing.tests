@@ -52,6 +52,15 @@ pub fn drawn(tab: BrowserTab, selector: Str) -> Text {
   classes.words().list().filter(it => it.starts_with("dye-") or it.starts_with("lean-")).join(" ")
 }
 
+// The shapes that are drawn in what matches, named from their outlines.
+pub fn shapes_in(tab: BrowserTab, selector: Str) -> Text {
+  outlines = [("dot", "M0-4.4A"), ("triangle", "M0-5 5 4H"), ("bar", "M-5-1.4H")]
+  outlines
+    .filter(((_, start)) => tab.count(css("{selector} path[d^=\"{start}\"]")) > 0)
+    .map(((name, _)) => name)
+    .join(" and ")
+}
+
 // The first bookmark, as worked out by hand from its stitches.
 pub const first_turns = "FFFBFFFF"
 

@@ -34,6 +34,13 @@ pub fn Picture.color_in(self, box: BoundingBox) -> Color {
   patch.max_by(color => patch.count(other => other == color)) else panic("a patch isn't empty")
 }
 
+// The fraction of a box that has such a color.
+pub fn Picture.share_in(self, box: BoundingBox, is_such: fn(Color) -> Bool) -> F64 {
+  steps = List.filled_by(15, at => F64(at - 7) / 16.0)
+  found = steps.sum(down => steps.count(right => is_such(@pixel(point_in(box, right, down)))))
+  F64(found) / F64(steps.size * steps.size)
+}
+
 pub fn lightness(color: Color) -> F64 { color.to_oklab().0 }
 
 // How different two colors look, where 0.02 is barely noticeable and black to white is 1.

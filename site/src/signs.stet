@@ -16,9 +16,14 @@ table outline(dye: Dye) -> Str {
 }
 
 // It's drawn in the middle of the nearest positioned element.
-pub view Sign(dye: Dye?) {
+pub view Sign(dye: Dye?, is_mend: Bool = false) {
   if @are_shown and dye is some(shown) {
-    <svg class="sign dye-{shown.name}" viewBox="-5 -5 10 10" aria-hidden="true">
+    <svg
+      class="sign dye-{shown.name}"
+      class.of-mend={is_mend}
+      viewBox="-5 -5 10 10"
+      aria-hidden="true"
+    >
       <path d={outline(shown)}/>
     </svg>
   }

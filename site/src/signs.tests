@@ -1,0 +1,42 @@
+import test_tabs { BrowserTab, css, open_tab }
+import ./playing {
+  first_turns, hole, mark_hole, mark_turns, restore_first_belt, shapes_in, thread_first_belt, tool,
+}
+
+with test_tabs
+
+fn stitch_at(row: Int, card: Int) -> Text { ".stitch:nth-child({(row - 1) * 6 + card})" }
+
+fn shapes_in_row(tab: BrowserTab, row: Int) -> List<Text> {
+  [1, 2, 3, 4, 5, 6].map(card => shapes_in(tab, stitch_at(row, card)))
+}
+
+test "a mend that has a color shows its shape" {
+  set_time_limit(120s)
+  tab = open_tab("/")
+  tab.click(tool("Shapes for colors"))
+  mark_turns(tab, first_turns[..7])
+  expect shapes_in_row(tab, 2) == ["", "", "", "", "", ""]
+  thread_first_belt(tab)
+  expect shapes_in_row(tab, 2) == ["triangle", "bar", "dot", "dot", "bar", "triangle"]
+  tab.click(tool("Shapes for colors"))
+  expect shapes_in_row(tab, 2) == ["", "", "", "", "", ""]
+}
+
+// In row 8, card 3 is frayed and red, and card 6 is faded.
+test "a stitch's own color keeps its shape, and a faded stitch takes its mend's" {
+  tab = open_tab("/")
+  tab.click(tool("Shapes for colors"))
+  mark_turns(tab, first_turns)
+  for card in [3, 4, 6] { mark_hole(tab, card, "B", "white") }
+  expect shapes_in_row(tab, 8) == ["triangle", "bar", "dot", "dot", "bar", "bar"]
+  expect tab.count(css("{stitch_at(8, 3)} .mend.dye-white")) == 1
+  expect [3, 4, 6].map(card => tab.count(css("{stitch_at(8, card)} .of-mend"))) == [0, 0, 1]
+}
+
+test "a restored belt has every shape, and no mends" {
+  tab = open_tab("/")
+  tab.click(tool("Shapes for colors"))
+  restore_first_belt(tab)
+  expect tab.count(css(".belt .sign")) == 48 and tab.count(css(".of-mend")) == 0
+}
