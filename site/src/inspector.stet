@@ -5,6 +5,7 @@ import ./game { game }
 import ./marking { card_at, move_at }
 import ./notes { Move, Notes, Thread }
 import ./packs { pack_name }
+import ./signs
 import ./weaving { Hole, first_top }
 
 pub view Inspector(game: game) {
@@ -16,7 +17,7 @@ pub view Inspector(game: game) {
 
   <div class="inspector panel">
     <div class="stand" class.unsure={@move is some(move) and not game.notes.tops.has(move)}>
-      <CardFace dyes={@dyes} quarters={@quarters} aria-hidden="true"/>
+      <CardFace dyes={@dyes} quarters={@quarters} shows_signs={signs.are_shown} aria-hidden="true"/>
     </div>
     <div>
       <h3>"Card {@index + 1}"</h3>

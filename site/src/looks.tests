@@ -5,7 +5,7 @@ import ./catalog { BeltId, Kind, first_belt }
 import ./band { lengthen }
 import ./notes { Fact, Move, Thread }
 import ./pattern { design }
-import ./playing { save_restored }
+import ./playing { save_restored, stitch }
 import ./samples { facts_of, notes_of }
 import ./seeing { Picture, Screenshots, difference, dye_of, lightness, look_at }
 import ./wear { unearth }
@@ -159,10 +159,10 @@ test "with shapes on, a mend keeps its slant, and is seen to be far slighter tha
     mends.push(share_lit(picture, box))
 
     // The shape is in the middle, and the mend runs on beyond it toward a corner.
-    stitch = puzzle.answer.stitch(cell)
-    across = box.width * (if stitch.slant == :left { 0.28 } else { -0.28 })
+    woven = puzzle.answer.stitch(cell)
+    across = box.width * (if woven.slant == :left { 0.28 } else { -0.28 })
     tip = BoundingBox { ..box, x: box.x + across, y: box.y + box.height * 0.28 }
-    expect (cell, dye_of(picture.color_in(tip))) == (cell, some(stitch.dye))
+    expect (cell, dye_of(picture.color_in(tip))) == (cell, some(woven.dye))
   }
 
   expect (mends.max() else panic("it has mends")) * 1.5 < (whole.min() else panic("some are whole"))
@@ -181,6 +181,25 @@ test "a shape stands out from a mend of any color, on a lost stitch and on a fra
     sign = tab.bounding_box(css(".stitch:nth-child({at}) .sign"))
     corner = BoundingBox { ..sign, x: sign.x - sign.width * 0.42, y: sign.y - sign.height * 0.42 }
     expect difference(picture.color_in(sign), picture.color_in(corner)) > 0.3
+  }
+}
+
+test "however the card in hand is turned, each shape is upright and clear of its letter" {
+  set_time_limit(120s)
+  tab = open_first_belt_with(facts_of(design(first_belt))[..31])
+  tab.store(:local, "shows-signs", "true")
+  for row in 1..=4 {
+    tab.focus(stitch(row + 3, 1))
+    picture = look_at(tab, "in-hand-{row}")
+    letters = tab.bounding_boxes(css(".inspector text"))
+    shapes = tab.bounding_boxes(css(".inspector .eye path"))
+    expect shapes.size == 4 and shapes[0].width > 3.0 * shapes[0].height
+    for at, shape in shapes {
+      expect shape.y >= letters[at].y + letters[at].height
+      beside = BoundingBox { ..shape, x: shape.x + shape.width * 0.8 }
+      expect dye_of(picture.color_in(beside)) == design(first_belt).threading[0][at]
+      expect difference(picture.color_in(shape), picture.color_in(beside)) > 0.3
+    }
   }
 }
 

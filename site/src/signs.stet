@@ -7,7 +7,7 @@ pub live are_shown = @setting.value
 
 pub fn toggle() { @setting.set(not @are_shown) }
 
-table outline(dye: Dye) -> Str {
+pub table outline(dye: Dye) -> Str {
   :red   => "M0-4.4A4.4 4.4 0 0 0 0 4.4A4.4 4.4 0 0 0 0-4.4"
   :gold  => "M0-5 5 4H-5Z"
   :blue  => "M-4-4H4V4H-4Z"

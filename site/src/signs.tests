@@ -40,3 +40,25 @@ test "a restored belt has every shape, and no mends" {
   restore_first_belt(tab)
   expect tab.count(css(".belt .sign")) == 48 and tab.count(css(".of-mend")) == 0
 }
+
+fn shapes_in_hand(tab: BrowserTab) -> List<Text> {
+  [1, 2, 3, 4].map(at => {
+    eye = ".inspector .eye:nth-of-type({at})"
+    "{tab.texts(css(eye)).join("")} {shapes_in(tab, eye)}".trim()
+  })
+}
+
+test "the card in hand shows each threaded hole's shape, with its letter" {
+  set_time_limit(120s)
+  tab = open_tab("/")
+  tab.click(tool("Shapes for colors"))
+  mark_hole(tab, 2, "C", "gold")
+  expect shapes_in_hand(tab) == ["A", "B", "C triangle", "D"]
+  tab.click(hole(2, "C"))
+  thread_first_belt(tab)
+  mark_turns(tab, first_turns[..7])
+  tab.focus(hole(1, "A"))
+  expect shapes_in_hand(tab) == ["A bar", "B triangle", "C bar", "D dot"]
+  tab.click(tool("Shapes for colors"))
+  expect shapes_in_hand(tab) == ["A", "B", "C", "D"]
+}
