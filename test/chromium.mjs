@@ -136,7 +136,10 @@ try {
     await visit(`${kind}-1`);
     await click(".kept button");
     await waitFor(".loom-warning");
-    assert.equal(await countPagesOnA4(), 1, `a ${kind}'s sheet doesn't fit one page`);
+    for (const shapes of ["off", "on"]) {
+      assert.equal(await countPagesOnA4(), 1, `with shapes ${shapes}, a ${kind}'s sheet isn't one page`);
+      await click(".threads button");
+    }
   }
 
   await run(`for (const kind of ${JSON.stringify(kinds)}) for (let number = 1; number <= 999; number++) {

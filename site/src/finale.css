@@ -10,9 +10,11 @@ h2 { margin: 0; font-size: 1.6rem; outline: none }
 
 .page { grid-template-columns: minmax(0, 1fr); gap: 0.8rem; padding: clamp(0.6rem, 2.5vw, 1.5rem) }
 .charts { display: flex; flex-wrap: wrap; align-items: start; gap: 1rem 2.5rem; margin-top: 0.5rem; break-inside: avoid }
+.threads { min-width: 0 }
+.threads button { margin-top: 0.5rem }
 .recipe { display: grid; flex: 1 1 19rem; gap: 0.6rem; max-width: 32rem; min-width: 0 }
 
 @media print {
-  .actions, .loom { display: none }
+  .actions, .loom, .threads button { display: none }
   .page { padding: 0; border: 0; background: none }
 }

@@ -5,6 +5,7 @@ import ./catalog { BeltId, Kind }
 import ./chest
 import ./loom_scene { LoomScene }
 import ./printout { PlanChart, Strips, ThreadingChart, strip_count }
+import ./signs
 import ./weaving { Draft, first_top }
 
 const row_time = 140ms
@@ -63,7 +64,12 @@ pub view Finale(id: BeltId, draft: Draft, on.back) {
     <div class="page panel">
       <Strips band={@band} woven={@woven}/>
       <div class="charts">
-        <ThreadingChart draft={draft}/>
+        <div class="threads">
+          <ThreadingChart draft={draft}/>
+          <button class="ghost small" aria-pressed={signs.are_shown} on.click={signs.toggle()}>
+            <Icon name={icons.shapes}/>"Shapes for colors"
+          </button>
+        </div>
         <div class="recipe">
           <PlanChart draft={draft}/>
           <p class="muted">

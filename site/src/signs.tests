@@ -1,6 +1,8 @@
-import test_tabs { BrowserTab, css, open_tab }
+import test_tabs { BrowserTab, css, open_tab, wait }
+import ./catalog { first_belt }
 import ./playing {
-  first_turns, hole, mark_hole, mark_turns, restore_first_belt, shapes_in, thread_first_belt, tool,
+  first_turns, hole, mark_hole, mark_turns, restore_first_belt, save_restored, shapes_in,
+  thread_first_belt, tool,
 }
 
 with test_tabs
@@ -61,4 +63,30 @@ test "the card in hand shows each threaded hole's shape, with its letter" {
   expect shapes_in_hand(tab) == ["A bar", "B triangle", "C bar", "D dot"]
   tab.click(tool("Shapes for colors"))
   expect shapes_in_hand(tab) == ["A", "B", "C", "D"]
+}
+
+fn shapes_in_chart_row_a(tab: BrowserTab) -> List<Text> {
+  [1, 2, 3, 4, 5, 6].map(
+    card => shapes_in(tab, ".threading-chart tr:nth-child(2) td:nth-of-type({card})")
+  )
+}
+
+test "the band's screen has the same switch, which puts shapes in its chart and isn't printed" {
+  set_time_limit(120s)
+  switch = tool("Shapes for colors")
+  tab = open_tab("/")
+  save_restored(tab, first_belt)
+  wait(1.6s)
+  expect shapes_in_chart_row_a(tab) == ["", "", "", "", "", ""]
+  tab.click(switch)
+  expect shapes_in_chart_row_a(tab) == ["bar", "dot", "bar", "bar", "dot", "bar"]
+  expect tab.is_visible(switch) and tab.attribute(switch, "aria-pressed") == "true"
+  expect shapes_in(tab, ".strip") == "" and shapes_in(tab, ".scene") == ""
+
+  tab.set_printing(true)
+  expect tab.bounding_boxes(css(".threading-chart .sign")).count(box => box.width > 5.0) == 24
+  expect not tab.is_visible(switch)
+  tab.set_printing(false)
+  tab.click("Back to the belt")
+  expect tab.attribute(switch, "aria-pressed") == "true" and tab.count(css(".belt .sign")) == 48
 }
