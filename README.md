@@ -20,12 +20,12 @@ Chromium.
 3. **Cross the gaps.** Odd rows have A or C on top, and even rows B or D, so a color can rule one
    out. Click in the "top" column to pin the other.
 
-Hint explains one step, or finds a wrong mark. "How to play" has a card to practice on, and the keys.
-There are four kinds of belt, from a bookmark of 6 cards to a sash of 12 cards in three packs, and
-999 of each. A belt's address can be shared. Your marks, and a chest of the belts that you've
-restored, are kept in the browser. A belt in the chest can be printed even after it's started over.
-Undo lasts until you leave the belt, or another tab changes it. The arrows work while the board has
-the focus, and the other keys anywhere outside a dialog.
+Hint explains one step, or finds a wrong mark. "How to play" has a card to practice on, and the
+keys. There are four kinds of belt, from a bookmark of 6 cards to a sash of 12 cards in three packs,
+and 999 of each. A belt's address can be shared. Your marks, and a chest of the belts that you've
+begun or restored, are kept in the browser. A restored belt can be printed even after it's started
+over. Undo lasts until you leave the belt, or another tab changes it. The arrows work while the
+board has the focus, and the other keys anywhere outside a dialog.
 
 ## The rules that it keeps
 
@@ -45,13 +45,15 @@ The brief leaves open what the player is told. Each card's pack, and its S or Z,
   wrong in both color and slant counts once.
 - **Start over** asks first, and erases nothing unless the answer is "Rub them out". "Keep them" has
   the focus, and Escape does the same. While the question is open, no key changes a mark. After
-  either answer the keys work at once, and Undo brings back what was rubbed out.
+  either answer the focus is on the board, so the keys work at once. Undo brings back what was
+  rubbed out.
 - **Unfinished belts** are listed in the chest, above the restored ones: each belt that has any mark,
   even just a pin, and whose marks don't restore it. They go from bookmarks to sashes, and by number
   within a kind. An entry is a link with the belt's title and its board's two tallies, and shows
   nothing of the answer. A belt that was restored, started over and marked again is in both lists.
   The chest calls itself empty only when both lists are. A kind's link opens its lowest
-  unrestored number.
+  unrestored number. The list is read from the saved marks, so it misses any that the browser
+  refused to save.
 - **Shapes for colors** marks the spools, the holes, the stitches, the mends, the card in hand and
   the band's threading chart. Where a stitch's own color survives, the shape is that color's, and a
   mend is never made to look like a survivor. The band's screen has the same switch, which isn't
@@ -60,8 +62,9 @@ The brief leaves open what the player is told. Each card's pack, and its S or Z,
 
 ## What's proved
 
-The proofs are about the rules' functions, for calls that return. They stop at game.stet, which joins
-those functions to the page, and at the views and style sheets.
+The proofs are about the rules' functions, for calls that return. But for the one about starting
+over, they stop at game.stet, which joins those functions to the page, and at the views and style
+sheets.
 
 - **Weaving.** From D, each row moves a card by one hole, and each stitch's color and slant follow
   from that move. A pack can't come apart, since a draft has turns only for packs. (weaving.stet)
@@ -76,7 +79,15 @@ those functions to the page, and at the views and style sheets.
   dropped. (marking.stet, sheet.stet)
 - **Clashes.** Marks that are all right never clash. A wrong turn clashes with every slant that its
   move left, and a wrong dye with every stitch that shows its hole, once that row has the right
-  letter. A full sheet is either restored or has a clash, whatever is pinned. (sheet.stet)
+  letter. A full sheet is either restored or has a clash, whatever is pinned. The list of spots
+  that get a badge has each clashing spot once, and no other. That the panel and the board both go
+  by that list is only tested. (sheet.stet, marking.stet)
+- **Unfinished belts.** Of the saves that were found, a belt is listed just when it has a mark on its
+  sheet and its marks don't restore it, and the list goes by kind and then by number. Finding the
+  saves, and the entries' tallies, are only tested. (unfinished.stet)
+- **Starting over.** The step that rubs out all the marks is taken only after a question has been
+  answered yes. The question's words and keys, and that the button erases nothing in any other way,
+  are only tested. (app.stet)
 - **Hints.** There's a hint until the belt is restored. If any mark is wrong, the hint is about such
   a mark, and it never calls a right one wrong. Otherwise it's a step that's true, isn't marked or
   counted off already, and follows from the player's marks and the one clue that it names. The spots
@@ -105,10 +116,12 @@ proved under Puzzles is that passing this check is enough, and not that anything
   that a hint's sentences are true. These are tried on a sample of belts.
 - The colors and slants that a player really sees. looks.tests reads them from Chromium's pixels,
   for a few belts: the stitches at a desk and on a phone, the cards' strokes, the spools, holes,
-  mends and shapes, and the strips and threading with print styles. Each dye has to look like its
-  name, and unlike the others, to ordinary color vision. Nothing is tried on paper.
+  mends and shapes, the card in hand, and the strips and threading with print styles. Each dye has
+  to look like its name, and unlike the others, to ordinary color vision. Nothing is tried on paper.
 - That a high-contrast theme leaves the board, the spools and the sheet's dyes as they are, and that
-  the Print button asks the browser to print. test/chromium.mjs tries those on one belt.
+  the Print button asks the browser to print. test/chromium.mjs tries those on one belt. It also
+  prints a sheet of each kind to a PDF, which has to be one A4 page, and opens a chest in which all
+  3,996 belts are unfinished.
 - That weaving from the printed charts gives the printed strips, for one belt of each kind.
 - Undo, saving, two tabs on one belt, and all else that the page draws and says. Page tests play
   beside a plain table of marks, load a save that's written out by hand, and read back the board,
@@ -124,7 +137,7 @@ screenshots back to the tests.
 | weaving, belt, notes | Drafts, worn belts, and what's known about them |
 | deduction, puzzle | The solver, and the belt that has one answer |
 | catalog, pattern, wear | The generator |
-| sheet, hint, marking, cursor, band | The rules of play |
+| sheet, hint, marking, cursor, band, unfinished | The rules of play |
 | proofs/ | Lemmas that only proofs use |
 | game, chest, signs | The state |
 | The rest | The views, their wording and their keys |
