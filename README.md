@@ -27,6 +27,37 @@ begun or restored, are kept in the browser. A restored belt can be printed even 
 over. Undo lasts until you leave the belt, or another tab changes it. The arrows work while the
 board has the focus, and the other keys anywhere outside a dialog.
 
+## The workshop
+
+"Workshop" opens a draft of your own, whose cloth is rewoven at every change. Pick up a color and
+click a hole. A click on a card's letter changes its S or Z, one on its sign moves it to the next
+pack, and one on a turn reverses it. "Weave the band" gives the usual band and sheet. "Set as a
+puzzle" wears the belt, and gives a link that anyone can play. A restored belt's band has "Open in
+the workshop", which copies its draft and title there.
+
+- **The draft** has 4 to 12 cards and 4 to 16 rows, and nothing in it is ever blank. Cards and rows
+  come and go at the end, and a new one copies the last.
+- **A pack with no cards** has no column anywhere, and the others keep their signs. Its turns wait
+  for its next card, and meanwhile gain and lose rows with the rest.
+- **The title** has up to 40 characters, counted as Unicode code points, and any more are cut off. A
+  blank one reads "Untitled".
+- **Saving and Undo** are as for marks, so Undo lasts until you leave the workshop, or another tab
+  changes the draft. A spell of typing in the title is one step. Playing never changes the draft.
+- **Open in the workshop** always asks first. "Keep mine" has the focus, and Escape does the same.
+  Undo brings back the draft that was replaced.
+- **Wear** comes in tears and patches. Bare loses colors and slants until, with any one more gone,
+  hints couldn't finish the belt. Heavy, the default, has the first two thirds of those losses, and
+  Light the first third, rounded down. The same draft, title and wear always give the same link.
+- **A hole that's on top in no row** can't be recovered, so there's no link. You're told the first
+  such hole, by pack and then by letter. The band can still be woven.
+- **A link** adds at most 500 characters to the site's address, and carries only the title and what
+  the blank board shows. Its belt is played, saved, kept and printed like any other, and each link
+  has its own marks. A link that you set opens the belt that you were shown, for anyone, and its
+  answer is your draft.
+- **A damaged link** says so, offers the numbered belts, and changes nothing that's saved. That's one
+  that's cut short or has a character changed, or whose belt breaks the limits, has no answer or
+  needs a guess. So every link that opens has exactly one answer, and needs no guess.
+
 ## The rules that it keeps
 
 - Every card starts with hole D on top, and moves exactly one hole in each row.
@@ -49,7 +80,7 @@ The brief leaves open what the player is told. Each card's pack, and its S or Z,
   rubbed out.
 - **Unfinished belts** are listed in the chest, above the restored ones: each belt that has any mark,
   even just a pin, and whose marks don't restore it. They go from bookmarks to sashes, and by number
-  within a kind. An entry is a link with the belt's title and its board's two tallies, and shows
+  within a kind. Belts from links follow, by title. An entry is a link with the belt's title and its board's two tallies, and shows
   nothing of the answer. A belt that was restored, started over and marked again is in both lists.
   The chest calls itself empty only when both lists are. A kind's link opens its lowest
   unrestored number. The list is read from the saved marks, so it misses any that the browser
