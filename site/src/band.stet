@@ -7,6 +7,7 @@ import ./weaving { Cell, Draft, Loom, Turn, net_turn }
 pub fn lengthen(draft: Draft, repeats: Size) -> Draft {
   require repeats > 0
   claim result.threading == draft.threading and result.loom.cards == draft.loom.cards
+  claim result.loom.emblems == draft.loom.emblems
   claim result.loom.row_count == 2 * repeats * draft.loom.row_count
   claim every pack, turns in draft.plan {
     result.plan[pack][..turns.size] == turns and net_turn(result.plan[pack]) == 0
@@ -17,7 +18,7 @@ pub fn lengthen(draft: Draft, repeats: Size) -> Draft {
     every row, turn in result.plan[pack] { turn == turn_as_printed(turns, row) }
   }
 
-  loom = Loom(draft.loom.cards, draft.loom.pack_count, 2 * repeats * draft.loom.row_count)
+  loom = Loom(draft.loom.cards, draft.loom.emblems, 2 * repeats * draft.loom.row_count)
   Draft(loom, draft.threading, draft.plan.map(turns => there_and_back(turns, repeats)))
 }
 

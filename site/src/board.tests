@@ -2,7 +2,6 @@ import json
 import random
 import test_tabs { css, open_tab }
 import ./catalog { BeltId, Kind }
-import ./packs { pack_name }
 import ./playing {
   advice, drawn, first_turns, hole, mark_hole, mark_turns, reading, stitch, thread_first_belt, top,
   turn,
@@ -29,7 +28,7 @@ test "the board shows just what survives, and each card's pack and twist" {
 
   for index, card in belt.loom.cards {
     tablet = ".tablet:nth-child({index + 1})"
-    expect tab.count(css("{tablet} .pack-{pack_name(card.pack)}")) == 1
+    expect tab.count(css("{tablet} .pack-{["sun", "moon", "star"][card.pack]}")) == 1
     expect tab.texts(css("{tablet} .twist")) == [if index < 6 { "S" } else { "Z" }]
     expect drawn(tab, "{tablet} .twist i") == if index < 6 { "lean-left" } else { "lean-right" }
   }

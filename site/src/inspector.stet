@@ -4,7 +4,6 @@ import ./deduction { possible_tops }
 import ./game { game }
 import ./marking { card_at, move_at }
 import ./notes { Move, Notes, Thread }
-import ./packs { pack_name }
 import ./signs
 import ./weaving { Hole, first_top }
 
@@ -21,7 +20,9 @@ pub view Inspector(game: game) {
     </div>
     <div>
       <h3>"Card {@index + 1}"</h3>
-      <p class="muted">"In the {pack_name(@card.pack)} pack, threaded {@card.twist.letter}."</p>
+      <p class="muted">
+        "In the {game.loom.pack_name(@card.pack)} pack, threaded {@card.twist.letter}."
+      </p>
       <p>{describe_top(game.notes, @move)}</p>
     </div>
   </div>

@@ -1,14 +1,13 @@
-// The marks that tell one pack of cards from another.
+// Draws the signs that tell one pack of cards from another.
 import icons { Icon }
+import ./weaving { Emblem }
 
-table PackMark | icon: icons.Drawing {
-  sun          | icons.sun
-  moon         | icons.moon
-  star         | icons.star
+table icon_of(emblem: Emblem) -> icons.Drawing {
+  :sun  => icons.sun
+  :moon => icons.moon
+  :star => icons.star
 }
 
-pub fn pack_name(pack: Size) -> Str { PackMark.all[pack].name }
-
-pub view PackIcon(pack: Size) {
-  <Icon name={PackMark.all[pack].icon} class="pack-icon pack-{pack_name(pack)}"/>
+pub view PackIcon(emblem: Emblem) {
+  <Icon name={icon_of(emblem)} class="pack-icon pack-{emblem.name}"/>
 }

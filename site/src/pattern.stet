@@ -2,7 +2,7 @@
 // reversing the cards folds into chevrons and diamonds.
 import random { Rng }
 import ./catalog { BeltId, Kind }
-import ./weaving { Card, Draft, Dye, Loom, Turn, Twist }
+import ./weaving { Card, Draft, Dye, Emblem, Loom, Turn, Twist }
 
 // Each has a ground and then the dyes of the figure, chosen to stand out from each other.
 const palettes: List<[Dye; 4]> = [
@@ -31,7 +31,8 @@ pub fn design(id: BeltId) -> Draft {
   left = left_cards(kind)
   right = left.reversed().map(card => Card { ..card, twist: Twist.z })
   threading = thread_cards(kind, left, edit rng)
-  Draft(Loom(left + right, kind.packs, kind.rows), threading, plan_turns(kind, edit rng))
+  loom = Loom(left + right, Emblem.all[..kind.packs], kind.rows)
+  Draft(loom, threading, plan_turns(kind, edit rng))
 }
 
 // The packs lie in stripes, from the edge of the belt to its middle.

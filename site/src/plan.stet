@@ -2,15 +2,15 @@
 import icons { Icon }
 import ./game { game }
 import ./notes { Move }
-import ./packs { PackIcon, pack_name }
+import ./packs { PackIcon }
 import ./spot_button { SpotButton }
 import ./weaving { Turn, first_top }
 
 pub view Plan(game: game) {
   <div class="packs" aria-hidden="true">
-    for pack in 0..game.loom.pack_count {
+    for emblem in game.loom.emblems {
       <div class="pack-head">
-        <PackIcon pack={pack}/>
+        <PackIcon emblem={emblem}/>
         <small>"turn"</small>
         <small>"top"</small>
         <span class="start">{first_top.letter}</span>
@@ -18,8 +18,8 @@ pub view Plan(game: game) {
     }
   </div>
   <div class="plan" role="group" aria-label="Turning plan">
-    for pack in 0..game.loom.pack_count {
-      <div class="pack pack-{pack_name(pack)}">
+    for pack, emblem in game.loom.emblems key pack {
+      <div class="pack pack-{emblem.name}">
         for row in 0..game.loom.row_count {
           <TurnButton game={game} move={Move { pack, row }}/>
           <TopButton game={game} move={Move { pack, row }}/>
@@ -35,7 +35,7 @@ view TurnButton(game: game, move: Move) {
   <SpotButton
     game={game}
     spot={:turn(move)}
-    aria-label="Row {move.row + 1}, {pack_name(move.pack)} turn: {@turn?.name else "blank"}"
+    aria-label="Row {move.row + 1}, {game.loom.pack_name(move.pack)} turn: {@turn?.name else "blank"}"
   >
     if @turn is some(turn) {
       <span class="turn turn-{turn.name}"><TurnIcon turn={turn}/></span>
@@ -52,7 +52,7 @@ view TopButton(game: game, move: Move) {
   <SpotButton
     game={game}
     spot={:top(move)}
-    aria-label="Row {move.row + 1}, {pack_name(move.pack)} top: {@letter else "unknown"}{if @is_pinned { ", pinned" } else { "" }}"
+    aria-label="Row {move.row + 1}, {game.loom.pack_name(move.pack)} top: {@letter else "unknown"}{if @is_pinned { ", pinned" } else { "" }}"
   >
     <span class="top" class.pinned={@is_pinned}>{@letter else "·"}</span>
   </SpotButton>

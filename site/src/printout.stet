@@ -1,9 +1,9 @@
 // The sheet that's printed: the whole band, in strips, and the draft that weaves it.
-import ./packs { PackIcon, pack_name }
+import ./packs { PackIcon }
 import ./plan { TurnIcon }
 import ./signs { Sign }
 import ./stitches { Cloth }
-import ./weaving { Draft, Hole }
+import ./weaving { Draft, Emblem, Hole }
 
 pub const strip_count = 3
 
@@ -51,7 +51,9 @@ pub view ThreadingChart(draft: Draft) {
       </tr>
       <tr>
         <th scope="row">"Pack"</th>
-        for index, card in draft.loom.cards key index { <td><PackLabel pack={card.pack}/></td> }
+        for index, card in draft.loom.cards key index {
+          <td><PackLabel emblem={draft.loom.emblems[card.pack]}/></td>
+        }
       </tr>
     </tbody>
   </table>
@@ -67,7 +69,7 @@ pub view PlanChart(draft: Draft) {
       </tr>
       for pack, turns in draft.plan key pack {
         <tr>
-          <th scope="row"><PackLabel pack={pack}/></th>
+          <th scope="row"><PackLabel emblem={draft.loom.emblems[pack]}/></th>
           for row, turn in turns key row {
             <td class="turn-{turn.name}">
               <TurnIcon turn={turn}/><span class="sr-only">{turn.name}</span>
@@ -79,7 +81,7 @@ pub view PlanChart(draft: Draft) {
   </table>
 }
 
-view PackLabel(pack: Size) {
-  <PackIcon pack={pack}/>
-  <span class="sr-only">{pack_name(pack)}</span>
+view PackLabel(emblem: Emblem) {
+  <PackIcon emblem={emblem}/>
+  <span class="sr-only">{emblem.name}</span>
 }

@@ -13,7 +13,7 @@ fn tiny_draft(dyes: Int, plan: Int) -> Draft {
   })
 
   made = List.filled_by(row_count, row => Turn.all[(plan >> row) & 1])
-  Draft(Loom(cards, 1, row_count), threading, [made])
+  Draft(Loom(cards, [:sun], row_count), threading, [made])
 }
 
 // Tries every plan, and counts the threadings that go with it. It shares no code with the solver.

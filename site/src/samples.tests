@@ -21,7 +21,7 @@ pub fn small_draft() -> Draft {
     [:white, :white, :red, :blue],
     [:blue, :red, :red, :gold],
   ]
-  Draft(Loom(cards, 2, 6), threading, [turns("FFFFBB"), turns("BBBFFF")])
+  Draft(Loom(cards, [:sun, :moon], 6), threading, [turns("FFFFBB"), turns("BBBFFF")])
 }
 
 // Gold has the g, so green is v for vert.

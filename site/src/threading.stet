@@ -1,10 +1,10 @@
 // The top of the draft, where each card stands above its column of the belt.
 import ./game { game }
 import ./notes { Thread }
-import ./packs { PackIcon, pack_name }
+import ./packs { PackIcon }
 import ./signs { Sign }
 import ./spot_button { SpotButton }
-import ./weaving { Card, Hole }
+import ./weaving { Hole, Loom }
 
 pub view Threading(game: game) {
   <div class="letters" aria-hidden="true">
@@ -12,7 +12,7 @@ pub view Threading(game: game) {
   </div>
   <div class="threading" role="group" aria-label="Threading">
     for index, card in game.loom.cards key index {
-      <div class="tablet" role="group" aria-label={describe_card(index, card)}>
+      <div class="tablet" role="group" aria-label={describe_card(game.loom, index)}>
         <span class="card-number">"{index + 1}"</span>
         for hole in Hole.all {
           <HoleButton game={game} thread={Thread { card: index, hole }}/>
@@ -20,14 +20,15 @@ pub view Threading(game: game) {
         <span class="twist">
           {card.twist.letter}<i class="lean-{card.twist.slant(:forward).name}"></i>
         </span>
-        <PackIcon pack={card.pack}/>
+        <PackIcon emblem={game.loom.emblems[card.pack]}/>
       </div>
     }
   </div>
 }
 
-pub fn describe_card(index: Size, card: Card) -> Text {
-  "Card {index + 1}, {pack_name(card.pack)} pack, threaded {card.twist.letter}"
+fn describe_card(loom: Loom, index: Size) -> Text {
+  card = loom.cards[index]
+  "Card {index + 1}, {loom.pack_name(card.pack)} pack, threaded {card.twist.letter}"
 }
 
 view HoleButton(game: game, thread: Thread) {

@@ -31,6 +31,9 @@ pub table Twist | letter: Str {
 // The way that the top of a stitch leans, so left is \ and right is /.
 pub type Slant = left | right
 
+// The sign that tells one pack of cards from another.
+pub type Emblem = sun | moon | star
+
 pub Dye is Json
 pub Hole is Json
 pub Turn is Json
@@ -96,15 +99,19 @@ pub data Stitch { dye: Dye, slant: Slant }
 pub type Loom {
   pub readonly cards: List<Card>,
   pub readonly pack_count: Size,
+  pub readonly emblems: List<Emblem>,  // One for each pack. A belt may have a star and no moon.
   pub readonly row_count: Size,
 }
   claim every card in @cards { card.pack < @pack_count }
+  claim @emblems.size == @pack_count
 
-pub fn Loom.new(take cards: List<Card>, pack_count: Size, row_count: Size) -> Loom {
-  require cards.all(card => card.pack < pack_count)
+pub fn Loom.new(take cards: List<Card>, take emblems: List<Emblem>, row_count: Size) -> Loom {
+  require cards.all(card => card.pack < emblems.size)
 
-  Loom { cards, pack_count, row_count }
+  Loom { cards, pack_count: emblems.size, emblems, row_count }
 }
+
+pub fn Loom.pack_name(self, pack: Size) -> Str { @emblems[pack].name }
 
 pub fn Loom.has(self, cell: Cell) -> Bool { cell.row < @row_count and cell.card < @cards.size }
 

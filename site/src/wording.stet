@@ -3,9 +3,8 @@ import ./belt { Belt }
 import ./deduction { Clue, move_of, possible_tops, top_before }
 import ./hint { Hint }
 import ./notes { Fact, Notes, Thread }
-import ./packs { pack_name }
 import ./sheet { dye_from, slant_from }
-import ./weaving { Cell }
+import ./weaving { Cell, Loom }
 
 fn place(cell: Cell) -> Text { "In row {cell.row + 1}, card {cell.card + 1}" }
 
@@ -25,24 +24,25 @@ pub fn explain_clash(belt: Belt, notes: Notes, clash: Clue) -> Text {
     :move(move) => {
       (before, after) = (known(top_before(notes, move)), known(notes.tops.get(move)))
       turn = known(notes.turns.get(move))
-      "In row {move.row + 1}, the {pack_name(move.pack)} pack can't get from {before.letter} to {after.letter} by turning {turn.name}."
+      "In row {move.row + 1}, the {belt.loom.pack_name(move.pack)} pack can't get from {before.letter} to {after.letter} by turning {turn.name}."
     }
   }
 }
 
 pub fn explain_hint(belt: Belt, notes: Notes, hint: Hint) -> Text {
   match hint {
-    :mistake(fact) => "You've marked that {state(fact)}, which is wrong."
-    :step(clue, fact) => "{give_reason(belt, notes, clue)} So {state(fact)}."
+    :mistake(fact) => "You've marked that {state(belt.loom, fact)}, which is wrong."
+    :step(clue, fact) => "{give_reason(belt, notes, clue)} So {state(belt.loom, fact)}."
   }
 }
 
-fn state(fact: Fact) -> Text {
+fn state(loom: Loom, fact: Fact) -> Text {
   match fact {
     :thread(thread, dye) => "hole {thread.hole.letter} of card {thread.card + 1} is {dye.label}"
-    :turn(move, turn) => "the {pack_name(move.pack)} pack turned {turn.name} in row {move.row + 1}"
+    :turn(move, turn) =>
+      "the {loom.pack_name(move.pack)} pack turned {turn.name} in row {move.row + 1}"
     :top(move, hole) =>
-      "the {pack_name(move.pack)} pack has {hole.letter} on top in row {move.row + 1}"
+      "the {loom.pack_name(move.pack)} pack has {hole.letter} on top in row {move.row + 1}"
   }
 }
 
