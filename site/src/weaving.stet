@@ -37,6 +37,8 @@ pub type Emblem = sun | moon | star
 pub Dye is Json
 pub Hole is Json
 pub Turn is Json
+pub Twist is Json
+pub Emblem is Json
 
 // Every card starts with D on top, so that four forward turns show A, B, C and D.
 pub const first_top = Hole.d

@@ -1,0 +1,84 @@
+// The draft that a player is designing in the workshop.
+import json { Json }
+import unicode
+import ./notes { Thread }
+import ./weaving { Card, Draft, Dye, Emblem, Hole, Loom, Turn, Twist }
+
+pub type CardCount = Int where 4 <= it <= 12
+pub type RowCount = Int where 4 <= it <= 16
+
+pub const max_title_length = 40
+pub type Title = Text where it.char_count() <= max_title_length
+
+pub fn shown_title(title: Str) -> Text {
+  trimmed = unicode.trim(title)
+  if trimmed.is_empty() { "Untitled" } else { trimmed }
+}
+
+pub data Tablet is Json { dyes: [Dye; 4], twist: Twist, emblem: Emblem }
+
+// Unlike a Draft, it has a turn for all three packs in every row, so that the turns of a pack with
+// no cards can wait for its next one.
+pub type Sketch {
+  pub readonly title: Title,
+  pub readonly cards: List<Tablet>,
+  pub readonly rows: List<[Turn; 3]>,
+}
+  claim 4 <= @cards.size <= 12 and 4 <= @rows.size <= 16
+
+pub Sketch is Json
+
+pub fn Sketch.starting() -> Sketch {
+  cards = List.filled_by(8, at => {
+    var dyes = [Dye.white; 4]
+    dyes[min(at, 7 - at)] = :red
+    Tablet { dyes, twist: if at < 4 { :s } else { :z }, emblem: :sun }
+  })
+
+  Sketch { title: "", cards, rows: List.filled(8, [Turn.forward; 3]) }
+}
+
+// The packs that have cards, from sun to star.
+fn Sketch.emblems(self) -> List<Emblem> {
+  Emblem.all.filter(emblem => @cards.any(card => card.emblem == emblem))
+}
+
+pub fn Sketch.draft(self) -> Draft {
+  emblems = @emblems()
+  cards = @cards.map(card => {
+    Card { pack: emblems.find(card.emblem) else panic("its pack has a card"), twist: card.twist }
+  })
+
+  plan = emblems.map(emblem => @rows.map(turns => turns[Int(emblem)]))
+  Draft(Loom(cards, emblems, @rows.size), @cards.map(card => card.dyes), plan)
+}
+
+pub type Change =
+  | title(Title)
+  | dye(Thread, Dye)
+  | twist(card: Size, twist: Twist)
+  | pack(card: Size, emblem: Emblem)
+  | turn(row: Size, emblem: Emblem, turn: Turn)
+  | card_count(CardCount)
+  | row_count(RowCount)
+
+pub fn Sketch.changed(take self, change: Change) -> Sketch {
+  match change {
+    :title(title) => @title = title
+    :dye(thread, dye) => @cards[thread.card].dyes[Int(thread.hole)] = dye
+    :twist(card, twist) => @cards[card].twist = twist
+    :pack(card, emblem) => @cards[card].emblem = emblem
+    :turn(row, emblem, turn) => @rows[row][Int(emblem)] = turn
+    :card_count(count) => @cards = resized(@cards, count)
+    :row_count(count) => @rows = resized(@rows, count)
+  }
+
+  self
+}
+
+// Items come and go at the end, and a new one copies the last.
+fn resized<T: Copy>(items: [T], count: Size) -> List<T> {
+  require items.size > 0
+
+  List.filled_by(count, at => items[min(at, items.size - 1)])
+}
