@@ -44,30 +44,38 @@ pub view Bench(id: BeltId) {
       if @shows_band {
         <Finale id={id} draft={@work.puzzle.answer} on.back={@shows_band = false}/>
       } else {
-        <div class="bench">
-          <div class="tray dark">
+        <BenchFrame>
+          view tray() {
             <Tools game={@work}/>
             <Board game={@work}/>
-          </div>
-          <aside>
-            <BeltTitle id={id}/>
-            <p class="brief">
-              "Each card wove the column below it, by a quarter turn for every row. From what survives, "
-              "work out its four threads and how it was turned."
+          }
+          <BeltTitle id={id}/>
+          <Brief>
+            "Each card wove the column below it, by a quarter turn for every row. From what survives, "
+            "work out its four threads and how it was turned."
+          </Brief>
+          <Progress loom={@work.loom} marks={@work.marks}/>
+          <Advice game={@work} on.weave={@shows_band = true}/>
+          if chest.restored.has(id) and not @work.is_solved {
+            <p class="kept">
+              "You've restored this belt before."
+              <button class="small" on.click={@shows_band = true}>"See its band"</button>
             </p>
-            <Progress loom={@work.loom} marks={@work.marks}/>
-            <Advice game={@work} on.weave={@shows_band = true}/>
-            if chest.restored.has(id) and not @work.is_solved {
-              <p class="kept">
-                "You've restored this belt before."
-                <button class="small" on.click={@shows_band = true}>"See its band"</button>
-              </p>
-            }
-            <Inspector game={@work}/>
-            <Legend/>
-          </aside>
-        </div>
+          }
+          <Inspector game={@work}/>
+          <Legend/>
+        </BenchFrame>
       }
     </main>
   </div>
 }
+
+// The children go beside the tray, or below it on a phone.
+pub view BenchFrame(tray: view(), children: view()) {
+  <div class="bench">
+    <div class="tray dark">tray()</div>
+    <aside>children()</aside>
+  </div>
+}
+
+pub view Brief(children: view()) { <p class="brief">children()</p> }

@@ -39,8 +39,8 @@
   box-shadow: 0 0 0 2px var(--ground), 0 0.4rem 1.2rem #0008;
 }
 
-.stitch.survives { background: #ffffff12; border-radius: 0 }
-.stitch svg { z-index: 1; position: absolute; inset: 0; width: 100%; height: 100%; overflow: visible; pointer-events: none }
+.belt :global(.survives) { background: #ffffff12; border-radius: 0 }
+svg { z-index: 1; position: absolute; inset: 0; width: 100%; height: 100%; overflow: visible; pointer-events: none }
 
 /* The warp runs from the cards into the belt, and out of it again as a fringe. */
 .belt::before, .belt::after {

@@ -7,30 +7,52 @@ import ./signs { Sign }
 import ./spot_button { SpotButton }
 import ./threading { Threading }
 import ./stitches { Mend, Remnant, describe_remnant }
-import ./weaving { Cell }
+import ./weaving { Cell, Loom }
 
 pub view Board(game: game) {
-  loom = game.loom
-
-  <div
-    class="board"
-    style.--cards={loom.cards.size}
-    style.--packs={loom.pack_count}
-    style.--rows={loom.row_count}
+  <BoardFrame
+    loom={game.loom}
+    label="The worn belt"
     on.keydown={
       game.move_cursor(arrow(event) else return)
       event.prevent_default()
     }
   >
-    <Threading game={game}/>
+    view threading() { <Threading game={game}/> }
+    view stitch(cell) { <BeltCell game={game} cell={cell}/> }
+    view plan() { <Plan game={game}/> }
+  </BoardFrame>
+}
+
+// Lines up the cards, the belt and the plan, whatever is drawn in them.
+pub view BoardFrame(
+  loom: Loom,
+  label: Str,
+  threading: view(),
+  stitch: view(Cell),
+  plan: view(),
+  ...div,
+) {
+  <div
+    class="board"
+    style.--cards={loom.cards.size}
+    style.--packs={loom.pack_count}
+    style.--rows={loom.row_count}
+    ...
+  >
+    threading()
     <div class="row-numbers" aria-hidden="true">
       for row in 0..loom.row_count { <span>"{row + 1}"</span> }
     </div>
-    <div class="belt" role="group" aria-label="The worn belt">
-      for cell in loom.cells() key cell { <BeltCell game={game} cell={cell}/> }
+    <div class="belt" role="group" aria-label={label}>
+      for cell in loom.cells() key cell { stitch(cell) }
     </div>
-    <Plan game={game}/>
+    plan()
   </div>
+}
+
+pub view StitchFace(children: view()) {
+  <svg viewBox="-10 -10 20 20" preserveAspectRatio="none" aria-hidden="true">children()</svg>
 }
 
 view BeltCell(game: game, cell: Cell) {
@@ -46,14 +68,14 @@ view BeltCell(game: game, cell: Cell) {
     class.survives={@dye is not none or @slant is not none or game.is_solved}
     aria-label="Row {cell.row + 1}, card {cell.card + 1}: {describe_remnant(@dye, @slant)}"
   >
-    <svg viewBox="-10 -10 20 20" preserveAspectRatio="none" aria-hidden="true">
+    <StitchFace>
       if game.is_solved {
         <Remnant dye={@woven_dye} slant={@woven_slant}/>
       } else {
         <Remnant dye={@dye} slant={@slant}/>
         if @dye is none or @slant is none { <Mend dye={@woven_dye} slant={@woven_slant}/> }
       }
-    </svg>
+    </StitchFace>
     <Sign
       dye={if @dye is none { @woven_dye } else { @dye }}
       is_mend={@dye is none and not game.is_solved}

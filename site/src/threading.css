@@ -30,8 +30,8 @@
   line-height: 1;
 }
 
-.card-number, .twist, .tablet > :global(svg) { place-self: center }
-.tablet > :global(svg) { width: 0.95rem; height: 0.95rem; color: var(--ink) }
+.card-number, .twist, .tablet :global(.pack-icon) { place-self: center }
+.tablet :global(.pack-icon) { width: 0.95rem; height: 0.95rem; color: var(--ink) }
 
 .twist { display: flex; align-items: center; gap: calc(var(--wide) * 0.14); font-weight: 700; padding-right: 0.15rem }
 .twist i { width: 2px; height: 0.75rem; border-radius: 1px; background: currentColor }

@@ -3,39 +3,18 @@ import icons { Icon }
 import ./game { game }
 import ./notes { Notes }
 import ./signs { Sign }
+import ./weaving { Dye }
 
 pub view Tools(game: game) {
-  <div class="tools">
-    <div class="spools" role="group" aria-label="Dye in hand">
-      for dye in game.dyes {
-        <button
-          class="plain spool dye-{dye.name}"
-          aria-label="Pick up {dye.label}"
-          aria-pressed={game.brush == dye}
-          on.click={game.pick_up(dye)}
-        >
-          <Sign dye={dye}/>
-        </button>
-      }
-    </div>
-    <Tool
-      label="Shapes for colors"
-      icon={icons.shapes}
-      aria-pressed={signs.are_shown}
-      on.click={signs.toggle()}
-    />
-    <Tool
-      label="Undo"
-      icon={icons.undo_2}
-      disabled={not game.can_undo}
-      on.click={game.undo_step()}
-    />
-    <Tool
-      label="Redo"
-      icon={icons.redo_2}
-      disabled={not game.can_redo}
-      on.click={game.redo_step()}
-    />
+  <Toolbar
+    dyes={game.dyes}
+    brush={game.brush}
+    can_undo={game.can_undo}
+    can_redo={game.can_redo}
+    on.pick_up={game.pick_up(value)}
+    on.undo={game.undo_step()}
+    on.redo={game.redo_step()}
+  >
     <Tool
       label="Start over"
       icon={icons.eraser}
@@ -49,6 +28,41 @@ pub view Tools(game: game) {
     >
       <Icon name={icons.lightbulb}/>"Hint"
     </button>
+  </Toolbar>
+}
+
+pub view Toolbar(
+  dyes: [Dye],
+  brush: Dye,
+  can_undo: Bool,
+  can_redo: Bool,
+  children: view(),
+  on.pick_up: Dye,
+  on.undo,
+  on.redo,
+) {
+  <div class="tools">
+    <div class="spools" role="group" aria-label="Dye in hand">
+      for dye in dyes {
+        <button
+          class="plain spool dye-{dye.name}"
+          aria-label="Pick up {dye.label}"
+          aria-pressed={brush == dye}
+          on.click={on.pick_up(dye)}
+        >
+          <Sign dye={dye}/>
+        </button>
+      }
+    </div>
+    <Tool
+      label="Shapes for colors"
+      icon={icons.shapes}
+      aria-pressed={signs.are_shown}
+      on.click={signs.toggle()}
+    />
+    <Tool label="Undo" icon={icons.undo_2} disabled={not can_undo} on.click={on.undo()}/>
+    <Tool label="Redo" icon={icons.redo_2} disabled={not can_redo} on.click={on.redo()}/>
+    children()
   </div>
 }
 
