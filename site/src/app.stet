@@ -5,6 +5,7 @@ import ./bench { Bench }
 import ./chest
 import ./game
 import ./stitches { StitchShapes }
+import ./workshop { Workshop }
 
 const config = site.Config { base: "./" }
 
@@ -12,7 +13,7 @@ const config = site.Config { base: "./" }
 claim before game.game.rub_out_all() { dialog.confirm returned true }
 
 view Page() {
-  <Bench id={chest.open_belt} key={chest.open_belt}/>
+  if chest.open_belt is some(id) { <Bench id={id} key={id}/> } else { <Workshop/> }
   <StitchShapes/>
   <dialog.ConfirmDialog/>
   <tooltips.Tooltips/>

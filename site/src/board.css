@@ -1,6 +1,6 @@
 /* Every part of the board is measured in cells, which are as large as the window allows. */
 .board {
-  --columns: calc(var(--cards) + 2 * var(--packs) + 1.2);
+  --columns: calc(var(--cards) + 2 * var(--pack-room, var(--packs)) + 1.2);
   --wide: min(100cqw / var(--columns), var(--tall) * 1.15);
   --tall: clamp(1.75rem, (100dvh - 11.5rem) / (var(--rows) + 5.4), 2.9rem);
 

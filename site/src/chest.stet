@@ -16,16 +16,25 @@ live last_slug = storage.slot("last-belt", "")
 // It's read just once, so that opening a belt in another tab doesn't change the one in this tab.
 var belt_from_last_time = BeltId.parse(@last_slug.value) else first_belt
 
-pub live open_belt = BeltId.parse(router.query("belt") else "") else @belt_from_last_time
+pub const workshop_link: Href = "?workshop"
+
+pub live is_in_workshop = router.query("workshop") is not none
+pub live open_belt: BeltId? = if @is_in_workshop {
+  none
+} else {
+  BeltId.parse(router.query("belt") else "") else @belt_from_last_time
+}
+
 pub live restored = @chest.value.slugs.filter_map(slug => BeltId.parse(slug))
 
 task remember_belt {
   restart on @open_belt
 
-  @last_slug.set(@open_belt.slug())
+  id = copy @open_belt else return
+  @last_slug.set(id.slug())
 
   // The address always names the belt, so that it can be shared.
-  if router.query("belt") != @open_belt.slug() { router.replace(link(@open_belt)) }
+  if router.query("belt") != id.slug() { router.replace(link(id)) }
 }
 
 pub fn keep(id: BeltId) {

@@ -74,7 +74,7 @@ test "the keys work straight after choosing a kind of belt" {
 test "the keys are heard whichever control has the focus" {
   tab = open_tab("/?belt=bookmark-2")
   press_all(tab, "1 1 ctrl+z")
-  links = ["Bookmark", "Garter", "Girdle", "Sash", "Previous belt", "Next belt"]
+  links = ["Bookmark", "Garter", "Girdle", "Sash", "Workshop", "Previous belt", "Next belt"]
   buttons = ["How to play", "Chest", "Shapes for colors", "Undo", "Redo", "Start over", "Hint"]
   controls = links.map(name => role(:link, name))
     + buttons.map(name => role(:button, name))

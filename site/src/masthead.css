@@ -16,19 +16,24 @@ nav a {
 }
 
 nav a:hover { background: color-mix(in srgb, var(--panel) 60%, transparent) }
-nav a[aria-current] { background: light-dark(var(--panel), #4d4136); box-shadow: 0 1px 2px #0003; font-weight: 600 }
+a[aria-current] { background: light-dark(var(--panel), #4d4136); box-shadow: 0 1px 2px #0003; font-weight: 600 }
 
 .belt-title { display: flex; align-items: center; min-height: 2.25rem }
 .belt-title h2 { margin: 0 auto 0 0; font-size: 1.4rem }
+
+@media (width < 64rem) {
+  .word { position: absolute; width: 1px; overflow: hidden; clip-path: inset(50%) }
+}
 
 @media (width < 56rem) {
   .masthead { column-gap: 0.25rem }
   .masthead > :global(svg) { width: 1.6rem }
   h1 { font-size: clamp(1rem, 4.8vw, 1.55rem) }
-  nav { order: 1; width: 100%; margin: 0 }
+  nav { order: 1; width: calc(100% - 5.75rem); margin: 0 }
+  .workshop { order: 1; width: 5.5rem; padding-inline: 0 }
+  .workshop :global(svg) { display: none }
   nav a { padding-inline: 0.3rem }
   button { padding-inline: 0.55rem }
-  .word { position: absolute; width: 1px; overflow: hidden; clip-path: inset(50%) }
 }
 
 @media print {

@@ -15,16 +15,23 @@ pub view Masthead(on.resume) {
     <h1>"The Card Weaver’s Draft"</h1>
     <nav aria-label="Kinds of belt, from easiest to hardest">
       for kind in Kind.all {
-        is_open = kind == chest.open_belt.kind
+        open = if chest.open_belt is some(id) and id.kind == kind { some(id) } else { none }
         <a
-          href={chest.link(if is_open { chest.open_belt } else { chest.next_of(kind) })}
-          aria-current={if is_open { "page" }}
+          href={chest.link(open else chest.next_of(kind))}
+          aria-current={if open is not none { "page" }}
           data-tip="{kind.cards} cards, {kind.packs.with_noun("pack", "packs")}, {kind.rows} rows"
         >
           {kind.label}
         </a>
       }
     </nav>
+    <a
+      class="button ghost workshop"
+      href={chest.workshop_link}
+      aria-current={if chest.is_in_workshop { "page" }}
+    >
+      <Icon name={icons.pencil_ruler}/>"Workshop"
+    </a>
     <button class="ghost" on.click={@shows_help = true}>
       <Icon name={icons.book_open}/><span class="word">"How to play"</span>
     </button>

@@ -1,6 +1,6 @@
 .packs, .plan {
   display: grid;
-  grid-template-columns: repeat(var(--packs), calc(var(--wide) * 2));
+  grid-template-columns: repeat(var(--pack-room, var(--packs)), calc(var(--wide) * 2));
   padding-left: calc(var(--wide) * 0.4);
 }
 
@@ -34,7 +34,7 @@
 .turn-forward { background: var(--pack); color: #1c140c }
 .turn-back { border-color: var(--pack); background: #0e0b09; color: var(--pack) }
 
-.top { font-size: 0.85rem; font-weight: 600; line-height: 1; color: var(--chalk) }
+.top { place-self: center; font-size: 0.85rem; font-weight: 600; line-height: 1; color: var(--chalk) }
 
 .pinned {
   padding: 0.2em 0.3em;

@@ -5,7 +5,7 @@ import ./catalog { BeltId }
 import ./pattern { design }
 import ./samples { facts_of, notes_of }
 
-fn labeled(start: Str) -> Text { css("button[aria-label^=\"{start}:\"]") }
+pub fn labeled(start: Str) -> Text { css("button[aria-label^=\"{start}:\"]") }
 
 pub fn hole(card: Int, letter: Str) -> Text { labeled("Card {card}, hole {letter}") }
 pub fn turn(row: Int, pack: Str = "sun") -> Text { labeled("Row {row}, {pack} turn") }

@@ -1,6 +1,6 @@
 .letters, .tablet {
   display: grid;
-  grid-template-rows: 1.1rem repeat(4, calc(var(--tall) * 0.86)) 1.15rem 1.25rem;
+  grid-template-rows: 1.1rem repeat(4, calc(var(--tall) * 0.86)) var(--twist-height, 1.15rem) var(--pack-height, 1.25rem);
 }
 
 .letters {

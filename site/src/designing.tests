@@ -1,0 +1,57 @@
+// Steps and questions for the workshop's page tests. Rows and cards count from 1.
+import test_tabs { BrowserTab, css, open_tab }
+import ./playing { labeled, reading, turn }
+import ./samples { initial }
+import ./weaving { Dye }
+
+pub fn open_workshop() -> BrowserTab {
+  tab = open_tab("/")
+  tab.click("Workshop")
+  tab
+}
+
+pub fn side(card: Int) -> Text { labeled("Card {card}, side") }
+pub fn pack_of(card: Int) -> Text { labeled("Card {card}, pack") }
+
+pub fn put_in_pack(tab: BrowserTab, card: Int, pack: Str) {
+  while reading(tab, pack_of(card)) != pack { tab.click(pack_of(card)) }
+}
+
+pub fn set_turns(tab: BrowserTab, turns: Str, pack: Str = "sun") {
+  for at, letter in turns.bytes {
+    box = turn(at + 1, pack: pack)
+    if (reading(tab, box) == "forward") != (letter == 'F') { tab.click(box) }
+  }
+}
+
+pub fn turns_shown(tab: BrowserTab, pack: Str = "sun") -> Text {
+  List
+    .filled_by(tab.count(css(".plan .pack-{pack} .turn")), row => {
+      reading(tab, turn(row + 1, pack: pack))[..1].upper_ascii()
+    })
+    .join("")
+}
+
+pub fn card_count(tab: BrowserTab) -> Int { tab.count(css(".tablet")) }
+
+// The packs that have a column in the plan.
+pub fn columns(tab: BrowserTab) -> List<Text> {
+  found = ["sun", "moon", "star"].filter(pack => tab.count(css(".plan .pack-{pack}")) == 1)
+  expect found.all(pack => tab.count(css(".pack-head .pack-{pack}")) == 1)
+  expect tab.count(css(".pack-head")) == found.size
+  found.map(pack => copy pack)
+}
+
+// The stitches that are drawn, as samples.tests writes them.
+pub fn cloth_shown(tab: BrowserTab) -> List<Text> {
+  List
+    .filled_by(tab.count(css(".stitch")), at => {
+      shape = css(".stitch:nth-child({at + 1}) use")
+      classes = if tab.count(shape) == 0 { "" } else { tab.attribute(shape, "class") else "" }
+      dye = Dye.all.first_where(it => classes.contains("dye-{it.name}")).map(initial) else "."
+      lean = if classes.contains("left") { "<" } else if classes.contains("right") { ">" } else { "." }
+      "{dye}{lean}"
+    })
+    .chunks(card_count(tab))
+    .map(row => row.join(" "))
+}
