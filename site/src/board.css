@@ -2,7 +2,7 @@
 .board {
   --columns: calc(var(--cards) + 2 * var(--pack-room, var(--packs)) + 1.2);
   --wide: min(100cqw / var(--columns), var(--tall) * 1.15);
-  --tall: clamp(1.75rem, (100dvh - 11.5rem) / (var(--rows) + 5.4), 2.9rem);
+  --tall: clamp(1.75rem, (100dvh - 11.5rem) / (var(--rows) + 5.4), var(--tallest, 2.9rem));
 
   display: grid;
   grid-template-areas: "letters threading packs" "numbers belt plan";

@@ -5,17 +5,20 @@ import ./chest
 import ./cursor { Direction }
 import ./notes { Thread }
 import ./place { Place, nearest, place_id, step }
-import ./sketch { Change, Sketch }
+import ./sketch { Change, Sketch, max_title_length }
 import ./weaving { Dye }
 
 // Undo mustn't take back what was done in another tab.
 var history = undo.History<Sketch>.new()
 
-live saved = storage.slot("workshop", Sketch.starting(), on.outside_change: @history.clear())
+live saved = storage.slot("workshop", Sketch.starting(), on.outside_change: forget_steps())
 
 pub live mine = @saved.value
 pub live draft = @mine.draft()
 pub live loom = @draft.loom
+
+// A spell of typing in the title is one step.
+var is_typing = false
 
 pub var brush = Dye.red
 
@@ -23,10 +26,15 @@ var last_place = Place.hole(Thread { card: 0, hole: :a })
 pub live cursor = nearest(@loom, @last_place)
 
 // Undo lasts until the player leaves, as it does on a belt.
-task forget_steps {
+task leave {
   restart on chest.is_in_workshop
 
-  if not chest.is_in_workshop { @history.clear() }
+  if not chest.is_in_workshop { forget_steps() }
+}
+
+fn forget_steps() {
+  @history.clear()
+  stop_typing()
 }
 
 pub fn pick_up(dye: Dye) { @brush = dye }
@@ -44,17 +52,26 @@ pub fn click(at: Place) {
 
 pub fn make(change: Change) { record(@mine.changed(change)) }
 
+pub fn type_title(typed: Str) {
+  after = @mine.changed(:title(typed.first_chars(max_title_length)))
+  if after == @mine { return }
+  if @is_typing { @saved.set(after) } else { record(after) }
+  @is_typing = true
+}
+
+pub fn stop_typing() { @is_typing = false }
+
 pub live can_undo = @history.can_undo()
 pub live can_redo = @history.can_redo()
 
 pub fn undo_step() {
   var then = copy @mine
-  if @history.undo(edit then) { @saved.set(then) }
+  if @history.undo(edit then) { save(then) }
 }
 
 pub fn redo_step() {
   var then = copy @mine
-  if @history.redo(edit then) { @saved.set(then) }
+  if @history.redo(edit then) { save(then) }
 }
 
 fn go_to(to: Place) {
@@ -65,5 +82,10 @@ fn go_to(to: Place) {
 fn record(after: Sketch) {
   if after == @mine { return }
   @history.record(@mine)
+  save(after)
+}
+
+fn save(after: Sketch) {
+  stop_typing()
   @saved.set(after)
 }

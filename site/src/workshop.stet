@@ -2,6 +2,7 @@
 import ./bench { BenchFrame, Brief }
 import ./masthead { Masthead }
 import ./sketch_board { SketchBoard }
+import ./sketch_form { SketchForm }
 import ./studio
 import ./tools { Toolbar }
 import ./weaving { Dye }
@@ -28,6 +29,7 @@ pub view Workshop() {
           "Pick up a color and click a hole. Click a card's S or Z, its pack's sign, or a turn, to "
           "change it."
         </Brief>
+        <SketchForm/>
       </BenchFrame>
     </main>
   </div>
