@@ -2,7 +2,8 @@
 import widgets/shortcuts { Command }
 import ./cursor { Direction }
 import ./game { game }
-import ./weaving { Turn }
+import ./studio
+import ./weaving { Dye, Turn }
 
 // A spool is a position among the belt's dyes.
 pub type Order = turn(Turn) | spool(Size) | rub_out | hint | undo | redo
@@ -14,6 +15,7 @@ pub const commands: List<Command<Order>> = [
   Command { id: :spool(1), label: "Thread the second color", keys: "2" },
   Command { id: :spool(2), label: "Thread the third color", keys: "3" },
   Command { id: :spool(3), label: "Thread the fourth color", keys: "4" },
+  Command { id: :spool(4), label: "Thread the fifth color", keys: "5" },
   Command { id: :rub_out, label: "Rub out", keys: "backspace" },
   Command { id: :hint, label: "Hint", keys: "h" },
   Command { id: :undo, label: "Undo", keys: "mod+z" },
@@ -28,6 +30,17 @@ pub fn obey(game: game, order: Order) {
     :hint => game.toggle_hint()
     :undo => game.undo_step()
     :redo => game.redo_step()
+  }
+}
+
+// A draft has nothing to rub out, and needs no hints.
+pub fn obey_in_workshop(order: Order) {
+  match order {
+    :turn(turn) => studio.type_turn(turn)
+    :spool(at) => studio.type_dye(Dye.all[at])
+    :rub_out | :hint => {}
+    :undo => studio.undo_step()
+    :redo => studio.redo_step()
   }
 }
 

@@ -1,14 +1,10 @@
-import test_tabs { BrowserTab, css, open_tab, role }
+import test_tabs { css, open_tab, role }
 import ./catalog { BeltId }
 import ./pattern { design }
-import ./playing { advice, hole, letters, reading, stitch, top, turn }
+import ./playing { advice, hole, letters, press_all, reading, stitch, top, turn }
 import ./weaving { Dye }
 
 with test_tabs
-
-fn press_all(tab: BrowserTab, keys: Str) {
-  for key in keys.words() { tab.press(key) }
-}
 
 test "the first belt can be restored from the keyboard alone" {
   tab = open_tab("/")

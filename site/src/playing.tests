@@ -36,6 +36,10 @@ pub fn mark_hole(tab: BrowserTab, card: Int, letter: Str, dye: Str) {
   tab.click(hole(card, letter))
 }
 
+pub fn press_all(tab: BrowserTab, keys: Str) {
+  for key in keys.words() { tab.press(key) }
+}
+
 // A tool's tooltip has the same words as the tool.
 pub fn tool(name: Str) -> Text { role(:button, name) }
 

@@ -4,9 +4,9 @@ import extra/undo
 import ./chest
 import ./cursor { Direction }
 import ./notes { Thread }
-import ./place { Place, nearest, place_id, step }
+import ./place { Place, move_at, nearest, place_id, step }
 import ./sketch { Change, Sketch, max_title_length }
-import ./weaving { Dye }
+import ./weaving { Cell, Dye, Turn }
 
 // Undo mustn't take back what was done in another tab.
 var history = undo.History<Sketch>.new()
@@ -48,6 +48,26 @@ pub fn click(at: Place) {
   go_to(at)
   if at is :stitch(cell) { @brush = @draft.stitch(cell).dye }
   make(place.click(@draft, at, @brush) else return)
+}
+
+// Typing moves down, as it does on a belt, and passes over a card's twist and pack.
+pub fn type_dye(dye: Dye) {
+  @brush = dye
+  :hole(thread) = copy @cursor else return
+  make(:dye(thread, dye))
+  if thread.hole != :d {
+    move_cursor(:down)
+  } else if thread.card + 1 < @loom.cards.size {
+    go_to(:hole(Thread { card: thread.card + 1, hole: :a }))
+  } else {
+    go_to(:stitch(Cell { row: 0, card: thread.card }))
+  }
+}
+
+pub fn type_turn(turn: Turn) {
+  move = move_at(@loom, @cursor) else return
+  make(:turn(move.row, @loom.emblems[move.pack], turn))
+  move_cursor(:down)
 }
 
 pub fn make(change: Change) { record(@mine.changed(change)) }

@@ -1,5 +1,7 @@
 // The workshop, where a player designs a draft of their own.
+import widgets/shortcuts
 import ./bench { BenchFrame, Brief }
+import ./keys { commands, obey_in_workshop }
 import ./masthead { Masthead }
 import ./sketch_board { SketchBoard }
 import ./sketch_form { SketchForm }
@@ -8,7 +10,11 @@ import ./tools { Toolbar }
 import ./weaving { Dye }
 
 pub view Workshop() {
-  <div>
+  var listener = shortcuts.Listener()
+
+  fn hear(key: KeyEvent) { obey_in_workshop(@listener.press(key, commands) else return) }
+
+  <div on.keydown={hear(event)}>
     <Masthead/>
     <main>
       <BenchFrame>

@@ -1,6 +1,6 @@
-import test_tabs { css, open_tab }
+import test_tabs { BrowserTab, css, open_tab }
 import ./designing { cloth_shown, columns, open_workshop, pack_of, side, turns_shown }
-import ./playing { hole, letters, mark_hole, reading, shapes_in, stitch, tool, turn }
+import ./playing { hole, letters, mark_hole, press_all, reading, shapes_in, stitch, tool, turn }
 
 with test_tabs
 
@@ -79,4 +79,54 @@ test "a card stays under the pointer as it goes from pack to pack" {
     tab.click(pack_of(8))
     expect columns(tab) == ["sun", pack] and tab.bounding_box(pack_of(8)) == before
   }
+}
+
+// The real browser decides where a key goes. Asking for a size moves a test there.
+fn open_in_chromium() -> BrowserTab {
+  tab = open_workshop()
+  _ = tab.bounding_box(css(".board"))
+  tab
+}
+
+test "a draft can be designed from the keyboard alone" {
+  set_time_limit(120s)
+  tab = open_in_chromium()
+  press_all(tab, "1 2 3 4  5 4 3 2  down down down down enter down space space")
+  expect tab.is_focused(pack_of(3)) and columns(tab) == ["sun", "star"]
+  press_all(tab, "down b f b up right right right right right right up up b backspace h")
+  expect tab.is_focused(turn(2))
+  expect turns_shown(tab) == "BFFFFFFF" and turns_shown(tab, pack: "star") == "BFBFFFFF"
+  expect cloth_shown(tab)[..2] == ["b> b> r< w> w< r< w< w<", "v< g< w> r< r> w> w> w>"]
+  tab.press("ctrl+z")
+  expect turns_shown(tab) == "FFFFFFFF"
+  tab.press("ctrl+shift+z")
+  expect turns_shown(tab) == "BFFFFFFF"
+}
+
+test "typing the last card's last hole goes on to its stitches" {
+  tab = open_workshop()
+  tab.focus(hole(8, "D"))
+  press_all(tab, "4 b")
+  expect reading(tab, hole(8, "D")) == "green" and turns_shown(tab) == "BFFFFFFF"
+}
+
+test "keys that are typed in the title leave the board alone" {
+  set_time_limit(120s)
+  tab = open_in_chromium()
+  tab.click(each(hole(1, "B"), turn(1)))
+  before = cloth_shown(tab)
+  tab.focus("Title")
+  press_all(tab, "f b 2 5 h backspace")
+  expect tab.value("Title") == "fb25" and cloth_shown(tab) == before
+}
+
+test "the keys still work once the button or the place that had the focus is no more" {
+  set_time_limit(120s)
+  tab = open_in_chromium()
+  tab.focus("Add a card")
+  press_all(tab, "enter enter enter enter ctrl+z")
+  expect tab.count(css(".tablet")) == 11
+  tab.focus(hole(11, "A"))
+  press_all(tab, "ctrl+z down")
+  expect tab.is_focused(hole(10, "B"))
 }
