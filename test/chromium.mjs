@@ -66,6 +66,21 @@ async function visit(slug) {
   await waitFor(`[aria-current][href$="=${slug}"]`);
 }
 
+// Saves a draft that has all three packs and all five colors, and opens the workshop on it.
+async function visitWorkshop(title, cardCount, rowCount) {
+  const dyes = ["red", "gold", "blue", "green", "white"];
+  const cards = Array.from({ length: cardCount }, (_, at) => ({
+    dyes: [0, 1, 2, 3].map((hole) => dyes[(at + hole) % 5]),
+    twist: at % 2 ? "z" : "s",
+    emblem: ["sun", "moon", "star"][at % 3],
+  }));
+  const rows = Array.from({ length: rowCount }, (_, at) => ["forward", "back", at % 7 < 4 ? "forward" : "back"]);
+  await run(`localStorage.setItem("workshop", ${JSON.stringify(JSON.stringify({ title, cards, rows }))})`);
+  await run("document.body.replaceChildren()");
+  await call("Page.navigate", { url: `http://127.0.0.1:${server.address().port}/?workshop` });
+  await waitFor(`.stitch:nth-child(${cardCount * rowCount}):last-child`);
+}
+
 async function setContrast(value) {
   const features = [{ name: "forced-colors", value }, { name: "prefers-reduced-motion", value: "reduce" }];
   await call("Emulation.setEmulatedMedia", { features });
@@ -140,6 +155,16 @@ try {
       assert.equal(await countPagesOnA4(), 1, `with shapes ${shapes}, a ${kind}'s sheet isn't one page`);
       await click(".threads button");
     }
+  }
+
+  // The sheet is tallest with the most cards, and its strips' length goes up and down with the rows.
+  const sizes = [[4, 4], [4, 16], ...Array.from({ length: 13 }, (_, at) => [12, at + 4])];
+  for (const [cards, rows] of sizes) {
+    await visitWorkshop("W".repeat(40), cards, rows);
+    await click("aside .row > :first-child");
+    await waitFor(".loom-warning");
+    assert.equal(await run(`${find(".finale h2")}.textContent`), "W".repeat(40));
+    assert.equal(await countPagesOnA4(), 1, `the sheet for ${cards} cards and ${rows} rows isn't one page`);
   }
 
   await run(`for (const kind of ${JSON.stringify(kinds)}) for (let number = 1; number <= 999; number++) {

@@ -19,6 +19,7 @@ var belt_from_last_time = BeltId.parse(@last_slug.value) else first_belt
 pub const workshop_link: Href = "?workshop"
 
 pub live is_in_workshop = router.query("workshop") is not none
+
 pub live open_belt: BeltId? = if @is_in_workshop {
   none
 } else {

@@ -3,14 +3,10 @@ import icons { Icon }
 import storage
 import widgets/dialog
 import ./advice { Progress }
-import ./band { lengthen }
-import ./catalog { BeltId }
 import ./chest
 import ./game { marks_prefix }
 import ./pattern { design }
-import ./stitches { Cloth }
-
-const sample_rows = 48
+import ./stitches { Sample }
 
 // `on.resume` says that an unfinished belt was chosen. If that's the open belt, the address stays
 // as it is, though its band may be showing in place of its board.
@@ -53,16 +49,10 @@ pub view ChestDialog(on.close, on.resume) {
       for id in chest.restored.reversed() key id row_height 140 {
         <li>
           <a href={chest.link(id)} on.click={on.close()}>
-            <span class="title">{id.title()}</span><Sample id={id}/>
+            <span class="title">{id.title()}</span><Sample draft={design(id)}/>
           </a>
         </li>
       }
     </ul>
   </dialog.Dialog>
-}
-
-view Sample(id: BeltId) {
-  live band = lengthen(design(id), sample_rows.ceil_div(2 * id.kind.rows))
-
-  <Cloth band={@band} first={0} length={sample_rows}/>
 }

@@ -49,7 +49,14 @@ pub fn cloth_shown(tab: BrowserTab) -> List<Text> {
       shape = css(".stitch:nth-child({at + 1}) use")
       classes = if tab.count(shape) == 0 { "" } else { tab.attribute(shape, "class") else "" }
       dye = Dye.all.first_where(it => classes.contains("dye-{it.name}")).map(initial) else "."
-      lean = if classes.contains("left") { "<" } else if classes.contains("right") { ">" } else { "." }
+      lean = if classes.contains("left") {
+        "<"
+      } else if classes.contains("right") {
+        ">"
+      } else {
+        "."
+      }
+
       "{dye}{lean}"
     })
     .chunks(card_count(tab))

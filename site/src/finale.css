@@ -1,7 +1,7 @@
 .finale { display: grid; grid-template-columns: minmax(0, 1fr); gap: 1rem }
 
 header { display: flex; flex-wrap: wrap; align-items: center; justify-content: space-between; gap: 0.6rem }
-h2 { margin: 0; font-size: 1.6rem; outline: none }
+h2 { margin: 0; min-width: 0; font-size: 1.6rem; overflow-wrap: anywhere; outline: none }
 .actions a { background: var(--panel); box-shadow: inset 0 0 0 1px var(--rule) }
 
 .loom { overflow: hidden; padding-top: 0.5rem; border-radius: 0.9rem; background: var(--tray); color: var(--chalk) }

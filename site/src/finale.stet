@@ -1,4 +1,4 @@
-// The reward for a restored belt, in which its draft weaves a long band.
+// The reward for a restored belt, in which its draft weaves a long band. The workshop has it too.
 import icons { Icon }
 import ./band { lengthen }
 import ./catalog { BeltId, Kind }
@@ -14,6 +14,21 @@ const row_time = 140ms
 const strip_rows = 72
 
 pub view Finale(id: BeltId, draft: Draft, on.back) {
+  <BandScreen
+    heading="{id.title()}, restored"
+    draft={draft}
+    way_back="Back to the belt"
+    on.back={on.back()}
+  >
+    <a class="button" href={chest.link(chest.next_of(id.kind))}>"Another {id.kind.name}"</a>
+    if Kind.all.get(Int(id.kind) + 1) is some(harder) {
+      <a class="button" href={chest.link(chest.next_of(harder))}>"Try a {harder.name}"</a>
+    }
+  </BandScreen>
+}
+
+// The children are more things to do, and go between the way back and the button that prints.
+pub view BandScreen(heading: Str, draft: Draft, way_back: Str, children: view(), on.back) {
   live repeats = strip_count * (strip_rows / (2 * draft.loom.row_count))
   live band = lengthen(draft, @repeats)
   live length = @band.loom.row_count
@@ -38,15 +53,12 @@ pub view Finale(id: BeltId, draft: Draft, on.back) {
 
   <div class="finale">
     <header>
-      <h2 tabindex="-1" autofocus>"{id.title()}, restored"</h2>
+      <h2 tabindex="-1" autofocus>{heading}</h2>
       <div class="row actions">
         <button class="ghost" on.click={on.back()}>
-          <Icon name={icons.arrow_left}/>"Back to the belt"
+          <Icon name={icons.arrow_left}/>{way_back}
         </button>
-        <a class="button" href={chest.link(chest.next_of(id.kind))}>"Another {id.kind.name}"</a>
-        if Kind.all.get(Int(id.kind) + 1) is some(harder) {
-          <a class="button" href={chest.link(chest.next_of(harder))}>"Try a {harder.name}"</a>
-        }
+        children()
         <button class="primary" on.click={Window.print()}>
           <Icon name={icons.printer}/>"Print the band"
         </button>

@@ -1,8 +1,9 @@
 import json
 import test_tabs { BrowserTab, css, open_tab, wait }
 import ./catalog { first_belt }
+import ./designing { open_workshop, put_in_pack, set_turns, turns_shown }
 import ./pattern { design }
-import ./playing { advice, drawn, restore_first_belt, save_restored, start_over }
+import ./playing { advice, drawn, mark_hole, restore_first_belt, save_restored, start_over }
 import ./samples { facts_of, initial, notes_of }
 import ./weaving { Cell, Dye }
 
@@ -214,6 +215,15 @@ fn weave_from_sheet(tab: BrowserTab, repeats: Int) -> Map<Text, Text> {
   woven
 }
 
+fn printed_stitches(tab: BrowserTab) -> Map<Text, Text> {
+  var printed = Map<Text, Text>()
+  for strip in 1..=3 {
+    for center, stitch in stitches_in(tab, ".strip:nth-child({strip})") { printed[center] = stitch }
+  }
+
+  printed
+}
+
 test "doing what the printed sheet says weaves every stitch of its strips" {
   set_time_limit(120s)
   (kind, repeats) = each((Kind.bookmark, 12), (Kind.garter, 9), (Kind.girdle, 6), (Kind.sash, 6))
@@ -225,11 +235,7 @@ test "doing what the printed sheet says weaves every stitch of its strips" {
     loom_warning,
   ]
 
-  var printed = Map<Text, Text>()
-  for strip in 1..=3 {
-    for center, stitch in stitches_in(tab, ".strip:nth-child({strip})") { printed[center] = stitch }
-  }
-
+  printed = printed_stitches(tab)
   expect printed.size == 2 * repeats * kind.rows * kind.cards
   expect printed == weave_from_sheet(tab, repeats)
 
@@ -237,4 +243,40 @@ test "doing what the printed sheet says weaves every stitch of its strips" {
   down = tab.count(css(".plan-chart td.turn-forward path[d*=\"l-7 7-7-7\"]"))
   expect down == tab.texts(css(".plan-chart td")).count(word => word == "forward")
     and down == tab.count(css(".plan-chart td path[d*=\"l-7 7-7-7\"]"))
+}
+
+test "the workshop's draft is woven under its own title, with just the packs that have cards" {
+  set_time_limit(120s)
+  tab = open_workshop()
+  tab.click("Weave the band")
+  expect tab.texts(css(".finale h2")) == ["Untitled"]
+  tab.click("Back to the draft")
+  tab.type("Title", "Ash")
+  mark_hole(tab, 2, "C", "green")
+  put_in_pack(tab, 8, "star")
+  tab.click("Remove a row")
+  set_turns(tab, "FFBFFFB", pack: "star")
+  tab.click("Weave the band")
+  expect tab.texts(css(".finale h2")) == ["Ash"] and tab.is_visible(loom_warning)
+  expect tab.texts(css(".plan-chart th[scope=\"row\"]")) == ["Row", "sun", "star"]
+  expect chart_row(tab, "plan", 3).map(word => word[..1].upper_ascii()).join("") == "FFBFFFB"
+  expect chart_row(tab, "threading", 4)[1] == "green"
+    and chart_row(tab, "threading", 7)[7] == "star"
+  expect printed_stitches(tab) == weave_from_sheet(tab, 15)
+
+  // No key changes the draft from here, and the masthead leads back to it.
+  tab.press("ctrl+z")
+  tab.click("Workshop")
+  expect turns_shown(tab, pack: "star") == "FFBFFFB"
+}
+
+test "a band follows another tab's change to the draft, even to a shorter one" {
+  set_time_limit(120s)
+  tab = open_workshop()
+  tab.click("Weave the band")
+  tab.click("Finish now")
+  other = open_tab("/?workshop")
+  for _ in 0..5 { other.click("Add a row") }
+  other.click("Remove a card")
+  expect tab.has_text(css(".count"), "of 156") and tab.count(css(".scene .card-face")) == 7
 }

@@ -6,7 +6,9 @@ import ./chest
 import ./chest_dialog { ChestDialog }
 import ./help { HelpDialog }
 
-pub view Masthead(on.resume) {
+// The address stays as it is if the open belt or the workshop is chosen again, so the handlers say
+// so.
+pub view Masthead(on.resume, on.workshop) {
   var shows_help = false
   var shows_chest = false
 
@@ -29,6 +31,7 @@ pub view Masthead(on.resume) {
       class="button ghost workshop"
       href={chest.workshop_link}
       aria-current={if chest.is_in_workshop { "page" }}
+      on.click={on.workshop()}
     >
       <Icon name={icons.pencil_ruler}/>"Workshop"
     </a>

@@ -48,10 +48,18 @@ view HoleButton(thread: Thread) {
 view CardButtons(index: Size) {
   card = studio.mine.cards[index]
 
-  <PlaceButton at={:twist(index)} class="key" aria-label="Card {index + 1}, side: {card.twist.letter}">
+  <PlaceButton
+    at={:twist(index)}
+    class="key"
+    aria-label="Card {index + 1}, side: {card.twist.letter}"
+  >
     <TwistFace twist={card.twist}/>
   </PlaceButton>
-  <PlaceButton at={:pack(index)} class="key" aria-label="Card {index + 1}, pack: {card.emblem.name}">
+  <PlaceButton
+    at={:pack(index)}
+    class="key"
+    aria-label="Card {index + 1}, pack: {card.emblem.name}"
+  >
     <PackIcon emblem={card.emblem}/>
   </PlaceButton>
 }

@@ -1,4 +1,5 @@
 // Draws stitches. A single one is centered on the origin.
+import ./band { lengthen }
 import ./weaving { Draft, Dye, Slant }
 import ./yarn { Layer, lay_out, outline, path_of, pitch }
 
@@ -42,6 +43,15 @@ pub view Cloth(band: Draft, first: Size, length: Size) {
   <svg class="cloth" viewBox="{first * pitch} -4 {length * pitch} {height + 8}" aria-hidden="true">
     <WovenRows band={band} first={first} end={first + length}/>
   </svg>
+}
+
+const sample_rows = 48
+
+// A piece of the band that a draft would weave.
+pub view Sample(draft: Draft) {
+  live band = lengthen(draft, sample_rows.ceil_div(2 * draft.loom.row_count))
+
+  <Cloth band={@band} first={0} length={sample_rows}/>
 }
 
 pub view WovenRows(band: Draft, first: Size, end: Size) {
