@@ -1,6 +1,6 @@
 // Steps and questions for the workshop's page tests. Rows and cards count from 1.
 import test_tabs { BrowserTab, css, open_tab }
-import ./playing { labeled, reading, turn }
+import ./playing { hole, labeled, reading, turn }
 import ./samples { initial }
 import ./weaving { Dye }
 
@@ -30,6 +30,10 @@ pub fn turns_shown(tab: BrowserTab, pack: Str = "sun") -> Text {
       reading(tab, turn(row + 1, pack: pack))[..1].upper_ascii()
     })
     .join("")
+}
+
+pub fn card_dyes(tab: BrowserTab, card: Int) -> Text {
+  ["A", "B", "C", "D"].map(at => reading(tab, hole(card, at))).join(" ")
 }
 
 pub fn card_count(tab: BrowserTab) -> Int { tab.count(css(".tablet")) }

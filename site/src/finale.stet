@@ -6,6 +6,8 @@ import ./chest
 import ./loom_scene { LoomScene }
 import ./printout { PlanChart, Strips, ThreadingChart, strip_count }
 import ./signs
+import ./sketch { Sketch }
+import ./studio
 import ./weaving { Draft, first_top }
 
 const row_time = 140ms
@@ -24,6 +26,7 @@ pub view Finale(id: BeltId, draft: Draft, on.back) {
     if Kind.all.get(Int(id.kind) + 1) is some(harder) {
       <a class="button" href={chest.link(chest.next_of(harder))}>"Try a {harder.name}"</a>
     }
+    <button on.click={studio.take_up(Sketch.of(id.title(), draft))}>"Open in the workshop"</button>
   </BandScreen>
 }
 

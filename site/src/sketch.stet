@@ -38,6 +38,27 @@ pub fn Sketch.starting() -> Sketch {
   Sketch { title: "", cards, rows: List.filled(8, [Turn.forward; 3]) }
 }
 
+// A copy of a draft. The packs that it hasn't got are all forward.
+pub fn Sketch.of(take title: Title, draft: Draft) -> Sketch {
+  require 4 <= draft.loom.cards.size <= 12 and 4 <= draft.loom.row_count <= 16
+
+  loom = draft.loom
+  cards = List.filled_by(loom.cards.size, at => {
+    card = loom.cards[at]
+    Tablet { dyes: draft.threading[at], twist: card.twist, emblem: loom.emblems[card.pack] }
+  })
+
+  rows = List.filled_by(loom.row_count, row => {
+    [turn_of(draft, :sun, row), turn_of(draft, :moon, row), turn_of(draft, :star, row)]
+  })
+
+  Sketch { title, cards, rows }
+}
+
+fn turn_of(draft: Draft, emblem: Emblem, row: Size) -> Turn {
+  if draft.loom.emblems.find(emblem) is some(pack) { draft.plan[pack][row] } else { :forward }
+}
+
 // The packs that have cards, from sun to star.
 fn Sketch.emblems(self) -> List<Emblem> {
   Emblem.all.filter(emblem => @cards.any(card => card.emblem == emblem))

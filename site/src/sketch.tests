@@ -1,3 +1,5 @@
+import ./catalog { BeltId }
+import ./pattern { design }
 import ./samples { cloth, turns }
 
 test "the starting draft weaves a red chevron on white" {
@@ -48,4 +50,13 @@ test "a saved draft that breaks the limits isn't read" {
     + "]}"
   expect (json.try_decode<Sketch>(text) is not none)
     == (title == 40 and cards is 4 | 12 and rows is 4 | 16)
+}
+
+test "a numbered belt's copy is the same draft" (id: BeltId) {
+  expect Sketch.of(id.title(), design(id)).draft() == design(id)
+}
+
+test "a copy keeps each pack's sign, and a pack that it hasn't got is all forward" {
+  starred = Sketch.starting().changed(:pack(0, :star)).changed(:turn(1, :star, :back))
+  expect Sketch.of("", starred.changed(:turn(2, :moon, :back)).draft()) == starred
 }

@@ -1,6 +1,8 @@
 // The state of the workshop.
+import router
 import storage
 import extra/undo
+import widgets/dialog
 import ./chest
 import ./cursor { Direction }
 import ./notes { Thread }
@@ -80,6 +82,22 @@ pub fn type_title(typed: Str) {
 }
 
 pub fn stop_typing() { @is_typing = false }
+
+pub action take_up(other: Sketch) {
+  skip if running
+
+  is_sure = await dialog.confirm(
+    "Replace your workshop's draft with this one?",
+    accept: "Replace it",
+    decline: "Keep mine",
+    is_destructive: true,
+  )
+  if not is_sure { return }
+  replace_draft(other)
+  router.push(chest.workshop_link)
+}
+
+fn replace_draft(other: Sketch) { record(other) }
 
 pub live can_undo = @history.can_undo()
 pub live can_redo = @history.can_redo()

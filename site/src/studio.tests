@@ -1,0 +1,60 @@
+import test_tabs { BrowserTab, css, open_tab, wait }
+import ./catalog { first_belt }
+import ./designing { card_count, card_dyes, open_workshop, turns_shown }
+import ./playing { save_restored, start_over, tool, turn }
+
+with test_tabs
+
+const question = "Replace your workshop's draft with this one?"
+
+fn open_restored_bookmark() -> BrowserTab {
+  tab = open_workshop()
+  tab.click(turn(3))
+  tab.click("Bookmark")
+  expect not tab.is_visible("Open in the workshop")
+  save_restored(tab, first_belt)
+  wait(2s)
+  tab
+}
+
+test "declining to open a belt in the workshop keeps my draft" {
+  set_time_limit(120s)
+  tab = open_restored_bookmark()
+  tab.click("Open in the workshop")
+  expect tab.is_visible(question) and tab.is_focused("Keep mine")
+  answer = each("Keep mine", "escape", "back")
+  match answer {
+    "escape" => tab.press(answer)
+    "back" => tab.back()
+    else => tab.click(answer)
+  }
+
+  expect tab.count(css("dialog")) == 0
+  tab.click("Workshop")
+  expect card_count(tab) == 8 and turns_shown(tab) == "FFBFFFFF"
+}
+
+test "accepting copies the belt's draft and title, and can be undone" {
+  set_time_limit(120s)
+  tab = open_restored_bookmark()
+  tab.click("Open in the workshop")
+  tab.click("Replace it")
+  expect tab.value("Title") == "Bookmark no. 1" and card_count(tab) == 6
+  expect card_dyes(tab, 1) == "white gold white red" and turns_shown(tab) == "FFFBFFFF"
+  tab.press("ctrl+z")
+  expect tab.value("Title") == "" and card_count(tab) == 8 and turns_shown(tab) == "FFBFFFFF"
+}
+
+test "playing a belt, and starting it over, saves nothing for the workshop" {
+  tab = open_tab("/")
+  tab.click(turn(1))
+  tab.press("ctrl+z")
+  tab.press("2")
+  tab.press("b")
+  start_over(tab)
+  expect tab.stored(:local, "workshop") is none
+  tab.click("Workshop")
+  expect turns_shown(tab) == "FFFFFFFF" and tab.is_disabled(tool("Undo"))
+  tab.click(turn(1))
+  expect tab.stored(:local, "workshop") is not none
+}
