@@ -2,7 +2,8 @@
 import random { Rng }
 import ./belt { Belt }
 import ./notes { Fact, Move, Notes, Thread }
-import ./weaving { Card, Cell, Draft, Dye, Hole, Loom, Turn }
+import ./sketch { CardCount, RowCount, Sketch }
+import ./weaving { Card, Cell, Draft, Dye, Emblem, Hole, Loom, Turn, Twist }
 
 // Reads turns such as "FFB".
 pub fn turns(letters: Str) -> List<Turn> {
@@ -90,4 +91,28 @@ pub fn scribble(loom: Loom, percent: Int, edit rng: Rng) -> Notes {
   }
 
   notes_of(facts.filter(_ => rng.below(100) < percent))
+}
+
+// A workshop's draft, with a few of the dyes or all of them. Its turns come in runs, so that most
+// such drafts show every hole.
+pub fn random_sketch(cards: CardCount, rows: RowCount, edit rng: Rng) -> Sketch {
+  var sketch = Sketch.starting().changed(:card_count(cards)).changed(:row_count(rows))
+  (dyes, emblems) = (rng.sample(Dye.all, 1 + rng.below(5)), rng.sample(Emblem.all, 1 + rng.below(3)))
+  for card in 0..cards {
+    sketch = sketch.changed(:twist(card, Twist.all[rng.below(2)]))
+    sketch = sketch.changed(:pack(card, emblems[rng.below(emblems.size)]))
+    for hole in Hole.all {
+      sketch = sketch.changed(:dye(Thread { card, hole }, dyes[rng.below(dyes.size)]))
+    }
+  }
+
+  for emblem in Emblem.all {
+    var turn = Turn.all[rng.below(2)]
+    for row in 0..rows {
+      if rng.below(5) == 0 { turn = turn.opposite() }
+      sketch = sketch.changed(:turn(row, emblem, turn))
+    }
+  }
+
+  sketch
 }

@@ -60,6 +60,6 @@ fn rot_patches(edit puzzle: Puzzle, percent: Int, edit rng: Rng) {
 }
 
 fn distance_to_nearest(cell: Cell, others: [Cell]) -> Int {
-  distances = others.map(other => (other.row - cell.row).abs() + (other.card - cell.card).abs())
+  distances = others.map(other => cell.distance_to(other))
   distances.min() else panic("decay starts somewhere")
 }

@@ -97,6 +97,10 @@ pub data Card { pack: Size, twist: Twist }
 pub data Cell { row: Size, card: Size }
 pub data Stitch { dye: Dye, slant: Slant }
 
+pub fn Cell.distance_to(self, other: Cell) -> Int {
+  (other.row - @row).abs() + (other.card - @card).abs()
+}
+
 // What the player is told about a belt from the start.
 pub type Loom {
   pub readonly cards: List<Card>,
