@@ -44,6 +44,34 @@ pub fn Belt.woven_from(draft: Draft) -> Belt {
   belt
 }
 
+// What's left of one stitch.
+pub data Remains { dye: Dye?, slant: Slant? }
+
+pub fn Belt.remains(self, cell: Cell) -> Remains {
+  Remains { dye: @dyes.get(cell), slant: @slants.get(cell) }
+}
+
+// A belt from the remains of its stitches, row by row.
+pub fn Belt.of(loom: Loom, stitches: [Remains]) -> Belt {
+  require stitches.size == loom.row_count * loom.cards.size
+
+  var belt = Belt { loom, dyes: Map(), slants: Map() }
+  for at, cell in loom.cells() {
+    if stitches[at].dye is some(dye) { belt.dyes[cell] = dye }
+    if stitches[at].slant is some(slant) { belt.slants[cell] = slant }
+  }
+
+  belt
+}
+
+pub fn Belt.could_come_from(self, draft: Draft) -> Bool {
+  claim result == @fits(draft)
+
+  draft.loom == @loom
+    and @dyes.all((cell, dye) => draft.stitch(cell).dye == dye)
+    and @slants.all((cell, slant) => draft.stitch(cell).slant == slant)
+}
+
 // A faded stitch has lost its dye, a frayed one its slant, and a rotted one both.
 pub type Damage = fade | fray | rot
 

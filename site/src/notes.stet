@@ -73,6 +73,29 @@ pub spec fn Notes.leave_open(self, fact: Fact) -> Bool {
   }
 }
 
+// The draft that the notes give, unless they leave a hole or a turn blank.
+pub fn Notes.draft_on(self, loom: Loom) -> Draft? {
+  var threading = List<[Dye; 4]>(), plan = List<List<Turn>>()
+  for card in 0..loom.cards.size { threading.push(try @dyes_of(card)) }
+  for pack in 0..loom.pack_count { plan.push(try @turns_of(pack, loom.row_count)) }
+  Draft(loom, threading, plan)
+}
+
+fn Notes.dyes_of(self, card: Size) -> [Dye; 4]? {
+  [
+    try @threads.get(Thread { card, hole: :a }),
+    try @threads.get(Thread { card, hole: :b }),
+    try @threads.get(Thread { card, hole: :c }),
+    try @threads.get(Thread { card, hole: :d }),
+  ]
+}
+
+fn Notes.turns_of(self, pack: Size, row_count: Size) -> List<Turn>? {
+  var turns = List<Turn>()
+  for row in 0..row_count { turns.push(try @turns.get(Move { pack, row })) }
+  turns
+}
+
 // Whether the notes give this draft's dye for every hole, and its turn for every move.
 pub fn Notes.spell_out(self, draft: Draft) -> Bool {
   claim result

@@ -31,6 +31,15 @@ pub fn Puzzle.unworn(answer: Draft) -> Puzzle? {
   if solve(belt).spell_out(answer) { Puzzle { belt, answer } } else { none }
 }
 
+// The puzzle of a belt that came without its answer. There's none if it has no answer, or needs a
+// guess.
+pub fn Puzzle.recover(belt: Belt) -> Puzzle? {
+  claim if result is some(puzzle) { puzzle.belt == belt }
+
+  answer = try solve(belt).draft_on(belt.loom)
+  if belt.could_come_from(answer) { Puzzle { belt, answer } } else { none }
+}
+
 // Damages these stitches, unless the draft could then no longer be deduced.
 pub fn Puzzle.wear(edit self, cells: [Cell], damage: Damage) -> ignorable Bool {
   claim @answer == old @answer

@@ -1,5 +1,7 @@
+import random
+import ./belt { Remains }
 import ./samples { turns }
-import ./weaving { Card, Dye, Loom, Turn }
+import ./weaving { Card, Dye, Loom, Slant, Turn }
 
 const row_count = 6
 const two_dyes: List<Dye> = [:red, :blue]
@@ -76,4 +78,23 @@ test "fading takes only the dye, and fraying only the slant" {
   belt.damage([frayed], :fray)
   expect not belt.dyes.has(faded) and belt.slants.has(faded)
   expect belt.dyes.has(frayed) and not belt.slants.has(frayed)
+}
+
+// A stitch of a handmade belt may be lost, or not be the draft's at all.
+test "a handmade belt is a puzzle just if it has one answer" (dyes: u8, plan: u8, seed: u8) {
+  var rng = random.new(seed)
+  draft = tiny_draft(dyes, plan)
+  stitches = draft.loom.cells().map(cell => {
+    stitch = draft.stitch(cell)
+    dye = if rng.below(12) == 0 { two_dyes[rng.below(2)] } else { stitch.dye }
+    slant = if rng.below(12) == 0 { Slant.all[rng.below(2)] } else { stitch.slant }
+    Remains {
+      dye: if rng.below(12) == 0 { none } else { some(dye) },
+      slant: if rng.below(3) == 0 { none } else { some(slant) },
+    }
+  })
+
+  belt = Belt.of(draft.loom, stitches)
+  expect belt.loom.cells().map(cell => belt.remains(cell)) == stitches
+  expect (Puzzle.recover(belt) is not none) == (count_answers(belt) == 1)
 }
