@@ -3,6 +3,7 @@ import widgets/dialog
 import widgets/tooltips
 import ./bench { Bench }
 import ./chest
+import ./damaged { Damaged }
 import ./game
 import ./stitches { StitchShapes }
 import ./studio
@@ -17,7 +18,11 @@ claim before game.game.rub_out_all() { dialog.confirm returned true }
 claim before studio.replace_draft(_) { dialog.confirm returned true }
 
 view Page() {
-  if chest.open_belt is some(id) { <Bench id={id} key={id}/> } else { <Workshop/> }
+  match chest.destination {
+    :belt(id) => <Bench id={id} key={id.slug()}/>
+    :workshop => <Workshop/>
+    :damaged_link => <Damaged/>
+  }
   <StitchShapes/>
   <dialog.ConfirmDialog/>
   <tooltips.Tooltips/>

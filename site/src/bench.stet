@@ -2,7 +2,6 @@
 import widgets/shortcuts
 import ./advice { Advice, Progress }
 import ./board { Board }
-import ./catalog { BeltId }
 import ./chest
 import ./finale { Finale }
 import ./game { game }
@@ -10,13 +9,14 @@ import ./inspector { Inspector }
 import ./keys { commands, obey }
 import ./legend { Legend }
 import ./masthead { BeltTitle, Masthead }
+import ./origin { Origin }
 import ./tools { Tools }
 
 // This is long enough to see the belt made whole, before the band takes its place.
 const pause_to_admire = 1.5s
 
 // The masthead is drawn here so that the belt's keys are heard from it too.
-pub view Bench(id: BeltId) {
+pub view Bench(id: Origin) {
   live work = game(id)
 
   var listener = shortcuts.Listener()
@@ -56,7 +56,7 @@ pub view Bench(id: BeltId) {
           </Brief>
           <Progress loom={@work.loom} marks={@work.marks}/>
           <Advice game={@work} on.weave={@shows_band = true}/>
-          if chest.restored.has(id) and not @work.is_solved {
+          if chest.is_restored(id) and not @work.is_solved {
             <p class="kept">
               "You've restored this belt before."
               <button class="small" on.click={@shows_band = true}>"See its band"</button>

@@ -5,13 +5,13 @@ import widgets/dialog
 import ./advice { Progress }
 import ./chest
 import ./game { marks_prefix }
-import ./pattern { design }
 import ./stitches { Sample }
 
 // `on.resume` says that an unfinished belt was chosen. If that's the open belt, the address stays
 // as it is, though its band may be showing in place of its board.
 pub view ChestDialog(on.close, on.resume) {
   var unfinished = chest.find_unfinished()
+  live restored = chest.find_restored()
   live other_tabs =
     storage.watch(marks_prefix, on.outside_change: @unfinished = chest.find_unfinished())
 
@@ -39,17 +39,17 @@ pub view ChestDialog(on.close, on.resume) {
           </li>
         }
       </ul>
-      if not chest.restored.is_empty() { <h3>"Restored"</h3> }
-    } else if chest.restored.is_empty() {
+      if not @restored.is_empty() { <h3>"Restored"</h3> }
+    } else if @restored.is_empty() {
       <p class="empty">
         "It's empty. Each belt that you restore is kept here, to look at or print again."
       </p>
     }
     <ul class="restored">
-      for id in chest.restored.reversed() key id row_height 140 {
+      for id in @restored.reversed() key id row_height 140 {
         <li>
           <a href={chest.link(id)} on.click={on.close()}>
-            <span class="title">{id.title()}</span><Sample draft={design(id)}/>
+            <span class="title">{id.title()}</span><Sample draft={id.answer()}/>
           </a>
         </li>
       }

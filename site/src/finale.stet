@@ -1,9 +1,10 @@
 // The reward for a restored belt, in which its draft weaves a long band. The workshop has it too.
 import icons { Icon }
 import ./band { lengthen }
-import ./catalog { BeltId, Kind }
+import ./catalog { Kind }
 import ./chest
 import ./loom_scene { LoomScene }
+import ./origin { Origin }
 import ./printout { PlanChart, Strips, ThreadingChart, strip_count }
 import ./signs
 import ./sketch { Sketch }
@@ -15,16 +16,18 @@ const row_time = 140ms
 // A strip of about this many rows has stitches of a lifelike size, across a sheet of paper.
 const strip_rows = 72
 
-pub view Finale(id: BeltId, draft: Draft, on.back) {
+pub view Finale(id: Origin, draft: Draft, on.back) {
   <BandScreen
     heading="{id.title()}, restored"
     draft={draft}
     way_back="Back to the belt"
     on.back={on.back()}
   >
-    <a class="button" href={chest.link(chest.next_of(id.kind))}>"Another {id.kind.name}"</a>
-    if Kind.all.get(Int(id.kind) + 1) is some(harder) {
-      <a class="button" href={chest.link(chest.next_of(harder))}>"Try a {harder.name}"</a>
+    if id is :numbered(belt) {
+      <a class="button" href={chest.link_to_next(belt.kind)}>"Another {belt.kind.name}"</a>
+      if Kind.all.get(Int(belt.kind) + 1) is some(harder) {
+        <a class="button" href={chest.link_to_next(harder)}>"Try a {harder.name}"</a>
+      }
     }
     <button on.click={studio.take_up(Sketch.of(id.title(), draft))}>"Open in the workshop"</button>
   </BandScreen>

@@ -1,6 +1,6 @@
 import json
 import test_tabs { BrowserTab, css, open_tab, wait }
-import ./catalog { first_belt }
+import ./catalog { BeltId, first_belt }
 import ./designing { open_workshop, put_in_pack, set_turns, turns_shown }
 import ./pattern { design }
 import ./playing { advice, drawn, mark_hole, restore_first_belt, save_restored, start_over }

@@ -2,27 +2,26 @@
 import storage
 import extra/undo
 import widgets/dialog
-import ./catalog { BeltId }
 import ./cursor { Direction, spot_id, step }
 import ./hint { next_hint }
 import ./marking { Spot, move_at, put, spots_of_clashes, spots_of_hint, take_hint }
 import ./notes { Move, Notes, Thread }
+import ./origin { Origin }
 import ./sheet { count_off, find_clashes, keep_on_sheet }
-import ./wear { unearth }
 import ./weaving { Dye, Hole, Turn }
 
 // A belt's marks are saved under this and its slug.
 pub const marks_prefix = "marks-"
 
 // The view that has this needs the belt as its key, since the slot's name is only read once.
-pub helper game(id: BeltId) {
+pub helper game(id: Origin) {
   // Undo mustn't take back what was done in another tab.
   var history = undo.History<Notes>.new()
 
   live saved =
     storage.slot("{marks_prefix}{id.slug()}", Notes {}, on.outside_change: @history.clear())
 
-  pub live puzzle = unearth(id)
+  pub live puzzle = id.puzzle()
   pub live belt = @puzzle.belt
   pub live loom = @belt.loom
   pub live marks = keep_on_sheet(@loom, @saved.value)

@@ -5,6 +5,7 @@ import ./catalog { BeltId, Kind, Number }
 import ./chest
 import ./chest_dialog { ChestDialog }
 import ./help { HelpDialog }
+import ./origin { Origin }
 
 // The address stays as it is if the open belt or the workshop is chosen again, so the handlers say
 // so.
@@ -17,9 +18,9 @@ pub view Masthead(on.resume, on.workshop) {
     <h1>"The Card Weaver’s Draft"</h1>
     <nav aria-label="Kinds of belt, from easiest to hardest">
       for kind in Kind.all {
-        open = if chest.open_belt is some(id) and id.kind == kind { some(id) } else { none }
+        open = open_belt_of(kind)
         <a
-          href={chest.link(open else chest.next_of(kind))}
+          href={if open is some(id) { chest.link(id) } else { chest.link_to_next(kind) }}
           aria-current={if open is not none { "page" }}
           data-tip="{kind.cards} cards, {kind.packs.with_noun("pack", "packs")}, {kind.rows} rows"
         >
@@ -48,11 +49,17 @@ pub view Masthead(on.resume, on.workshop) {
   }
 }
 
-pub view BeltTitle(id: BeltId) {
+fn open_belt_of(kind: Kind) -> Origin? {
+  if chest.destination is :belt(:numbered(id)) and id.kind == kind { :numbered(id) } else { none }
+}
+
+pub view BeltTitle(id: Origin) {
   <div class="belt-title">
     <h2>{id.title()}</h2>
-    <Neighbor id={id} offset={-1} label="Previous belt" icon={icons.chevron_left}/>
-    <Neighbor id={id} offset={1} label="Next belt" icon={icons.chevron_right}/>
+    if id is :numbered(numbered) {
+      <Neighbor id={numbered} offset={-1} label="Previous belt" icon={icons.chevron_left}/>
+      <Neighbor id={numbered} offset={1} label="Next belt" icon={icons.chevron_right}/>
+    }
   </div>
 }
 
@@ -60,7 +67,7 @@ view Neighbor(id: BeltId, offset: Int, label: Str, icon: icons.Drawing) {
   if Number.of(id.number + offset) is some(number) {
     <a
       class="button ghost icon"
-      href={chest.link(BeltId { ..id, number })}
+      href={chest.link(:numbered(BeltId { ..id, number }))}
       aria-label={label}
       data-tip={label}
     >

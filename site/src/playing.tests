@@ -48,6 +48,13 @@ pub fn start_over(tab: BrowserTab) {
   tab.click("Rub them out")
 }
 
+pub fn take_all_hints(tab: BrowserTab) {
+  while tab.is_enabled("Hint") {
+    tab.click("Hint")
+    tab.click("Mark it")
+  }
+}
+
 pub fn advice(tab: BrowserTab) -> List<Text> { tab.texts(css(".advice h3, .advice p")) }
 
 // The classes of the shapes that match, which give their dyes and slants.

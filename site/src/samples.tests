@@ -97,7 +97,8 @@ pub fn scribble(loom: Loom, percent: Int, edit rng: Rng) -> Notes {
 // such drafts show every hole.
 pub fn random_sketch(cards: CardCount, rows: RowCount, edit rng: Rng) -> Sketch {
   var sketch = Sketch.starting().changed(:card_count(cards)).changed(:row_count(rows))
-  (dyes, emblems) = (rng.sample(Dye.all, 1 + rng.below(5)), rng.sample(Emblem.all, 1 + rng.below(3)))
+  (dyes, emblems) =
+    (rng.sample(Dye.all, 1 + rng.below(5)), rng.sample(Emblem.all, 1 + rng.below(3)))
   for card in 0..cards {
     sketch = sketch.changed(:twist(card, Twist.all[rng.below(2)]))
     sketch = sketch.changed(:pack(card, emblems[rng.below(emblems.size)]))

@@ -1,14 +1,15 @@
 // Which belts have been left half done.
-import ./catalog { BeltId }
+import ./catalog { Kind }
 import ./notes { Notes, has_move }
+import ./origin { Origin }
 import ./sheet { keep_on_sheet }
 import ./weaving { Draft, Loom }
 
 // The marks that are saved for a belt.
-pub data Attempt { id: BeltId, answer: Draft, saved: Notes }
+pub data Attempt { id: Origin, answer: Draft, saved: Notes }
 
 // It has nothing of the answer, so the chest can't give any away.
-pub data Unfinished { key id: BeltId, loom: Loom, marks: Notes }
+pub data Unfinished { key id: Origin, loom: Loom, marks: Notes }
 
 spec fn is_half_done(attempt: Attempt) -> Bool {
   (loom, saved) = (attempt.answer.loom, attempt.saved)
@@ -27,6 +28,7 @@ fn entry_for(attempt: Attempt) -> Unfinished? {
   Unfinished { id: attempt.id, loom: attempt.answer.loom, marks }
 }
 
+// Belts from links come last, in the order that they're given.
 pub fn list_unfinished(attempts: [Attempt]) -> List<Unfinished> {
   claim every attempt in attempts {
     if is_half_done(attempt) {
@@ -39,13 +41,19 @@ pub fn list_unfinished(attempts: [Attempt]) -> List<Unfinished> {
   }
 
   claim every at in 1..result.size {
-    (before, after) = (result[at - 1].id, result[at].id)
-    Int(before.kind) < Int(after.kind)
-      or (before.kind == after.kind and before.number <= after.number)
+    match (result[at - 1].id, result[at].id) {
+      (:numbered(before), :numbered(after)) => Int(before.kind) < Int(after.kind)
+        or (before.kind == after.kind and before.number <= after.number)
+      (:linked(_), :numbered(_)) => false
+      (_, :linked(_)) => true
+    }
   }
 
   var found = List<Unfinished>()
   for attempt in attempts { found.push(entry_for(attempt) else continue) }
-  found.sort_by(entry => (Int(entry.id.kind), entry.id.number))
+  found.sort_by(entry => {
+    if entry.id is :numbered(id) { (Int(id.kind), Int(id.number)) } else { (Kind.all.size, 0) }
+  })
+
   found
 }

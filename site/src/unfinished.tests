@@ -1,4 +1,4 @@
-import ./catalog { Kind }
+import ./catalog { BeltId }
 import ./notes { Fact, Move, Thread }
 import ./pattern { design }
 import ./samples { facts_of, notes_of }
@@ -8,7 +8,7 @@ const pin = Fact.top(Move { pack: 0, row: 0 }, :c)
 fn belt(slug: Str) -> BeltId { BeltId.parse(slug) else panic("it's a belt") }
 
 fn attempt_at(id: BeltId, marks: [Fact]) -> Attempt {
-  Attempt { id, answer: design(id), saved: notes_of(marks) }
+  Attempt { id: :numbered(id), answer: design(id), saved: notes_of(marks) }
 }
 
 fn is_listed(id: BeltId, marks: [Fact]) -> Bool {
