@@ -6,7 +6,7 @@ import ./sheet { dye_from, slant_from }
 import ./signs { Sign }
 import ./spot_button { SpotButton }
 import ./threading { Threading }
-import ./stitches { Mend, Remnant, describe_remnant }
+import ./stitches { Mend, Remnant, describe_stitch }
 import ./weaving { Cell, Loom }
 
 pub view Board(game: game) {
@@ -66,7 +66,7 @@ view BeltCell(game: game, cell: Cell) {
     spot={:stitch(cell)}
     class="stitch"
     class.survives={@dye is not none or @slant is not none or game.is_solved}
-    aria-label="Row {cell.row + 1}, card {cell.card + 1}: {describe_remnant(@dye, @slant)}"
+    aria-label={describe_stitch(cell, @dye, @slant)}
   >
     <StitchFace>
       if game.is_solved {

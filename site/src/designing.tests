@@ -66,3 +66,10 @@ pub fn cloth_shown(tab: BrowserTab) -> List<Text> {
     .chunks(card_count(tab))
     .map(row => row.join(" "))
 }
+
+// Sets the draft, and gives its link from the site's root on. The puzzle is left showing.
+pub fn set_as(tab: BrowserTab, wear: Str) -> Text {
+  if tab.is_visible("Set as a puzzle") { tab.click("Set as a puzzle") }
+  tab.click(wear)
+  "/?{tab.value("Link").cut('?').1 else panic("a link has a query")}"
+}

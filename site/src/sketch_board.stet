@@ -7,7 +7,7 @@ import ./place { Place, are_linked, place_id }
 import ./plan { PlanFrame, TopFace, TurnFace, describe_turn }
 import ./signs { Sign }
 import ./spot_button { GridButton }
-import ./stitches { Remnant, describe_remnant }
+import ./stitches { Remnant, describe_stitch }
 import ./studio
 import ./threading { HoleFace, ThreadingFrame, TwistFace, describe_hole }
 import ./weaving { Cell }
@@ -70,7 +70,7 @@ view StitchButton(cell: Cell) {
   <PlaceButton
     at={:stitch(cell)}
     class="stitch survives"
-    aria-label="Row {cell.row + 1}, card {cell.card + 1}: {describe_remnant(@stitch.dye, @stitch.slant)}"
+    aria-label={describe_stitch(cell, @stitch.dye, @stitch.slant)}
   >
     <StitchFace><Remnant dye={@stitch.dye} slant={@stitch.slant}/></StitchFace>
     <Sign dye={@stitch.dye}/>

@@ -1,6 +1,6 @@
 // Draws stitches. A single one is centered on the origin.
 import ./band { lengthen }
-import ./weaving { Draft, Dye, Slant }
+import ./weaving { Cell, Draft, Dye, Slant }
 import ./yarn { Layer, lay_out, outline, path_of, pitch }
 
 // The shapes that the views below refer to. The page draws this once.
@@ -81,7 +81,11 @@ pub view Mend(dye: Dye?, slant: Slant?) {
   }
 }
 
-pub fn describe_remnant(dye: Dye?, slant: Slant?) -> Text {
+pub fn describe_stitch(cell: Cell, dye: Dye?, slant: Slant?) -> Text {
+  "Row {cell.row + 1}, card {cell.card + 1}: {describe_remnant(dye, slant)}"
+}
+
+fn describe_remnant(dye: Dye?, slant: Slant?) -> Text {
   match (dye, slant) {
     (some(color), some(lean)) => "{color.label}, leaning {lean.name}"
     (none, some(lean)) => "faded, leaning {lean.name}"

@@ -54,16 +54,20 @@ pub view Toolbar(
         </button>
       }
     </div>
-    <Tool
-      label="Shapes for colors"
-      icon={icons.shapes}
-      aria-pressed={signs.are_shown}
-      on.click={signs.toggle()}
-    />
+    <ShapesTool/>
     <Tool label="Undo" icon={icons.undo_2} disabled={not can_undo} on.click={on.undo()}/>
     <Tool label="Redo" icon={icons.redo_2} disabled={not can_redo} on.click={on.redo()}/>
     children()
   </div>
+}
+
+pub view ShapesTool() {
+  <Tool
+    label="Shapes for colors"
+    icon={icons.shapes}
+    aria-pressed={signs.are_shown}
+    on.click={signs.toggle()}
+  />
 }
 
 view Tool(label: Str, icon: icons.Drawing, ...button) {

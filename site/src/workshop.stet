@@ -4,6 +4,8 @@ import ./bench { BenchFrame, Brief }
 import ./finale { BandScreen }
 import ./keys { commands, obey_in_workshop }
 import ./masthead { Masthead }
+import ./offer { Offer }
+import ./setting { Hidden, first_hidden }
 import ./sketch { shown_title }
 import ./sketch_board { SketchBoard }
 import ./sketch_form { SketchForm }
@@ -12,11 +14,20 @@ import ./studio
 import ./tools { Toolbar }
 import ./weaving { Dye }
 
-type Screen = draft | band
+type Screen = draft | band | puzzle
 
 pub view Workshop() {
   var listener = shortcuts.Listener()
   var screen = Screen.draft
+
+  live hidden = first_hidden(studio.draft)
+
+  // Another tab may hide a hole while the puzzle is showing.
+  task withdraw_puzzle {
+    run while @screen == :puzzle and @hidden is not none
+
+    @screen = :draft
+  }
 
   fn hear(key: KeyEvent) {
     if @screen != :draft { return }
@@ -35,14 +46,23 @@ pub view Workshop() {
           key={studio.loom.row_count}
           on.back={@screen = :draft}
         />
+      } else if @screen == :puzzle and @hidden is none {
+        <Offer title={studio.mine.title} draft={studio.draft} on.back={@screen = :draft}/>
       } else {
-        <Drafting on.weave={@screen = :band}/>
+        <Drafting hidden={@hidden} on.weave={@screen = :band} on.set={@screen = :puzzle}/>
       }
     </main>
   </div>
 }
 
-view Drafting(on.weave) {
+view Drafting(hidden: Hidden?, on.weave, on.set) {
+  // A draft that's only for weaving may hide a hole, so nothing is said until it's to be set.
+  var was_refused = false
+
+  fn set_puzzle() {
+    if hidden is none { on.set() } else { @was_refused = true }
+  }
+
   <BenchFrame>
     view tray() {
       <Toolbar
@@ -63,11 +83,18 @@ view Drafting(on.weave) {
     </Brief>
     <SketchForm/>
     <div class="panel">
-      <h3>"As a band"</h3>
+      <h3>"Your band"</h3>
       <Sample draft={studio.draft}/>
       <div class="row">
         <button on.click={on.weave()}>"Weave the band"</button>
+        <button class="primary" on.click={set_puzzle()}>"Set as a puzzle"</button>
       </div>
+      if @was_refused and hidden is some(first) {
+        <p class="alert warning" role="alert">
+          "The {studio.loom.pack_name(first.pack)} pack never shows hole {first.hole.letter}, so "
+          "nobody could recover it."
+        </p>
+      }
     </div>
   </BenchFrame>
 }

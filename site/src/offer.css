@@ -1,0 +1,16 @@
+.bar { display: flex; justify-content: space-between; margin-bottom: 0.8rem }
+.slot { position: relative; display: grid; place-items: center }
+
+h2 { margin: 0.2rem 0 0.4rem; font-size: 1.4rem; overflow-wrap: anywhere; outline: none }
+
+.choices { grid-template-columns: minmax(0, 1fr); gap: 0.5rem }
+.segmented { display: flex }
+.segmented > button, .row > * { flex: 1 }
+label { margin-top: 0.4rem }
+.notice { min-height: 1.5em }
+
+/* The wear is chosen above the belt that it changes. */
+@media (width < 56rem) {
+  h2 { order: -1; margin: 0 0.25rem -0.6rem }
+  .choices { order: -1 }
+}
