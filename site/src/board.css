@@ -2,7 +2,8 @@
 .board {
   --columns: calc(var(--cards) + 2 * var(--pack-room, var(--packs)) + 1.2);
   --wide: min(100cqw / var(--columns), var(--tall) * 1.15);
-  --tall: clamp(1.75rem, (100dvh - 11.5rem) / (var(--rows) + 5.4), var(--tallest, 2.9rem));
+  --upright: min(2.9rem, 185cqw / var(--columns)); /* Any taller, and a slant would be hard to read. */
+  --tall: clamp(1.75rem, (100dvh - 11.5rem) / (var(--rows) + 5.4), var(--tallest, var(--upright)));
 
   display: grid;
   grid-template-areas: "letters threading packs" "numbers belt plan";

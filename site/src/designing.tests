@@ -1,13 +1,32 @@
 // Steps and questions for the workshop's page tests. Rows and cards count from 1.
+import json
 import test_tabs { BrowserTab, css, open_tab }
+import ./notes { Thread }
 import ./playing { hole, labeled, reading, turn }
 import ./samples { initial }
-import ./weaving { Dye }
+import ./sketch { Sketch }
+import ./weaving { Dye, Emblem }
 
 pub fn open_workshop() -> BrowserTab {
   tab = open_tab("/")
   tab.click("Workshop")
   tab
+}
+
+pub fn save_sketch(tab: BrowserTab, sketch: Sketch) {
+  tab.store(:local, "workshop", json.encode(sketch))
+}
+
+// It has the most cards, packs, dyes and rows, and the widest title.
+pub fn largest_sketch() -> Sketch {
+  var sketch = Sketch.starting().changed(:card_count(12)).changed(:row_count(16))
+  for card in 0..12 {
+    sketch = sketch.changed(:pack(card, Emblem.all[card % 3]))
+    sketch = sketch.changed(:dye(Thread { card, hole: :b }, Dye.all[card % 5]))
+  }
+
+  for row in 6..11 { sketch = sketch.changed(:turn(row, :moon, :back)) }
+  sketch.changed(:title("W".repeat(40)))
 }
 
 pub fn side(card: Int) -> Text { labeled("Card {card}, side") }

@@ -3,11 +3,13 @@ import json
 import test_tabs { BoundingBox, BrowserTab, css, open_blank_tab, wait }
 import ./catalog { BeltId, Kind, first_belt }
 import ./band { lengthen }
+import ./designing { largest_sketch, save_sketch }
 import ./notes { Fact, Move, Thread }
 import ./pattern { design }
 import ./playing { save_restored, stitch }
 import ./samples { facts_of, notes_of }
 import ./seeing { Picture, Screenshots, difference, dye_of, lightness, look_at }
+import ./setting { Decay }
 import ./wear { unearth }
 import ./weaving { Cell, Dye, Slant }
 
@@ -241,4 +243,30 @@ test "with print styles, the strips and the threading are seen as the draft has 
 
   swatches = tab.bounding_boxes(css(".swatch")).map(box => dye_of(picture.color_in(box)))
   expect swatches == [0, 1, 2, 3].flat_map(hole => band.threading.map(dyes => some(dyes[hole])))
+}
+
+test "the workshop's cloth, and then its worn belt, are seen as the draft has them" {
+  set_time_limit(120s)
+  screen = each(Screen.all)
+  sketch = largest_sketch().changed(:row_count(9))
+  tab = open_belt(first_belt, screen)
+  save_sketch(tab, sketch)
+  tab.click("Workshop")
+  cloth = look_at(tab, "workshop-{screen.name}")
+  expect cell_boxes(tab).size == 12 * 9
+  for cell, box in cell_boxes(tab) {
+    woven = sketch.draft().stitch(cell)
+    expect (cell, dye_of(cloth.color_in(box))) == (cell, some(woven.dye))
+    expect (cell, stitch_slant(cloth, box)) == (cell, some(woven.slant))
+  }
+
+  belt = (Decay.plan(sketch.draft()) else panic("every hole shows")).worn(:heavy).belt
+  for step in ["Set as a puzzle", "Play it"] {
+    tab.click(step)
+    picture = look_at(tab, "{step[..3]}-{screen.name}")
+    for cell, box in cell_boxes(tab) {
+      expect (cell, dye_of(picture.color_in(box))) == (cell, belt.dyes.get(cell))
+      expect (cell, stitch_slant(picture, box)) == (cell, belt.slants.get(cell))
+    }
+  }
 }

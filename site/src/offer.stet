@@ -18,8 +18,8 @@ import ./weaving { Draft }
 
 table describe(wear: Wear) -> Str {
   :light => "Plenty is left to go on."
-  :heavy => "Much is lost, and a little is to spare."
-  :bare  => "With anything more gone, it would take a guess."
+  :heavy => "Much is lost, with a little to spare."
+  :bare  => "Nothing is left to spare."
 }
 
 // The draft mustn't have a hidden hole.

@@ -1,5 +1,7 @@
 import test_tabs { BrowserTab, css, open_tab, role }
-import ./designing { cloth_shown, columns, open_workshop, put_in_pack, set_as, set_turns }
+import ./designing {
+  cloth_shown, columns, largest_sketch, open_workshop, put_in_pack, save_sketch, set_as, set_turns,
+}
 import ./playing { hole, shapes_in, tool, turn }
 
 with test_tabs
@@ -97,4 +99,30 @@ test "the puzzle is withdrawn if another tab hides a hole" {
   expect has_link(tab) and set_as(tab, "Heavy") != before
   set_turns(other, "FBFBFBFB")
   expect not has_link(tab) and tab.is_visible("Set as a puzzle")
+}
+
+test "the largest draft fits a phone, as do its band, its puzzle and its place in the chest" {
+  set_time_limit(120s)
+  tab = open_workshop()
+  tab.resize(each(320, 360), 700)
+  save_sketch(tab, largest_sketch())
+  for step in [
+    "Weave the band", "Back to the draft", "Set as a puzzle", "Play it", turn(1), "Chest",
+  ] {
+    tab.click(step)
+    expect (step, tab.overflows_horizontally(css("html"))) == (step, false)
+  }
+
+  expect not tab.overflows_horizontally(css("dialog"))
+}
+
+test "five spools and the tools share one row on a phone" {
+  set_time_limit(120s)
+  tab = open_workshop()
+  tab.resize(360, 700)
+  save_sketch(tab, largest_sketch())
+  tab.click("Set as a puzzle")
+  tab.click("Play it")
+  (spool, hint) = (tab.bounding_box("Pick up white"), tab.bounding_box(tool("Hint")))
+  expect tab.count(css(".spool")) == 5 and hint.y < spool.y + spool.height / 2.0
 }

@@ -20,4 +20,8 @@
   .spools { gap: 0.4rem }
   .spool, .spool:hover, .spool[aria-pressed] { width: 1.75rem; height: 1.75rem; min-height: 0 }
   button.icon { width: 2rem; min-width: 0 }
+
+  /* A fifth spool takes the room of the word "Hint". */
+  .tools:has(.spool:nth-child(5)) > button:has(.word) { width: 2rem; min-width: 0; padding-inline: 0 }
+  .tools:has(.spool:nth-child(5)) .word { position: absolute; width: 1px; overflow: hidden; clip-path: inset(50%) }
 }

@@ -26,7 +26,7 @@ pub view Tools(game: game) {
       aria-pressed={game.hint is not none}
       on.click={game.toggle_hint()}
     >
-      <Icon name={icons.lightbulb}/>"Hint"
+      <Icon name={icons.lightbulb}/><span class="word">"Hint"</span>
     </button>
   </Toolbar>
 }
