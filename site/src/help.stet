@@ -45,8 +45,19 @@ pub view HelpDialog(on.close) {
       "or D. If a stitch in an odd row isn't the color of its card's A, it has to be C. Click in "
       "the “top” column to pin that letter, and the letters above and below it follow from your turns."
     </p>
+    <h3>"The workshop"</h3>
+    <p>
+      "“Workshop” opens a draft of your own, with 4 to 12 cards and 4 to 16 rows. Pick up a color and "
+      "click a hole, or click a card's S or Z, its pack's sign or a turn. The cloth is rewoven at "
+      "every change. To start from a belt that you've restored, choose “Open in the workshop” on its band."
+    </p>
+    <p>
+      "“Weave the band” gives a sheet to print. “Set as a puzzle” wears the belt, and gives a link "
+      "that anyone can play, with no answer in it. Light wear leaves plenty to go on, and Bare "
+      "nothing to spare. Every pack has to bring each of its holes to the top in some row."
+    </p>
     <h3>"Keys"</h3>
-    <p>"The arrow keys move about the board, and Enter or Space clicks."</p>
+    <p>"On a belt or in the workshop, the arrow keys move about, and Enter or Space clicks."</p>
     <shortcuts.Sheet commands={commands}/>
   </dialog.Dialog>
 }

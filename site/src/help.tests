@@ -17,3 +17,10 @@ test "the practice card weaves by the rules, and leaves the belt alone" {
   tab.press("escape")
   expect tab.count(css("dialog")) == 0 and letters(tab) == "A·······"
 }
+
+test "the help explains the workshop, and lists a key for each of five spools" {
+  tab = open_tab("/?workshop")
+  tab.click("How to play")
+  expect tab.is_visible("The workshop") and tab.has_text(css("dialog"), "Set as a puzzle")
+  expect tab.is_visible("Thread the fifth color")
+}
