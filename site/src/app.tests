@@ -102,6 +102,11 @@ test "no order of clicks breaks the page" {
   open_tab("/").run_random_steps(150)
 }
 
+test "no order of clicks breaks the workshop" {
+  set_time_limit(300s)
+  open_tab("/?workshop").run_random_steps(100)
+}
+
 // The names and the text are written out, since they're what's in players' browsers already.
 test "what an earlier visit saved is still read" {
   marks = `{"threads":[[{"card":2,"hole":"b"},"gold"]],`
