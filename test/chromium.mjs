@@ -1,6 +1,7 @@
 #!/usr/bin/env node
 // Tries things on the built page that a page test can't: a high-contrast theme, in which the browser
-// replaces a page's colors with the person's own, printing, and a chest that has every belt.
+// replaces a page's colors with the person's own, printing, the longest link, and a chest that has
+// every belt.
 import assert from "node:assert/strict";
 import { spawn } from "node:child_process";
 import { once } from "node:events";
@@ -81,6 +82,14 @@ async function visitWorkshop(title, cardCount, rowCount) {
   await waitFor(`.stitch:nth-child(${cardCount * rowCount}):last-child`);
 }
 
+// A hint has to be showing.
+async function takeAllHints() {
+  do {
+    await click(".hinting button");
+    await click(".tools > :last-child");
+  } while (await run(`${find(".hinting")} !== null`));
+}
+
 async function setContrast(value) {
   const features = [{ name: "forced-colors", value }, { name: "prefers-reduced-motion", value: "reduce" }];
   await call("Emulation.setEmulatedMedia", { features });
@@ -133,10 +142,7 @@ try {
   await expectSameInHighContrast(".board");
   await expectSameInHighContrast(".spools");
 
-  do {
-    await click(".hinting button");
-    await click(".tools > :last-child");
-  } while (await run(`${find(".hinting")} !== null`));
+  await takeAllHints();
   await expectSameInHighContrast(".strip");
   for (const dye of ["red", "gold", "white"]) await expectSameInHighContrast(`.swatch.dye-${dye}`);
 
@@ -166,6 +172,26 @@ try {
     assert.equal(await run(`${find(".finale h2")}.textContent`), "W".repeat(40));
     assert.equal(await countPagesOnA4(), 1, `the sheet for ${cards} cards and ${rows} rows isn't one page`);
   }
+
+  // This is the longest link that there can be.
+  await visitWorkshop("🧶".repeat(40), 12, 16);
+  await click("aside .row > .primary");
+  await click(".segmented > :last-child");
+  await waitFor('.segmented > :last-child[aria-pressed="true"]');
+  const link = await run(`${find("input[readonly]")}.value`);
+  assert.ok(link.length - `http://127.0.0.1:${server.address().port}/`.length <= 500, "the link is too long");
+  await call("Page.navigate", { url: link });
+  await waitFor(".belt-title");
+  assert.equal(await run(`${find(".belt-title h2")}.textContent`), "🧶".repeat(40));
+
+  // A link's belt has a longer heading than the workshop's, and 13 rows make the tallest strips.
+  await visitWorkshop("W".repeat(40), 12, 13);
+  await click("aside .row > .primary");
+  await click("aside a.button");
+  await click(".tools > [aria-pressed]:last-child");
+  await takeAllHints();
+  await waitFor(".loom-warning");
+  assert.equal(await countPagesOnA4(), 1, "the sheet for a link's belt isn't one page");
 
   await run(`for (const kind of ${JSON.stringify(kinds)}) for (let number = 1; number <= 999; number++) {
     localStorage.setItem("marks-" + kind + "-" + number, '{"turns":[[{"pack":0,"row":0},"back"]]}');
