@@ -30,6 +30,9 @@ pub fn Belt.surviving_dyes(self) -> List<Dye> {
 // The belt as it came off the loom.
 pub fn Belt.woven_from(draft: Draft) -> Belt {
   claim result.fits(draft)
+  claim every cell: Cell {
+    if draft.loom.has(cell) { result.dyes.has(cell) and result.slants.has(cell) }
+  }
 
   var belt = Belt { loom: draft.loom, dyes: Map(), slants: Map() }
   for row in 0..draft.loom.row_count {
@@ -54,9 +57,18 @@ pub fn Belt.remains(self, cell: Cell) -> Remains {
 // A belt from the remains of its stitches, row by row.
 pub fn Belt.of(loom: Loom, stitches: [Remains]) -> Belt {
   require stitches.size == loom.row_count * loom.cards.size
+  claim result.loom == loom
+  claim every at, cell in loom.cells() { result.remains(cell) == stitches[at] }
 
   var belt = Belt { loom, dyes: Map(), slants: Map() }
-  for at, cell in loom.cells() {
+  cells = loom.cells()
+  for at, cell in cells {
+    invariant belt.loom == loom
+    invariant every other, later in cells {
+      belt.remains(later)
+        == if other < at { stitches[other] } else { Remains { dye: none, slant: none } }
+    }
+
     if stitches[at].dye is some(dye) { belt.dyes[cell] = dye }
     if stitches[at].slant is some(slant) { belt.slants[cell] = slant }
   }

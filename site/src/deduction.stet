@@ -229,16 +229,21 @@ pub fn solve(belt: Belt) -> Notes {
 
   // A player who makes no mistake, and goes on while any clue has more to tell, finds all of it.
   claim is_unmissable(belt, result)
+  claim is_dead_end(belt, result)
   claim every _, dye in result.threads { belt.shows(dye) }
 
   all_clues = clues(belt)
   var notes = Notes {}, is_stuck = false
   while not is_stuck {
     invariant is_unmissable(belt, notes)
+    invariant if is_stuck { is_dead_end(belt, notes) }
 
     is_stuck = true
-    for clue in all_clues {
+    for at, clue in all_clues {
       invariant is_unmissable(belt, notes)
+      invariant if is_stuck {
+        every tried in all_clues[..at] { is_spent(belt, notes, tried) }
+      }
 
       notes.add(deduce(belt, notes, clue) else continue)
       is_stuck = false

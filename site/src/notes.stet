@@ -75,9 +75,28 @@ pub spec fn Notes.leave_open(self, fact: Fact) -> Bool {
 
 // The draft that the notes give, unless they leave a hole or a turn blank.
 pub fn Notes.draft_on(self, loom: Loom) -> Draft? {
+  claim if result is some(draft) { draft.loom == loom and @spell_out(draft) }
+  claim every draft: Draft {
+    if draft.loom == loom and @spell_out(draft) { result is not none }
+  }
+
   var threading = List<[Dye; 4]>(), plan = List<List<Turn>>()
-  for card in 0..loom.cards.size { threading.push(try @dyes_of(card)) }
-  for pack in 0..loom.pack_count { plan.push(try @turns_of(pack, loom.row_count)) }
+  for card in 0..loom.cards.size {
+    invariant every done, dyes in threading {
+      every hole: Hole { @threads.get(Thread { card: done, hole }) == dyes[Int(hole)] }
+    }
+
+    threading.push(try @dyes_of(card))
+  }
+
+  for pack in 0..loom.pack_count {
+    invariant every done, turns in plan {
+      every row, turn in turns { @turns.get(Move { pack: done, row }) == turn }
+    }
+
+    plan.push(try @turns_of(pack, loom.row_count))
+  }
+
   Draft(loom, threading, plan)
 }
 
@@ -91,6 +110,12 @@ fn Notes.dyes_of(self, card: Size) -> [Dye; 4]? {
 }
 
 fn Notes.turns_of(self, pack: Size, row_count: Size) -> List<Turn>? {
+  claim if result is some(turns) {
+    turns.size == row_count and every row, turn in turns { @turns.get(Move { pack, row }) == turn }
+  } else {
+    any row in 0..row_count { not @turns.has(Move { pack, row }) }
+  }
+
   var turns = List<Turn>()
   for row in 0..row_count { turns.push(try @turns.get(Move { pack, row })) }
   turns

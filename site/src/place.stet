@@ -2,7 +2,7 @@
 // and pack are above the cloth, at negative rows, and the turns are to its right.
 import ./cursor { Direction }
 import ./deduction { move_of }
-import ./notes { Move, Thread }
+import ./notes { Move, Thread, has_move }
 import ./sketch { Change }
 import ./weaving { Cell, Draft, Dye, Emblem, Hole, Loom }
 
@@ -12,14 +12,29 @@ const first_hole_row = -6
 const twist_row = -2
 const pack_row = -1
 
+spec fn is_on_board(loom: Loom, place: Place) -> Bool {
+  match place {
+    :hole(thread) => thread.card < loom.cards.size
+    :twist(card) | :pack(card) => card < loom.cards.size
+    :stitch(cell) => loom.has(cell)
+    :turn(move) => has_move(loom, move)
+  }
+}
+
 // The cursor stays where it is at an edge.
 pub fn step(loom: Loom, from: Place, direction: Direction) -> Place {
+  claim if is_on_board(loom, from) { is_on_board(loom, result) }
+
   (column, row) = position(loom, from)
   place_at(loom, column + direction.columns, row + direction.rows) else from
 }
 
 // The cursor's card, row or pack may have gone, and it's then at the last that's left.
 pub fn nearest(loom: Loom, place: Place) -> Place {
+  require loom.cards.size > 0 and loom.row_count > 0
+  claim is_on_board(loom, result)
+  claim if is_on_board(loom, place) { result == place }
+
   (last_card, last_row) = (loom.cards.size - 1, loom.row_count - 1)
   match place {
     :hole(thread) => :hole(Thread { ..thread, card: min(thread.card, last_card) })

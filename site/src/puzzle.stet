@@ -36,7 +36,22 @@ pub fn Puzzle.unworn(answer: Draft) -> Puzzle? {
 pub fn Puzzle.recover(belt: Belt) -> Puzzle? {
   claim if result is some(puzzle) { puzzle.belt == belt }
 
-  answer = try solve(belt).draft_on(belt.loom)
+  // No puzzle is refused, or given another answer.
+  claim every puzzle: Puzzle {
+    if puzzle.belt == belt { result is some(found) and found.answer == puzzle.answer }
+  }
+
+  notes = solve(belt)
+  prove every puzzle: Puzzle {
+    if puzzle.belt == belt { belt.fits(puzzle.answer) and notes.spell_out(puzzle.answer) }
+  } by {
+    if puzzle.belt == belt {
+      prove belt.fits(puzzle.answer)
+      prove is_dead_end(puzzle.belt, notes)
+    }
+  }
+
+  answer = try notes.draft_on(belt.loom)
   if belt.could_come_from(answer) { Puzzle { belt, answer } } else { none }
 }
 

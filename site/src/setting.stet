@@ -14,8 +14,27 @@ pub table Wear | label: Str | thirds: Int {
 
 pub data Hidden { pack: Size, hole: Hole }
 
+spec fn is_hidden(draft: Draft, pack: Size, hole: Hole) -> Bool {
+  require pack < draft.loom.pack_count
+
+  every row in 0..draft.loom.row_count { draft.top(pack, row) != hole }
+}
+
 // The first hole that's on top in no row, by pack and then by letter.
 pub fn first_hidden(draft: Draft) -> Hidden? {
+  claim if result is some(hidden) {
+    hidden.pack < draft.loom.pack_count and is_hidden(draft, hidden.pack, hidden.hole)
+  }
+
+  claim every pack in 0..draft.loom.pack_count {
+    every hole: Hole {
+      if is_hidden(draft, pack, hole) {
+        result is some(first)
+          and (first.pack < pack or (first.pack == pack and Int(first.hole) <= Int(hole)))
+      }
+    }
+  }
+
   for pack in 0..draft.loom.pack_count {
     for hole in Hole.all {
       if not is_shown(draft, pack, hole) { return Hidden { pack, hole } }
@@ -42,6 +61,8 @@ pub type Decay { unworn: Puzzle, losses: List<Loss> }
 // There's none if a hole is hidden. One pass is enough, since a belt that can't spare something now
 // can't spare it once it has lost more.
 pub fn Decay.plan(draft: Draft) -> Decay? {
+  claim if result is some(decay) { decay.unworn.answer == draft }
+
   unworn = try Puzzle.unworn(draft)
   var puzzle = copy unworn, losses = List<Loss>(), rng = random.new(seed_for(draft))
   for cell in tears_and_patches(draft.loom, edit rng) {
@@ -54,6 +75,8 @@ pub fn Decay.plan(draft: Draft) -> Decay? {
 }
 
 pub fn Decay.worn(self, wear: Wear) -> Puzzle {
+  claim result.answer == @unworn.answer
+
   losses = @losses[..@losses.size * wear.thirds / 3]
   var puzzle = @unworn
   for damage in [Damage.fade, Damage.fray] {

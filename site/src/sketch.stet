@@ -38,9 +38,23 @@ pub fn Sketch.starting() -> Sketch {
   Sketch { title: "", cards, rows: List.filled(8, [Turn.forward; 3]) }
 }
 
+pub fn is_within_limits(loom: Loom) -> Bool {
+  4 <= loom.cards.size <= 12 and 4 <= loom.row_count <= 16 and are_in_order(loom.emblems)
+}
+
+pub fn are_in_order(emblems: [Emblem]) -> Bool {
+  emblems is [:sun]
+    | [:moon]
+    | [:star]
+    | [:sun, :moon]
+    | [:sun, :star]
+    | [:moon, :star]
+    | [:sun, :moon, :star]
+}
+
 // A copy of a draft. The packs that it hasn't got are all forward.
 pub fn Sketch.of(take title: Title, draft: Draft) -> Sketch {
-  require 4 <= draft.loom.cards.size <= 12 and 4 <= draft.loom.row_count <= 16
+  require is_within_limits(draft.loom)
 
   loom = draft.loom
   cards = List.filled_by(loom.cards.size, at => {
@@ -59,13 +73,27 @@ fn turn_of(draft: Draft, emblem: Emblem, row: Size) -> Turn {
   if draft.loom.emblems.find(emblem) is some(pack) { draft.plan[pack][row] } else { :forward }
 }
 
-// The packs that have cards, from sun to star.
-fn Sketch.emblems(self) -> List<Emblem> {
-  Emblem.all.filter(emblem => @cards.any(card => card.emblem == emblem))
-}
-
 pub fn Sketch.draft(self) -> Draft {
-  emblems = @emblems()
+  claim is_within_limits(result.loom)
+  claim result.loom.cards.size == @cards.size and result.loom.row_count == @rows.size
+
+  // Each card is as it was chosen, and turns as the pack with its sign does.
+  claim every at, card in result.loom.cards {
+    result.threading[at] == @cards[at].dyes
+      and card.twist == @cards[at].twist
+      and result.loom.emblems[card.pack] == @cards[at].emblem
+  }
+
+  claim every pack, emblem in result.loom.emblems {
+    every row, turns in @rows { result.plan[pack][row] == turns[Int(emblem)] }
+  }
+
+  // The packs are those that have cards, from sun to star.
+  claim every emblem: Emblem {
+    result.loom.emblems.has(emblem) == any card in @cards { card.emblem == emblem }
+  }
+
+  emblems = Emblem.all.filter(emblem => @cards.any(card => card.emblem == emblem))
   cards = @cards.map(card => {
     Card { pack: emblems.find(card.emblem) else panic("its pack has a card"), twist: card.twist }
   })
@@ -84,6 +112,39 @@ pub type Change =
   | row_count(RowCount)
 
 pub fn Sketch.changed(take self, change: Change) -> Sketch {
+  spec before = old self
+  claim result.title == if change is :title(title) { title } else { before.title }
+  claim result.cards.size == if change is :card_count(count) { count } else { before.cards.size }
+  claim result.rows.size == if change is :row_count(count) { count } else { before.rows.size }
+
+  // All that the change doesn't name is as it was, even the turns of a pack that has no cards. A
+  // new card or row copies the last.
+  claim every at, card in result.cards {
+    was = before.cards[min(at, before.cards.size - 1)]
+    card.twist == (if change is :twist(named, twist) and named == at { twist } else { was.twist })
+      and card.emblem
+        == (if change is :pack(named, emblem) and named == at { emblem } else { was.emblem })
+      and every hole: Hole {
+        card.dyes[Int(hole)]
+          == if change is :dye(thread, dye) and thread == Thread { card: at, hole } {
+            dye
+          } else {
+            was.dyes[Int(hole)]
+          }
+      }
+  }
+
+  claim every row, turns in result.rows {
+    every emblem: Emblem {
+      turns[Int(emblem)]
+        == if change is :turn(at, named, turn) and at == row and named == emblem {
+          turn
+        } else {
+          before.rows[min(row, before.rows.size - 1)][Int(emblem)]
+        }
+    }
+  }
+
   match change {
     :title(title) => @title = title
     :dye(thread, dye) => @cards[thread.card].dyes[Int(thread.hole)] = dye

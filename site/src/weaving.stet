@@ -123,6 +123,12 @@ pub fn Loom.has(self, cell: Cell) -> Bool { cell.row < @row_count and cell.card 
 
 // Every cell, row by row.
 pub fn Loom.cells(self) -> List<Cell> {
+  claim result.size == @row_count * @cards.size and result.all_distinct(cell => cell)
+  claim every cell in result { @has(cell) }
+  claim every cell: Cell {
+    if @has(cell) { result.get(cell.row * @cards.size + cell.card) == cell }
+  }
+
   width = @cards.size
   List.filled_by(@row_count * width, at => Cell { row: at / width, card: at % width })
 }
