@@ -1,8 +1,10 @@
 // A belt that has exactly one answer.
 import ./belt { Belt, Damage }
-import ./deduction { is_dead_end, solve }
-import ./notes { Notes }
+import ./deduction { is_dead_end, is_spent, solve }
+import ./notes { Move, Notes, Thread, has_move }
 import ./weaving { Cell, Draft, Hole }
+
+part proofs/puzzle
 
 pub type Puzzle { pub readonly belt: Belt, pub readonly answer: Draft }
   // The surviving stitches are the answer's own.
@@ -26,9 +28,12 @@ pub type Puzzle { pub readonly belt: Belt, pub readonly answer: Draft }
 // The puzzle of an unworn belt. There's none if some hole never comes to the top.
 pub fn Puzzle.unworn(answer: Draft) -> Puzzle? {
   claim if result is some(puzzle) { puzzle.answer == answer }
+  claim if answer.loom.uses_every_pack() and answer.shows_every_hole() { result is not none }
 
   belt = Belt.woven_from(answer)
-  if solve(belt).spell_out(answer) { Puzzle { belt, answer } } else { none }
+  notes = solve(belt)
+  proof a_whole_belt_tells_all(belt, answer, notes)
+  if notes.spell_out(answer) { Puzzle { belt, answer } } else { none }
 }
 
 // The puzzle of a belt that came without its answer. There's none if it has no answer, or needs a

@@ -14,21 +14,16 @@ pub table Wear | label: Str | thirds: Int {
 
 pub data Hidden { pack: Size, hole: Hole }
 
-spec fn is_hidden(draft: Draft, pack: Size, hole: Hole) -> Bool {
-  require pack < draft.loom.pack_count
-
-  every row in 0..draft.loom.row_count { draft.top(pack, row) != hole }
-}
-
 // The first hole that's on top in no row, by pack and then by letter.
 pub fn first_hidden(draft: Draft) -> Hidden? {
+  claim (result is none) == draft.shows_every_hole()
   claim if result is some(hidden) {
-    hidden.pack < draft.loom.pack_count and is_hidden(draft, hidden.pack, hidden.hole)
+    hidden.pack < draft.loom.pack_count and draft.hides(hidden.pack, hidden.hole)
   }
 
   claim every pack in 0..draft.loom.pack_count {
     every hole: Hole {
-      if is_hidden(draft, pack, hole) {
+      if draft.hides(pack, hole) {
         result is some(first)
           and (first.pack < pack or (first.pack == pack and Int(first.hole) <= Int(hole)))
       }
@@ -62,6 +57,7 @@ pub type Decay { unworn: Puzzle, losses: List<Loss> }
 // can't spare it once it has lost more.
 pub fn Decay.plan(draft: Draft) -> Decay? {
   claim if result is some(decay) { decay.unworn.answer == draft }
+  claim if draft.loom.uses_every_pack() and draft.shows_every_hole() { result is not none }
 
   unworn = try Puzzle.unworn(draft)
   var puzzle = copy unworn, losses = List<Loss>(), rng = random.new(seed_for(draft))

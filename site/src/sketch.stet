@@ -74,7 +74,7 @@ fn turn_of(draft: Draft, emblem: Emblem, row: Size) -> Turn {
 }
 
 pub fn Sketch.draft(self) -> Draft {
-  claim is_within_limits(result.loom)
+  claim is_within_limits(result.loom) and result.loom.uses_every_pack()
   claim result.loom.cards.size == @cards.size and result.loom.row_count == @rows.size
 
   // Each card is as it was chosen, and turns as the pack with its sign does.

@@ -121,6 +121,12 @@ pub fn Loom.pack_name(self, pack: Size) -> Str { @emblems[pack].name }
 
 pub fn Loom.has(self, cell: Cell) -> Bool { cell.row < @row_count and cell.card < @cards.size }
 
+pub spec fn Loom.uses_every_pack(self) -> Bool {
+  every pack in 0..@pack_count {
+    any card in @cards { card.pack == pack }
+  }
+}
+
 // Every cell, row by row.
 pub fn Loom.cells(self) -> List<Cell> {
   claim result.size == @row_count * @cards.size and result.all_distinct(cell => cell)
@@ -160,6 +166,18 @@ pub fn Draft.top(self, pack: Size, row: Size) -> Hole {
   claim never panics
 
   top_after(@plan[pack][..row + 1])
+}
+
+pub spec fn Draft.hides(self, pack: Size, hole: Hole) -> Bool {
+  require pack < @loom.pack_count
+
+  every row in 0..@loom.row_count { @top(pack, row) != hole }
+}
+
+pub spec fn Draft.shows_every_hole(self) -> Bool {
+  every pack in 0..@loom.pack_count {
+    every hole: Hole { not @hides(pack, hole) }
+  }
 }
 
 pub fn Draft.stitch(self, cell: Cell) -> Stitch {
