@@ -89,13 +89,7 @@ pub fn Notes.draft_on(self, loom: Loom) -> Draft? {
     threading.push(try @dyes_of(card))
   }
 
-  for pack in 0..loom.pack_count {
-    invariant every done, turns in plan {
-      every row, turn in turns { @turns.get(Move { pack: done, row }) == turn }
-    }
-
-    plan.push(try @turns_of(pack, loom.row_count))
-  }
+  for pack in 0..loom.pack_count { plan.push(try @turns_of(pack, loom.row_count)) }
 
   Draft(loom, threading, plan)
 }

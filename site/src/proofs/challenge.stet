@@ -57,8 +57,6 @@ proof fn a_title_reads_back(title: Title) {
   claim if codec.base64_url(title) returns spelled and read_title(spelled) returns found {
     not spelled.has('.') and found == some(title)
   }
-
-  codec.base64_round_trip(title, codec.base64_url_safe)
 }
 
 proof fn a_code_reads_back(title: Title, belt: Belt) {
