@@ -25,7 +25,7 @@ keys. There are four kinds of belt, from a bookmark of 6 cards to a sash of 12 c
 and 999 of each. A belt's address can be shared. Your marks, and a chest of the belts that you've
 begun or restored, are kept in the browser. A restored belt can be printed even after it's started
 over. Undo lasts until you leave the belt, or another tab changes it. The arrows work while the
-board has the focus, and the other keys anywhere outside a dialog.
+board has the focus, and the other keys anywhere outside a dialog or a text field.
 
 ## The workshop
 
@@ -33,7 +33,7 @@ board has the focus, and the other keys anywhere outside a dialog.
 click a hole. A click on a card's letter changes its S or Z, one on its sign moves it to the next
 pack, and one on a turn reverses it. "Weave the band" gives the usual band and sheet. "Set as a
 puzzle" wears the belt, and gives a link that anyone can play. A restored belt's band has "Open in
-the workshop", which copies its draft and title there.
+the workshop", which copies its draft and title there. The board's keys work here too.
 
 - **The draft** has 4 to 12 cards and 4 to 16 rows, and nothing in it is ever blank. Cards and rows
   come and go at the end, and a new one copies the last.
@@ -47,13 +47,15 @@ the workshop", which copies its draft and title there.
   Undo brings back the draft that was replaced.
 - **Wear** comes in tears and patches. Bare loses colors and slants until, with any one more gone,
   hints couldn't finish the belt. Heavy, the default, has the first two thirds of those losses, and
-  Light the first third, rounded down. The same draft, title and wear always give the same link.
+  Light the first third, rounded down. The same draft, title and wear always give the same link,
+  and the title has no effect on the wear.
 - **A hole that's on top in no row** can't be recovered, so there's no link. You're told the first
   such hole, by pack and then by letter. The band can still be woven.
 - **A link** adds at most 500 characters to the site's address, and carries only the title and what
   the blank board shows. Its belt is played, saved, kept and printed like any other, and each link
-  has its own marks. A link that you set opens the belt that you were shown, for anyone, and its
-  answer is your draft.
+  has its own marks. Since the stitches determine the answer, a program could work it out from a
+  link, just as a player does. A link that you set opens the belt that you were shown, for anyone,
+  and its answer is your draft.
 - **A damaged link** says so, offers the numbered belts, and changes nothing that's saved. That's one
   that's cut short or has a character changed, or whose belt breaks the limits, has no answer or
   needs a guess. So every link that opens has exactly one answer, and needs no guess.
@@ -78,24 +80,25 @@ The brief leaves open what the player is told. Each card's pack, and its S or Z,
   the focus, and Escape does the same. While the question is open, no key changes a mark. After
   either answer the focus is on the board, so the keys work at once. Undo brings back what was
   rubbed out.
-- **Unfinished belts** are listed in the chest, above the restored ones: each belt that has any mark,
-  even just a pin, and whose marks don't restore it. They go from bookmarks to sashes, and by number
-  within a kind. Belts from links follow, by title. An entry is a link with the belt's title and its board's two tallies, and shows
-  nothing of the answer. A belt that was restored, started over and marked again is in both lists.
-  The chest calls itself empty only when both lists are. A kind's link opens its lowest
-  unrestored number. The list is read from the saved marks, so it misses any that the browser
-  refused to save.
+- **Unfinished belts** are listed in the chest, above the restored ones: each belt that has any
+  mark, even just a pin, and whose marks don't restore it. They go from bookmarks to sashes, and by
+  number within a kind. Belts from links follow, by title. An entry is a link with the belt's title
+  and its board's two tallies, and shows nothing of the answer. A belt that was restored, started
+  over and marked again is in both lists. The chest calls itself empty only when both lists are. A
+  kind's link opens its lowest unrestored number. The list is read from the saved marks, so it
+  misses any that the browser refused to save.
 - **Shapes for colors** marks the spools, the holes, the stitches, the mends, the card in hand and
   the band's threading chart. Where a stitch's own color survives, the shape is that color's, and a
   mend is never made to look like a survivor. The band's screen has the same switch, which isn't
   printed. The woven strips and the loom stay plain pictures.
-- **A crash** may lose the last minute of marks, since the browser doesn't write them to disk at once.
+- **A crash** may lose the last minute of marks, since the browser doesn't write them to disk at
+  once.
 
 ## What's proved
 
-The proofs are about the rules' functions, for calls that return. But for the one about starting
-over, they stop at game.stet, which joins those functions to the page, and at the views and style
-sheets.
+The proofs are about the rules' functions, for calls that return. But for the two about asking
+first, they stop at game.stet, studio.stet and chest.stet, which join those functions to the page,
+and at the views and style sheets.
 
 - **Weaving.** From D, each row moves a card by one hole, and each stitch's color and slant follow
   from that move. A pack can't come apart, since a draft has turns only for packs. (weaving.stet)
@@ -114,11 +117,25 @@ sheets.
   that get a badge has each clashing spot once, and no other. That the panel and the board both go
   by that list is only tested. (sheet.stet, marking.stet)
 - **Unfinished belts.** Of the saves that were found, a belt is listed just when it has a mark on its
-  sheet and its marks don't restore it, and the list goes by kind and then by number. Finding the
-  saves, and the entries' tallies, are only tested. (unfinished.stet)
+  sheet and its marks don't restore it, and the list goes by kind and then by number, with belts
+  from links last. Finding the saves, the order of titles and the entries' tallies are only tested.
+  (unfinished.stet)
 - **Starting over.** The step that rubs out all the marks is taken only after a question has been
   answered yes. The question's words and keys, and that the button erases nothing in any other way,
   are only tested. (app.stet)
+- **The workshop's draft** always has 4 to 12 cards and 4 to 16 rows. A change alters only what it
+  names, and a new card or row copies the last. What's woven has each card as it was chosen, and
+  just the packs that have cards, each with its own sign and turns. Which change a click makes, and
+  copying a belt's draft, are only tested. The step that puts a belt's draft in place of yours is
+  taken only after a question has been answered yes. (sketch.stet, app.stet)
+- **Setting a puzzle.** The hole that's reported is on top in no row, and is the first such. If
+  there's none, the draft can be set, and at every wear it's a puzzle, as above, whose answer is
+  that draft. (setting.stet)
+- **Links.** Whatever text is in a link, it's refused or opens a puzzle, as above, that's within the
+  limits. So it has exactly one answer, and needs no guess. The code that's written for a puzzle has
+  at most 433 characters, and opens the same title, belt and answer. It's made from the title and
+  the worn belt alone. Putting it in an address, and reading it from one, are only tested.
+  (challenge.stet, puzzle.stet)
 - **Hints.** There's a hint until the belt is restored. If any mark is wrong, the hint is about such
   a mark, and it never calls a right one wrong. Otherwise it's a step that's true, isn't marked or
   counted off already, and follows from the player's marks and the one clue that it names. The spots
@@ -127,13 +144,17 @@ sheets.
   sheet calls for: the plan, then its undoing from last to first, over and over. It begins with the
   belt's own stitches, and leaves no twist in any pack. (band.stet)
 - **The cursor.** An arrow takes it to the next spot of its grid in that direction, if there is one,
-  and never off the board. That this grid is the one that's drawn is only tested. (cursor.stet)
+  and never off the board. That this grid is the one that's drawn is only tested. In the workshop,
+  it's proved only to stay on the board, even when its card, row or pack goes. (cursor.stet,
+  place.stet)
 
 ## What's checked at run time
 
 Each time that a belt is opened, the generator checks its design, and then each bit of wear, with a
 solver. It refuses any wear that the solver can't see through, and panics on such a design. What's
 proved under Puzzles is that passing this check is enough, and not that anything passes it.
+A player's draft is worn under the same check. Light and Heavy are checked again, and would panic if
+they failed it.
 
 ## What's only tested
 
@@ -143,16 +164,24 @@ proved under Puzzles is that passing this check is enough, and not that anything
   fingerprint changes, put the generator back, or give the new belts new slugs.
 - That the solver refuses no more wear than it has to. On tiny belts, it's compared with trying
   every plan.
+- That Bare can spare nothing more, and that Light and Heavy have their shares of its losses. These
+  are tried on 40 random drafts. That the wear lies in tears and patches is tried on one.
+- That a damaged link is refused. One code is cut at every length, and has each character changed to
+  every other printable one. A link has a 32-bit checksum, which catches accidents but not forgery.
+- That a link stays the same from one release to the next. challenge.tests has one written out, and
+  the page's JavaScript has to give its checksum too.
 - That each kind of belt is harder than the last, that taking hint after hint comes to an end, and
   that a hint's sentences are true. These are tried on a sample of belts.
 - The colors and slants that a player really sees. looks.tests reads them from Chromium's pixels,
   for a few belts: the stitches at a desk and on a phone, the cards' strokes, the spools, holes,
-  mends and shapes, the card in hand, and the strips and threading with print styles. Each dye has
-  to look like its name, and unlike the others, to ordinary color vision. Nothing is tried on paper.
+  mends and shapes, the card in hand, the workshop's cloth and worn belt, and the strips and
+  threading with print styles. Each dye has to look like its name, and unlike the others, to
+  ordinary color vision. Nothing is tried on paper.
 - That a high-contrast theme leaves the board, the spools and the sheet's dyes as they are, and that
   the Print button asks the browser to print. test/chromium.mjs tries those on one belt. It also
-  prints a sheet of each kind to a PDF, which has to be one A4 page, and opens a chest in which all
-  3,996 belts are unfinished.
+  prints sheets to a PDF, which has to be one A4 page: one of each kind, and the workshop's with 12
+  cards and every number of rows, and with 4 cards. It opens the longest link, and a chest in which
+  all 3,996 belts are unfinished.
 - That weaving from the printed charts gives the printed strips, for one belt of each kind.
 - Undo, saving, two tabs on one belt, and all else that the page draws and says. Page tests play
   beside a plain table of marks, load a save that's written out by hand, and read back the board,
@@ -169,8 +198,10 @@ screenshots back to the tests.
 | deduction, puzzle | The solver, and the belt that has one answer |
 | catalog, pattern, wear | The generator |
 | sheet, hint, marking, cursor, band, unfinished | The rules of play |
+| sketch, place, setting | The workshop's draft, its grid, and its wear |
+| challenge, origin | A link's code, and a belt that's either numbered or from a link |
 | proofs/ | Lemmas that only proofs use |
-| game, chest, signs | The state |
+| game, studio, chest, signs | The state |
 | The rest | The views, their wording and their keys |
 
 The page uses Stet's look, icons, dialog, tooltips, shortcuts and undo. It leaves out
@@ -178,3 +209,6 @@ extra/data_table and its grid, which are for records to sort, filter and edit as
 picture whose cells have to line up with the cards and the plan, and the two printed charts are fixed
 diagrams. It leaves out extra/zoomable since the board is sized to the window, and a double click
 there means "back". The kinds of belt are links and not widgets/tabs, since each is an address.
+In the workshop, a click steps a card through its packs, as it does a turn through its choices, since
+a select from widgets/menus would take the arrows from the board. "Copied." is a line beside the
+button and not one of widgets/toasts, so that it goes as soon as the link changes.
