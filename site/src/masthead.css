@@ -36,6 +36,10 @@ a[aria-current] { background: light-dark(var(--panel), #4d4136); box-shadow: 0 1
   button { padding-inline: 0.55rem }
 }
 
+@media (width < 22rem) {
+  nav, .workshop { font-size: 0.78rem }
+}
+
 @media print {
   .masthead { display: none }
 }

@@ -114,6 +114,7 @@ test "the largest draft fits a phone, as do its band, its puzzle and its place i
   }
 
   expect not tab.overflows_horizontally(css("dialog"))
+  expect not tab.overflows_horizontally(css("nav"))
 }
 
 test "five spools and the tools share one row on a phone" {
