@@ -32,8 +32,9 @@ board has the focus, and the other keys anywhere outside a dialog or a text fiel
 "Workshop" opens a draft of your own, whose cloth is rewoven at every change. Pick up a color and
 click a hole. A click on a card's letter changes its S or Z, one on its sign moves it to the next
 pack, and one on a turn reverses it. "Weave the band" gives the usual band and sheet. "Set as a
-puzzle" wears the belt, and gives a link that anyone can play. A restored belt's band has "Open in
-the workshop", which copies its draft and title there. The board's keys work here too.
+puzzle" wears the belt, and gives a link that anyone can play. Click its stitches to touch it up
+before you send it. A restored belt's band has "Open in the workshop", which copies its draft and
+title there. The board's keys work here too.
 
 - **The draft** has 4 to 12 cards and 4 to 16 rows, and nothing in it is ever blank. Cards and rows
   come and go at the end, and a new one copies the last.
@@ -47,8 +48,20 @@ the workshop", which copies its draft and title there. The board's keys work her
   Undo brings back the draft that was replaced.
 - **Wear** comes in tears and patches. Bare loses colors and slants until, with any one more gone,
   hints couldn't finish the belt. Heavy, the default, has the first two thirds of those losses, and
-  Light the first third, rounded down. The same draft, title and wear always give the same link,
-  and the title has no effect on the wear.
+  Light the first third, rounded down. Without touches, the same draft, title and wear always give
+  the same link. The title has no effect on the wear.
+- **Wearing by hand.** On the puzzle's screen, a click on a whole stitch wears it away, both color
+  and slant. One on a lost, faded or frayed stitch makes it whole, as your draft weaves it. No other
+  stitch changes, and nor does the draft. The arrows move among the stitches, and Enter or Space
+  clicks. The link follows the belt, and while that differs from what the chosen wear gives, the
+  line under the wears reads "Worn by hand." Pressing any wear drops your touches. They have no Undo.
+- **A stitch that the puzzle can't spare** stays whole when it's clicked, and a line under the belt
+  says why. Without it a player would have to guess, so the link wouldn't open. Make others whole
+  first, and it may then go.
+- **Touches are kept,** with the wear that they were made on, when you leave the screen or reload. A
+  wear with no touches isn't kept. Any change to the draft but its title drops them, even one made
+  by Undo, Redo, "Open in the workshop" or another tab, and undoing that change doesn't bring them
+  back. The next puzzle then starts from Heavy.
 - **A hole that's on top in no row** can't be recovered, so there's no link. You're told the first
   such hole, by pack and then by letter. The band can still be woven.
 - **A link** adds at most 500 characters to the site's address, and carries only the title and what
@@ -58,7 +71,8 @@ the workshop", which copies its draft and title there. The board's keys work her
   and its answer is your draft.
 - **A damaged link** says so, offers the numbered belts, and changes nothing that's saved. That's one
   that's cut short or has a character changed, or whose belt breaks the limits, has no answer or
-  needs a guess. So every link that opens has exactly one answer, and needs no guess.
+  needs a guess. So every link that opens has exactly one answer, and needs no guess. A link that's
+  cut back to the site's bare address can't be told from an ordinary visit, and opens the last belt.
 
 ## The rules that it keeps
 
