@@ -1,5 +1,5 @@
 // A worn belt, which is the evidence that the player works from.
-import ./weaving { Cell, Draft, Dye, Loom, Slant }
+import ./weaving { Cell, Draft, Dye, Loom, Slant, Stitch }
 
 // A stitch may keep its dye, its slant, both or neither.
 pub type Belt {
@@ -54,6 +54,8 @@ pub fn Belt.remains(self, cell: Cell) -> Remains {
   Remains { dye: @dyes.get(cell), slant: @slants.get(cell) }
 }
 
+pub fn Remains.is_whole(self) -> Bool { @dye is not none and @slant is not none }
+
 // A belt from the remains of its stitches, row by row.
 pub fn Belt.of(loom: Loom, stitches: [Remains]) -> Belt {
   require stitches.size == loom.row_count * loom.cards.size
@@ -97,4 +99,11 @@ pub fn Belt.damage(edit self, cells: [Cell], damage: Damage) {
     if damage != :fray { _ = @dyes.swap_remove(cell) }
     if damage != :fade { _ = @slants.swap_remove(cell) }
   }
+}
+
+pub fn Belt.make_whole(edit self, cell: Cell, stitch: Stitch) {
+  require @loom.has(cell)
+
+  @dyes[cell] = stitch.dye
+  @slants[cell] = stitch.slant
 }

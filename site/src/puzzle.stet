@@ -1,5 +1,5 @@
 // A belt that has exactly one answer.
-import ./belt { Belt, Damage }
+import ./belt { Belt, Damage, Remains }
 import ./deduction { is_dead_end, is_spent, solve }
 import ./notes { Move, Notes, Thread, has_move }
 import ./weaving { Cell, Draft, Hole }
@@ -69,5 +69,14 @@ pub fn Puzzle.wear(edit self, cells: [Cell], damage: Damage) -> ignorable Bool {
   worn.damage(cells, damage)
   if not solve(worn).spell_out(@answer) { return false }
   @belt = worn
+  true
+}
+
+// Wears a whole stitch away, or makes any other whole. Returns false if the stitch can't be spared.
+pub fn Puzzle.touch(edit self, cell: Cell) -> Bool {
+  require @belt.loom.has(cell)
+
+  if @belt.remains(cell).is_whole() { return @wear([cell], :rot) }
+  @belt.make_whole(cell, @answer.stitch(cell))
   true
 }

@@ -1,4 +1,4 @@
-import ./belt { Belt }
+import ./belt { Belt, Remains }
 import ./deduction { clues, deduce }
 import ./notes { Notes, Thread }
 import ./samples { random_sketch, remains, turns }
@@ -66,6 +66,27 @@ test "Bare can spare nothing more, and the others have their share of its losses
   set_time_limit(300s)
   var rng = random.new(each(0..40))
   check_wear(random_sketch(rng.between(4, 12), rng.between(4, 16), edit rng).draft())
+}
+
+test "a touch changes just its stitch, and is refused only if hints couldn't then finish the belt" {
+  set_time_limit(300s)
+  var rng = random.new(each(0..12))
+  var draft = random_sketch(rng.between(4, 12), rng.between(4, 16), edit rng).draft()
+  while first_hidden(draft) is not none { draft = random_sketch(6, 8, edit rng).draft() }
+  decay = Decay.plan(draft) else panic("every hole shows")
+  var puzzle = decay.worn(each(Wear.all))
+  cells = draft.loom.cells()
+  for _ in 0..40 {
+    at = rng.below(cells.size)
+    woven = draft.stitch(cells[at])
+    whole = Remains { dye: woven.dye, slant: woven.slant }
+    var stitches = cells.map(cell => puzzle.belt.remains(cell))
+    stitches[at] = if stitches[at] == whole { Remains { dye: none, slant: none } } else { whole }
+    (before, wanted) = (copy puzzle.belt, Belt.of(draft.loom, stitches))
+    is_fair = hints_finish(wanted, draft)
+    expect puzzle.touch(cells[at]) == is_fair
+    expect puzzle.answer == draft and puzzle.belt == if is_fair { wanted } else { before }
+  }
 }
 
 test "the wear comes in tears and patches" {
