@@ -90,5 +90,20 @@ pub fn cloth_shown(tab: BrowserTab) -> List<Text> {
 pub fn set_as(tab: BrowserTab, wear: Str) -> Text {
   if tab.is_visible("Set as a puzzle") { tab.click("Set as a puzzle") }
   tab.click(wear)
+  link_shown(tab)
+}
+
+pub fn link_shown(tab: BrowserTab) -> Text {
   "/?{tab.value("Link").cut('?').1 else panic("a link has a query")}"
+}
+
+// The chosen wear, and the line under the three.
+pub fn wear_shown(tab: BrowserTab) -> Text {
+  tab.texts(css(".segmented [aria-pressed=\"true\"], .segmented + p")).join(": ")
+}
+
+pub fn set_starting_draft(wear: Str) -> BrowserTab {
+  tab = open_tab("/?workshop")
+  _ = set_as(tab, wear)
+  tab
 }

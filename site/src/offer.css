@@ -1,7 +1,19 @@
 .bar { display: flex; justify-content: space-between; margin-bottom: 0.8rem }
-.slot { position: relative; display: grid; place-items: center }
+
+/* It stays in sight when the end of the belt is below the window. */
+.refusal { position: sticky; bottom: 0.5rem; z-index: 4 }
+
+.refusal p {
+  width: fit-content;
+  margin: 0.5rem auto 0;
+  padding: 0.4rem 0.8rem;
+  border-radius: var(--radius);
+  background: var(--lamp);
+  color: var(--ink);
+}
 
 h2 { margin: 0.2rem 0 0.4rem; font-size: 1.4rem; overflow-wrap: anywhere; outline: none }
+.invitation { margin: 0 }
 
 .choices { grid-template-columns: minmax(0, 1fr); gap: 0.5rem }
 .segmented { display: flex }
@@ -12,5 +24,6 @@ label { margin-top: 0.4rem }
 /* The wear is chosen above the belt that it changes. */
 @media (width < 56rem) {
   h2 { order: -1; margin: 0 0.25rem -0.6rem }
+  .invitation { order: -1; margin: -0.4rem 0.25rem 0 }
   .choices { order: -1 }
 }

@@ -1,20 +1,16 @@
 // The workshop's draft as a puzzle: its worn belt, and the link that opens it.
 import browser { window }
 import icons { Icon }
-import ./belt { Belt }
 import ./bench { BenchFrame, Brief }
-import ./board { BoardFrame, StitchFace }
 import ./challenge { code_for }
 import ./chest
 import ./legend { Legend }
-import ./plan { PlanFrame, TopFace, TurnFace }
+import ./puzzle { Puzzle }
 import ./setting { Decay, Wear }
-import ./signs { Sign }
 import ./sketch { Title, shown_title }
-import ./stitches { Remnant, describe_stitch }
-import ./threading { HoleFace, ThreadingFrame }
 import ./tools { ShapesTool }
-import ./weaving { Draft }
+import ./weaving { Cell, Draft }
+import ./worn_board { WornBoard }
 
 table describe(wear: Wear) -> Str {
   :light => "Plenty is left to go on."
@@ -25,10 +21,25 @@ table describe(wear: Wear) -> Str {
 // The draft mustn't have a hidden hole.
 pub view Offer(title: Title, draft: Draft, on.back) {
   var wear = Wear.heavy
+  var touched: Puzzle? = none
+  var refused: Cell? = none
 
   live decay = Decay.plan(draft) else panic("a draft with no hidden hole can be set")
-  live belt = @decay.worn(@wear).belt
-  live link = chest.link_to_code(code_for(title, @belt))
+  live untouched = @decay.worn(@wear)
+  live shown = @touched else @untouched
+  live link = chest.link_to_code(code_for(title, @shown.belt))
+
+  fn choose(choice: Wear) {
+    @wear = choice
+    @touched = none
+    @refused = none
+  }
+
+  fn touch(cell: Cell) {
+    var after = copy @shown
+    @refused = if after.touch(cell) { none } else { cell }
+    @touched = if after.belt == @untouched.belt { none } else { after }
+  }
 
   <BenchFrame>
     view tray() {
@@ -38,18 +49,29 @@ pub view Offer(title: Title, draft: Draft, on.back) {
         </button>
         <ShapesTool/>
       </div>
-      <BlankBoard belt={@belt}/>
+      <WornBoard belt={@shown.belt} on.touch={touch(value)} on.step={@refused = none}/>
+      <div class="refusal" role="status">
+        if @refused is some(cell) {
+          <p>
+            "Row {cell.row + 1}, card {cell.card + 1} has to stay, or a player would have to guess. "
+            "Making others whole may free it."
+          </p>
+        }
+      </div>
     }
     <h2 tabindex="-1" autofocus>{shown_title(title)}</h2>
     <Brief>"This is all that a player will see. It has one answer, and needs no guess."</Brief>
+    <p class="invitation">"Click a stitch to wear it away, or to make it whole."</p>
     <div class="choices panel">
       <h3>"Wear"</h3>
       <div class="segmented" role="group" aria-label="Wear">
         for choice in Wear.all {
-          <button aria-pressed={choice == @wear} on.click={@wear = choice}>{choice.label}</button>
+          <button aria-pressed={choice == @wear} on.click={choose(choice)}>{choice.label}</button>
         }
       </div>
-      <p class="muted">{describe(@wear)}</p>
+      <p class="muted" aria-live="polite">
+        if @touched is none { {describe(@wear)} } else { "Worn by hand." }
+      </p>
       <Share link={@link} key={@link[..]}/>
     </div>
     <Legend/>
@@ -75,35 +97,4 @@ view Share(link: Href) {
     <a class="button" href={link}>"Play it"</a>
   </div>
   <p class="notice muted" role="status">{@notice}</p>
-}
-
-// The board as a player first finds it, with nothing to press.
-view BlankBoard(belt: Belt) {
-  <BoardFrame loom={belt.loom} label="The worn belt">
-    view threading() {
-      <ThreadingFrame loom={belt.loom}>
-        view hole(_) { <span class="slot"><HoleFace dye={none}/></span> }
-      </ThreadingFrame>
-    }
-    view stitch(cell) {
-      (dye, slant) = (belt.dyes.get(cell), belt.slants.get(cell))
-      <span
-        class="slot stitch"
-        class.survives={dye is not none or slant is not none}
-        role="img"
-        aria-label={describe_stitch(cell, dye, slant)}
-      >
-        <StitchFace><Remnant dye={dye} slant={slant}/></StitchFace>
-        <Sign dye={dye}/>
-      </span>
-    }
-    view plan() {
-      <PlanFrame loom={belt.loom}>
-        view boxes(_) {
-          <span class="slot"><TurnFace turn={none}/></span>
-          <TopFace hole={none}/>
-        }
-      </PlanFrame>
-    }
-  </BoardFrame>
 }

@@ -47,7 +47,8 @@ pub view Workshop() {
           on.back={@screen = :draft}
         />
       } else if @screen == :puzzle and @hidden is none {
-        <Offer title={studio.mine.title} draft={studio.draft} on.back={@screen = :draft}/>
+        // Another tab may change the draft, and that's a new puzzle.
+        <Offer title={studio.mine.title} draft={studio.draft} key={studio.draft} on.back={@screen = :draft}/>
       } else {
         <Drafting hidden={@hidden} on.weave={@screen = :band} on.set={@screen = :puzzle}/>
       }

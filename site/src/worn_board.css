@@ -1,0 +1,1 @@
+.slot { position: relative; display: grid; place-items: center }
