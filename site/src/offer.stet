@@ -5,10 +5,11 @@ import ./bench { BenchFrame, Brief }
 import ./challenge { code_for }
 import ./chest
 import ./legend { Legend }
-import ./puzzle { Puzzle }
 import ./setting { Decay, Wear }
 import ./sketch { Title, shown_title }
+import ./studio
 import ./tools { ShapesTool }
+import ./touches { Touches }
 import ./weaving { Cell, Draft }
 import ./worn_board { WornBoard }
 
@@ -20,25 +21,33 @@ table describe(wear: Wear) -> Str {
 
 // The draft mustn't have a hidden hole.
 pub view Offer(title: Title, draft: Draft, on.back) {
-  var wear = Wear.heavy
-  var touched: Puzzle? = none
+  // The wear while there are no touches. It lasts only as long as this screen.
+  var chosen = Wear.heavy
   var refused: Cell? = none
 
   live decay = Decay.plan(draft) else panic("a draft with no hidden hole can be set")
+  live touched = studio.touches?.puzzle_for(draft)
+  live wear = if @touched is not none and studio.touches is some(kept) { kept.wear } else { @chosen }
   live untouched = @decay.worn(@wear)
   live shown = @touched else @untouched
   live link = chest.link_to_code(code_for(title, @shown.belt))
 
   fn choose(choice: Wear) {
-    @wear = choice
-    @touched = none
+    @chosen = choice
     @refused = none
+    studio.keep_touches(none)
   }
 
   fn touch(cell: Cell) {
     var after = copy @shown
-    @refused = if after.touch(cell) { none } else { cell }
-    @touched = if after.belt == @untouched.belt { none } else { after }
+    if not after.touch(cell) {
+      @refused = cell
+    } else if after.belt == @untouched.belt {
+      choose(@wear)
+    } else {
+      @refused = none
+      studio.keep_touches(Touches(@wear, after))
+    }
   }
 
   <BenchFrame>

@@ -1,5 +1,6 @@
 // Wears a player's own draft into a puzzle.
 import crc
+import json { Json }
 import random { Rng }
 import ./belt { Damage }
 import ./puzzle { Puzzle }
@@ -11,6 +12,8 @@ pub table Wear | label: Str | thirds: Int {
   heavy        | "Heavy"    | 2
   bare         | "Bare"     | 3
 }
+
+pub Wear is Json
 
 pub data Hidden { pack: Size, hole: Hole }
 

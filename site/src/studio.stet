@@ -8,6 +8,7 @@ import ./cursor { Direction }
 import ./notes { Thread }
 import ./place { Place, move_at, nearest, place_id, step }
 import ./sketch { Change, Sketch, max_title_length }
+import ./touches { Touches }
 import ./weaving { Cell, Dye, Turn }
 
 // Undo mustn't take back what was done in another tab.
@@ -18,6 +19,11 @@ live saved = storage.slot("workshop", Sketch.starting(), on.outside_change: forg
 pub live mine = @saved.value
 pub live draft = @mine.draft()
 pub live loom = @draft.loom
+
+// They're saved apart from the draft, so that Undo never brings them back.
+live saved_touches = storage.slot<Touches?>("touches", none)
+
+pub live touches = @saved_touches.value
 
 // A spell of typing in the title is one step.
 var is_typing = false
@@ -83,6 +89,10 @@ pub fn type_title(typed: Str) {
 
 pub fn stop_typing() { @is_typing = false }
 
+pub fn keep_touches(latest: Touches?) {
+  if latest != @touches { @saved_touches.set(latest) }
+}
+
 pub action take_up(other: Sketch) {
   skip if running
 
@@ -125,5 +135,6 @@ fn record(after: Sketch) {
 
 fn save(after: Sketch) {
   stop_typing()
+  if after.changed(:title(@mine.title)) != @mine { keep_touches(none) }
   @saved.set(after)
 }

@@ -1,0 +1,137 @@
+import test_tabs { BrowserTab, open_tab, wait }
+import ./catalog { first_belt }
+import ./designing {
+  cloth_shown, link_shown, pack_of, save_sketch, set_as, set_starting_draft, side, wear_shown,
+}
+import ./playing { hole, reading, save_restored, stitch, tool, turn }
+import ./sketch { Sketch }
+
+with test_tabs
+
+const plain_heavy = "Heavy: Much is lost, with a little to spare."
+
+fn touch_light() -> BrowserTab {
+  tab = set_starting_draft("Light")
+  tab.click(stitch(2, 4))
+  tab
+}
+
+fn set_again(tab: BrowserTab) -> Text {
+  tab.click("Workshop")
+  tab.click("Set as a puzzle")
+  wear_shown(tab)
+}
+
+test "touches outlast playing, a reload and a new title, but not a changed turn" {
+  set_time_limit(120s)
+  tab = touch_light()
+  touched = cloth_shown(tab)
+  tab.click("Play it")
+  tab.click("Workshop")
+  tab.reload()
+  tab.type("Title", "Ash")
+  expect set_again(tab) == "Light: Worn by hand." and reading(tab, stitch(2, 4)) == "lost"
+  friend = open_tab(link_shown(tab), browser: "friend")
+  expect friend.is_visible("Ash") and cloth_shown(friend) == touched
+
+  tab.click("Back to the draft")
+  tab.click(turn(3))
+  expect set_again(tab) == plain_heavy
+  fresh = open_tab("/?workshop", browser: "fresh")
+  fresh.type("Title", "Ash")
+  fresh.click(turn(3))
+  expect link_shown(tab) == set_as(fresh, "Heavy")
+}
+
+test "each kind of change drops the touches, and undoing it doesn't bring them back" {
+  set_time_limit(120s)
+  tab = touch_light()
+  tab.click("Back to the draft")
+  tab.click(each(hole(1, "B"), side(1), pack_of(1), turn(8), "Add a card", "Remove a row"))
+  tab.click(tool("Undo"))
+  expect set_again(tab) == plain_heavy and link_shown(tab).ends_with(".99646165")
+}
+
+test "Undo and Redo drop the touches, unless it's only the title that they change" {
+  set_time_limit(120s)
+  tab = open_tab("/?workshop")
+  tab.click(turn(8))
+  tab.type("Title", "Ash")
+  _ = set_as(tab, "Light")
+  tab.click(stitch(6, 4))
+  expect wear_shown(tab) == "Light: Worn by hand."
+  tab.click("Back to the draft")
+  tab.click(tool("Undo"))
+  tab.click(hole(1, "A"))  // It's red already.
+  expect tab.value("Title") == "" and set_again(tab) == "Light: Worn by hand."
+  tab.click("Back to the draft")
+  tab.click(tool("Undo"))
+  tab.click(tool("Redo"))
+  expect set_again(tab) == plain_heavy
+}
+
+test "opening a belt in the workshop drops the touches only if I say yes" {
+  set_time_limit(120s)
+  (answer, shown) = each(("Keep mine", "Light: Worn by hand."), ("Replace it", plain_heavy))
+  tab = touch_light()
+  tab.click("Bookmark")
+  save_restored(tab, first_belt)
+  wait(2s)
+  tab.click("Open in the workshop")
+  tab.click(answer)
+  expect set_again(tab) == shown
+}
+
+test "a wear with no touches stays on the screen, but isn't kept" {
+  set_time_limit(120s)
+  tab = touch_light()
+  tab.reload()
+  _ = set_again(tab)
+  tab.click(each(stitch(2, 4), "Light"))
+  expect wear_shown(tab) == "Light: Plenty is left to go on."
+  expect link_shown(tab).ends_with(".3b409ba1")
+  expect set_again(tab) == plain_heavy
+}
+
+test "two tabs share their touches, and a change to the draft in one drops them in both" {
+  set_time_limit(120s)
+  tab = touch_light()
+  other = open_tab("/?workshop")
+  expect set_again(other) == "Light: Worn by hand."
+  other.click(stitch(1, 1))
+  tab.click(stitch(8, 8))
+  expect [stitch(2, 4), stitch(1, 1), stitch(8, 8)].map(it => reading(other, it))
+    == ["lost", "red, leaning left", "lost"]
+  expect link_shown(tab) == link_shown(other)
+
+  // This takes away the row that the first tab's cursor is in.
+  other.click("Back to the draft")
+  other.click("Remove a row")
+  expect wear_shown(tab) == plain_heavy and link_shown(tab) == set_as(other, "Heavy")
+  expect tab.attribute(stitch(1, 1), "tabindex") == "0"
+}
+
+// It's Heavy, with row 2, card 4 lost.
+const written_out = `{"wear":"heavy","code":".a.aaaabbbb.aaaaaaacqeqarrfrpqeqrfrrpqqefrrrdppppppdaaaqraaraaaaraaraaqaaaaa.192b7c71"}`
+
+test "saved touches are read back, unless they're damaged or are another draft's" {
+  set_time_limit(120s)
+  tab = open_tab("/?workshop")
+  for damaged in ["\{", written_out.replace("qeqa", "aeqa")] {
+    tab.store(:local, "touches", damaged)
+    expect set_again(tab) == plain_heavy and link_shown(tab).ends_with(".99646165")
+  }
+
+  tab.store(:local, "touches", written_out)
+  expect set_again(tab) == "Heavy: Worn by hand." and reading(tab, stitch(2, 4)) == "lost"
+  save_sketch(tab, Sketch.starting().changed(:turn(7, :sun, :back)))
+  expect set_again(tab) == plain_heavy
+}
+
+test "a belt can be touched when nothing can be saved" {
+  tab = set_starting_draft("Heavy")
+  tab.set_storage_full(true)
+  tab.click(stitch(2, 4))
+  tab.click(stitch(1, 1))
+  expect reading(tab, stitch(2, 4)) == "lost" and reading(tab, stitch(1, 1)) == "red, leaning left"
+}
