@@ -56,6 +56,11 @@ pub view HelpDialog(on.close) {
       "that anyone can play, with no answer in it. Light wear leaves plenty to go on, and Bare "
       "nothing to spare. Every pack has to bring each of its holes to the top in some row."
     </p>
+    <p>
+      "You can then wear the puzzle by hand. Click a whole stitch to wear it away, or any other to "
+      "make it whole, and the link follows. A stitch stays if a player would have to guess without "
+      "it. Your touches are kept until you press a wear, or change anything in the draft but its title."
+    </p>
     <h3>"Keys"</h3>
     <p>"On a belt or in the workshop, the arrow keys move about, and Enter or Space clicks."</p>
     <shortcuts.Sheet commands={commands}/>

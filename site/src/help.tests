@@ -22,5 +22,6 @@ test "the help explains the workshop, and lists a key for each of five spools" {
   tab = open_tab("/?workshop")
   tab.click("How to play")
   expect tab.is_visible("The workshop") and tab.has_text(css("dialog"), "Set as a puzzle")
+  expect tab.has_text(css("dialog"), "Click a whole stitch to wear it away")
   expect tab.is_visible("Thread the fifth color")
 }
