@@ -27,7 +27,12 @@ pub view Offer(title: Title, draft: Draft, on.back) {
 
   live decay = Decay.plan(draft) else panic("a draft with no hidden hole can be set")
   live touched = studio.touches?.puzzle_for(draft)
-  live wear = if @touched is not none and studio.touches is some(kept) { kept.wear } else { @chosen }
+  live wear = if @touched is not none and studio.touches is some(kept) {
+    kept.wear
+  } else {
+    @chosen
+  }
+
   live untouched = @decay.worn(@wear)
   live shown = @touched else @untouched
   live link = chest.link_to_code(code_for(title, @shown.belt))

@@ -48,7 +48,12 @@ pub view Workshop() {
         />
       } else if @screen == :puzzle and @hidden is none {
         // Another tab may change the draft, and that's a new puzzle.
-        <Offer title={studio.mine.title} draft={studio.draft} key={studio.draft} on.back={@screen = :draft}/>
+        <Offer
+          title={studio.mine.title}
+          draft={studio.draft}
+          key={studio.draft}
+          on.back={@screen = :draft}
+        />
       } else {
         <Drafting hidden={@hidden} on.weave={@screen = :band} on.set={@screen = :puzzle}/>
       }
