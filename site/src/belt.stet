@@ -95,6 +95,14 @@ pub fn Belt.damage(edit self, cells: [Cell], damage: Damage) {
     if (old self).fits(draft) { @fits(draft) }
   }
 
+  claim every cell: Cell {
+    cells.has(cell) or @remains(cell) == (old self).remains(cell)
+  }
+
+  claim if damage == :rot {
+    every cell in cells { not @dyes.has(cell) and not @slants.has(cell) }
+  }
+
   for cell in cells {
     if damage != :fray { _ = @dyes.swap_remove(cell) }
     if damage != :fade { _ = @slants.swap_remove(cell) }

@@ -1,5 +1,5 @@
 // A belt that has exactly one answer.
-import ./belt { Belt, Damage, Remains }
+import ./belt { Belt, Damage }
 import ./deduction { is_dead_end, is_spent, solve }
 import ./notes { Move, Notes, Thread, has_move }
 import ./weaving { Cell, Draft, Hole }
@@ -60,21 +60,80 @@ pub fn Puzzle.recover(belt: Belt) -> Puzzle? {
   if belt.could_come_from(answer) { Puzzle { belt, answer } } else { none }
 }
 
+// Whether all that one belt has is in the other, and none of it is in these cells.
+spec fn makes_do_without(cells: [Cell], less: Belt, more: Belt) -> Bool {
+  (every cell, dye in less.dyes { not cells.has(cell) and more.dyes.get(cell) == dye })
+    and (every cell, slant in less.slants {
+      not cells.has(cell) and more.slants.get(cell) == slant
+    })
+}
+
 // Damages these stitches, unless the draft could then no longer be deduced.
 pub fn Puzzle.wear(edit self, cells: [Cell], damage: Damage) -> ignorable Bool {
   claim @answer == old @answer
   claim if not result { identical(self, old self) }
+  claim if result and damage == :rot {
+    every cell in cells { is_lost(cell, @belt) }
+  }
+
+  // It isn't refused if some puzzle with this answer makes do with the other stitches.
+  claim every other: Puzzle {
+    if other.answer == @answer and makes_do_without(cells, other.belt, old @belt) { result }
+  }
 
   var worn = @belt
   worn.damage(cells, damage)
-  if not solve(worn).spell_out(@answer) { return false }
+  notes = solve(worn)
+  prove every other: Puzzle {
+    if other.answer == @answer and makes_do_without(cells, other.belt, @belt) {
+      notes.spell_out(@answer)
+    }
+  } by {
+    if other.answer == @answer and makes_do_without(cells, other.belt, @belt) {
+      prove worn.fits(@answer)
+      prove is_dead_end(other.belt, notes)
+    }
+  }
+
+  if not notes.spell_out(@answer) { return false }
   @belt = worn
   true
+}
+
+spec fn agree_but_at(cell: Cell, one: Belt, other: Belt) -> Bool {
+  one.loom == other.loom and every at: Cell {
+    at == cell
+      or (one.dyes.get(at) == other.dyes.get(at) and one.slants.get(at) == other.slants.get(at))
+  }
+}
+
+spec fn is_lost(cell: Cell, belt: Belt) -> Bool {
+  not belt.dyes.has(cell) and not belt.slants.has(cell)
 }
 
 // Wears a whole stitch away, or makes any other whole. Returns false if the stitch can't be spared.
 pub fn Puzzle.touch(edit self, cell: Cell) -> Bool {
   require @belt.loom.has(cell)
+
+  spec before = old @belt
+  spec was_whole = before.dyes.has(cell) and before.slants.has(cell)
+  spec woven = (old @answer).stitch(cell)
+  claim @answer == old @answer and agree_but_at(cell, @belt, before)
+  claim if not was_whole {
+    result and @belt.dyes.get(cell) == woven.dye and @belt.slants.get(cell) == woven.slant
+  }
+
+  claim if was_whole and result { is_lost(cell, @belt) }
+  claim if not result { identical(self, old self) }
+
+  // A stitch stays only if the belt would be no puzzle without it.
+  claim every other: Puzzle {
+    if other.answer == @answer
+        and agree_but_at(cell, other.belt, before)
+        and is_lost(cell, other.belt) {
+      result
+    }
+  }
 
   if @belt.remains(cell).is_whole() { return @wear([cell], :rot) }
   @belt.make_whole(cell, @answer.stitch(cell))
