@@ -1,7 +1,7 @@
 #!/usr/bin/env node
 // Tries things on the built page that a page test can't: a high-contrast theme, in which the browser
-// replaces a page's colors with the person's own, printing, the longest link, and a chest that has
-// every belt.
+// replaces a page's colors with the person's own, printing, the longest link, the largest belt worn
+// by hand, and a chest that has every belt.
 import assert from "node:assert/strict";
 import { spawn } from "node:child_process";
 import { once } from "node:events";
@@ -183,6 +183,19 @@ try {
   await call("Page.navigate", { url: link });
   await waitFor(".belt-title");
   assert.equal(await run(`${find(".belt-title h2")}.textContent`), "🧶".repeat(40));
+
+  // Every stitch of the largest belt is clicked, and then again, which wears away all that can go.
+  const readStitches = () => run(`[...document.querySelectorAll(".stitch")].map((it) => it.ariaLabel)`);
+  await visitWorkshop("🧶".repeat(40), 12, 16);
+  await click("aside .row > .primary");
+  await waitFor(".segmented");
+  const heavy = await readStitches();
+  for (let at = 0; at < 2 * heavy.length; at++) await click(`.stitch:nth-child(${(at % heavy.length) + 1})`);
+  const touched = await readStitches();
+  assert.notDeepEqual(touched, heavy);
+  await call("Page.navigate", { url: await run(`${find("input[readonly]")}.value`) });
+  await waitFor(".belt-title");
+  assert.deepEqual(await readStitches(), touched);
 
   // A link's belt has a longer heading than the workshop's, and 13 rows make the tallest strips.
   await visitWorkshop("W".repeat(40), 12, 13);
