@@ -56,8 +56,8 @@ title there. The board's keys work here too.
   clicks. The link follows the belt, and while that differs from what the chosen wear gives, the
   line under the wears reads "Worn by hand." Pressing any wear drops your touches. They have no Undo.
 - **A stitch that the puzzle can't spare** stays whole when it's clicked, and a line under the belt
-  says why. Without it a player would have to guess, so the link wouldn't open. Make others whole
-  first, and it may then go.
+  says why. Without it a player would have to guess, so the link wouldn't open. Making others whole
+  may free it.
 - **Touches are kept,** with the wear that they were made on, when you leave the screen or reload. A
   wear with no touches isn't kept. Any change to the draft but its title drops them, even one made
   by Undo, Redo, "Open in the workshop" or another tab, and undoing that change doesn't bring them
@@ -145,6 +145,12 @@ and at the views and style sheets.
 - **Setting a puzzle.** The hole that's reported is on top in no row, and is the first such. If
   there's none, the draft can be set, and at every wear it's a puzzle, as above, whose answer is
   that draft. (setting.stet)
+- **Wearing by hand.** A touch wears a whole stitch away, or makes any other whole as the draft
+  weaves it. It changes no other stitch, and leaves a puzzle, as above, with the same answer. It's
+  refused only if the belt would be no such puzzle without that stitch, and then nothing changes.
+  Touches that are kept give back their wear and their belt, and never a puzzle of another draft.
+  Which stitch a click touches, writing touches to the browser, and when they're dropped, are only
+  tested. (puzzle.stet, touches.stet)
 - **Links.** Whatever text is in a link, it's refused or opens a puzzle, as above, that's within the
   limits. So it has exactly one answer, and needs no guess. The code that's written for a puzzle has
   at most 433 characters, and opens the same title, belt and answer. It's made from the title and
@@ -159,16 +165,17 @@ and at the views and style sheets.
   belt's own stitches, and leaves no twist in any pack. (band.stet)
 - **The cursor.** An arrow takes it to the next spot of its grid in that direction, if there is one,
   and never off the board. That this grid is the one that's drawn is only tested. In the workshop,
-  it's proved only to stay on the board, even when its card, row or pack goes. (cursor.stet,
-  place.stet)
+  it's proved only to stay on the board, even when its card, row or pack goes. That it keeps to the
+  stitches of a puzzle that's being set is only tested. (cursor.stet, place.stet)
 
 ## What's checked at run time
 
 Each time that a belt is opened, the generator checks its design, and then each bit of wear, with a
 solver. It refuses any wear that the solver can't see through, and panics on such a design. What's
 proved under Puzzles is that passing this check is enough, and not that anything passes it.
-A player's draft is worn under the same check. Light and Heavy are checked again, and would panic if
-they failed it.
+A player's draft is worn under the same check, and so is each stitch that's worn away by hand. Light
+and Heavy are checked again, and would panic if they failed it. Saved touches are checked as a link
+is, and ignored if they fail.
 
 ## What's only tested
 
@@ -194,8 +201,9 @@ they failed it.
 - That a high-contrast theme leaves the board, the spools and the sheet's dyes as they are, and that
   the Print button asks the browser to print. test/chromium.mjs tries those on one belt. It also
   prints sheets to a PDF, which has to be one A4 page: one of each kind, and the workshop's with 12
-  cards and every number of rows, and with 4 cards. It opens the longest link, and a chest in which
-  all 3,996 belts are unfinished.
+  cards and every number of rows, and with 4 cards. It opens the longest link, the link of the
+  largest belt once every stitch has been clicked, and a chest in which all 3,996 belts are
+  unfinished.
 - That weaving from the printed charts gives the printed strips, for one belt of each kind.
 - Undo, saving, two tabs on one belt, and all else that the page draws and says. Page tests play
   beside a plain table of marks, load a save that's written out by hand, and read back the board,
@@ -212,7 +220,7 @@ screenshots back to the tests.
 | deduction, puzzle | The solver, and the belt that has one answer |
 | catalog, pattern, wear | The generator |
 | sheet, hint, marking, cursor, band, unfinished | The rules of play |
-| sketch, place, setting | The workshop's draft, its grid, and its wear |
+| sketch, place, setting, touches | The workshop's draft, its grid, its wear, and the saved touches |
 | challenge, origin | A link's code, and a belt that's either numbered or from a link |
 | proofs/ | Lemmas that only proofs use |
 | game, studio, chest, signs | The state |
@@ -225,4 +233,5 @@ diagrams. It leaves out extra/zoomable since the board is sized to the window, a
 there means "back". The kinds of belt are links and not widgets/tabs, since each is an address.
 In the workshop, a click steps a card through its packs, as it does a turn through its choices, since
 a select from widgets/menus would take the arrows from the board. "Copied." is a line beside the
-button and not one of widgets/toasts, so that it goes as soon as the link changes.
+button and not one of widgets/toasts, so that it goes as soon as the link changes. Nor is the line
+about a stitch that has to stay a toast, since a run of clicks would pile them over a phone's belt.
