@@ -110,9 +110,9 @@ The brief leaves open what the player is told. Each card's pack, and its S or Z,
 
 ## What's proved
 
-The proofs are about the rules' functions, for calls that return. But for the two about asking
-first, they stop at game.stet, studio.stet and chest.stet, which join those functions to the page,
-and at the views and style sheets.
+The proofs are about the answers that the rules give, and don't rule out a panic or a hang. The page
+around the rules is only tested: what a click or a key asks for, what's drawn and said, Undo, and
+saving. The one exception is Asking first, below.
 
 - **Weaving.** From D, each row moves a card by one hole, and each stitch's color and slant follow
   from that move. A pack can't come apart, since a draft has turns only for packs. (weaving.stet)
@@ -123,50 +123,50 @@ and at the views and style sheets.
 - **Restoring.** The test for a restored belt passes just when every hole and turn is marked as in
   the answer. (notes.stet)
 - **Marking.** A click, a typed mark, a rub-out or a taken hint writes what it should at its own
-  spot, and changes no other mark. Of the saved marks, just those that are off the sheet are
+  spot, and changes no other mark. Of the saved marks, just those that are off the board are
   dropped. (marking.stet, sheet.stet)
 - **Clashes.** Marks that are all right never clash. A wrong turn clashes with every slant that its
   move left, and a wrong dye with every stitch that shows its hole, once that row has the right
-  letter. A full sheet is either restored or has a clash, whatever is pinned. The list of spots
-  that get a badge has each clashing spot once, and no other. That the panel and the board both go
-  by that list is only tested. (sheet.stet, marking.stet)
+  letter. With every hole and turn marked, the belt is restored or has a clash, whatever is pinned.
+  No spot is counted twice. Which spot gets a clash's badge, and that the panel's number matches the
+  badges, are only tested. (sheet.stet, marking.stet)
 - **Unfinished belts.** Of the saves that were found, a belt is listed just when it has a mark on its
-  sheet and its marks don't restore it, and the list goes by kind and then by number, with belts
-  from links last. Finding the saves, the order of titles and the entries' tallies are only tested.
-  (unfinished.stet)
-- **Starting over.** The step that rubs out all the marks is taken only after a question has been
-  answered yes. The question's words and keys, and that the button erases nothing in any other way,
-  are only tested. (app.stet)
+  board and its marks don't restore it, and the list goes by kind and then by number, with belts
+  from links last. Finding the saves and their belts' answers, the order of titles and the entries'
+  tallies are only tested. (unfinished.stet)
+- **Asking first.** The step that rubs out all your marks, and the one that replaces your draft with
+  a belt's, are taken only after a question has been answered yes. The questions' words and keys,
+  and that the buttons erase nothing in any other way, are only tested. (app.stet)
 - **The workshop's draft** always has 4 to 12 cards and 4 to 16 rows. A change alters only what it
   names, and a new card or row copies the last. What's woven has each card as it was chosen, and
-  just the packs that have cards, each with its own sign and turns. Which change a click makes, and
-  copying a belt's draft, are only tested. The step that puts a belt's draft in place of yours is
-  taken only after a question has been answered yes. (sketch.stet, app.stet)
-- **Setting a puzzle.** The hole that's reported is on top in no row, and is the first such. If
-  there's none, the draft can be set, and at every wear it's a puzzle, as above, whose answer is
-  that draft. (setting.stet)
+  just the packs that have cards, each with its own sign and turns. Copying a belt's draft is only
+  tested. (sketch.stet)
+- **Setting a puzzle.** If any hole is on top in no row, the first such is reported. Otherwise the
+  unworn belt is a puzzle, as above, whose answer is your draft. That it stays one at each wear is
+  checked on every call. How much a wear takes away, even that it takes anything, is only tested.
+  (setting.stet)
 - **Wearing by hand.** A touch wears a whole stitch away, or makes any other whole as the draft
   weaves it. It changes no other stitch, and leaves a puzzle, as above, with the same answer. It's
   refused only if the belt would be no such puzzle without that stitch, and then nothing changes.
   Touches that are kept give back their wear and their belt, and never a puzzle of another draft.
-  Which stitch a click touches, writing touches to the browser, and when they're dropped, are only
-  tested. (puzzle.stet, touches.stet)
+  When they're dropped, and that the link follows them, are only tested. (puzzle.stet, touches.stet)
 - **Links.** Whatever text is in a link, it's refused or opens a puzzle, as above, that's within the
   limits. So it has exactly one answer, and needs no guess. The code that's written for a puzzle has
   at most 433 characters, and opens the same title, belt and answer. It's made from the title and
   the worn belt alone. Putting it in an address, and reading it from one, are only tested.
   (challenge.stet, puzzle.stet)
 - **Hints.** There's a hint until the belt is restored. If any mark is wrong, the hint is about such
-  a mark, and it never calls a right one wrong. Otherwise it's a step that's true, isn't marked or
-  counted off already, and follows from the player's marks and the one clue that it names. The spots
-  to light include the one that it would change, and the clue's stitch. (hint.stet, marking.stet)
+  a mark, and it never calls a right one wrong. Otherwise it's a true step that follows from your
+  marks and the one clue that it names. It's never a mark that you've made, or a letter that's
+  already in the "top" column. The spots to light include the one that it would change, and the
+  clue's stitch. (hint.stet, marking.stet)
 - **The band.** It has the draft's cards and threading, and every row has the turn that the printed
   sheet calls for: the plan, then its undoing from last to first, over and over. It begins with the
   belt's own stitches, and leaves no twist in any pack. (band.stet)
-- **The cursor.** An arrow takes it to the next spot of its grid in that direction, if there is one,
-  and never off the board. That this grid is the one that's drawn is only tested. In the workshop,
-  it's proved only to stay on the board, even when its card, row or pack goes. That it keeps to the
-  stitches of a puzzle that's being set is only tested. (cursor.stet, place.stet)
+- **The cursor** never leaves the board, even when its card, row or pack is removed in the workshop.
+  On a belt that's being played, an arrow takes it to the next spot of a grid, if there is one. That
+  this grid matches the drawn board is only tested, as is where the arrows lead in the workshop and
+  on a puzzle that's being set. (cursor.stet, place.stet)
 
 ## What's checked at run time
 
