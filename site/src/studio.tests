@@ -58,3 +58,46 @@ test "playing a belt, and starting it over, saves nothing for the workshop" {
   tab.click(turn(1))
   expect tab.stored(:local, "workshop") is not none
 }
+
+fn open_in_workshop(tab: BrowserTab) {
+  tab.visit("/?belt=bookmark-1")
+  wait(2s)
+  tab.click("Open in the workshop")
+  tab.click("Replace it")
+}
+
+fn replace_mine() -> BrowserTab {
+  tab = open_tab("/?workshop")
+  tab.type("Title", "Mine")
+  tab.click(turn(3))
+  save_restored(tab, first_belt)
+  open_in_workshop(tab)
+  tab
+}
+
+fn draft_shown(tab: BrowserTab) -> (Text, Int, Text) {
+  (tab.value("Title"), card_count(tab), turns_shown(tab))
+}
+
+test "Undo brings back a replaced draft after Back, Forward and a reload" {
+  set_time_limit(120s)
+  tab = replace_mine()
+  tab.back()
+  tab.forward()
+  tab.reload()
+  expect tab.value("Title") == "Bookmark no. 1" and tab.is_enabled(tool("Undo"))
+  tab.click(tool("Undo"))
+  expect draft_shown(tab) == ("Mine", 8, "FFBFFFFF")
+  tab.click(tool("Redo"))
+  expect draft_shown(tab) == ("Bookmark no. 1", 6, "FFFBFFFF")
+}
+
+test "replacing a belt's copy with itself, and playing it, lose nothing" {
+  set_time_limit(120s)
+  tab = replace_mine()
+  open_in_workshop(tab)
+  for step in ["Set as a puzzle", "Play it", "Workshop"] { tab.click(step) }
+  expect tab.is_enabled(tool("Undo"))
+  tab.click(tool("Undo"))
+  expect draft_shown(tab) == ("Mine", 8, "FFBFFFFF")
+}
