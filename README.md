@@ -45,7 +45,10 @@ title there. The board's keys work here too.
 - **Saving and Undo** are as for marks, so Undo lasts until you leave the workshop, or another tab
   changes the draft. A spell of typing in the title is one step. Playing never changes the draft.
 - **Open in the workshop** always asks first. "Keep mine" has the focus, and Escape does the same.
-  Undo brings back the draft that was replaced.
+  For as long as the belt's copy is unchanged, Undo brings back the draft that it replaced, title
+  and all, even after a reload or a trip out of the workshop. Once you change the copy, if only its
+  title, that lasts no longer than any other step of Undo. Only the last draft that was replaced is
+  kept. Replacing a draft with the very same one loses nothing.
 - **Wear** comes in tears and patches. Bare loses colors and slants until, with any one more gone,
   hints couldn't finish the belt. Heavy, the default, has the first two thirds of those losses, and
   Light the first third, rounded down. Without touches, the same draft, title and wear always give

@@ -49,7 +49,9 @@ pub view HelpDialog(on.close) {
     <p>
       "“Workshop” opens a draft of your own, with 4 to 12 cards and 4 to 16 rows. Pick up a color and "
       "click a hole, or click a card's S or Z, its pack's sign or a turn. The cloth is rewoven at "
-      "every change. To start from a belt that you've restored, choose “Open in the workshop” on its band."
+      "every change. To start from a belt that you've restored, choose “Open in the workshop” on its band. "
+      "Undo brings your own draft back, even after a reload, until you change the copy or replace it "
+      "with another."
     </p>
     <p>
       "“Weave the band” gives a sheet to print. “Set as a puzzle” wears the belt, and gives a link "

@@ -1,4 +1,5 @@
 // The state of the workshop.
+import json { Json }
 import router
 import storage
 import extra/undo
@@ -14,11 +15,17 @@ import ./weaving { Cell, Dye, Turn }
 // Undo mustn't take back what was done in another tab.
 var history = undo.History<Sketch>.new()
 
-live saved = storage.slot("workshop", Sketch.starting(), on.outside_change: forget_steps())
+live saved = storage.slot("workshop", Sketch.starting(), on.outside_change: start_steps_afresh())
 
 pub live mine = @saved.value
 pub live draft = @mine.draft()
 pub live loom = @draft.loom
+
+// The last draft that a belt's copy replaced, and that copy as it came.
+data Replacement is Json { before: Sketch, after: Sketch }
+
+live replacement =
+  storage.slot<Replacement?>("replaced-draft", none, on.outside_change: start_steps_afresh())
 
 // They're saved apart from the draft, so that Undo never brings them back.
 live saved_touches = storage.slot<Touches?>("touches", none)
@@ -34,14 +41,16 @@ var last_place = Place.hole(Thread { card: 0, hole: :a })
 pub live cursor = nearest(@loom, @last_place)
 
 // Undo lasts until the player leaves, as it does on a belt.
-task leave {
+task come_and_go {
   restart on chest.is_in_workshop
 
-  if not chest.is_in_workshop { forget_steps() }
+  start_steps_afresh()
 }
 
-fn forget_steps() {
+// The one step that lasts is from a belt's unchanged copy back to the draft that it replaced.
+fn start_steps_afresh() {
   @history.clear()
+  if @replacement.value is some(last) and last.after == @mine { @history.record(last.before) }
   stop_typing()
 }
 
@@ -98,6 +107,8 @@ pub action take_up(other: Sketch) {
 
   is_sure = await dialog.confirm(
     "Replace your workshop's draft with this one?",
+    detail: "Undo brings yours back, even after a reload, until you change the copy or replace it "
+      + "with another.",
     accept: "Replace it",
     decline: "Keep mine",
     is_destructive: true,
@@ -107,7 +118,11 @@ pub action take_up(other: Sketch) {
   router.push(chest.workshop_link)
 }
 
-fn replace_draft(other: Sketch) { record(other) }
+fn replace_draft(other: Sketch) {
+  if other == @mine { return }
+  @replacement.set(Replacement { before: @mine, after: other })
+  save(other)
+}
 
 pub live can_undo = @history.can_undo()
 pub live can_redo = @history.can_redo()

@@ -22,6 +22,7 @@ test "declining to open a belt in the workshop keeps my draft" {
   tab = open_restored_bookmark()
   tab.click("Open in the workshop")
   expect tab.is_visible(question) and tab.is_focused("Keep mine")
+  expect tab.has_text(css("dialog"), "even after a reload, until you change the copy or replace it")
   answer = each("Keep mine", "escape", "back")
   match answer {
     "escape" => tab.press(answer)
@@ -100,4 +101,31 @@ test "replacing a belt's copy with itself, and playing it, lose nothing" {
   expect tab.is_enabled(tool("Undo"))
   tab.click(tool("Undo"))
   expect draft_shown(tab) == ("Mine", 8, "FFBFFFFF")
+}
+
+// The name and the text are written out, since they're what's in players' browsers.
+test "a replaced draft is read back, unless its save is damaged" {
+  card = `{"dyes":["red","gold","blue","green"],"twist":"s","emblem":"sun"}`
+  row = `["back","forward","forward"]`
+  cloth = `"cards":[` + [card; 4].join(",") + `],"rows":[` + [row; 4].join(",") + "]}"
+  (own, belts) = (`{"title":"Mine",` + cloth, `{"title":"Ash",` + cloth)
+  written = `{"before":` + own + `,"after":` + belts + "}"
+  tab = open_tab("/?workshop")
+  tab.store(:local, "workshop", belts)
+  tab.store(:local, "replaced-draft", written.replace("Mine", "Mine".repeat(11)))
+  expect tab.value("Title") == "Ash" and tab.is_disabled(tool("Undo"))
+  tab.store(:local, "replaced-draft", written)
+  tab.click(tool("Undo"))
+  expect draft_shown(tab) == ("Mine", 4, "BBBB")
+}
+
+test "Undo brings back a replaced draft when nothing can be saved" {
+  set_time_limit(120s)
+  tab = open_restored_bookmark()
+  tab.set_storage_full(true)
+  tab.click("Open in the workshop")
+  tab.click("Replace it")
+  expect card_count(tab) == 6
+  tab.click(tool("Undo"))
+  expect draft_shown(tab) == ("", 8, "FFBFFFFF")
 }
