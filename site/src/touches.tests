@@ -135,3 +135,41 @@ test "a belt can be touched when nothing can be saved" {
   tab.click(stitch(1, 1))
   expect reading(tab, stitch(2, 4)) == "lost" and reading(tab, stitch(1, 1)) == "red, leaning left"
 }
+
+fn turn_row_3_and_set(tab: BrowserTab) -> Text {
+  tab.click("Workshop")
+  tab.click(turn(3))
+  set_again(tab)
+}
+
+test "a stray click that's undone leaves my touches" {
+  set_time_limit(120s)
+  tab = touch_light()
+  expect link_shown(tab).ends_with(".bb0f86b5")
+  for step in ["Back to the draft", turn(3), tool("Undo")] { tab.click(step) }
+  expect set_again(tab) == "Light: Worn by hand." and link_shown(tab).ends_with(".bb0f86b5")
+}
+
+test "touches wait for their draft, until a wear is pressed in another's puzzle" {
+  set_time_limit(120s)
+  tab = touch_light()
+  expect turn_row_3_and_set(tab) == plain_heavy
+  tab.click("Back to the draft")
+  tab.reload()
+  expect turn_row_3_and_set(tab) == "Light: Worn by hand."
+  expect link_shown(tab).ends_with(".bb0f86b5")
+  _ = turn_row_3_and_set(tab)
+  tab.click("Bare")
+  expect turn_row_3_and_set(tab) == plain_heavy and link_shown(tab).ends_with(".99646165")
+}
+
+test "the wear that I tried is the one that I send" {
+  set_time_limit(120s)
+  tab = set_starting_draft("Bare")
+  tab.click("Play it")
+  tab.click("Workshop")
+  tab.reload()
+  expect set_again(tab) == "Bare: Nothing is left to spare."
+  expect link_shown(tab).ends_with(".5915435f")
+  expect turn_row_3_and_set(tab) == plain_heavy
+}
