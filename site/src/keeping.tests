@@ -3,10 +3,14 @@
 import random
 import test_tabs { BrowserTab, css, open_tab }
 import ./catalog { BeltId }
-import ./designing { side }
+import ./challenge { code_for }
+import ./designing { link_shown, side, wear_shown }
 import ./pattern { design }
-import ./playing { reading, save_restored, tool }
+import ./playing { reading, save_restored, stitch, tool }
+import ./puzzle { Puzzle }
+import ./setting { Decay, Wear }
 import ./sketch { Sketch }
+import ./weaving { Cell, Draft }
 
 with test_tabs
 
@@ -16,7 +20,7 @@ table Source | id: BeltId                            | title: Str {
 }
 
 // There are so few drafts that a session often comes back to one by another way.
-type Edit = flip | retitle | replace(Source)
+type Edit = flip | retitle | replace(Source) | press(Wear) | touch
 type Action = here(Edit) | in_other_tab(Edit) | undo | redo | reload | leave
 
 type Model {
@@ -24,6 +28,16 @@ type Model {
   past: List<Sketch> = [],
   future: List<Sketch> = [],
   replaced: (Sketch, Sketch)? = none,  // The last draft that was replaced, and the belt's copy.
+  kept: (Wear, Puzzle)? = none,
+}
+
+fn plain(draft: Draft, wear: Wear) -> Puzzle {
+  (Decay.plan(draft) else panic("no edit hides a hole")).worn(wear)
+}
+
+fn Model.setting(self) -> (Wear, Puzzle) {
+  if @kept is some((wear, puzzle)) and puzzle.answer == @mine.draft() { return (wear, puzzle) }
+  (:heavy, plain(@mine.draft(), :heavy))
 }
 
 fn Model.edited(self, change: Edit) -> Sketch {
@@ -31,6 +45,7 @@ fn Model.edited(self, change: Edit) -> Sketch {
     :flip => @mine.changed(:twist(0, if @mine.cards[0].twist == :s { :z } else { :s }))
     :retitle => @mine.changed(:title(if @mine.title == "Mine" { "Ash" } else { "Mine" }))
     :replace(source) => Sketch.of(source.title, design(source.id))
+    :press(_) | :touch => @mine
   }
 }
 
@@ -41,6 +56,11 @@ fn Model.arrive(edit self) {
 
 fn Model.follow(edit self, action: Action) {
   match action {
+    :here(:press(wear)) | :in_other_tab(:press(wear)) => @kept = (wear, plain(@mine.draft(), wear))
+    :here(:touch) | :in_other_tab(:touch) => {
+      var setting = @setting()
+      if setting.1.touch(Cell { row: 1, card: 3 }) { @kept = setting }
+    }
     :here(change) | :in_other_tab(change) => {
       before = replace(edit @mine, @edited(change))
       if change is :replace(_) and before != @mine { @replaced = (before, @mine) }
@@ -57,6 +77,10 @@ fn Model.follow(edit self, action: Action) {
   }
 }
 
+fn click_in_puzzle(tab: BrowserTab, target: Str) {
+  for step in ["Set as a puzzle", target, "Back to the draft"] { tab.click(step) }
+}
+
 fn make(tab: BrowserTab, change: Edit) {
   match change {
     :flip => tab.click(side(1))
@@ -68,6 +92,8 @@ fn make(tab: BrowserTab, change: Edit) {
       tab.visit("/?belt={source.id.slug()}")
       for step in ["Weave the band", "Open in the workshop", "Replace it"] { tab.click(step) }
     }
+    :press(wear) => click_in_puzzle(tab, wear.label)
+    :touch => click_in_puzzle(tab, stitch(2, 4))
   }
 }
 
@@ -94,15 +120,24 @@ fn work(actions: [Action]) {
     expect tab.count(css(".stitch")) == model.mine.cards.size * model.mine.rows.size
     expect (action, tab.is_disabled(tool("Undo"))) == (action, model.past.is_empty())
     expect (action, tab.is_disabled(tool("Redo"))) == (action, model.future.is_empty())
+
+    (wear, puzzle) = model.setting()
+    tab.click("Set as a puzzle")
+    expect (action, link_shown(tab))
+      == (action, "/?puzzle={code_for(model.mine.title, puzzle.belt)}")
+    expect wear_shown(tab).starts_with(wear.label)
+    expect tab.is_visible("Worn by hand.") == (puzzle.belt != plain(puzzle.answer, wear).belt)
+    tab.click("Back to the draft")
   }
 }
 
 // A few long sessions cost far less than many generated ones, since each has to open the page.
-test "the draft and its Undo are those of a plain model, through a session of random work" {
+test "the draft, its Undo and its puzzle are those of a plain model, through random work" {
   set_time_limit(240s)
   var rng = random.new(each(1, 2, 3))
-  edits = [Edit.flip, :flip, :retitle, :replace(:bookmark), :replace(:garter)]
+  edits = [Edit.flip, :flip, :retitle, :replace(:bookmark), :replace(:garter), :touch, :touch][..]
+    + Wear.all.map(wear => Edit.press(wear))
   actions = edits.flat_map(it => [Action.here(it), :in_other_tab(it)])
-    + [:undo, :undo, :undo, :undo, :redo, :redo, :reload, :reload, :leave, :leave]
-  work(List.filled_by(60, _ => actions[rng.below(actions.size)]))
+    + [Action.undo, :undo, :redo, :reload, :leave].flat_map(it => [it; 3])
+  work(List.filled_by(70, _ => actions[rng.below(actions.size)]))
 }
