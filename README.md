@@ -61,10 +61,12 @@ title there. The board's keys work here too.
 - **A stitch that the puzzle can't spare** stays whole when it's clicked, and a line under the belt
   says why. Without it a player would have to guess, so the link wouldn't open. Making others whole
   may free it.
-- **Touches are kept,** with the wear that they were made on, when you leave the screen or reload. A
-  wear with no touches isn't kept. Any change to the draft but its title drops them, even one made
-  by Undo, Redo, "Open in the workshop" or another tab, and undoing that change doesn't bring them
-  back. The next puzzle then starts from Heavy.
+- **The wear and the touches are kept,** even a wear with no touches, when you leave the screen or
+  reload. They belong to the draft that they were made on, whatever its title, and whatever turns
+  wait in a pack with no cards. Whenever the draft is that one again, by any means, they're back.
+  Any other draft starts from plain Heavy. One set is kept, so pressing a wear or changing a stitch,
+  in any draft's puzzle, takes its place. Just looking at another draft's puzzle doesn't, and nor
+  does a click on a stitch that has to stay.
 - **A hole that's on top in no row** can't be recovered, so there's no link. You're told the first
   such hole, by pack and then by letter. The band can still be woven.
 - **A link** adds at most 500 characters to the site's address, and carries only the title and what

@@ -61,7 +61,12 @@ pub view HelpDialog(on.close) {
     <p>
       "You can then wear the puzzle by hand. Click a whole stitch to wear it away, or any other to "
       "make it whole, and the link follows. A stitch stays if a player would have to guess without "
-      "it. Your touches are kept until you press a wear, or change anything in the draft but its title."
+      "it."
+    </p>
+    <p>
+      "Your wear and touches belong to the draft that they were made on, whatever its title, and "
+      "are back whenever the draft is that one again. Any other starts from Heavy. One set is kept, "
+      "so pressing a wear or changing a stitch, in any draft's puzzle, takes its place."
     </p>
     <h3>"Keys"</h3>
     <p>"On a belt or in the workshop, the arrow keys move about, and Enter or Space clicks."</p>

@@ -21,38 +21,25 @@ table describe(wear: Wear) -> Str {
 
 // The draft mustn't have a hidden hole.
 pub view Offer(title: Title, draft: Draft, on.back) {
-  // The wear while there are no touches. It lasts only as long as this screen.
-  var chosen = Wear.heavy
   var refused: Cell? = none
 
   live decay = Decay.plan(draft) else panic("a draft with no hidden hole can be set")
-  live touched = studio.touches?.puzzle_for(draft)
-  live wear = if @touched is not none and studio.touches is some(kept) {
-    kept.wear
-  } else {
-    @chosen
-  }
-
+  live kept = studio.touches?.kept_for(draft)
+  live wear = @kept?.wear else Wear.heavy
   live untouched = @decay.worn(@wear)
-  live shown = @touched else @untouched
+  live shown = @kept?.puzzle else @untouched
   live link = chest.link_to_code(code_for(title, @shown.belt))
 
-  fn choose(choice: Wear) {
-    @chosen = choice
+  fn keep(latest: Touches) {
     @refused = none
-    studio.keep_touches(none)
+    studio.keep_touches(latest)
   }
+
+  fn choose(choice: Wear) { keep(Touches(choice, @decay.worn(choice))) }
 
   fn touch(cell: Cell) {
     var after = copy @shown
-    if not after.touch(cell) {
-      @refused = cell
-    } else if after.belt == @untouched.belt {
-      choose(@wear)
-    } else {
-      @refused = none
-      studio.keep_touches(Touches(@wear, after))
-    }
+    if after.touch(cell) { keep(Touches(@wear, after)) } else { @refused = cell }
   }
 
   <BenchFrame>
@@ -84,7 +71,7 @@ pub view Offer(title: Title, draft: Draft, on.back) {
         }
       </div>
       <p class="muted" aria-live="polite">
-        if @touched is none { {describe(@wear)} } else { "Worn by hand." }
+        if @shown.belt == @untouched.belt { {describe(@wear)} } else { "Worn by hand." }
       </p>
       <Share link={@link} key={@link[..]}/>
     </div>

@@ -27,7 +27,7 @@ data Replacement is Json { before: Sketch, after: Sketch }
 live replacement =
   storage.slot<Replacement?>("replaced-draft", none, on.outside_change: start_steps_afresh())
 
-// They're saved apart from the draft, so that Undo never brings them back.
+// They're saved apart from the draft, and wait through its changes until it's theirs again.
 live saved_touches = storage.slot<Touches?>("touches", none)
 
 pub live touches = @saved_touches.value
@@ -98,9 +98,7 @@ pub fn type_title(typed: Str) {
 
 pub fn stop_typing() { @is_typing = false }
 
-pub fn keep_touches(latest: Touches?) {
-  if latest != @touches { @saved_touches.set(latest) }
-}
+pub fn keep_touches(latest: Touches) { @saved_touches.set(latest) }
 
 pub action take_up(other: Sketch) {
   skip if running
@@ -150,6 +148,5 @@ fn record(after: Sketch) {
 
 fn save(after: Sketch) {
   stop_typing()
-  if after.changed(:title(@mine.title)) != @mine { keep_touches(none) }
   @saved.set(after)
 }

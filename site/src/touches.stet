@@ -1,4 +1,4 @@
-// A puzzle that's been worn by hand, as it's saved.
+// The wear that was chosen for a draft's puzzle, and any touches by hand, as they're saved.
 import json { Json }
 import ./challenge { Challenge, a_code_opens_what_was_set, code_for }
 import ./puzzle { Puzzle }
@@ -6,8 +6,9 @@ import ./setting { Wear }
 import ./sketch { is_within_limits }
 import ./weaving { Draft }
 
-// The belt is kept as a link's code, so it's checked as a link is when it's read back.
-pub type Touches { pub readonly wear: Wear, code: Text }
+// The belt is kept as a link's code, so it's checked as a link is when it's read back. The
+// fields are private, so that neither can be had without naming the draft.
+pub type Touches { wear: Wear, code: Text }
 
 pub Touches is Json
 
@@ -17,19 +18,26 @@ pub fn Touches.new(wear: Wear, puzzle: Puzzle) -> Touches {
   Touches { wear, code: code_for("", puzzle.belt) }
 }
 
-// There's none if the save is damaged, or was made on another draft.
-pub fn Touches.puzzle_for(self, draft: Draft) -> Puzzle? {
-  claim if result is some(found) { found.answer == draft }
+pub data Kept { wear: Wear, puzzle: Puzzle }
+
+// There's nothing if the save is damaged, or was made on another draft.
+pub fn Touches.kept_for(self, draft: Draft) -> Kept? {
+  claim if result is some(kept) { kept.puzzle.answer == draft }
 
   puzzle = (try Challenge.open(@code)).puzzle
-  if puzzle.answer == draft { puzzle } else { none }
+  if puzzle.answer == draft { Kept { wear: @wear, puzzle } } else { none }
 }
 
-pub proof fn touches_give_their_belt_back(wear: Wear, puzzle: Puzzle) {
+// Their own draft gets the wear and the belt back, and any other gets neither.
+pub proof fn touches_belong_to_their_draft(wear: Wear, puzzle: Puzzle, draft: Draft) {
   require is_within_limits(puzzle.belt.loom)
 
-  claim if Touches(wear, puzzle) returns kept and kept.puzzle_for(puzzle.answer) returns found {
-    kept.wear == wear and found is some(it) and it.belt == puzzle.belt
+  claim if Touches(wear, puzzle) returns touches and touches.kept_for(draft) returns found {
+    if draft == puzzle.answer {
+      found is some(kept) and kept.wear == wear and kept.puzzle.belt == puzzle.belt
+    } else {
+      found is none
+    }
   }
 
   a_code_opens_what_was_set("", puzzle)

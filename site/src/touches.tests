@@ -1,4 +1,4 @@
-import test_tabs { BrowserTab, open_tab, wait }
+import test_tabs { BrowserTab, css, open_tab, wait }
 import ./catalog { first_belt }
 import ./designing {
   cloth_shown, link_shown, pack_of, save_sketch, set_as, set_starting_draft, side, wear_shown,
@@ -22,7 +22,7 @@ fn set_again(tab: BrowserTab) -> Text {
   wear_shown(tab)
 }
 
-test "touches outlast playing, a reload and a new title, but not a changed turn" {
+test "touches outlast playing, a reload and a new title, but don't show on a changed turn" {
   set_time_limit(120s)
   tab = touch_light()
   touched = cloth_shown(tab)
@@ -43,16 +43,18 @@ test "touches outlast playing, a reload and a new title, but not a changed turn"
   expect link_shown(tab) == set_as(fresh, "Heavy")
 }
 
-test "each kind of change drops the touches, and undoing it doesn't bring them back" {
+test "each kind of change puts the touches by, and undoing it brings them back" {
   set_time_limit(120s)
   tab = touch_light()
   tab.click("Back to the draft")
   tab.click(each(hole(1, "B"), side(1), pack_of(1), turn(8), "Add a card", "Remove a row"))
+  expect set_again(tab) == plain_heavy
+  tab.click("Back to the draft")
   tab.click(tool("Undo"))
-  expect set_again(tab) == plain_heavy and link_shown(tab).ends_with(".99646165")
+  expect set_again(tab) == "Light: Worn by hand." and link_shown(tab).ends_with(".bb0f86b5")
 }
 
-test "Undo and Redo drop the touches, unless it's only the title that they change" {
+test "the touches follow their draft through Undo and Redo" {
   set_time_limit(120s)
   tab = open_tab("/?workshop")
   tab.click(turn(8))
@@ -66,11 +68,24 @@ test "Undo and Redo drop the touches, unless it's only the title that they chang
   expect tab.value("Title") == "" and set_again(tab) == "Light: Worn by hand."
   tab.click("Back to the draft")
   tab.click(tool("Undo"))
+  expect set_again(tab) == plain_heavy and link_shown(tab).ends_with(".99646165")
+  tab.click("Back to the draft")
   tab.click(tool("Redo"))
-  expect set_again(tab) == plain_heavy
+  expect set_again(tab) == "Light: Worn by hand."
 }
 
-test "opening a belt in the workshop drops the touches only if I say yes" {
+test "the turns of a pack with no cards, and a refused click in another puzzle, leave the touches" {
+  set_time_limit(120s)
+  tab = touch_light()
+  for step in ["Back to the draft", pack_of(8), turn(8, pack: "moon")] { tab.click(step) }
+  expect set_again(tab) == plain_heavy
+  tab.click(stitch(2, 2))
+  expect tab.count(css(".refusal p")) == 1
+  for step in ["Back to the draft", pack_of(8), pack_of(8)] { tab.click(step) }
+  expect set_again(tab) == "Light: Worn by hand." and link_shown(tab).ends_with(".bb0f86b5")
+}
+
+test "opening a belt in the workshop puts the touches by only if I say yes" {
   set_time_limit(120s)
   (answer, shown) = each(("Keep mine", "Light: Worn by hand."), ("Replace it", plain_heavy))
   tab = touch_light()
@@ -80,9 +95,12 @@ test "opening a belt in the workshop drops the touches only if I say yes" {
   tab.click("Open in the workshop")
   tab.click(answer)
   expect set_again(tab) == shown
+  tab.reload()
+  tab.press("ctrl+z")
+  expect set_again(tab) == "Light: Worn by hand."
 }
 
-test "a wear with no touches stays on the screen, but isn't kept" {
+test "a wear is kept once its touches are gone" {
   set_time_limit(120s)
   tab = touch_light()
   tab.reload()
@@ -90,10 +108,10 @@ test "a wear with no touches stays on the screen, but isn't kept" {
   tab.click(each(stitch(2, 4), "Light"))
   expect wear_shown(tab) == "Light: Plenty is left to go on."
   expect link_shown(tab).ends_with(".3b409ba1")
-  expect set_again(tab) == plain_heavy
+  expect set_again(tab) == "Light: Plenty is left to go on."
 }
 
-test "two tabs share their touches, and a change to the draft in one drops them in both" {
+test "two tabs share their touches, and a change to the draft in one puts them by in both" {
   set_time_limit(120s)
   tab = touch_light()
   other = open_tab("/?workshop")
@@ -117,7 +135,7 @@ const written_out = `{"wear":"heavy","code":".a.aaaabbbb.aaaaaaacqeqarrfrpqeqrfr
 test "saved touches are read back, unless they're damaged or are another draft's" {
   set_time_limit(120s)
   tab = open_tab("/?workshop")
-  for damaged in ["\{", written_out.replace("qeqa", "aeqa")] {
+  for damaged in ["null", "\{", written_out.replace("qeqa", "aeqa")] {
     tab.store(:local, "touches", damaged)
     expect set_again(tab) == plain_heavy and link_shown(tab).ends_with(".99646165")
   }
@@ -134,6 +152,7 @@ test "a belt can be touched when nothing can be saved" {
   tab.click(stitch(2, 4))
   tab.click(stitch(1, 1))
   expect reading(tab, stitch(2, 4)) == "lost" and reading(tab, stitch(1, 1)) == "red, leaning left"
+  expect set_as(tab, "Bare").ends_with(".5915435f")
 }
 
 fn turn_row_3_and_set(tab: BrowserTab) -> Text {
