@@ -1,12 +1,15 @@
 // What a player can see of a message, and of what it points at, in Chromium.
+import json
+import random
 import test_tabs { BoundingBox, BrowserTab, css, open_blank_tab }
 import ./catalog { BeltId, first_belt }
 import ./cursor { spot_id }
-import ./hint { next_hint }
+import ./hint { Hint, next_hint }
 import ./marking { spots_of_hint, take_hint }
-import ./notes { Notes }
+import ./notes { Move, Notes }
 import ./origin { Origin }
 import ./playing { stitch, tool, turn }
+import ./weaving { Loom }
 
 with test_tabs
 
@@ -30,6 +33,16 @@ fn Screen.shows_beside(self, message: BoundingBox, box: BoundingBox) -> Bool {
   @shows(message) and @shows(box) and not box.overlaps(message)
 }
 
+// Phones and tablets both ways up, and desks with low windows.
+const windows = [
+  (320, 568), (390, 664), (568, 320), (844, 390), (932, 330), (768, 1024), (1366, 650),
+]
+
+// The first is the spot that the hint would change.
+fn lit_by(loom: Loom, hint: Hint) -> List<Text> {
+  spots_of_hint(loom, hint).map(spot => css("#{spot_id(loom, spot)}.hinted"))
+}
+
 test "on a phone, each hint and the spot that it would change are in sight" {
   set_time_limit(300s)
   (id, count) = each((first_belt, 33), (BeltId { kind: :sash, number: 3 }, 112))
@@ -38,15 +51,12 @@ test "on a phone, each hint and the spot that it would change are in sight" {
   var marks = Notes {}
   for number in 1..=count {
     hint = next_hint(puzzle, marks) else panic("there are that many")
-    var wanted: List<Text> = [
-      css("#{spot_id(puzzle.belt.loom, spots_of_hint(puzzle.belt.loom, hint)[0])}"),
-    ]
-    if id == first_belt and number == 8 { wanted = [turn(3), stitch(3, 3)] }
+    var wanted: List<Text> = [lit_by(puzzle.belt.loom, hint)[0]]
+    if id == first_belt and number == 8 { wanted = ["{turn(3)}.hinted", "{stitch(3, 3)}.hinted"] }
     tab.tap(tool("Hint"))
     panel = tab.bounding_box(css(".hinting"))
     for spot in wanted {
-      expect (number, screen.shows_beside(panel, tab.bounding_box("{spot}.hinted")))
-        == (number, true)
+      expect (number, screen.shows_beside(panel, tab.bounding_box(spot))) == (number, true)
     }
 
     tab.tap("Mark it")
@@ -54,4 +64,43 @@ test "on a phone, each hint and the spot that it would change are in sight" {
   }
 
   expect tab.is_disabled(tool("Hint"))
+}
+
+fn Screen.expect_hint_in_sight(self, lit: [Text]) {
+  panel = @tab.bounding_box(css(".hinting"))
+  boxes = lit.map(spot => @tab.bounding_box(spot))
+  expect @shows_beside(panel, boxes[0]) and not @tab.overflows_horizontally(css(".hinting"))
+
+  // The panel is over the board or to its side. Two pixels are allowed for rounding.
+  is_over_board = boxes.any(box => box.x + box.width > panel.x)
+  room = if is_over_board { panel.y } else { F64(@height) }
+  if boxes.all(upper => boxes.all(lower => foot(lower) - upper.y <= room - 2.0)) {
+    expect boxes.filter(box => not @shows_beside(panel, box)) == []
+  }
+}
+
+test "in any window, however it's scrolled, a hint shows its spot, and the rest if they fit" {
+  set_time_limit(300s)
+  (width, height) = each(windows)
+  id = BeltId { kind: :sash, number: width % 100 }
+  screen = open_touch_screen("/?belt={id.slug()}", width, height)
+  (tab, puzzle) = (screen.tab, Origin.numbered(id).puzzle())
+  var right = Notes {}, rng = random.new(u32(width))
+  while next_hint(puzzle, right) is some(next) {
+    right = take_hint(right, next)
+    if rng.below(5) > 0 { continue }
+
+    var marks = copy right
+    if rng.below(4) == 0 {
+      slip = Move { pack: rng.below(3), row: rng.below(16) }
+      marks.turns[slip] = puzzle.answer.plan[slip.pack][slip.row].opposite()
+    }
+
+    hint = next_hint(puzzle, marks) else break
+    tab.store(:local, "marks-{id.slug()}", json.encode(marks))
+    tab.scroll_by(css("main"), 0.0, F64(rng.below(2000) - 1000))
+    tab.press("h")
+    screen.expect_hint_in_sight(lit_by(puzzle.belt.loom, hint))
+    tab.press("h")
+  }
 }
