@@ -93,6 +93,9 @@ The brief leaves open what the player is told. Each card's pack, and its S or Z,
 - **The real loom.** Here every turn shows a new hole. On a real loom, a change of direction shows
   the same thread again, so a woven band will look different. The weaving instructions say so, on
   the screen and on paper. Every sheet fits one upright A4 page.
+- **A hint is in sight** when it appears: its words, its button and the spot that it would change.
+  So are its other lit spots, whenever they all fit beside its panel. The page scrolls as far as
+  that takes, in a window of any size, and no further.
 - **Clashes.** The number that the panel gives is the number of badges on the board. A stitch that's
   wrong in both color and slant counts once.
 - **Start over** asks first, and erases nothing unless the answer is "Rub them out". "Keep them" has

@@ -1,6 +1,9 @@
 // Tells the player how far they've got, and what to look at next.
+import browser { window }
+import ./cursor { spot_id }
 import ./game { game }
 import ./notes { Notes }
+import ./sight { Span, box_of, scroll_to_show }
 import ./weaving { Loom }
 import ./wording { explain_clash, explain_hint }
 
@@ -22,6 +25,19 @@ view Tally(label: Str, done: Int, total: Int) {
 }
 
 pub view Advice(game: game, on.weave) {
+  // The hint's panel stays in the window by its styles, so it's the lit spots that have to come.
+  task show_lit_spots {
+    run while game.hint is not none
+    restart on game.hint
+
+    await next_draw()
+    (panel, tray) = (box_of(".hinting"), box_of(".tray"))
+    is_over_board = panel.x < tray.x + tray.width
+    room = if is_over_board { Span.of(panel).top } else { Window.size().1 }
+    spots = game.hinted_spots.map(spot => Span.of(box_of("#{spot_id(game.loom, spot)}")))
+    window.scroll_by(top: scroll_to_show(spots, room), behavior: :instant)
+  }
+
   <div
     class="advice panel"
     class.clashing={game.hint is none and not game.clashes.is_empty()}

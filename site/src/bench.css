@@ -10,7 +10,8 @@
 
 .bench { display: grid; grid-template-columns: minmax(0, 1fr) 22rem; gap: 1.25rem; align-items: start }
 
-aside { display: grid; gap: 0.8rem }
+/* It's as tall as the tray, and no grid, so that a hint can slide all the way along it. */
+aside { display: flex; flex-direction: column; align-self: stretch; gap: 0.8rem }
 .brief { margin: -0.7rem 0 0; color: var(--muted-foreground) }
 .kept { display: flex; align-items: center; justify-content: space-between; gap: 0.5rem; margin: 0 }
 

@@ -38,7 +38,8 @@ pub view HelpDialog(on.close) {
     <h3>"Your job"</h3>
     <p>
       "Find the color in every hole, and every pack's turn in every row. There's one answer, and "
-      "you never have to guess."
+      "you never have to guess. “Hint” explains one step, and brings the spot that it would change "
+      "into sight."
     </p>
     <p>
       "When a turn has left no slant, use the colors. Odd rows have A or C on top, and even rows B "
