@@ -4,11 +4,12 @@ import random
 import test_tabs { BoundingBox, BrowserTab, css, open_blank_tab }
 import ./catalog { BeltId, first_belt }
 import ./cursor { spot_id }
+import ./designing { link_shown, set_as }
 import ./hint { Hint, next_hint }
 import ./marking { spots_of_hint, take_hint }
 import ./notes { Move, Notes }
 import ./origin { Origin }
-import ./playing { stitch, tool, turn }
+import ./playing { reading, stitch, tool, turn }
 import ./weaving { Loom }
 
 with test_tabs
@@ -103,4 +104,31 @@ test "in any window, however it's scrolled, a hint shows its spot, and the rest 
     screen.expect_hint_in_sight(lit_by(puzzle.belt.loom, hint))
     tab.press("h")
   }
+}
+
+fn refusal() -> Text { css(".refusal p") }
+
+// Scrolls until a spot's lower edge is this far down the window, or as near as the page allows.
+fn Screen.bring(self, spot: Str, to: Int) {
+  @tab.scroll_by(css("main"), 0.0, foot(@tab.bounding_box(spot)) - F64(to))
+}
+
+test "a refusal is clear of a stitch at the window's foot, and a tap or Escape puts it away" {
+  set_time_limit(120s)
+  screen = open_touch_screen("/?workshop", 390, 844)
+  tab = screen.tab
+  _ = set_as(tab, "Heavy")
+  screen.bring(stitch(2, 1), 843)
+  before = tab.bounding_box(stitch(2, 1))
+  expect 842.0 < foot(before) < 844.0
+  tab.tap(stitch(2, 1))
+  expect reading(tab, stitch(2, 1)) == "white, leaning left"
+  expect tab.bounding_box(stitch(2, 1)) == before
+  expect screen.shows_beside(tab.bounding_box(refusal()), before)
+  tab.tap(refusal())
+  expect tab.count(refusal()) == 0 and link_shown(tab).ends_with(".99646165")
+  tab.tap(stitch(2, 1))
+  expect tab.count(refusal()) == 1
+  tab.press("escape")
+  expect tab.count(refusal()) == 0 and tab.bounding_box(stitch(2, 1)) == before
 }
