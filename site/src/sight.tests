@@ -4,13 +4,14 @@ import random
 import test_tabs { BoundingBox, BrowserTab, css, open_blank_tab }
 import ./catalog { BeltId, first_belt }
 import ./cursor { spot_id }
-import ./designing { link_shown, set_as }
+import ./designing { largest_sketch, link_shown, save_sketch, set_as }
 import ./hint { Hint, next_hint }
 import ./marking { spots_of_hint, take_hint }
 import ./notes { Move, Notes }
 import ./origin { Origin }
 import ./playing { reading, stitch, tool, turn }
-import ./weaving { Loom }
+import ./setting { Decay }
+import ./weaving { Cell, Loom }
 
 with test_tabs
 
@@ -131,4 +132,53 @@ test "a refusal is clear of a stitch at the window's foot, and a tap or Escape p
   expect tab.count(refusal()) == 1
   tab.press("escape")
   expect tab.count(refusal()) == 0 and tab.bounding_box(stitch(2, 1)) == before
+}
+
+// An ordinary step would first scroll the whole of its target into the window.
+fn Screen.tap_in_place(self, spot: Str) {
+  (box, whole) = (@tab.bounding_box(spot), @tab.bounding_box(css("html")))
+  @tab.finger_down(css("html"), box.x + box.width / 2.0, box.y + box.height / 2.0 - whole.y)
+  @tab.finger_up()
+}
+
+// All that a refusal has to leave as it was.
+fn Screen.surroundings(self) -> (List<BoundingBox>, Text, List<Text>) {
+  (@tab.bounding_boxes(css(".belt, .legend")), link_shown(@tab), @tab.stored_keys(:local))
+}
+
+fn Screen.expect_refusal_in_sight(self, cell: Cell) {
+  line = @tab.bounding_box(refusal())
+  expect @shows(line)
+  for row in max(1, cell.row)..=min(16, cell.row + 2) {
+    expect (row, @tab.bounding_box(stitch(row, cell.card + 1)).overlaps(line)) == (row, false)
+  }
+}
+
+test "wherever a stitch is in any window, its refusal is in sight, clear of it, and moves nothing" {
+  set_time_limit(300s)
+  (width, height) = each(windows)
+  screen = open_touch_screen("/?workshop", width, height)
+  (tab, sketch) = (screen.tab, largest_sketch())
+  save_sketch(tab, sketch)
+  tab.tap("Set as a puzzle")
+  heavy = (Decay.plan(sketch.draft()) else panic("it hides no hole")).worn(:heavy)
+  needed = heavy.belt.loom.cells().filter(cell => {
+    var tried = copy heavy
+    not tried.touch(cell)
+  })
+
+  // The first two leave a part of the stitch outside the window.
+  var rng = random.new(u32(width))
+  for to in [height + 8, 20, height - 30, height - 70, height - 110, height / 2] {
+    for cell in [needed[rng.below(needed.size)], needed[needed.size - 1]] {
+      spot = stitch(cell.row + 1, cell.card + 1)
+      screen.bring(spot, to)
+      before = screen.surroundings()
+      screen.tap_in_place(spot)
+      expect (to, screen.surroundings()) == (to, before)
+      screen.expect_refusal_in_sight(cell)
+      if rng.below(2) == 0 { tab.tap(refusal()) } else { tab.press("escape") }
+      expect tab.count(refusal()) == 0 and tab.is_focused(spot) and screen.surroundings() == before
+    }
+  }
 }
