@@ -62,7 +62,7 @@ pub view HelpDialog(on.close) {
     <p>
       "You can then wear the puzzle by hand. Click a whole stitch to wear it away, or any other to "
       "make it whole, and the link follows. A stitch stays if a player would have to guess without "
-      "it."
+      "it. Tap the line that says so, or press Escape, to put it away."
     </p>
     <p>
       "Your wear and touches belong to the draft that they were made on, whatever its title, and "

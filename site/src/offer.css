@@ -1,17 +1,5 @@
 .bar { display: flex; justify-content: space-between; margin-bottom: 0.8rem }
 
-/* It stays in sight when the end of the belt is below the window. */
-.refusal { position: sticky; bottom: 0.5rem; z-index: 4 }
-
-.refusal p {
-  width: fit-content;
-  margin: 0.5rem auto 0;
-  padding: 0.4rem 0.8rem;
-  border-radius: var(--radius);
-  background: var(--lamp);
-  color: var(--ink);
-}
-
 h2 { margin: 0.2rem 0 0.4rem; font-size: 1.4rem; overflow-wrap: anywhere; outline: none }
 .invitation { margin: 0 }
 

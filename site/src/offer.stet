@@ -5,6 +5,7 @@ import ./bench { BenchFrame, Brief }
 import ./challenge { code_for }
 import ./chest
 import ./legend { Legend }
+import ./refusal { RefusalFrame }
 import ./setting { Decay, Wear }
 import ./sketch { Title, shown_title }
 import ./studio
@@ -50,15 +51,9 @@ pub view Offer(title: Title, draft: Draft, on.back) {
         </button>
         <ShapesTool/>
       </div>
-      <WornBoard belt={@shown.belt} on.touch={touch(value)} on.step={@refused = none}/>
-      <div class="refusal" role="status">
-        if @refused is some(cell) {
-          <p>
-            "Row {cell.row + 1}, card {cell.card + 1} has to stay, or a player would have to guess. "
-            "Making others whole may free it."
-          </p>
-        }
-      </div>
+      <RefusalFrame loom={draft.loom} refused={@refused} on.dismiss={@refused = none}>
+        <WornBoard belt={@shown.belt} on.touch={touch(value)} on.step={@refused = none}/>
+      </RefusalFrame>
     }
     <h2 tabindex="-1" autofocus>{shown_title(title)}</h2>
     <Brief>"This is all that a player will see. It has one answer, and needs no guess."</Brief>

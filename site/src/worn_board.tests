@@ -140,3 +140,28 @@ test "on a phone, a refusal is in sight, and no tap moves the belt" {
   notice = tab.bounding_box(css(".refusal p"))
   expect 0.0 <= notice.y and notice.y + notice.height <= F64(height)
 }
+
+test "Escape puts a refusal away wherever the focus is, but closes a dialog first" {
+  set_time_limit(120s)
+  tab = set_starting_draft("Heavy")
+  tab.click(stitch(2, 1))
+  tab.click("How to play")
+  tab.press("escape")
+  expect tab.count(css("dialog")) == 0 and refusals(tab).size == 1
+  tab.press_in(each("Link", "Chest"), "escape")
+  expect refusals(tab) == [] and link_shown(tab).ends_with(".99646165")
+}
+
+test "with room to spare a refusal is under the belt, and scrolling never puts it over its stitch" {
+  set_time_limit(120s)
+  tab = open_phone(390)
+  _ = set_as(tab, "Heavy")
+  tab.scroll_by(css("main"), 0.0, 2000.0)
+  tab.tap(stitch(2, 1))
+  belt = tab.bounding_box(css(".belt"))
+  expect tab.bounding_box(css(".refusal p")).y >= belt.y + belt.height
+  for _ in 0..12 {
+    tab.scroll_by(css("html"), 0.0, -50.0)
+    expect not tab.bounding_box(css(".refusal p")).overlaps(tab.bounding_box(stitch(2, 1)))
+  }
+}
