@@ -1,9 +1,17 @@
 // Steps and questions for the page tests. Rows and cards count from 1, as they do on the page.
 import json
-import test_tabs { BrowserTab, css, role }
+import test_tabs { BrowserTab, css, open_blank_tab, role }
 import ./catalog { BeltId }
 import ./pattern { design }
 import ./samples { facts_of, notes_of }
+
+pub fn open_touch_tab(address: Str, width: Int, height: Int) -> BrowserTab {
+  tab = open_blank_tab()
+  tab.resize(width, height)
+  tab.add_touch_screen()
+  tab.visit(address)
+  tab
+}
 
 pub fn labeled(start: Str) -> Text { css("button[aria-label^=\"{start}:\"]") }
 

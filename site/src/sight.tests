@@ -1,7 +1,7 @@
 // What a player can see of a message, and of what it points at, in Chromium.
 import json
 import random
-import test_tabs { BoundingBox, BrowserTab, css, open_blank_tab }
+import test_tabs { BoundingBox, BrowserTab, css }
 import ./catalog { BeltId, first_belt }
 import ./cursor { spot_id }
 import ./designing { largest_sketch, link_shown, save_sketch, set_as }
@@ -9,7 +9,7 @@ import ./hint { Hint, next_hint }
 import ./marking { spots_of_hint, take_hint }
 import ./notes { Move, Notes }
 import ./origin { Origin }
-import ./playing { reading, stitch, tool, turn }
+import ./playing { open_touch_tab, reading, stitch, tool, turn }
 import ./setting { Decay }
 import ./weaving { Cell, Loom }
 
@@ -18,11 +18,7 @@ with test_tabs
 data Screen { tab: BrowserTab, width: Int, height: Int }
 
 fn open_touch_screen(address: Str, width: Int, height: Int) -> Screen {
-  tab = open_blank_tab()
-  tab.resize(width, height)
-  tab.add_touch_screen()
-  tab.visit(address)
-  Screen { tab, width, height }
+  Screen { tab: open_touch_tab(address, width, height), width, height }
 }
 
 fn foot(box: BoundingBox) -> F64 { box.y + box.height }

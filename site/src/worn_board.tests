@@ -1,6 +1,6 @@
-import test_tabs { BrowserTab, css, open_blank_tab, open_tab, wait }
+import test_tabs { BrowserTab, css, open_tab, wait }
 import ./designing { cloth_shown, link_shown, set_as, set_starting_draft, wear_shown }
-import ./playing { press_all, reading, stitch, take_all_hints, tool }
+import ./playing { open_touch_tab, press_all, reading, stitch, take_all_hints, tool }
 import ./samples { cloth }
 import ./sketch { Sketch }
 
@@ -103,13 +103,7 @@ test "a stitch that can't be spared stays, until another tells as much" {
   expect refusals(tab) == []
 }
 
-fn open_phone(width: Int) -> BrowserTab {
-  tab = open_blank_tab()
-  tab.resize(width, 700)
-  tab.add_touch_screen()
-  tab.visit("/?workshop")
-  tab
-}
+fn open_phone(width: Int) -> BrowserTab { open_touch_tab("/?workshop", width, 700) }
 
 test "a tap works on a phone, and pressing the chosen wear drops it" {
   set_time_limit(120s)
