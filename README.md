@@ -115,6 +115,7 @@ The brief leaves open what the player is told. Each card's pack, and its S or Z,
   the band's threading chart. Where a stitch's own color survives, the shape is that color's, and a
   mend is never made to look like a survivor. The band's screen has the same switch, which isn't
   printed. The woven strips and the loom stay plain pictures.
+- **From 320 pixels wide,** no screen scrolls sideways, and every control lies inside its panel.
 - **A crash** may lose the last minute of marks, since the browser doesn't write them to disk at
   once.
 
