@@ -43,12 +43,14 @@ title there. The board's keys work here too.
 - **The title** has up to 40 characters, counted as Unicode code points, and any more are cut off. A
   blank one reads "Untitled".
 - **Saving and Undo** are as for marks, so Undo lasts until you leave the workshop, or another tab
-  changes the draft. A spell of typing in the title is one step. Playing never changes the draft.
+  changes the draft. Only the step back to a replaced draft lasts longer. A spell of typing in the
+  title is one step. Playing never changes the draft.
 - **Open in the workshop** always asks first. "Keep mine" has the focus, and Escape does the same.
   For as long as the belt's copy is unchanged, Undo brings back the draft that it replaced, title
   and all, even after a reload or a trip out of the workshop. Once you change the copy, if only its
   title, that lasts no longer than any other step of Undo. Only the last draft that was replaced is
-  kept. Replacing a draft with the very same one loses nothing.
+  kept, and if the browser refuses to save it, the page says so and it lasts until a reload.
+  Replacing a draft with the very same one loses nothing.
 - **Wear** comes in tears and patches. Bare loses colors and slants until, with any one more gone,
   hints couldn't finish the belt. Heavy, the default, has the first two thirds of those losses, and
   Light the first third, rounded down. Without touches, the same draft, title and wear always give
@@ -96,8 +98,8 @@ The brief leaves open what the player is told. Each card's pack, and its S or Z,
   the same thread again, so a woven band will look different. The weaving instructions say so, on
   the screen and on paper. Every sheet fits one upright A4 page.
 - **A hint is in sight** when it appears: its words, its button and the spot that it would change.
-  So are its other lit spots, whenever they all fit beside its panel. The page scrolls as far as
-  that takes, in a window of any size, and no further.
+  So are its other lit spots, whenever they all fit beside its panel. The page scrolls to them if it
+  has to, on a phone or at a desk.
 - **Clashes.** The number that the panel gives is the number of badges on the board. A stitch that's
   wrong in both color and slant counts once.
 - **Start over** asks first, and erases nothing unless the answer is "Rub them out". "Keep them" has
@@ -159,8 +161,9 @@ saving. The one exception is Asking first, below.
 - **Wearing by hand.** A touch wears a whole stitch away, or makes any other whole as the draft
   weaves it. It changes no other stitch, and leaves a puzzle, as above, with the same answer. It's
   refused only if the belt would be no such puzzle without that stitch, and then nothing changes.
-  Touches that are kept give back their wear and their belt, and never a puzzle of another draft.
-  When they're dropped, and that the link follows them, are only tested. (puzzle.stet, touches.stet)
+  A wear and touches that are kept give that wear and belt back to their own draft, and give any
+  other draft neither. When they're saved or replaced, that other drafts start from Heavy, and that
+  the link follows them, are only tested. (puzzle.stet, touches.stet)
 - **Links.** Whatever text is in a link, it's refused or opens a puzzle, as above, that's within the
   limits. So it has exactly one answer, and needs no guess. The code that's written for a puzzle has
   at most 433 characters, and opens the same title, belt and answer. It's made from the title and
@@ -171,6 +174,10 @@ saving. The one exception is Asking first, below.
   marks and the one clue that it names. It's never a mark that you've made, or a letter that's
   already in the "top" column. The spots to light include the one that it would change, and the
   clue's stitch. (hint.stet, marking.stet)
+- **Scrolling to a hint.** Given where the lit spots are and how much room there is, the distance to
+  scroll brings the first into that room if it fits, and all of them if they all do. It's nothing if
+  they're all well inside it already. Measuring them and the room, the scrolling itself and where
+  the panel goes are only tested. (sight.stet)
 - **The band.** It has the draft's cards and threading, and every row has the turn that the printed
   sheet calls for: the plan, then its undoing from last to first, over and over. It begins with the
   belt's own stitches, and leaves no twist in any pack. (band.stet)
@@ -216,6 +223,11 @@ is, and ignored if they fail.
   largest belt once every stitch has been clicked, and a chest in which all 3,996 belts are
   unfinished.
 - That weaving from the printed charts gives the printed strips, for one belt of each kind.
+- That a hint and a refused stitch's line are in sight, and clear of what they point at. sight.tests
+  measures them in seven windows, from 320 by 568 to 1366 by 650. That every screen fits, with its
+  controls inside their panels, is measured by fit.tests at six widths.
+- That a replaced draft, a wear and touches last as long as they should. keeping.tests works in two
+  tabs beside a plain model of those rules.
 - Undo, saving, two tabs on one belt, and all else that the page draws and says. Page tests play
   beside a plain table of marks, load a save that's written out by hand, and read back the board,
   the clashes, the hints and the chest.
@@ -231,8 +243,9 @@ screenshots back to the tests.
 | deduction, puzzle | The solver, and the belt that has one answer |
 | catalog, pattern, wear | The generator |
 | sheet, hint, marking, cursor, band, unfinished | The rules of play |
-| sketch, place, setting, touches | The workshop's draft, its grid, its wear, and the saved touches |
+| sketch, place, setting, touches | The workshop's draft, its grid, its wear, and the wear and touches that are kept |
 | challenge, origin | A link's code, and a belt that's either numbered or from a link |
+| sight | Measuring the page, and how far to scroll it |
 | proofs/ | Lemmas that only proofs use |
 | game, studio, chest, signs | The state |
 | The rest | The views, their wording and their keys |
