@@ -77,6 +77,7 @@ test "with every turn marked, the advice is about the threading" {
 }
 
 test "an open hint goes out when another tab restores the belt, even with a wrong pin" {
+  set_time_limit(120s)
   (one, other) = (open_tab("/"), open_tab("/"))
   one.click(top(2))
   one.click(top(2))

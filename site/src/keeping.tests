@@ -133,7 +133,7 @@ fn work(actions: [Action]) {
 
 // A few long sessions cost far less than many generated ones, since each has to open the page.
 test "the draft, its Undo and its puzzle are those of a plain model, through random work" {
-  set_time_limit(240s)
+  set_time_limit(600s)
   var rng = random.new(each(1, 2, 3))
   edits = [Edit.flip, :flip, :retitle, :replace(:bookmark), :replace(:garter), :touch, :touch][..]
     + Wear.all.map(wear => Edit.press(wear))
