@@ -60,11 +60,11 @@ title there. The board's keys work here too.
   stitch changes, and nor does the draft. The arrows move among the stitches, and Enter or Space
   clicks. The link follows the belt, and while that differs from what the chosen wear gives, the
   line under the wears reads "Worn by hand." Pressing any wear drops your touches. They have no Undo.
-- **A stitch that the puzzle can't spare** stays whole when it's clicked, and a line says why. Without
-  it a player would have to guess, so the link wouldn't open. Making others whole may free it. The
-  line is under the belt, or at the window's foot. If it would cover that stitch or its neighbors
-  there, it's over the cards, or at the window's top. Nothing moves as it comes or goes. A tap on it,
-  or Escape outside a dialog, puts it away and changes nothing else.
+- **A stitch that the puzzle can't spare** stays whole when it's clicked, and a line says why.
+  Without it a player would have to guess, so the link wouldn't open. Making others whole may free
+  it. The line is under the belt, or at the window's foot. If it would cover that stitch or its
+  neighbors there, it's over the cards, or at the window's top. Nothing moves as it comes or goes. A
+  tap on it, or Escape outside a dialog, puts it away and changes nothing else.
 - **The wear and the touches are kept,** even a wear with no touches, when you leave the screen or
   reload. They belong to the draft that they were made on, whatever its title, and whatever turns
   wait in a pack with no cards. Whenever the draft is that one again, by any means, they're back.
