@@ -126,3 +126,24 @@ test "what an earlier visit saved is still read" {
   expect tab.texts(css("dialog li"))
     == ["Garter no. 3 Holes 1 of 32 Turns 1 of 24", "Bookmark no. 2", "Sash no. 12"]
 }
+
+test "an address opens a numbered belt before a link, and a link before the workshop" {
+  set_time_limit(120s)
+  tab = open_tab("/?belt=garter-5")
+  expect title(tab) == "Garter no. 5"
+  tab.visit("/?belt=sash-1000")
+  expect title(tab) == "Garter no. 5" and tab.address() == "/?belt=garter-5"
+  tab.visit("/?belt=sash-3&puzzle=junk")
+  expect title(tab) == "Sash no. 3"
+  for damaged in ["/?workshop&puzzle=junk", "/?puz"] {
+    tab.visit(damaged)
+    expect tab.is_visible("This link is damaged.")
+  }
+
+  tab.visit("/?workshop&belt=girdle-2")
+  expect title(tab) == "Girdle no. 2"
+  tab.visit("/?workshop")
+  expect tab.is_visible("Your workshop")
+  tab.visit("/")
+  expect title(tab) == "Girdle no. 2"
+}

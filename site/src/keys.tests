@@ -1,7 +1,7 @@
 import test_tabs { css, open_tab, role }
 import ./catalog { BeltId }
 import ./pattern { design }
-import ./playing { advice, hole, letters, press_all, reading, stitch, top, turn }
+import ./playing { advice, expect_walk, hole, letters, press_all, reading, stitch, top, turn }
 import ./weaving { Dye }
 
 with test_tabs
@@ -142,4 +142,28 @@ test "the right arrow goes across the belt and the plan in the order that they'r
     expect tab.bounding_box(css(".current")) == box
     tab.press("right")
   }
+}
+
+test "the arrows pass over a card's S or Z, and visit each pack's turn and top" {
+  tab = open_tab("/?belt=garter-1")
+  tab.focus(hole(8, "D"))
+  expect_walk(tab, "right", [hole(8, "D")])
+  expect_walk(tab, "down", [stitch(1, 8)])
+  last = top(1, pack: "moon")
+  expect_walk(tab, "right", [turn(1), top(1), turn(1, pack: "moon"), last, last])
+  expect_walk(tab, "up", [last])
+}
+
+test "typing goes on to the next card, from the last card to its stitches, and down the rows" {
+  tab = open_tab("/?belt=bookmark-1")
+  tab.focus(hole(5, "D"))
+  expect_walk(tab, "5", [hole(5, "D")])
+  expect reading(tab, hole(5, "D")) == "blank"
+  expect_walk(tab, "2", [hole(6, "A")])
+  expect_walk(tab, "f", [hole(6, "A")])
+  expect reading(tab, hole(5, "D")) == "gold" and letters(tab) == "········"
+  tab.focus(hole(6, "D"))
+  expect_walk(tab, "3", [stitch(1, 6)])
+  expect_walk(tab, "b", [stitch(2, 6)])
+  expect reading(tab, hole(6, "D")) == "white" and reading(tab, turn(1)) == "back"
 }

@@ -107,3 +107,11 @@ pub fn restore_first_belt(tab: BrowserTab) {
 pub fn save_restored(tab: BrowserTab, id: BeltId) {
   tab.store(:local, "marks-{id.slug()}", json.encode(notes_of(facts_of(design(id)))))
 }
+
+// Presses a key once for each spot, which has to have the focus then.
+pub fn expect_walk(tab: BrowserTab, key: Str, spots: [Text]) {
+  for spot in spots {
+    tab.press(key)
+    expect (key, spot, tab.is_focused(spot)) == (key, spot, true)
+  }
+}

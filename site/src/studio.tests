@@ -129,3 +129,15 @@ test "Undo brings back a replaced draft when nothing can be saved" {
   tab.click(tool("Undo"))
   expect draft_shown(tab) == ("", 8, "FFBFFFFF")
 }
+
+test "a replaced draft is out of reach while the copy has another title" {
+  set_time_limit(120s)
+  tab = replace_mine()
+  tab.type("Title", "Ash")
+  tab.reload()
+  expect tab.is_disabled(tool("Undo"))
+  tab.type("Title", "Bookmark no. 1")
+  tab.reload()
+  tab.click(tool("Undo"))
+  expect tab.value("Title") == "Mine" and tab.is_disabled(tool("Undo"))
+}

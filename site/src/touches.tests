@@ -1,4 +1,4 @@
-import test_tabs { BrowserTab, css, open_tab, wait }
+import test_tabs { BrowserTab, css, open_blank_tab, open_tab, wait }
 import ./catalog { first_belt }
 import ./designing {
   cloth_shown, link_shown, pack_of, save_sketch, set_as, set_starting_draft, side, wear_shown,
@@ -191,4 +191,16 @@ test "the wear that I tried is the one that I send" {
   expect set_again(tab) == "Bare: Nothing is left to spare."
   expect link_shown(tab).ends_with(".5915435f")
   expect turn_row_3_and_set(tab) == plain_heavy
+}
+
+test "touches that an earlier visit saved come back with their wear" {
+  tab = open_blank_tab()
+  tab.store(
+    :local,
+    "touches",
+    `{"wear":"light","code":".a.aaaabbbb.aaaaaaacqeqarrfrqqeqrfrrqqqefrrrdqqqrrrfaaqqrrfraaaqrfrraaqefrrr.bb0f86b5"}`,
+  )
+  tab.visit("/")
+  expect set_again(tab) == "Light: Worn by hand." and reading(tab, stitch(2, 4)) == "lost"
+  expect link_shown(tab).ends_with(".bb0f86b5")
 }

@@ -1,6 +1,8 @@
 import test_tabs { BrowserTab, css, open_tab }
-import ./designing { cloth_shown, columns, open_workshop, pack_of, side, turns_shown }
-import ./playing { hole, letters, mark_hole, press_all, reading, shapes_in, stitch, tool, turn }
+import ./designing { cloth_shown, columns, open_workshop, pack_of, put_in_pack, side, turns_shown }
+import ./playing {
+  expect_walk, hole, letters, mark_hole, press_all, reading, shapes_in, stitch, tool, turn,
+}
 
 with test_tabs
 
@@ -129,4 +131,29 @@ test "the keys still work once the button or the place that had the focus is no 
   tab.focus(hole(11, "A"))
   press_all(tab, "ctrl+z down")
   expect tab.is_focused(hole(10, "B"))
+}
+
+test "the arrows visit a card's S or Z and its sign, but no top, and in a puzzle only stitches" {
+  set_time_limit(120s)
+  tab = open_workshop()
+  put_in_pack(tab, 8, "moon")
+  tab.focus(hole(8, "D"))
+  expect_walk(tab, "down", [side(8), pack_of(8), stitch(1, 8)])
+  expect_walk(tab, "right", [turn(1), turn(1, pack: "moon"), turn(1, pack: "moon")])
+  tab.click("Set as a puzzle")
+  tab.focus(stitch(1, 8))
+  for key in ["right", "up"] { expect_walk(tab, key, [stitch(1, 8)]) }
+  expect_walk(tab, "left", [stitch(1, 7)])
+}
+
+test "on a hole only a color's key does anything, and typing goes on down the stitches" {
+  tab = open_workshop()
+  tab.focus(hole(8, "D"))
+  for key in ["backspace", "h", "f"] { expect_walk(tab, key, [hole(8, "D")]) }
+  expect cloth_shown(tab) == chevron + chevron and tab.is_disabled(tool("Undo"))
+  expect_walk(tab, "3", [stitch(1, 8)])
+  expect_walk(tab, "b", [stitch(2, 8)])
+  expect reading(tab, hole(8, "D")) == "blue" and turns_shown(tab) == "BFFFFFFF"
+  expect [1, 2].map(row => reading(tab, stitch(row, 8)))
+    == ["white, leaning left", "blue, leaning right"]
 }
