@@ -1,6 +1,6 @@
 #!/usr/bin/env node
-// Answers the Screenshots port of site/src/seeing.tests. A test can save a screenshot, but it can't
-// read one back, since its own disk is a fake.
+// Answers the Screenshots port of site/src/testing/seeing.tests. A test can save a screenshot, but
+// it can't read one back, since its own disk is a fake.
 import { readFileSync } from "node:fs";
 import { createInterface } from "node:readline";
 import { inflateSync } from "node:zlib";

@@ -1,13 +1,13 @@
 import site
 import widgets/dialog
 import widgets/tooltips
-import ./bench { Bench }
-import ./chest
-import ./damaged { Damaged }
-import ./game
-import ./stitches { StitchShapes }
-import ./studio
-import ./workshop { Workshop }
+import ./state/chest
+import ./state/game
+import ./state/studio
+import ./views/page/damaged { Damaged }
+import ./views/play/bench { Bench }
+import ./views/shared/stitches { StitchShapes }
+import ./views/workshop/workshop { Workshop }
 
 const config = site.Config { base: "./" }
 

@@ -1,6 +1,6 @@
 import test_tabs { BrowserTab, css, open_blank_tab, open_tab, wait }
-import ./catalog { BeltId, first_belt }
-import ./playing {
+import ./rules/numbered/catalog { BeltId, first_belt }
+import ./testing/playing {
   hole, letters, mark_turns, reading, restore_first_belt, save_restored, start_over, stitch, top,
   turn,
 }

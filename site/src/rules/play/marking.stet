@@ -1,0 +1,184 @@
+// The places on the board, and what a click on each one writes.
+import ../deduction { Clue, move_of, possible_tops }
+import ../notes { Fact, Move, Notes, Thread }
+import ../weaving { Cell, Dye, Hole, Loom, Turn }
+import ./hint { Hint }
+
+pub type Spot = thread(Thread) | turn(Move) | top(Move) | stitch(Cell)
+
+// The move that a spot is level with. The threading has none.
+pub fn move_at(loom: Loom, spot: Spot) -> Move? {
+  match spot {
+    :thread(_) => none
+    :turn(move) | :top(move) => move
+    :stitch(cell) => move_of(loom, cell)
+  }
+}
+
+// The card that a spot belongs to. In the turning plan, a pack's first card stands for the rest.
+pub fn card_at(loom: Loom, spot: Spot) -> Size {
+  match spot {
+    :thread(thread) => thread.card
+    :stitch(cell) => cell.card
+    :turn(move) | :top(move) =>
+      loom.cards.find_where(card => card.pack == move.pack) else panic("no pack is empty")
+  }
+}
+
+// Whether a spot has a direct bearing on the cursor's. A move goes with its pack's stitches in that
+// row, and a hole with the stitches that it's known to show in.
+pub fn are_linked(loom: Loom, notes: Notes, cursor: Spot, spot: Spot) -> Bool {
+  match (cursor, spot) {
+    (:thread(thread), :stitch(cell)) | (:stitch(cell), :thread(thread)) =>
+      thread.card == cell.card and notes.tops.get(move_of(loom, cell)) == thread.hole
+    else => move_at(loom, cursor) is some(move) and move_at(loom, spot) == move
+  }
+}
+
+fn spot_of_clue(clue: Clue) -> Spot {
+  match clue {
+    :slant(cell) | :dye(cell) => :stitch(cell)
+    :move(move) => :turn(move)
+  }
+}
+
+// The spots that get a badge. A stitch that's wrong in both dye and slant is among them once.
+pub fn spots_of_clashes(clashes: [Clue]) -> List<Spot> {
+  claim every spot: Spot {
+    result.has(spot) == any clash in clashes { spot_of_clue(clash) == spot }
+  }
+
+  claim result.all_distinct(spot => spot)
+
+  var spots = List<Spot>()
+  for clash in clashes { spots.push_unique(spot_of_clue(clash)) }
+  spots
+}
+
+pub fn spot_of_fact(fact: Fact) -> Spot {
+  match fact {
+    :thread(thread, _) => :thread(thread)
+    :turn(move, _) => :turn(move)
+    :top(move, _) => :top(move)
+  }
+}
+
+// The spots that a hint talks about, beginning with the one that it would change.
+pub fn spots_of_hint(loom: Loom, hint: Hint) -> List<Spot> {
+  claim match hint {
+    :mistake(fact) | :step(_, fact) => result.first() == spot_of_fact(fact)
+  }
+
+  claim if hint is :step(:slant(cell) | :dye(cell), _) { result.has(:stitch(cell)) }
+
+  match hint {
+    :mistake(fact) => [spot_of_fact(fact)]
+    :step(clue, fact) => [spot_of_fact(fact)] + match (clue, fact) {
+      (:slant(cell), _) => [Spot.stitch(cell)]
+      (:dye(cell), :top(_, hole)) => [
+        Spot.stitch(cell),
+        Spot.thread(Thread { card: cell.card, hole: hole.opposite() }),
+      ]
+      (:dye(cell), _) => [Spot.stitch(cell), Spot.top(move_of(loom, cell))]
+      (:move(move), _) if move.row == 0 => [Spot.top(move)]
+      (:move(move), _) => [Spot.top(Move { ..move, row: move.row - 1 }), Spot.top(move)]
+    }
+  }
+}
+
+// What's written at a spot. Nothing ever is at a stitch.
+pub spec fn mark_at(marks: Notes, spot: Spot) -> Fact? {
+  match spot {
+    :thread(thread) => :thread(thread, try marks.threads.get(thread))
+    :turn(move) => :turn(move, try marks.turns.get(move))
+    :top(move) => :top(move, try marks.tops.get(move))
+    :stitch(_) => none
+  }
+}
+
+pub spec fn differ_only_at(spot: Spot, before: Notes, after: Notes) -> Bool {
+  every other: Spot {
+    other == spot or mark_at(after, other) == mark_at(before, other)
+  }
+}
+
+// A hole takes the dye in hand. A turn or a letter steps through its two choices, and then blank.
+pub fn click(marks: Notes, spot: Spot, brush: Dye) -> Notes {
+  claim differ_only_at(spot, marks, result)
+  claim if spot is :thread(thread) {
+    result.threads.get(thread)
+      == if marks.threads.get(thread) == brush { none } else { some(brush) }
+  }
+
+  claim if spot is :turn(move) {
+    match marks.turns.get(move) {
+      none => result.turns.get(move) == Turn.forward
+      some(:forward) => result.turns.get(move) == Turn.back
+      some(:back) => not result.turns.has(move)
+    }
+  }
+
+  // Odd rows, as the page counts them, offer A and then C. Even rows offer B and then D.
+  claim if spot is :top(move) {
+    result.tops.get(move) == match (move.row % 2 == 0, marks.tops.get(move)) {
+      (true, some(:a)) => some(Hole.c)
+      (false, some(:b)) => some(Hole.d)
+      (true, some(:c)) | (false, some(:d)) => none
+      (true, _) => some(Hole.a)
+      (false, _) => some(Hole.b)
+    }
+  }
+
+  match spot {
+    :thread(thread) => toggle(marks, :thread(thread, brush))
+    :turn(move) => cycle(marks, :turn(move, :forward), :turn(move, :back))
+    :top(move) => {
+      (one, other) = possible_tops(move.row)
+      cycle(marks, :top(move, one), :top(move, other))
+    }
+    :stitch(_) => marks
+  }
+}
+
+// Writes a mark in place of whatever its spot had, as typing does.
+pub fn put(marks: Notes, fact: Fact) -> Notes {
+  claim mark_at(result, spot_of_fact(fact)) == fact
+  claim differ_only_at(spot_of_fact(fact), marks, result)
+
+  marks.with_fact(fact)
+}
+
+pub fn rub_out(take marks: Notes, spot: Spot) -> Notes {
+  claim mark_at(result, spot) is none and differ_only_at(spot, old marks, result)
+
+  match spot {
+    :thread(thread) => _ = marks.threads.swap_remove(thread)
+    :turn(move) => _ = marks.turns.swap_remove(move)
+    :top(move) => _ = marks.tops.swap_remove(move)
+    :stitch(_) => {}
+  }
+
+  marks
+}
+
+pub fn take_hint(marks: Notes, hint: Hint) -> Notes {
+  claim match hint {
+    :mistake(fact) => mark_at(result, spot_of_fact(fact)) is none
+      and differ_only_at(spot_of_fact(fact), marks, result)
+    :step(_, fact) => mark_at(result, spot_of_fact(fact)) == fact
+      and differ_only_at(spot_of_fact(fact), marks, result)
+  }
+
+  match hint {
+    :mistake(fact) => rub_out(marks, spot_of_fact(fact))
+    :step(_, fact) => put(marks, fact)
+  }
+}
+
+fn toggle(marks: Notes, fact: Fact) -> Notes {
+  if marks.has(fact) { rub_out(marks, spot_of_fact(fact)) } else { put(marks, fact) }
+}
+
+fn cycle(marks: Notes, first: Fact, second: Fact) -> Notes {
+  toggle(marks, if marks.has(first) or marks.has(second) { second } else { first })
+}

@@ -1,101 +1,0 @@
-// The workshop's board, on which the whole draft can be changed.
-import ./board { BoardFrame, StitchFace }
-import ./keys { arrow }
-import ./notes { Move, Thread }
-import ./packs { PackIcon }
-import ./place { Place, are_linked, place_id }
-import ./plan { PlanFrame, TopFace, TurnFace, describe_turn }
-import ./signs { Sign }
-import ./spot_button { GridButton }
-import ./stitches { Remnant, describe_stitch }
-import ./studio
-import ./threading { HoleFace, ThreadingFrame, TwistFace, describe_hole }
-import ./weaving { Cell }
-
-pub view SketchBoard() {
-  <BoardFrame
-    loom={studio.loom}
-    label="Your cloth"
-    class="sketch"
-    on.keydown={
-      studio.move_cursor(arrow(event) else return)
-      event.prevent_default()
-    }
-  >
-    view threading() {
-      <ThreadingFrame loom={studio.loom}>
-        view hole(thread) { <HoleButton thread={thread}/> }
-        view foot(card) { <CardButtons index={card}/> }
-      </ThreadingFrame>
-    }
-    view stitch(cell) { <StitchButton cell={cell}/> }
-    view plan() {
-      <PlanFrame loom={studio.loom}>
-        view boxes(move) { <TurnBoxes move={move}/> }
-      </PlanFrame>
-    }
-  </BoardFrame>
-}
-
-view HoleButton(thread: Thread) {
-  dye = studio.draft.threading[thread.card][Int(thread.hole)]
-
-  <PlaceButton at={:hole(thread)} aria-label={describe_hole(thread, dye)}>
-    <HoleFace dye={dye}/>
-  </PlaceButton>
-}
-
-view CardButtons(index: Size) {
-  card = studio.mine.cards[index]
-
-  <PlaceButton
-    at={:twist(index)}
-    class="key"
-    aria-label="Card {index + 1}, side: {card.twist.letter}"
-  >
-    <TwistFace twist={card.twist}/>
-  </PlaceButton>
-  <PlaceButton
-    at={:pack(index)}
-    class="key"
-    aria-label="Card {index + 1}, pack: {card.emblem.name}"
-  >
-    <PackIcon emblem={card.emblem}/>
-  </PlaceButton>
-}
-
-view StitchButton(cell: Cell) {
-  live stitch = studio.draft.stitch(cell)
-
-  <PlaceButton
-    at={:stitch(cell)}
-    class="stitch survives"
-    aria-label={describe_stitch(cell, @stitch.dye, @stitch.slant)}
-  >
-    <StitchFace><Remnant dye={@stitch.dye} slant={@stitch.slant}/></StitchFace>
-    <Sign dye={@stitch.dye}/>
-  </PlaceButton>
-}
-
-// The hole on top follows from the turns, so there's nothing to click there.
-view TurnBoxes(move: Move) {
-  turn = studio.draft.plan[move.pack][move.row]
-
-  <PlaceButton at={:turn(move)} aria-label={describe_turn(studio.loom, move, turn)}>
-    <TurnFace turn={turn}/>
-  </PlaceButton>
-  <TopFace hole={studio.draft.top(move.pack, move.row)}/>
-}
-
-view PlaceButton(at: Place, children: view(), ...GridButton) {
-  <GridButton
-    id={place_id(studio.loom, at)}
-    is_current={studio.cursor == at}
-    is_linked={are_linked(studio.draft, studio.cursor, at)}
-    on.focus={studio.follow_focus(at)}
-    on.click={studio.click(at)}
-    ...
-  >
-    children()
-  </GridButton>
-}

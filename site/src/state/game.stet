@@ -1,0 +1,141 @@
+// The state of the work on one belt.
+import storage
+import extra/undo
+import widgets/dialog
+import ../rules/cursor { Direction, spot_id, step }
+import ../rules/notes { Move, Notes, Thread }
+import ../rules/origin { Origin }
+import ../rules/play/hint { next_hint }
+import ../rules/play/marking { Spot, move_at, put, spots_of_clashes, spots_of_hint, take_hint }
+import ../rules/play/sheet { count_off, find_clashes, keep_on_sheet }
+import ../rules/weaving { Dye, Hole, Turn }
+
+// A belt's marks are saved under this and its slug.
+pub const marks_prefix = "marks-"
+
+// The view that has this needs the belt as its key, since the slot's name is only read once.
+pub helper game(id: Origin) {
+  // Undo mustn't take back what was done in another tab.
+  var history = undo.History<Notes>.new()
+
+  live saved =
+    storage.slot("{marks_prefix}{id.slug()}", Notes {}, on.outside_change: @history.clear())
+
+  pub live puzzle = id.puzzle()
+  pub live belt = @puzzle.belt
+  pub live loom = @belt.loom
+  pub live marks = keep_on_sheet(@loom, @saved.value)
+  pub live is_solved = @marks.spell_out(@puzzle.answer)
+
+  // Pins are only working notes, so a wrong one mustn't show in a belt that's restored.
+  pub live pins = if @is_solved { Map<Move, Hole>() } else { @marks.tops }
+  pub live notes = count_off(@loom, Notes { ..@marks, tops: @pins })
+  pub live clashes = find_clashes(@belt, @notes)
+  pub live clashing_spots = spots_of_clashes(@clashes)
+
+  // Every hole's dye survives somewhere, so these are all that the draft needs.
+  pub live dyes = @belt.surviving_dyes()
+
+  pub var brush = @dyes[0]
+  pub var cursor = Spot.thread(Thread { card: 0, hole: :a })
+
+  var wants_hint = false
+
+  // Another tab may restore the belt while a hint is open.
+  pub live hint = if @wants_hint and not @is_solved { next_hint(@puzzle, @marks) } else { none }
+  pub live hinted_spots = if @hint is some(hint) { spots_of_hint(@loom, hint) } else { [] }
+
+  pub fn pick_up(dye: Dye) { @brush = dye }
+
+  // The focus can reach a spot without a click or an arrow, and the keys have to act there.
+  pub fn follow_focus(spot: Spot) { @cursor = spot }
+
+  pub fn move_cursor(direction: Direction) { go_to(step(@loom, @cursor, direction)) }
+
+  // A click on a stitch picks up its dye.
+  pub fn click(spot: Spot) {
+    go_to(spot)
+    if spot is :stitch(cell) and @belt.dyes.get(cell) is some(dye) { @brush = dye }
+    write(marking.click(@marks, spot, @brush))
+  }
+
+  // Typing moves down, so that a card or a pack can be filled in without the arrows.
+  pub fn type_dye(dye: Dye) {
+    @brush = dye
+    :thread(thread) = copy @cursor else return
+    write(put(@marks, :thread(thread, dye)))
+    if thread.hole == :d and thread.card + 1 < @loom.cards.size {
+      go_to(:thread(Thread { card: thread.card + 1, hole: :a }))
+    } else {
+      move_cursor(:down)
+    }
+  }
+
+  pub fn type_turn(turn: Turn) {
+    write(put(@marks, :turn(move_at(@loom, @cursor) else return, turn)))
+    move_cursor(:down)
+  }
+
+  pub fn rub_out() { write(marking.rub_out(@marks, @cursor)) }
+
+  pub fn toggle_hint() { @wants_hint = not @wants_hint and not @is_solved }
+
+  pub fn accept_hint() {
+    after = take_hint(@marks, @hint else return)
+    go_to(@hinted_spots[0])
+    write(after)
+  }
+
+  pub live can_undo = @history.can_undo()
+  pub live can_redo = @history.can_redo()
+
+  pub fn undo_step() {
+    var marks_then = copy @marks
+    if @history.undo(edit marks_then) { save(marks_then) }
+  }
+
+  pub fn redo_step() {
+    var marks_then = copy @marks
+    if @history.redo(edit marks_then) { save(marks_then) }
+  }
+
+  pub action start_over() {
+    skip if running
+
+    is_sure = await dialog.confirm(
+      "Rub out all your marks on this belt?",
+      accept: "Rub them out",
+      decline: "Keep them",
+      is_destructive: true,
+    )
+    if is_sure { rub_out_all() }
+
+    // Every key works on the board, and the button that asked may now be disabled.
+    go_to(@cursor)
+  }
+
+  pub live is_asking = start_over.running
+
+  fn rub_out_all() { record(Notes {}) }
+
+  fn go_to(spot: Spot) {
+    @cursor = spot
+    Window.focus(spot_id(@loom, spot))
+  }
+
+  // A stray click or key can't spoil a belt that's restored.
+  fn write(after: Notes) {
+    if not @is_solved { record(after) }
+  }
+
+  fn record(after: Notes) {
+    if after == @marks { return }
+    @history.record(@marks)
+    save(after)
+  }
+
+  fn save(after: Notes) {
+    @wants_hint = false
+    @saved.set(after)
+  }
+}

@@ -1,0 +1,152 @@
+// The state of the workshop.
+import json { Json }
+import router
+import storage
+import extra/undo
+import widgets/dialog
+import ../rules/cursor { Direction }
+import ../rules/notes { Thread }
+import ../rules/place { Place, move_at, nearest, place_id, step }
+import ../rules/weaving { Cell, Dye, Turn }
+import ../rules/workshop/sketch { Change, Sketch, max_title_length }
+import ../rules/workshop/touches { Touches }
+import ./chest
+
+// Undo mustn't take back what was done in another tab.
+var history = undo.History<Sketch>.new()
+
+live saved = storage.slot("workshop", Sketch.starting(), on.outside_change: start_steps_afresh())
+
+pub live mine = @saved.value
+pub live draft = @mine.draft()
+pub live loom = @draft.loom
+
+// The last draft that a belt's copy replaced, and that copy as it came.
+data Replacement is Json { before: Sketch, after: Sketch }
+
+live replacement =
+  storage.slot<Replacement?>("replaced-draft", none, on.outside_change: start_steps_afresh())
+
+// They're saved apart from the draft, and wait through its changes until it's theirs again.
+live saved_touches = storage.slot<Touches?>("touches", none)
+
+pub live touches = @saved_touches.value
+
+// A spell of typing in the title is one step.
+var is_typing = false
+
+pub var brush = Dye.red
+
+var last_place = Place.hole(Thread { card: 0, hole: :a })
+pub live cursor = nearest(@loom, @last_place)
+
+// Undo lasts until the player leaves, as it does on a belt.
+task come_and_go {
+  restart on chest.is_in_workshop
+
+  start_steps_afresh()
+}
+
+// The one step that lasts is from a belt's unchanged copy back to the draft that it replaced.
+fn start_steps_afresh() {
+  @history.clear()
+  if @replacement.value is some(last) and last.after == @mine { @history.record(last.before) }
+  stop_typing()
+}
+
+pub fn pick_up(dye: Dye) { @brush = dye }
+
+pub fn follow_focus(to: Place) { @last_place = to }
+
+pub fn move_cursor(direction: Direction) { go_to(step(@loom, @cursor, direction)) }
+
+// A click on a stitch picks up its dye.
+pub fn click(at: Place) {
+  go_to(at)
+  if at is :stitch(cell) { @brush = @draft.stitch(cell).dye }
+  make(place.click(@draft, at, @brush) else return)
+}
+
+// Typing moves down, as it does on a belt, and passes over a card's twist and pack.
+pub fn type_dye(dye: Dye) {
+  @brush = dye
+  :hole(thread) = copy @cursor else return
+  make(:dye(thread, dye))
+  if thread.hole != :d {
+    move_cursor(:down)
+  } else if thread.card + 1 < @loom.cards.size {
+    go_to(:hole(Thread { card: thread.card + 1, hole: :a }))
+  } else {
+    go_to(:stitch(Cell { row: 0, card: thread.card }))
+  }
+}
+
+pub fn type_turn(turn: Turn) {
+  move = move_at(@loom, @cursor) else return
+  make(:turn(move.row, @loom.emblems[move.pack], turn))
+  move_cursor(:down)
+}
+
+pub fn make(change: Change) { record(@mine.changed(change)) }
+
+pub fn type_title(typed: Str) {
+  after = @mine.changed(:title(typed.first_chars(max_title_length)))
+  if after == @mine { return }
+  if @is_typing { @saved.set(after) } else { record(after) }
+  @is_typing = true
+}
+
+pub fn stop_typing() { @is_typing = false }
+
+pub fn keep_touches(latest: Touches) { @saved_touches.set(latest) }
+
+pub action take_up(other: Sketch) {
+  skip if running
+
+  is_sure = await dialog.confirm(
+    "Replace your workshop's draft with this one?",
+    detail: "Undo brings yours back, even after a reload, until you change the copy or replace it "
+      + "with another.",
+    accept: "Replace it",
+    decline: "Keep mine",
+    is_destructive: true,
+  )
+  if not is_sure { return }
+  replace_draft(other)
+  router.push(chest.workshop_link)
+}
+
+fn replace_draft(other: Sketch) {
+  if other == @mine { return }
+  @replacement.set(Replacement { before: @mine, after: other })
+  save(other)
+}
+
+pub live can_undo = @history.can_undo()
+pub live can_redo = @history.can_redo()
+
+pub fn undo_step() {
+  var then = copy @mine
+  if @history.undo(edit then) { save(then) }
+}
+
+pub fn redo_step() {
+  var then = copy @mine
+  if @history.redo(edit then) { save(then) }
+}
+
+fn go_to(to: Place) {
+  @last_place = to
+  Window.focus(place_id(@loom, to))
+}
+
+fn record(after: Sketch) {
+  if after == @mine { return }
+  @history.record(@mine)
+  save(after)
+}
+
+fn save(after: Sketch) {
+  stop_typing()
+  @saved.set(after)
+}

@@ -1,0 +1,106 @@
+// The reward for a restored belt, in which its draft weaves a long band. The workshop has it too.
+import icons { Icon }
+import ../../rules/band { lengthen }
+import ../../rules/numbered/catalog { Kind }
+import ../../rules/origin { Origin }
+import ../../rules/weaving { Draft, first_top }
+import ../../rules/workshop/sketch { Sketch }
+import ../../state/chest
+import ../../state/signs
+import ../../state/studio
+import ./loom_scene { LoomScene }
+import ./printout { PlanChart, Strips, ThreadingChart, strip_count }
+
+const row_time = 140ms
+
+// A strip of about this many rows has stitches of a lifelike size, across a sheet of paper.
+const strip_rows = 72
+
+pub view Finale(id: Origin, draft: Draft, on.back) {
+  <BandScreen
+    heading="{id.title()}, restored"
+    draft={draft}
+    way_back="Back to the belt"
+    on.back={on.back()}
+  >
+    if id is :numbered(belt) {
+      <a class="button" href={chest.link_to_next(belt.kind)}>"Another {belt.kind.name}"</a>
+      if Kind.all.get(Int(belt.kind) + 1) is some(harder) {
+        <a class="button" href={chest.link_to_next(harder)}>"Try a {harder.name}"</a>
+      }
+    }
+    <button on.click={studio.take_up(Sketch.of(id.title(), draft))}>"Open in the workshop"</button>
+  </BandScreen>
+}
+
+// The children are more things to do, and go between the way back and the button that prints.
+pub view BandScreen(heading: Str, draft: Draft, way_back: Str, children: view(), on.back) {
+  live repeats = strip_count * (strip_rows / (2 * draft.loom.row_count))
+  live band = lengthen(draft, @repeats)
+  live length = @band.loom.row_count
+
+  var woven: Size = 0
+  var fresh_starts = 0
+
+  task weave {
+    restart on @fresh_starts
+
+    @woven = 0
+    if Window.matches_media("(prefers-reduced-motion: reduce)") { @woven = @length }
+    while @woven < @length {
+      @woven += 1
+      await sleep(row_time)
+    }
+  }
+
+  fn finish_or_restart() {
+    if @woven < @length { @woven = @length } else { @fresh_starts += 1 }
+  }
+
+  <div class="finale">
+    <header>
+      <h2 tabindex="-1" autofocus>{heading}</h2>
+      <div class="row actions">
+        <button class="ghost" on.click={on.back()}>
+          <Icon name={icons.arrow_left}/>{way_back}
+        </button>
+        children()
+        <button class="primary" on.click={Window.print()}>
+          <Icon name={icons.printer}/>"Print the band"
+        </button>
+      </div>
+    </header>
+    <div class="loom dark">
+      <LoomScene band={@band} woven={@woven}/>
+      <footer>
+        <span class="count">"Row {@woven} of {@length}"</span>
+        <button class="ghost small" on.click={finish_or_restart()}>
+          if @woven < @length { "Finish now" } else { "Weave again" }
+        </button>
+      </footer>
+    </div>
+    <div class="page panel">
+      <Strips band={@band} woven={@woven}/>
+      <div class="charts">
+        <div class="threads">
+          <ThreadingChart draft={draft}/>
+          <button class="ghost small" aria-pressed={signs.are_shown} on.click={signs.toggle()}>
+            <Icon name={icons.shapes}/>"Shapes for colors"
+          </button>
+        </div>
+        <div class="recipe">
+          <PlanChart draft={draft}/>
+          <p class="muted">
+            "Start with {first_top.letter} on top. ↓ is a turn forward, and ↑ a turn back. Weave the "
+            "plan, and then undo its turns from last to first. Doing that {@repeats} times makes "
+            "these {@length} rows. The strips join end to end."
+          </p>
+          <p class="loom-warning">
+            "The picture follows the puzzle's rule, that every turn shows a new hole. On a real loom, "
+            "a change of direction shows the same thread again, so a woven band will look different."
+          </p>
+        </div>
+      </div>
+    </div>
+  </div>
+}

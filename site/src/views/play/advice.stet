@@ -1,0 +1,82 @@
+// Tells the player how far they've got, and what to look at next.
+import browser { window }
+import ../../rules/cursor { spot_id }
+import ../../rules/notes { Notes }
+import ../../rules/play/wording { explain_clash, explain_hint }
+import ../../rules/sight { Span, box_of, scroll_to_show }
+import ../../rules/weaving { Loom }
+import ../../state/game { game }
+
+fn move_count(loom: Loom) -> Int { loom.pack_count * loom.row_count }
+
+pub view Progress(loom: Loom, marks: Notes) {
+  <div class="tallies">
+    <Tally label="Holes" done={marks.threads.size} total={loom.cards.size * 4}/>
+    <Tally label="Turns" done={marks.turns.size} total={move_count(loom)}/>
+  </div>
+}
+
+view Tally(label: Str, done: Int, total: Int) {
+  <div class="tally">
+    <span>{label}</span>
+    <b>"{done} of {total}"</b>
+    <progress aria-label={label} max={total} value={done}></progress>
+  </div>
+}
+
+pub view Advice(game: game, on.weave) {
+  // The hint's panel stays in the window by its styles, so it's the lit spots that have to come.
+  task show_lit_spots {
+    run while game.hint is not none
+    restart on game.hint
+
+    await next_draw()
+    (panel, tray) = (box_of(".hinting"), box_of(".tray"))
+    is_over_board = panel.x < tray.x + tray.width
+    room = if is_over_board { Span.of(panel).top } else { Window.size().1 }
+    spots = game.hinted_spots.map(spot => Span.of(box_of("#{spot_id(game.loom, spot)}")))
+    window.scroll_by(top: scroll_to_show(spots, room), behavior: :instant)
+  }
+
+  <div
+    class="advice panel"
+    class.clashing={game.hint is none and not game.clashes.is_empty()}
+    class.hinting={game.hint is not none}
+    role="status"
+  >
+    if game.is_solved {
+      <h3>"Restored"</h3>
+      <p>"This is the one draft that could have woven the belt."</p>
+      <button class="small primary" on.click={on.weave()}>"Weave the band"</button>
+    } else if game.hint is some(hint) {
+      <h3>
+        if hint is :mistake(_) { "A slip" } else { "Look here" }
+      </h3>
+      <p>{explain_hint(game.belt, game.notes, hint)}</p>
+      <button class="small primary" on.click={game.accept_hint()}>
+        if hint is :mistake(_) { "Rub it out" } else { "Mark it" }
+      </button>
+    } else if game.clashes.first() is some(clash) {
+      <h3>{game.clashing_spots.size.with_noun("clash", "clashes")}</h3>
+      <p>{explain_clash(game.belt, game.notes, clash)}</p>
+    } else if game.marks.turns.is_empty() {
+      <h3>"Start with the slants"</h3>
+      <p>
+        "A stitch that leans like the stroke on its card was turned forward ↓. One that leans the "
+        "other way was turned back ↑. Click a row's box once for forward, or twice for back."
+      </p>
+    } else if game.marks.threads.is_empty() or game.marks.turns.size == move_count(game.loom) {
+      <h3>"Now thread the cards"</h3>
+      <p>
+        "The letter beside a turn is the hole that it brings to the top. Pick up a stitch's color, "
+        "and put it in that hole of the card above."
+      </p>
+    } else {
+      <h3>"Cross the gaps"</h3>
+      <p>
+        "Where a turn is lost, look below it. Only two holes can be on top in a row, and a color "
+        "may rule one out. Click the dot in the “top” column to pin the other."
+      </p>
+    }
+  </div>
+}

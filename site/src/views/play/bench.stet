@@ -1,0 +1,81 @@
+// The work on one belt.
+import widgets/shortcuts
+import ../../rules/origin { Origin }
+import ../../state/chest
+import ../../state/game { game }
+import ../../state/keys { commands, obey }
+import ../band/finale { Finale }
+import ../page/masthead { BeltTitle, Masthead }
+import ../shared/legend { Legend }
+import ./advice { Advice, Progress }
+import ./board { Board }
+import ./inspector { Inspector }
+import ./tools { Tools }
+
+// This is long enough to see the belt made whole, before the band takes its place.
+const pause_to_admire = 1.5s
+
+// The masthead is drawn here so that the belt's keys are heard from it too.
+pub view Bench(id: Origin) {
+  live work = game(id)
+
+  var listener = shortcuts.Listener()
+  var shows_band = false
+
+  task start_weaving {
+    restart on @work.is_solved
+
+    @shows_band = false
+    if not @work.is_solved { return }
+    chest.keep(id)
+    await sleep(pause_to_admire)
+    await until not @work.is_asking
+    @shows_band = true
+  }
+
+  fn hear(key: KeyEvent) {
+    if @shows_band { return }
+    obey(@work, @listener.press(key, commands) else return)
+  }
+
+  <div on.keydown={hear(event)}>
+    <Masthead on.resume={@shows_band = false}/>
+    <main>
+      if @shows_band {
+        <Finale id={id} draft={@work.puzzle.answer} on.back={@shows_band = false}/>
+      } else {
+        <BenchFrame>
+          view tray() {
+            <Tools game={@work}/>
+            <Board game={@work}/>
+          }
+          <BeltTitle id={id}/>
+          <Brief>
+            "Each card wove the column below it, by a quarter turn for every row. From what survives, "
+            "work out its four threads and how it was turned."
+          </Brief>
+          <Progress loom={@work.loom} marks={@work.marks}/>
+          <Advice game={@work} on.weave={@shows_band = true}/>
+          if chest.is_restored(id) and not @work.is_solved {
+            <p class="kept">
+              "You've restored this belt before."
+              <button class="small" on.click={@shows_band = true}>"See its band"</button>
+            </p>
+          }
+          <Inspector game={@work}/>
+          <Legend/>
+        </BenchFrame>
+      }
+    </main>
+  </div>
+}
+
+// The children go beside the tray, or below it on a phone.
+pub view BenchFrame(tray: view(), children: view()) {
+  <div class="bench">
+    <div class="tray dark">tray()</div>
+    <aside>children()</aside>
+  </div>
+}
+
+pub view Brief(children: view()) { <p class="brief">children()</p> }

@@ -1,0 +1,47 @@
+// The line about a stitch that has to stay.
+import browser { window }
+import ../../rules/cursor { spot_id }
+import ../../rules/sight { box_of }
+import ../../rules/weaving { Cell, Loom }
+
+// The children are the board that has the stitch.
+pub view RefusalFrame(loom: Loom, refused: Cell?, children: view(), on.dismiss) {
+  var is_high = false
+
+  // The line goes low unless it would lie over the stitch or its neighbors there.
+  task keep_clear {
+    restart on refused
+
+    cell = refused else return
+    below = Cell { ..cell, row: min(cell.row + 1, loom.row_count - 1) }
+    loop {
+      @is_high = false
+      await next_draw()
+      neighbor = box_of("#{spot_id(loom, :stitch(below))}")
+      @is_high = box_of(".refusal p").y < neighbor.y + neighbor.height
+      await Window.wait_for(["scroll", "resize"])
+    }
+  }
+
+  fn hear_escape() {
+    window.on_keydown(key => if key.key == "Escape" { on.dismiss() })
+  }
+
+  <div class="frame">
+    children()
+    <div class="refusal" class.high={@is_high} role="status">
+      if refused is some(cell) {
+        // A press on it leaves the focus where it was, so that the arrows go on working.
+        <p
+          role="presentation"
+          on.mount={hear_escape()}
+          on.mousedown={event.prevent_default()}
+          on.click={on.dismiss()}
+        >
+          "Row {cell.row + 1}, card {cell.card + 1} has to stay, or a player would have to guess. "
+          "Making others whole may free it."
+        </p>
+      }
+    </div>
+  </div>
+}

@@ -1,0 +1,106 @@
+// The workshop, where a player designs a draft of their own.
+import widgets/shortcuts
+import ../../rules/weaving { Dye }
+import ../../rules/workshop/setting { Hidden, first_hidden }
+import ../../rules/workshop/sketch { shown_title }
+import ../../state/keys { commands, obey_in_workshop }
+import ../../state/studio
+import ../band/finale { BandScreen }
+import ../page/masthead { Masthead }
+import ../play/bench { BenchFrame, Brief }
+import ../play/tools { Toolbar }
+import ../shared/stitches { Sample }
+import ./offer { Offer }
+import ./sketch_board { SketchBoard }
+import ./sketch_form { SketchForm }
+
+type Screen = draft | band | puzzle
+
+pub view Workshop() {
+  var listener = shortcuts.Listener()
+  var screen = Screen.draft
+
+  live hidden = first_hidden(studio.draft)
+
+  // Another tab may hide a hole while the puzzle is showing.
+  task withdraw_puzzle {
+    run while @screen == :puzzle and @hidden is not none
+
+    @screen = :draft
+  }
+
+  fn hear(key: KeyEvent) {
+    if @screen != :draft { return }
+    obey_in_workshop(@listener.press(key, commands) else return)
+  }
+
+  <div on.keydown={hear(event)}>
+    <Masthead on.workshop={@screen = :draft}/>
+    <main>
+      if @screen == :band {
+        // Another tab may shorten the band, so it's then woven afresh.
+        <BandScreen
+          heading={shown_title(studio.mine.title)}
+          draft={studio.draft}
+          way_back="Back to the draft"
+          key={studio.loom.row_count}
+          on.back={@screen = :draft}
+        />
+      } else if @screen == :puzzle and @hidden is none {
+        // Another tab may change the draft, and that's a new puzzle.
+        <Offer
+          title={studio.mine.title}
+          draft={studio.draft}
+          key={studio.draft}
+          on.back={@screen = :draft}
+        />
+      } else {
+        <Drafting hidden={@hidden} on.weave={@screen = :band} on.set={@screen = :puzzle}/>
+      }
+    </main>
+  </div>
+}
+
+view Drafting(hidden: Hidden?, on.weave, on.set) {
+  // A draft that's only for weaving may hide a hole, so nothing is said until it's to be set.
+  var was_refused = false
+
+  fn set_puzzle() {
+    if hidden is none { on.set() } else { @was_refused = true }
+  }
+
+  <BenchFrame>
+    view tray() {
+      <Toolbar
+        dyes={Dye.all}
+        brush={studio.brush}
+        can_undo={studio.can_undo}
+        can_redo={studio.can_redo}
+        on.pick_up={studio.pick_up(value)}
+        on.undo={studio.undo_step()}
+        on.redo={studio.redo_step()}
+      />
+      <SketchBoard/>
+    }
+    <h2>"Your workshop"</h2>
+    <Brief>
+      "Pick up a color and click a hole. Click a card's S or Z, its pack's sign, or a turn, to "
+      "change it."
+    </Brief>
+    <SketchForm/>
+    <div class="panel">
+      <h3>"Your band"</h3>
+      <Sample draft={studio.draft}/>
+      <div class="row">
+        <button on.click={on.weave()}>"Weave the band"</button>
+        <button class="primary" on.click={set_puzzle()}>"Set as a puzzle"</button>
+      </div>
+      if @was_refused and hidden is some(first) {
+        <p class="alert warning" role="alert">
+          "The {studio.loom.pack_name(first.pack)} pack never shows hole {first.hole.letter}, so "
+          "nobody could recover it."
+        </p>
+      }
+    </div>
+  </BenchFrame>
+}
