@@ -7,8 +7,8 @@ import ../rules/numbered/catalog { BeltId }
 import ../rules/numbered/pattern { design }
 import ../rules/puzzle { Puzzle }
 import ../rules/weaving { Cell, Draft }
-import ../rules/workshop/setting { Decay, Wear }
 import ../rules/workshop/sketch { Sketch }
+import ../rules/workshop/wear { Decay, Wear }
 import ../testing/designing { link_shown, side, wear_shown }
 import ../testing/playing { reading, save_restored, stitch, tool }
 

@@ -2,8 +2,8 @@ import test_tabs { BrowserTab, css, open_tab, wait }
 import ../rules/challenge { code_for }
 import ../rules/notes { Thread }
 import ../rules/puzzle { Puzzle }
-import ../rules/workshop/setting { Decay }
 import ../rules/workshop/sketch { Sketch, Title }
+import ../rules/workshop/wear { Decay }
 import ../testing/designing { card_dyes, cloth_shown, columns }
 import ../testing/playing { advice, hole, reading, start_over, take_all_hints, turn }
 import ../testing/samples { remains }

@@ -3,11 +3,11 @@ import json
 import test_tabs { BoundingBox, BrowserTab, css, open_blank_tab, wait }
 import ../rules/band { lengthen }
 import ../rules/notes { Fact, Move, Thread }
+import ../rules/numbered/aging { unearth }
 import ../rules/numbered/catalog { BeltId, Kind, first_belt }
 import ../rules/numbered/pattern { design }
-import ../rules/numbered/wear { unearth }
 import ../rules/weaving { Cell, Dye, Slant }
-import ../rules/workshop/setting { Decay }
+import ../rules/workshop/wear { Decay }
 import ../testing/designing { largest_sketch, save_sketch }
 import ../testing/playing { save_restored, stitch }
 import ../testing/samples { facts_of, notes_of }

@@ -9,7 +9,7 @@ import ../rules/origin { Origin }
 import ../rules/play/hint { Hint, next_hint }
 import ../rules/play/marking { spots_of_hint, take_hint }
 import ../rules/weaving { Cell, Loom }
-import ../rules/workshop/setting { Decay }
+import ../rules/workshop/wear { Decay }
 import ../testing/designing { largest_sketch, link_shown, save_sketch, set_as }
 import ../testing/playing { open_touch_tab, reading, stitch, tool, turn }
 

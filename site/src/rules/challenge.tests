@@ -1,8 +1,8 @@
 import random
 import ../testing/samples { random_sketch }
 import ./weaving { Draft }
-import ./workshop/setting { Decay, Wear }
 import ./workshop/sketch { Sketch }
+import ./workshop/wear { Decay, Wear }
 
 fn set(title: Title, draft: Draft, wear: Wear) -> Text {
   code_for(title, (Decay.plan(draft) else panic("every hole shows")).worn(wear).belt)

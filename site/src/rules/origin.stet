@@ -1,8 +1,8 @@
 // Which belt is meant: one of the numbered ones, or one that a player has set.
 import ./challenge { Challenge }
+import ./numbered/aging { unearth }
 import ./numbered/catalog { BeltId }
 import ./numbered/pattern { design }
-import ./numbered/wear { unearth }
 import ./puzzle { Puzzle }
 import ./weaving { Draft }
 import ./workshop/sketch { Title, shown_title }

@@ -5,9 +5,12 @@ import widgets/dialog
 import ../rules/cursor { Direction, spot_id, step }
 import ../rules/notes { Move, Notes, Thread }
 import ../rules/origin { Origin }
+import ../rules/play/clashes { find_clashes }
+import ../rules/play/counting { count_off }
 import ../rules/play/hint { next_hint }
-import ../rules/play/marking { Spot, move_at, put, spots_of_clashes, spots_of_hint, take_hint }
-import ../rules/play/sheet { count_off, find_clashes, keep_on_sheet }
+import ../rules/play/marking {
+  Spot, keep_on_board, move_at, put, spots_of_clashes, spots_of_hint, take_hint,
+}
 import ../rules/weaving { Dye, Hole, Turn }
 
 // A belt's marks are saved under this and its slug.
@@ -24,7 +27,7 @@ pub helper game(id: Origin) {
   pub live puzzle = id.puzzle()
   pub live belt = @puzzle.belt
   pub live loom = @belt.loom
-  pub live marks = keep_on_sheet(@loom, @saved.value)
+  pub live marks = keep_on_board(@loom, @saved.value)
   pub live is_solved = @marks.spell_out(@puzzle.answer)
 
   // Pins are only working notes, so a wrong one mustn't show in a belt that's restored.

@@ -113,7 +113,7 @@ test "the board's marks are those of a plain table, through a session of random 
   play(List.filled_by(60, _ => actions[rng.below(actions.size)]))
 }
 
-test "on a busy sheet, each spot goes round its choices and is rubbed out alone" {
+test "on a busy board, each spot goes round its choices and is rubbed out alone" {
   set_time_limit(120s)
   fill = Place.all.map(place => Action.click(place))
   play(

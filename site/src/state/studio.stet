@@ -8,8 +8,8 @@ import ../rules/cursor { Direction }
 import ../rules/notes { Thread }
 import ../rules/place { Place, move_at, nearest, place_id, step }
 import ../rules/weaving { Cell, Dye, Turn }
+import ../rules/workshop/kept_wear { KeptWear }
 import ../rules/workshop/sketch { Change, Sketch, max_title_length }
-import ../rules/workshop/touches { Touches }
 import ./chest
 
 // Undo mustn't take back what was done in another tab.
@@ -27,10 +27,10 @@ data Replacement is Json { before: Sketch, after: Sketch }
 live replacement =
   storage.slot<Replacement?>("replaced-draft", none, on.outside_change: start_steps_afresh())
 
-// They're saved apart from the draft, and wait through its changes until it's theirs again.
-live saved_touches = storage.slot<Touches?>("touches", none)
+// It's saved apart from the draft, and waits through its changes until the draft is its own again.
+live saved_wear = storage.slot<KeptWear?>("touches", none)
 
-pub live touches = @saved_touches.value
+pub live kept_wear = @saved_wear.value
 
 // A spell of typing in the title is one step.
 var is_typing = false
@@ -98,7 +98,7 @@ pub fn type_title(typed: Str) {
 
 pub fn stop_typing() { @is_typing = false }
 
-pub fn keep_touches(latest: Touches) { @saved_touches.set(latest) }
+pub fn keep_wear(latest: KeptWear) { @saved_wear.set(latest) }
 
 pub action take_up(other: Sketch) {
   skip if running

@@ -25,6 +25,8 @@ pub fn small_draft() -> Draft {
   Draft(Loom(cards, [:sun, :moon], 6), threading, [turns("FFFFBB"), turns("BBBFFF")])
 }
 
+pub fn sun_move(row: Size) -> Move { Move { pack: 0, row } }
+
 // Gold has the g, so green is v for vert.
 pub fn initial(dye: Dye) -> Text {
   if dye == :green { "v" } else { dye.name[..1] }

@@ -2,7 +2,7 @@
 import random { Rng }
 
 // `tears` is how many whole rows are lost. `hidden` is the percentage of moves that may lose all
-// their slants, and `rot` the percentage of stitches that decay may reach.
+// their slants, and `rot` the percentage of stitches that its patches may reach.
 pub table Kind | label: Str | cards: Size | packs: Size | rows: Size | tears: Size | hidden: Int
     | rot: Int {
   bookmark | "Bookmark" | 6  | 1 | 8  | 1 | 0  | 40

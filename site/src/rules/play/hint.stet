@@ -3,7 +3,7 @@ import ../deduction { Clue, clues, deduce, follows_from_clue, is_clue, is_dead_e
 import ../notes { Fact, Notes }
 import ../puzzle { Puzzle }
 import ../weaving { Draft }
-import ./sheet { count_off }
+import ./counting { count_off }
 
 pub type Hint = mistake(Fact) | step(Clue, Fact)
 

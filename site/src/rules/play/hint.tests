@@ -1,7 +1,7 @@
 import ../../testing/samples { notes_of }
 import ../notes { Move, Thread }
+import ../numbered/aging { unearth }
 import ../numbered/catalog { BeltId, Kind }
-import ../numbered/wear { unearth }
 import ../weaving { Dye, Hole, Turn }
 import ./marking { take_hint }
 

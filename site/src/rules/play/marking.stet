@@ -1,6 +1,6 @@
 // The places on the board, and what a click on each one writes.
 import ../deduction { Clue, move_of, possible_tops }
-import ../notes { Fact, Move, Notes, Thread }
+import ../notes { Fact, Move, Notes, Thread, has_move }
 import ../weaving { Cell, Dye, Hole, Loom, Turn }
 import ./hint { Hint }
 
@@ -181,4 +181,26 @@ fn toggle(marks: Notes, fact: Fact) -> Notes {
 
 fn cycle(marks: Notes, first: Fact, second: Fact) -> Notes {
   toggle(marks, if marks.has(first) or marks.has(second) { second } else { first })
+}
+
+// Saved marks may have been edited by hand, and one that's off the board could never be rubbed out.
+pub fn keep_on_board(loom: Loom, take marks: Notes) -> Notes {
+  claim every thread: Thread {
+    result.threads.get(thread)
+      == if thread.card < loom.cards.size { (old marks).threads.get(thread) } else { none }
+  }
+
+  claim every move: Move {
+    if move.pack < loom.pack_count and move.row < loom.row_count {
+      result.turns.get(move) == (old marks).turns.get(move)
+        and result.tops.get(move) == (old marks).tops.get(move)
+    } else {
+      not result.turns.has(move) and not result.tops.has(move)
+    }
+  }
+
+  marks.threads.retain((thread, _) => thread.card < loom.cards.size)
+  marks.turns.retain((move, _) => has_move(loom, move))
+  marks.tops.retain((move, _) => has_move(loom, move))
+  marks
 }

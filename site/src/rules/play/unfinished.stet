@@ -3,7 +3,7 @@ import ../notes { Notes, has_move }
 import ../numbered/catalog { Kind }
 import ../origin { Origin }
 import ../weaving { Draft, Loom }
-import ./sheet { keep_on_sheet }
+import ./marking { keep_on_board }
 
 // The marks that are saved for a belt.
 pub data Attempt { id: Origin, answer: Draft, saved: Notes }
@@ -23,7 +23,7 @@ fn entry_for(attempt: Attempt) -> Unfinished? {
   claim (result is not none) == is_half_done(attempt)
   claim if result is some(entry) { entry.id == attempt.id }
 
-  marks = keep_on_sheet(attempt.answer.loom, attempt.saved)
+  marks = keep_on_board(attempt.answer.loom, attempt.saved)
   if marks == Notes {} or marks.spell_out(attempt.answer) { return none }
   Unfinished { id: attempt.id, loom: attempt.answer.loom, marks }
 }

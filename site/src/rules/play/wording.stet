@@ -3,8 +3,8 @@ import ../belt { Belt }
 import ../deduction { Clue, move_of, possible_tops, top_before }
 import ../notes { Fact, Notes, Thread }
 import ../weaving { Cell, Loom }
+import ./counting { dye_from, slant_from }
 import ./hint { Hint }
-import ./sheet { dye_from, slant_from }
 
 fn place(cell: Cell) -> Text { "In row {cell.row + 1}, card {cell.card + 1}" }
 

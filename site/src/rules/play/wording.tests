@@ -1,9 +1,9 @@
+import ../numbered/aging { unearth }
 import ../numbered/catalog { BeltId, Kind }
-import ../numbered/wear { unearth }
 import ../weaving { Draft }
+import ./counting { count_off }
 import ./hint { next_hint }
 import ./marking { take_hint }
-import ./sheet { count_off }
 
 // What a step should say, with every detail taken from the answer and none from the notes.
 fn true_sentence(answer: Draft, clue: Clue, fact: Fact) -> Text {

@@ -79,7 +79,7 @@ test "an entry has the tallies of its belt's board, whatever is saved" {
   tab = open_blank_tab()
   ids = Kind.all.map(kind => BeltId { kind, number: 5 })
 
-  // The marks are a sash's, so some are off a smaller belt's sheet.
+  // The marks are a sash's, so some are off a smaller belt's board.
   for id in ids {
     tab.store(:local, "marks-{id.slug()}", json.encode(scribble(design(ids[3]).loom, 60, edit rng)))
   }

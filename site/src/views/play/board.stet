@@ -1,5 +1,5 @@
 // The tray on which the belt lies.
-import ../../rules/play/sheet { dye_from, slant_from }
+import ../../rules/play/counting { dye_from, slant_from }
 import ../../rules/weaving { Cell, Loom }
 import ../../state/game { game }
 import ../../state/keys { arrow }

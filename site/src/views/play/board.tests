@@ -1,8 +1,8 @@
 import json
 import random
 import test_tabs { css, open_tab }
+import ../../rules/numbered/aging { unearth }
 import ../../rules/numbered/catalog { BeltId, Kind }
-import ../../rules/numbered/wear { unearth }
 import ../../testing/playing {
   advice, drawn, first_turns, hole, mark_hole, mark_turns, reading, stitch, thread_first_belt, top,
   turn,
@@ -135,7 +135,7 @@ test "a wrong pin that's left behind doesn't spoil the restored belt" {
   expect reading(tab, top(2)) == "B" and drawn(tab, shape(2, 1, "use")) == "dye-gold lean-left"
 }
 
-test "a full sheet that's wrong only in the lost row isn't restored, and shows a clash" {
+test "a full board that's wrong only in the lost row isn't restored, and shows a clash" {
   tab = open_tab("/")
   thread_first_belt(tab)
   mark_turns(tab, "FBFBFFFF")

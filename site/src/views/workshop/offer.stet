@@ -3,9 +3,9 @@ import browser { window }
 import icons { Icon }
 import ../../rules/challenge { code_for }
 import ../../rules/weaving { Cell, Draft }
-import ../../rules/workshop/setting { Decay, Wear }
+import ../../rules/workshop/kept_wear { KeptWear }
 import ../../rules/workshop/sketch { Title, shown_title }
-import ../../rules/workshop/touches { Touches }
+import ../../rules/workshop/wear { Decay, Wear }
 import ../../state/chest
 import ../../state/studio
 import ../play/bench { BenchFrame, Brief }
@@ -25,22 +25,22 @@ pub view Offer(title: Title, draft: Draft, on.back) {
   var refused: Cell? = none
 
   live decay = Decay.plan(draft) else panic("a draft with no hidden hole can be set")
-  live kept = studio.touches?.kept_for(draft)
+  live kept = studio.kept_wear?.setting_for(draft)
   live wear = @kept?.wear else Wear.heavy
   live untouched = @decay.worn(@wear)
   live shown = @kept?.puzzle else @untouched
   live link = chest.link_to_code(code_for(title, @shown.belt))
 
-  fn keep(latest: Touches) {
+  fn keep(latest: KeptWear) {
     @refused = none
-    studio.keep_touches(latest)
+    studio.keep_wear(latest)
   }
 
-  fn choose(choice: Wear) { keep(Touches(choice, @decay.worn(choice))) }
+  fn choose(choice: Wear) { keep(KeptWear(choice, @decay.worn(choice))) }
 
   fn touch(cell: Cell) {
     var after = copy @shown
-    if after.touch(cell) { keep(Touches(@wear, after)) } else { @refused = cell }
+    if after.touch(cell) { keep(KeptWear(@wear, after)) } else { @refused = cell }
   }
 
   <BenchFrame>

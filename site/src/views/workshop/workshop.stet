@@ -1,8 +1,8 @@
 // The workshop, where a player designs a draft of their own.
 import widgets/shortcuts
 import ../../rules/weaving { Dye }
-import ../../rules/workshop/setting { Hidden, first_hidden }
 import ../../rules/workshop/sketch { shown_title }
+import ../../rules/workshop/wear { Hidden, first_hidden }
 import ../../state/keys { commands, obey_in_workshop }
 import ../../state/studio
 import ../band/finale { BandScreen }

@@ -1,5 +1,5 @@
-// Ages a new belt into a puzzle. Nothing here has to be careful, since a Puzzle refuses any damage
-// that would cost it its one answer.
+// Ages a numbered belt into a puzzle. Nothing here has to be careful, since a Puzzle refuses any
+// damage that would cost it its one answer.
 import random { Rng }
 import ../belt { Damage }
 import ../deduction { move_of }
@@ -43,8 +43,8 @@ fn hide_moves(edit puzzle: Puzzle, percent: Int, edit rng: Rng) {
   }
 }
 
-// Decay spreads from two places. Most of the stitches that it reaches rot, and a few fade or fray.
-const decay: List<Damage> = [:fade, :rot, :rot, :fray, :rot, :fade, :rot, :rot]
+// Patches spread from two places. Most of the stitches in them rot, and a few fade or fray.
+const patch_damage: List<Damage> = [:fade, :rot, :rot, :fray, :rot, :fade, :rot, :rot]
 
 fn rot_patches(edit puzzle: Puzzle, percent: Int, edit rng: Rng) {
   var cells = puzzle.belt.loom.cells()
@@ -55,11 +55,11 @@ fn rot_patches(edit puzzle: Puzzle, percent: Int, edit rng: Rng) {
     .sorted_by(((distance, _)) => distance)
 
   for at, (_, cell) in order[..cells.size * percent / 100] {
-    puzzle.wear([cell], decay[at % decay.size])
+    puzzle.wear([cell], patch_damage[at % patch_damage.size])
   }
 }
 
 fn distance_to_nearest(cell: Cell, others: [Cell]) -> Int {
   distances = others.map(other => cell.distance_to(other))
-  distances.min() else panic("decay starts somewhere")
+  distances.min() else panic("a patch starts somewhere")
 }

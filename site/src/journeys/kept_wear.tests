@@ -1,10 +1,10 @@
 import test_tabs { BrowserTab, css, open_blank_tab, open_tab, wait }
-import ../../testing/designing {
+import ../rules/numbered/catalog { first_belt }
+import ../rules/workshop/sketch { Sketch }
+import ../testing/designing {
   cloth_shown, link_shown, pack_of, save_sketch, set_as, set_starting_draft, side, wear_shown,
 }
-import ../../testing/playing { hole, reading, save_restored, stitch, tool, turn }
-import ../numbered/catalog { first_belt }
-import ./sketch { Sketch }
+import ../testing/playing { hole, reading, save_restored, stitch, tool, turn }
 
 with test_tabs
 

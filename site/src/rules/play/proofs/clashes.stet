@@ -1,4 +1,4 @@
-part of sheet
+part of clashes
 
 // With every turn marked and no move clashing, the letters are those that the turns bring up.
 proof fn letters_follow_turns(belt: Belt, notes: Notes, guess: Draft, move: Move) {
@@ -18,7 +18,7 @@ proof fn letters_follow_turns(belt: Belt, notes: Notes, guess: Draft, move: Move
   each_row_is_one_turn(guess, move.pack, move.row)
 }
 
-proof fn a_sheet_without_clashes_fits(belt: Belt, notes: Notes, guess: Draft) {
+proof fn a_board_without_clashes_fits(belt: Belt, notes: Notes, guess: Draft) {
   require guess.loom == belt.loom and notes.spell_out(guess) and is_counted_off(belt.loom, notes)
   require every clue: Clue {
     if is_clue(belt, clue) { not is_clash(belt, notes, clue) }

@@ -2,7 +2,7 @@ import ../../testing/samples { random_sketch, remains, turns }
 import ../belt { Belt, Remains }
 import ../deduction { clues, deduce }
 import ../notes { Notes, Thread }
-import ../play/sheet { count_off }
+import ../play/counting { count_off }
 import ../weaving { Card, Dye, Emblem }
 import ./sketch { Sketch }
 
