@@ -6,7 +6,7 @@ import ./state/game
 import ./state/studio
 import ./views/page/damaged { Damaged }
 import ./views/play/bench { Bench }
-import ./views/shared/stitches { StitchShapes }
+import ./views/shared/stitches { StitchOutlines }
 import ./views/workshop/workshop { Workshop }
 
 const config = site.Config { base: "./" }
@@ -23,7 +23,7 @@ view Page() {
     :workshop => <Workshop/>
     :damaged_link => <Damaged/>
   }
-  <StitchShapes/>
+  <StitchOutlines/>
   <dialog.ConfirmDialog/>
   <tooltips.Tooltips/>
 }

@@ -99,15 +99,15 @@ test "every dye looks like its name, and unlike each of the others" {
 
 test "every dye has a shape of its own, which stands out from it" {
   tab = open_with_every_dye()
-  plain = look_at(tab, "without-signs")
+  plain = look_at(tab, "without-shapes")
   tab.click("Shapes for colors")
-  signed = look_at(tab, "with-signs")
+  shaped = look_at(tab, "with-shapes")
   outlines = Dye.all.filter_map(dye => tab.attribute(css(".threading .dye-{dye.name} path"), "d"))
   expect Set.of(outlines).size == Dye.all.size
-  signs = tab.bounding_boxes(css(".threading .sign"))
-  expect signs.size == Dye.all.size
-  for box in signs {
-    expect (lightness(signed.color_in(box)) - lightness(plain.color_in(box))).abs() > 0.3
+  shapes = tab.bounding_boxes(css(".threading .shape"))
+  expect shapes.size == Dye.all.size
+  for box in shapes {
+    expect (lightness(shaped.color_in(box)) - lightness(plain.color_in(box))).abs() > 0.3
   }
 }
 
@@ -152,7 +152,7 @@ test "with shapes on, a mend keeps its slant, and is seen to be far slighter tha
   tab = open_belt(id, screen)
   tab.store(:local, "marks-sash-1", json.encode(notes_of(facts_of(puzzle.answer)[1..])))
   tab.store(:local, "shows-signs", "true")
-  picture = look_at(tab, "signed-mends-{screen.name}")
+  picture = look_at(tab, "shaped-mends-{screen.name}")
   var mends = List<F64>(), whole = List<F64>()
   for cell, box in cell_boxes(tab) {
     (dye, slant) = (puzzle.belt.dyes.get(cell), puzzle.belt.slants.get(cell))
@@ -176,13 +176,18 @@ test "a shape stands out from a mend of any color, on a lost stitch and on a fra
   facts = facts_of(design(first_belt)) + [Fact.thread(Thread { card: 2, hole: :b }, dye)]
   tab = open_first_belt_with(facts[1..])
   tab.store(:local, "shows-signs", "true")
-  picture = look_at(tab, "sign-on-{dye.name}")
+  picture = look_at(tab, "shape-on-{dye.name}")
 
-  // These are card 3's stitches in rows 2 and 8. Its mend crosses each sign's upper left corner.
+  // These are card 3's stitches in rows 2 and 8. Its mend crosses each shape's upper left corner.
   for at in [9, 45] {
-    sign = tab.bounding_box(css(".stitch:nth-child({at}) .sign"))
-    corner = BoundingBox { ..sign, x: sign.x - sign.width * 0.42, y: sign.y - sign.height * 0.42 }
-    expect difference(picture.color_in(sign), picture.color_in(corner)) > 0.3
+    shape = tab.bounding_box(css(".stitch:nth-child({at}) .shape"))
+    corner = BoundingBox {
+      ..shape,
+      x: shape.x - shape.width * 0.42,
+      y: shape.y - shape.height * 0.42,
+    }
+
+    expect difference(picture.color_in(shape), picture.color_in(corner)) > 0.3
   }
 }
 

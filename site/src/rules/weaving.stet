@@ -31,7 +31,7 @@ pub table Twist | letter: Str {
 // The way that the top of a stitch leans, so left is \ and right is /.
 pub type Slant = left | right
 
-// The sign that tells one pack of cards from another.
+// What tells one pack of cards from another. The page calls it the pack's sign.
 pub type Emblem = sun | moon | star
 
 pub Dye is Json

@@ -6,7 +6,7 @@ import ../../rules/origin { Origin }
 import ../../rules/weaving { Draft, first_top }
 import ../../rules/workshop/sketch { Sketch }
 import ../../state/chest
-import ../../state/signs
+import ../../state/shapes_switch
 import ../../state/studio
 import ./loom_scene { LoomScene }
 import ./printout { PlanChart, Strips, ThreadingChart, strip_count }
@@ -84,7 +84,11 @@ pub view BandScreen(heading: Str, draft: Draft, way_back: Str, children: view(),
       <div class="charts">
         <div class="threads">
           <ThreadingChart draft={draft}/>
-          <button class="ghost small" aria-pressed={signs.are_shown} on.click={signs.toggle()}>
+          <button
+            class="ghost small"
+            aria-pressed={shapes_switch.is_on}
+            on.click={shapes_switch.toggle()}
+          >
             <Icon name={icons.shapes}/>"Shapes for colors"
           </button>
         </div>

@@ -40,6 +40,6 @@ th, td {
 th[scope="row"] { padding-right: 0.4rem; text-align: right }
 td { border: 1px solid var(--rule) }
 
-.chart :global(svg:not(.sign)) { width: 0.85rem; height: 0.85rem; vertical-align: middle }
+.chart :global(svg:not(.shape)) { width: 0.85rem; height: 0.85rem; vertical-align: middle }
 .swatch { background: var(--dye); forced-color-adjust: none }
 .turn-back { background: #4a3d31; color: #fff }

@@ -1,7 +1,7 @@
 // The sheet that's printed: the whole band, in strips, and the draft that weaves it.
 import ../../rules/weaving { Draft, Emblem, Hole }
-import ../../state/signs { Sign }
 import ../play/plan { TurnIcon }
+import ../shared/dye_shape { DyeShape }
 import ../shared/packs { PackIcon }
 import ../shared/stitches { Cloth }
 
@@ -40,7 +40,7 @@ pub view ThreadingChart(draft: Draft) {
           for index, dyes in draft.threading key index {
             dye = dyes[Int(hole)]
             <td class="swatch dye-{dye.name}">
-              <span class="sr-only">{dye.label}</span><Sign dye={dye}/>
+              <span class="sr-only">{dye.label}</span><DyeShape dye={dye}/>
             </td>
           }
         </tr>

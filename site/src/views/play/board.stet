@@ -3,7 +3,7 @@ import ../../rules/play/counting { dye_from, slant_from }
 import ../../rules/weaving { Cell, Loom }
 import ../../state/game { game }
 import ../../state/keys { arrow }
-import ../../state/signs { Sign }
+import ../shared/dye_shape { DyeShape }
 import ../shared/stitches { Mend, Remnant, describe_stitch }
 import ./plan { Plan }
 import ./spot_button { SpotButton }
@@ -76,7 +76,7 @@ view BeltCell(game: game, cell: Cell) {
         if @dye is none or @slant is none { <Mend dye={@woven_dye} slant={@woven_slant}/> }
       }
     </StitchFace>
-    <Sign
+    <DyeShape
       dye={if @dye is none { @woven_dye } else { @dye }}
       is_mend={@dye is none and not game.is_solved}
     />

@@ -117,12 +117,12 @@ test "the whole draft restores the belt, which then can't be smudged" {
 test "shapes can stand in for the colors, and the choice is kept" {
   tab = open_tab("/")
   mark_hole(tab, 1, "A", "gold")
-  expect tab.count(css(".sign")) == 0
+  expect tab.count(css(".shape")) == 0
   tab.click("Shapes for colors")
   tab.reload()
-  expect drawn(tab, shape(1, 2, ".sign")) == "dye-red"
-    and drawn(tab, ".threading .sign") == "dye-gold"
-  expect tab.count(css(shape(8, 6, ".sign"))) == 0 and tab.count(css(".spools .sign")) == 3
+  expect drawn(tab, shape(1, 2, ".shape")) == "dye-red"
+    and drawn(tab, ".threading .shape") == "dye-gold"
+  expect tab.count(css(shape(8, 6, ".shape"))) == 0 and tab.count(css(".spools .shape")) == 3
 }
 
 test "a wrong pin that's left behind doesn't spoil the restored belt" {

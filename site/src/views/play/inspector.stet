@@ -4,7 +4,7 @@ import ../../rules/notes { Move, Notes, Thread }
 import ../../rules/play/marking { card_at, move_at }
 import ../../rules/weaving { Hole, first_top }
 import ../../state/game { game }
-import ../../state/signs
+import ../../state/shapes_switch
 import ../shared/card_face { CardFace }
 
 pub view Inspector(game: game) {
@@ -16,7 +16,12 @@ pub view Inspector(game: game) {
 
   <div class="inspector panel">
     <div class="stand" class.unsure={@move is some(move) and not game.notes.tops.has(move)}>
-      <CardFace dyes={@dyes} quarters={@quarters} shows_signs={signs.are_shown} aria-hidden="true"/>
+      <CardFace
+        dyes={@dyes}
+        quarters={@quarters}
+        shows_shapes={shapes_switch.is_on}
+        aria-hidden="true"
+      />
     </div>
     <div>
       <h3>"Card {@index + 1}"</h3>

@@ -2,7 +2,7 @@
 import ../../rules/notes { Thread }
 import ../../rules/weaving { Dye, Hole, Loom, Twist }
 import ../../state/game { game }
-import ../../state/signs { Sign }
+import ../shared/dye_shape { DyeShape }
 import ../shared/packs { PackIcon }
 import ./spot_button { SpotButton }
 
@@ -58,7 +58,7 @@ pub view HoleFace(dye: Dye?) {
   } else {
     <span class="hole"></span>
   }
-  <Sign dye={dye}/>
+  <DyeShape dye={dye}/>
 }
 
 pub view TwistFace(twist: Twist) {

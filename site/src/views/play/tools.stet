@@ -3,7 +3,8 @@ import icons { Icon }
 import ../../rules/notes { Notes }
 import ../../rules/weaving { Dye }
 import ../../state/game { game }
-import ../../state/signs { Sign }
+import ../../state/shapes_switch
+import ../shared/dye_shape { DyeShape }
 
 pub view Tools(game: game) {
   <Toolbar
@@ -50,7 +51,7 @@ pub view Toolbar(
           aria-pressed={brush == dye}
           on.click={on.pick_up(dye)}
         >
-          <Sign dye={dye}/>
+          <DyeShape dye={dye}/>
         </button>
       }
     </div>
@@ -65,8 +66,8 @@ pub view ShapesTool() {
   <Tool
     label="Shapes for colors"
     icon={icons.shapes}
-    aria-pressed={signs.are_shown}
-    on.click={signs.toggle()}
+    aria-pressed={shapes_switch.is_on}
+    on.click={shapes_switch.toggle()}
   />
 }
 

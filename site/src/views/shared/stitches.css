@@ -1,4 +1,4 @@
-.shapes { position: absolute; width: 0; height: 0 }
+.outlines { position: absolute; width: 0; height: 0 }
 
 .lean-left { rotate: 45deg }
 

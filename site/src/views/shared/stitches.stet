@@ -3,9 +3,9 @@ import ../../rules/band { lengthen }
 import ../../rules/weaving { Cell, Draft, Dye, Slant }
 import ./yarn { Layer, lay_out, outline, path_of, pitch }
 
-// The shapes that the views below refer to. The page draws this once.
-pub view StitchShapes() {
-  <svg class="shapes" aria-hidden="true">
+// The outlines that the views below refer to. The page draws this once.
+pub view StitchOutlines() {
+  <svg class="outlines" aria-hidden="true">
     <defs>
       <path id="leaf" d="M0 0{outline(:body, 0.0)}"/>
       <g id="yarn">

@@ -3,12 +3,12 @@ import ../../rules/notes { Move, Thread }
 import ../../rules/place { Place, are_linked, place_id }
 import ../../rules/weaving { Cell }
 import ../../state/keys { arrow }
-import ../../state/signs { Sign }
 import ../../state/studio
 import ../play/board { BoardFrame, StitchFace }
 import ../play/plan { PlanFrame, TopFace, TurnFace, describe_turn }
 import ../play/spot_button { GridButton }
 import ../play/threading { HoleFace, ThreadingFrame, TwistFace, describe_hole }
+import ../shared/dye_shape { DyeShape }
 import ../shared/packs { PackIcon }
 import ../shared/stitches { Remnant, describe_stitch }
 
@@ -73,7 +73,7 @@ view StitchButton(cell: Cell) {
     aria-label={describe_stitch(cell, @stitch.dye, @stitch.slant)}
   >
     <StitchFace><Remnant dye={@stitch.dye} slant={@stitch.slant}/></StitchFace>
-    <Sign dye={@stitch.dye}/>
+    <DyeShape dye={@stitch.dye}/>
   </PlaceButton>
 }
 

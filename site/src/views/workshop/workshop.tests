@@ -57,7 +57,7 @@ test "the workshop shows shapes" {
   expect shapes_in(tab, ".tray") == ""
   tab.click(tool("Shapes for colors"))
   expect shapes_in(tab, ".stitch:first-child") == "dot"
-  expect tab.count(css(".tray .sign")) == 5 + 8 * 4 + 8 * 8
+  expect tab.count(css(".tray .shape")) == 5 + 8 * 4 + 8 * 8
 }
 
 test "Undo lasts until the workshop is left, or another tab changes the draft" {

@@ -3,11 +3,11 @@ import ../../rules/belt { Belt }
 import ../../rules/cursor { Direction, spot_id, step }
 import ../../rules/weaving { Cell }
 import ../../state/keys { arrow }
-import ../../state/signs { Sign }
 import ../play/board { BoardFrame, StitchFace }
 import ../play/plan { PlanFrame, TopFace, TurnFace }
 import ../play/spot_button { GridButton }
 import ../play/threading { HoleFace, ThreadingFrame }
+import ../shared/dye_shape { DyeShape }
 import ../shared/stitches { Remnant, describe_stitch }
 
 pub view WornBoard(belt: Belt, on.touch: Cell, on.step) {
@@ -54,7 +54,7 @@ pub view WornBoard(belt: Belt, on.touch: Cell, on.step) {
         }
       >
         <StitchFace><Remnant dye={dye} slant={slant}/></StitchFace>
-        <Sign dye={dye}/>
+        <DyeShape dye={dye}/>
       </GridButton>
     }
     view plan() {

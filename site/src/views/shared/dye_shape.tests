@@ -1,6 +1,6 @@
 import test_tabs { BrowserTab, css, open_tab, wait }
-import ../rules/numbered/catalog { first_belt }
-import ../testing/playing {
+import ../../rules/numbered/catalog { first_belt }
+import ../../testing/playing {
   first_turns, hole, mark_hole, mark_turns, restore_first_belt, save_restored, shapes_in,
   thread_first_belt, tool,
 }
@@ -40,7 +40,7 @@ test "a restored belt has every shape, and no mends" {
   tab = open_tab("/")
   tab.click(tool("Shapes for colors"))
   restore_first_belt(tab)
-  expect tab.count(css(".belt .sign")) == 48 and tab.count(css(".of-mend")) == 0
+  expect tab.count(css(".belt .shape")) == 48 and tab.count(css(".of-mend")) == 0
 }
 
 fn shapes_in_hand(tab: BrowserTab) -> List<Text> {
@@ -84,9 +84,9 @@ test "the band's screen has the same switch, which puts shapes in its chart and 
   expect shapes_in(tab, ".strip") == "" and shapes_in(tab, ".scene") == ""
 
   tab.set_printing(true)
-  expect tab.bounding_boxes(css(".threading-chart .sign")).count(box => box.width > 5.0) == 24
+  expect tab.bounding_boxes(css(".threading-chart .shape")).count(box => box.width > 5.0) == 24
   expect not tab.is_visible(switch)
   tab.set_printing(false)
   tab.click("Back to the belt")
-  expect tab.attribute(switch, "aria-pressed") == "true" and tab.count(css(".belt .sign")) == 48
+  expect tab.attribute(switch, "aria-pressed") == "true" and tab.count(css(".belt .shape")) == 48
 }

@@ -1,4 +1,4 @@
-svg.sign {
+svg.shape {
   position: absolute;
   inset: 0;
   z-index: 1;
@@ -11,7 +11,7 @@ svg.sign {
 }
 
 /* The rim keeps a frayed stitch's shape clear of a mend in another color that lies under it. */
-:global(.stitch) > .sign:not(.of-mend) { stroke: var(--dye); stroke-width: 4.5; stroke-linejoin: round; paint-order: stroke }
+:global(.stitch) > .shape:not(.of-mend) { stroke: var(--dye); stroke-width: 4.5; stroke-linejoin: round; paint-order: stroke }
 
 /* A mend is too thin to hold a shape. So the shape itself is dyed, on a patch of bare ground, which
    leaves the mend even less like a stitch that survived. It's paler, since some eyes see red as dark. */

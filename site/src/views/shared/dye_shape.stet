@@ -1,13 +1,8 @@
 // Shapes that name the dyes, for anyone who can't tell the colors apart.
-import storage
-import ../rules/weaving { Dye }
+import ../../rules/weaving { Dye }
+import ../../state/shapes_switch
 
-live setting = storage.slot("shows-signs", false)
-pub live are_shown = @setting.value
-
-pub fn toggle() { @setting.set(not @are_shown) }
-
-pub table outline(dye: Dye) -> Str {
+pub table shape_of(dye: Dye) -> Str {
   :red   => "M0-4.4A4.4 4.4 0 0 0 0 4.4A4.4 4.4 0 0 0 0-4.4"
   :gold  => "M0-5 5 4H-5Z"
   :blue  => "M-4-4H4V4H-4Z"
@@ -16,15 +11,15 @@ pub table outline(dye: Dye) -> Str {
 }
 
 // It's drawn in the middle of the nearest positioned element.
-pub view Sign(dye: Dye?, is_mend: Bool = false) {
-  if @are_shown and dye is some(shown) {
+pub view DyeShape(dye: Dye?, is_mend: Bool = false) {
+  if shapes_switch.is_on and dye is some(shown) {
     <svg
-      class="sign dye-{shown.name}"
+      class="shape dye-{shown.name}"
       class.of-mend={is_mend}
       viewBox="-5 -5 10 10"
       aria-hidden="true"
     >
-      <path d={outline(shown)}/>
+      <path d={shape_of(shown)}/>
     </svg>
   }
 }
