@@ -1,7 +1,7 @@
 import site
 import widgets/dialog
 import widgets/tooltips
-import ./state/chest
+import ./state/address
 import ./state/game
 import ./state/studio
 import ./views/page/damaged { Damaged }
@@ -18,7 +18,7 @@ claim before game.game.rub_out_all() { dialog.confirm returned true }
 claim before studio.replace_draft(_) { dialog.confirm returned true }
 
 view Page() {
-  match chest.destination {
+  match address.destination {
     :belt(id) => <Bench id={id} key={id.slug()}/>
     :workshop => <Workshop/>
     :damaged_link => <Damaged/>

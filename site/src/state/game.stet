@@ -12,17 +12,14 @@ import ../rules/play/marking {
   Spot, keep_on_board, move_at, put, spots_of_clashes, spots_of_hint, take_hint,
 }
 import ../rules/weaving { Dye, Hole, Turn }
-
-// A belt's marks are saved under this and its slug.
-pub const marks_prefix = "marks-"
+import ./saved_marks
 
 // The view that has this needs the belt as its key, since the slot's name is only read once.
 pub helper game(id: Origin) {
   // Undo mustn't take back what was done in another tab.
   var history = undo.History<Notes>.new()
 
-  live saved =
-    storage.slot("{marks_prefix}{id.slug()}", Notes {}, on.outside_change: @history.clear())
+  live saved = storage.slot(saved_marks.key_for(id), Notes {}, on.outside_change: @history.clear())
 
   pub live puzzle = id.puzzle()
   pub live belt = @puzzle.belt

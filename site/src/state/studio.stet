@@ -10,7 +10,7 @@ import ../rules/place { Place, move_at, nearest, place_id, step }
 import ../rules/weaving { Cell, Dye, Turn }
 import ../rules/workshop/kept_wear { KeptWear }
 import ../rules/workshop/sketch { Change, Sketch, max_title_length }
-import ./chest
+import ./address
 
 // Undo mustn't take back what was done in another tab.
 var history = undo.History<Sketch>.new()
@@ -42,7 +42,7 @@ pub live cursor = nearest(@loom, @last_place)
 
 // Undo lasts until the player leaves, as it does on a belt.
 task come_and_go {
-  restart on chest.is_in_workshop
+  restart on address.is_in_workshop
 
   start_steps_afresh()
 }
@@ -113,7 +113,7 @@ pub action take_up(other: Sketch) {
   )
   if not is_sure { return }
   replace_draft(other)
-  router.push(chest.workshop_link)
+  router.push(address.workshop_link)
 }
 
 fn replace_draft(other: Sketch) {

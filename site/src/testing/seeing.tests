@@ -3,6 +3,7 @@
 import colors { Color }
 import test_tabs { BoundingBox, BrowserTab }
 import ../rules/weaving { Dye, Slant }
+import ../state/saved_marks { read }
 
 pub data Picture { width: Int, rgb: List<u8> }
 

@@ -2,8 +2,9 @@
 import icons { Icon }
 import storage
 import widgets/dialog
+import ../../state/address
 import ../../state/chest
-import ../../state/game { marks_prefix }
+import ../../state/saved_marks
 import ../play/advice { Progress }
 import ../shared/stitches { Sample }
 
@@ -13,7 +14,7 @@ pub view ChestDialog(on.close, on.resume) {
   var unfinished = chest.find_unfinished()
   live restored = chest.find_restored()
   live other_tabs =
-    storage.watch(marks_prefix, on.outside_change: @unfinished = chest.find_unfinished())
+    storage.watch(saved_marks.key_prefix, on.outside_change: @unfinished = chest.find_unfinished())
 
   fn resume() {
     on.resume()
@@ -32,7 +33,7 @@ pub view ChestDialog(on.close, on.resume) {
       <ul class="unfinished">
         for entry in @unfinished row_height 70 {
           <li>
-            <a href={chest.link(entry.id)} on.click={resume()}>
+            <a href={address.link(entry.id)} on.click={resume()}>
               <span class="title">{entry.id.title()}</span>
               <Progress loom={entry.loom} marks={entry.marks}/>
             </a>
@@ -48,7 +49,7 @@ pub view ChestDialog(on.close, on.resume) {
     <ul class="restored">
       for id in @restored.reversed() key id row_height 140 {
         <li>
-          <a href={chest.link(id)} on.click={on.close()}>
+          <a href={address.link(id)} on.click={on.close()}>
             <span class="title">{id.title()}</span><Sample draft={id.answer()}/>
           </a>
         </li>

@@ -2,6 +2,7 @@
 import icons { Icon }
 import ../../rules/numbered/catalog { BeltId, Kind, Number }
 import ../../rules/origin { Origin }
+import ../../state/address
 import ../../state/chest
 import ../shared/card_face { CardFace }
 import ./chest_dialog { ChestDialog }
@@ -20,7 +21,7 @@ pub view Masthead(on.resume, on.workshop) {
       for kind in Kind.all {
         open = open_belt_of(kind)
         <a
-          href={if open is some(id) { chest.link(id) } else { chest.link_to_next(kind) }}
+          href={if open is some(id) { address.link(id) } else { chest.link_to_next(kind) }}
           aria-current={if open is not none { "page" }}
           data-tip="{kind.cards} cards, {kind.packs.with_noun("pack", "packs")}, {kind.rows} rows"
         >
@@ -30,8 +31,8 @@ pub view Masthead(on.resume, on.workshop) {
     </nav>
     <a
       class="button ghost workshop"
-      href={chest.workshop_link}
-      aria-current={if chest.is_in_workshop { "page" }}
+      href={address.workshop_link}
+      aria-current={if address.is_in_workshop { "page" }}
       on.click={on.workshop()}
     >
       <Icon name={icons.pencil_ruler}/>"Workshop"
@@ -50,7 +51,7 @@ pub view Masthead(on.resume, on.workshop) {
 }
 
 fn open_belt_of(kind: Kind) -> Origin? {
-  if chest.destination is :belt(:numbered(id)) and id.kind == kind { :numbered(id) } else { none }
+  if address.destination is :belt(:numbered(id)) and id.kind == kind { :numbered(id) } else { none }
 }
 
 pub view BeltTitle(id: Origin) {
@@ -67,7 +68,7 @@ view Neighbor(id: BeltId, offset: Int, label: Str, icon: icons.Drawing) {
   if Number.of(id.number + offset) is some(number) {
     <a
       class="button ghost icon"
-      href={chest.link(:numbered(BeltId { ..id, number }))}
+      href={address.link(:numbered(BeltId { ..id, number }))}
       aria-label={label}
       data-tip={label}
     >

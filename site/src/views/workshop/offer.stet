@@ -6,7 +6,7 @@ import ../../rules/weaving { Cell, Draft }
 import ../../rules/workshop/kept_wear { KeptWear }
 import ../../rules/workshop/sketch { Title, shown_title }
 import ../../rules/workshop/wear { Decay, Wear }
-import ../../state/chest
+import ../../state/address
 import ../../state/studio
 import ../play/bench { BenchFrame, Brief }
 import ../play/tools { ShapesTool }
@@ -29,7 +29,7 @@ pub view Offer(title: Title, draft: Draft, on.back) {
   live wear = @kept?.wear else Wear.heavy
   live untouched = @decay.worn(@wear)
   live shown = @kept?.puzzle else @untouched
-  live link = chest.link_to_code(code_for(title, @shown.belt))
+  live link = address.link_to_code(code_for(title, @shown.belt))
 
   fn keep(latest: KeptWear) {
     @refused = none
@@ -78,16 +78,16 @@ view Share(link: Href) {
   var site = "{window.location.origin}{window.location.pathname}"
   var notice = ""
 
-  live address = "{@site}{link}"
+  live url = "{@site}{link}"
 
   action copy_link() {
     skip if running
 
-    is_copied = await Clipboard.write(@address)
+    is_copied = await Clipboard.write(@url)
     @notice = if is_copied { "Copied." } else { "This browser wouldn't copy it. Select it above." }
   }
 
-  <label>"Link" <input readonly value={@address}/></label>
+  <label>"Link" <input readonly value={@url}/></label>
   <div class="row">
     <button class="primary" on.click={copy_link()}><Icon name={icons.link}/>"Copy link"</button>
     <a class="button" href={link}>"Play it"</a>
