@@ -119,6 +119,8 @@ pub fn Loom.new(take cards: List<Card>, take emblems: List<Emblem>, row_count: S
 
 pub fn Loom.pack_name(self, pack: Size) -> Str { @emblems[pack].name }
 
+pub fn Loom.move_count(self) -> Int { @pack_count * @row_count }
+
 pub fn Loom.has(self, cell: Cell) -> Bool { cell.row < @row_count and cell.card < @cards.size }
 
 pub spec fn Loom.uses_every_pack(self) -> Bool {

@@ -1,8 +1,8 @@
 // The sheet that's printed: the whole band, in strips, and the draft that weaves it.
 import ../../rules/weaving { Draft, Emblem, Hole }
-import ../play/plan { TurnIcon }
 import ../shared/dye_shape { DyeShape }
 import ../shared/packs { PackIcon }
+import ../shared/plan_frame { TurnIcon }
 import ../shared/stitches { Cloth }
 
 pub const strip_count = 3

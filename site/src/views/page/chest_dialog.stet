@@ -5,7 +5,7 @@ import widgets/dialog
 import ../../state/address
 import ../../state/chest
 import ../../state/saved_marks
-import ../play/advice { Progress }
+import ../shared/progress { Progress }
 import ../shared/stitches { Sample }
 
 // `on.resume` says that an unfinished belt was chosen. If that's the open belt, the address stays

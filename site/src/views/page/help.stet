@@ -4,8 +4,8 @@ import widgets/dialog
 import widgets/shortcuts
 import ../../rules/weaving { Dye, Turn, Twist, first_top, net_turn, top_after }
 import ../../state/keys { commands }
-import ../play/plan { TurnIcon }
 import ../shared/card_face { CardFace }
+import ../shared/plan_frame { TurnIcon }
 import ../shared/stitches { Remnant }
 
 const practice_dyes: List<Dye> = [:red, :gold, :blue, :white]

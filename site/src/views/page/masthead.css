@@ -18,9 +18,6 @@ nav a {
 nav a:hover { background: color-mix(in srgb, var(--panel) 60%, transparent) }
 a[aria-current] { background: light-dark(var(--panel), #4d4136); box-shadow: 0 1px 2px #0003; font-weight: 600 }
 
-.belt-title { display: flex; align-items: center; min-height: 2.25rem }
-.belt-title h2 { margin: 0 auto 0 0; font-size: 1.4rem; overflow-wrap: anywhere }
-
 @media (width < 64rem) {
   .word { position: absolute; width: 1px; overflow: hidden; clip-path: inset(50%) }
 }

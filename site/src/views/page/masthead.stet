@@ -1,6 +1,6 @@
 // The top of the page, where a belt is chosen.
 import icons { Icon }
-import ../../rules/numbered/catalog { BeltId, Kind, Number }
+import ../../rules/numbered/catalog { Kind }
 import ../../rules/origin { Origin }
 import ../../state/address
 import ../../state/chest
@@ -52,27 +52,4 @@ pub view Masthead(on.resume, on.workshop) {
 
 fn open_belt_of(kind: Kind) -> Origin? {
   if address.destination is :belt(:numbered(id)) and id.kind == kind { :numbered(id) } else { none }
-}
-
-pub view BeltTitle(id: Origin) {
-  <div class="belt-title">
-    <h2>{id.title()}</h2>
-    if id is :numbered(numbered) {
-      <Neighbor id={numbered} offset={-1} label="Previous belt" icon={icons.chevron_left}/>
-      <Neighbor id={numbered} offset={1} label="Next belt" icon={icons.chevron_right}/>
-    }
-  </div>
-}
-
-view Neighbor(id: BeltId, offset: Int, label: Str, icon: icons.Drawing) {
-  if Number.of(id.number + offset) is some(number) {
-    <a
-      class="button ghost icon"
-      href={address.link(:numbered(BeltId { ..id, number }))}
-      aria-label={label}
-      data-tip={label}
-    >
-      <Icon name={icon}/>
-    </a>
-  }
 }

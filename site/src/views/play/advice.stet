@@ -1,28 +1,9 @@
-// Tells the player how far they've got, and what to look at next.
+// Tells the player what to look at next.
 import browser { window }
 import ../../rules/cursor { spot_id }
-import ../../rules/notes { Notes }
 import ../../rules/play/wording { explain_clash, explain_hint }
 import ../../rules/sight { Span, box_of, scroll_to_show }
-import ../../rules/weaving { Loom }
 import ../../state/game { game }
-
-fn move_count(loom: Loom) -> Int { loom.pack_count * loom.row_count }
-
-pub view Progress(loom: Loom, marks: Notes) {
-  <div class="tallies">
-    <Tally label="Holes" done={marks.threads.size} total={loom.cards.size * 4}/>
-    <Tally label="Turns" done={marks.turns.size} total={move_count(loom)}/>
-  </div>
-}
-
-view Tally(label: Str, done: Int, total: Int) {
-  <div class="tally">
-    <span>{label}</span>
-    <b>"{done} of {total}"</b>
-    <progress aria-label={label} max={total} value={done}></progress>
-  </div>
-}
 
 pub view Advice(game: game, on.weave) {
   // The hint's panel stays in the window by its styles, so it's the lit spots that have to come.
@@ -65,7 +46,7 @@ pub view Advice(game: game, on.weave) {
         "A stitch that leans like the stroke on its card was turned forward ↓. One that leans the "
         "other way was turned back ↑. Click a row's box once for forward, or twice for back."
       </p>
-    } else if game.marks.threads.is_empty() or game.marks.turns.size == move_count(game.loom) {
+    } else if game.marks.threads.is_empty() or game.marks.turns.size == game.loom.move_count() {
       <h3>"Now thread the cards"</h3>
       <p>
         "The letter beside a turn is the hole that it brings to the top. Pick up a stitch's color, "

@@ -4,11 +4,14 @@ import ../../rules/origin { Origin }
 import ../../state/chest
 import ../../state/game { game }
 import ../../state/keys { commands, obey }
-import ../band/finale { Finale }
-import ../page/masthead { BeltTitle, Masthead }
+import ../page/masthead { Masthead }
+import ../shared/bench_frame { BenchFrame, Brief }
 import ../shared/legend { Legend }
-import ./advice { Advice, Progress }
+import ../shared/progress { Progress }
+import ./advice { Advice }
+import ./belt_title { BeltTitle }
 import ./board { Board }
+import ./finale { Finale }
 import ./inspector { Inspector }
 import ./tools { Tools }
 
@@ -69,13 +72,3 @@ pub view Bench(id: Origin) {
     </main>
   </div>
 }
-
-// The children go beside the tray, or below it on a phone.
-pub view BenchFrame(tray: view(), children: view()) {
-  <div class="bench">
-    <div class="tray dark">tray()</div>
-    <aside>children()</aside>
-  </div>
-}
-
-pub view Brief(children: view()) { <p class="brief">children()</p> }

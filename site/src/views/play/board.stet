@@ -1,13 +1,17 @@
-// The tray on which the belt lies.
+// The board of a belt that's being played: what survives, and the player's marks.
+import ../../rules/cursor { spot_id }
+import ../../rules/notes { Move, Thread }
 import ../../rules/play/counting { dye_from, slant_from }
-import ../../rules/weaving { Cell, Loom }
+import ../../rules/play/marking { Spot, are_linked }
+import ../../rules/weaving { Cell }
 import ../../state/game { game }
 import ../../state/keys { arrow }
+import ../shared/board_frame { BoardFrame, StitchFace }
 import ../shared/dye_shape { DyeShape }
+import ../shared/plan_frame { PlanFrame, TopFace, TurnFace, describe_turn }
+import ../shared/spot_button { GridButton }
 import ../shared/stitches { Mend, Remnant, describe_stitch }
-import ./plan { Plan }
-import ./spot_button { SpotButton }
-import ./threading { Threading }
+import ../shared/threading_frame { HoleFace, ThreadingFrame, describe_hole }
 
 pub view Board(game: game) {
   <BoardFrame
@@ -22,37 +26,6 @@ pub view Board(game: game) {
     view stitch(cell) { <BeltCell game={game} cell={cell}/> }
     view plan() { <Plan game={game}/> }
   </BoardFrame>
-}
-
-// Lines up the cards, the belt and the plan, whatever is drawn in them.
-pub view BoardFrame(
-  loom: Loom,
-  label: Str,
-  threading: view(),
-  stitch: view(Cell),
-  plan: view(),
-  ...div,
-) {
-  <div
-    class="board"
-    style.--cards={loom.cards.size}
-    style.--packs={loom.pack_count}
-    style.--rows={loom.row_count}
-    ...
-  >
-    threading()
-    <div class="row-numbers" aria-hidden="true">
-      for row in 0..loom.row_count { <span>"{row + 1}"</span> }
-    </div>
-    <div class="belt" role="group" aria-label={label}>
-      for cell in loom.cells() key cell { stitch(cell) }
-    </div>
-    plan()
-  </div>
-}
-
-pub view StitchFace(children: view()) {
-  <svg viewBox="-10 -10 20 20" preserveAspectRatio="none" aria-hidden="true">children()</svg>
 }
 
 view BeltCell(game: game, cell: Cell) {
@@ -81,4 +54,66 @@ view BeltCell(game: game, cell: Cell) {
       is_mend={@dye is none and not game.is_solved}
     />
   </SpotButton>
+}
+
+view Threading(game: game) {
+  <ThreadingFrame loom={game.loom}>
+    view hole(thread) { <HoleButton game={game} thread={thread}/> }
+  </ThreadingFrame>
+}
+
+view HoleButton(game: game, thread: Thread) {
+  live dye = game.marks.threads.get(thread)
+
+  <SpotButton game={game} spot={:thread(thread)} aria-label={describe_hole(thread, @dye)}>
+    <HoleFace dye={@dye}/>
+  </SpotButton>
+}
+
+view Plan(game: game) {
+  <PlanFrame loom={game.loom}>
+    view boxes(move) {
+      <TurnButton game={game} move={move}/>
+      <TopButton game={game} move={move}/>
+    }
+  </PlanFrame>
+}
+
+view TurnButton(game: game, move: Move) {
+  live turn = game.marks.turns.get(move)
+
+  <SpotButton game={game} spot={:turn(move)} aria-label={describe_turn(game.loom, move, @turn)}>
+    <TurnFace turn={@turn}/>
+  </SpotButton>
+}
+
+view TopButton(game: game, move: Move) {
+  live hole = game.notes.tops.get(move)
+  live is_pinned = game.pins.has(move)
+
+  <SpotButton
+    game={game}
+    spot={:top(move)}
+    aria-label="Row {move.row + 1}, {game.loom.pack_name(move.pack)} top: {@hole?.letter else "unknown"}{if @is_pinned { ", pinned" } else { "" }}"
+  >
+    <TopFace hole={@hole} is_pinned={@is_pinned}/>
+  </SpotButton>
+}
+
+// One place on the board.
+view SpotButton(game: game, spot: Spot, children: view(), ...GridButton) {
+  live is_clashing = game.clashing_spots.has(spot)
+
+  <GridButton
+    id={spot_id(game.loom, spot)}
+    is_current={game.cursor == spot}
+    is_linked={are_linked(game.loom, game.notes, game.cursor, spot)}
+    aria-invalid={if @is_clashing { "true" }}
+    class.hinted={game.hinted_spots.has(spot)}
+    on.focus={game.follow_focus(spot)}
+    on.click={game.click(spot)}
+    ...
+  >
+    children()
+  </GridButton>
 }

@@ -1,10 +1,9 @@
-// The tools along the top of the tray.
+// The toolbar of a belt that's being played, which adds Start over and Hint.
 import icons { Icon }
 import ../../rules/notes { Notes }
 import ../../rules/weaving { Dye }
 import ../../state/game { game }
-import ../../state/shapes_switch
-import ../shared/dye_shape { DyeShape }
+import ../shared/toolbar { Tool, Toolbar }
 
 pub view Tools(game: game) {
   <Toolbar
@@ -23,6 +22,7 @@ pub view Tools(game: game) {
       on.click={game.start_over()}
     />
     <button
+      class.crowded={game.dyes.size == Dye.all.size}
       disabled={game.is_solved}
       aria-pressed={game.hint is not none}
       on.click={game.toggle_hint()}
@@ -30,47 +30,4 @@ pub view Tools(game: game) {
       <Icon name={icons.lightbulb}/><span class="word">"Hint"</span>
     </button>
   </Toolbar>
-}
-
-pub view Toolbar(
-  dyes: [Dye],
-  brush: Dye,
-  can_undo: Bool,
-  can_redo: Bool,
-  children: view(),
-  on.pick_up: Dye,
-  on.undo,
-  on.redo,
-) {
-  <div class="tools">
-    <div class="spools" role="group" aria-label="Dye in hand">
-      for dye in dyes {
-        <button
-          class="plain spool dye-{dye.name}"
-          aria-label="Pick up {dye.label}"
-          aria-pressed={brush == dye}
-          on.click={on.pick_up(dye)}
-        >
-          <DyeShape dye={dye}/>
-        </button>
-      }
-    </div>
-    <ShapesTool/>
-    <Tool label="Undo" icon={icons.undo_2} disabled={not can_undo} on.click={on.undo()}/>
-    <Tool label="Redo" icon={icons.redo_2} disabled={not can_redo} on.click={on.redo()}/>
-    children()
-  </div>
-}
-
-pub view ShapesTool() {
-  <Tool
-    label="Shapes for colors"
-    icon={icons.shapes}
-    aria-pressed={shapes_switch.is_on}
-    on.click={shapes_switch.toggle()}
-  />
-}
-
-view Tool(label: Str, icon: icons.Drawing, ...button) {
-  <button class="ghost icon" aria-label={label} data-tip={label} ...><Icon name={icon}/></button>
 }

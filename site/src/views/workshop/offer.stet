@@ -8,9 +8,9 @@ import ../../rules/workshop/sketch { Title, shown_title }
 import ../../rules/workshop/wear { Decay, Wear }
 import ../../state/address
 import ../../state/studio
-import ../play/bench { BenchFrame, Brief }
-import ../play/tools { ShapesTool }
+import ../shared/bench_frame { BenchFrame, Brief }
 import ../shared/legend { Legend }
+import ../shared/toolbar { ShapesTool }
 import ./refusal { RefusalFrame }
 import ./worn_board { WornBoard }
 

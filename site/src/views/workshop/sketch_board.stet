@@ -4,13 +4,13 @@ import ../../rules/place { Place, are_linked, place_id }
 import ../../rules/weaving { Cell }
 import ../../state/keys { arrow }
 import ../../state/studio
-import ../play/board { BoardFrame, StitchFace }
-import ../play/plan { PlanFrame, TopFace, TurnFace, describe_turn }
-import ../play/spot_button { GridButton }
-import ../play/threading { HoleFace, ThreadingFrame, TwistFace, describe_hole }
+import ../shared/board_frame { BoardFrame, StitchFace }
 import ../shared/dye_shape { DyeShape }
 import ../shared/packs { PackIcon }
+import ../shared/plan_frame { PlanFrame, TopFace, TurnFace, describe_turn }
+import ../shared/spot_button { GridButton }
 import ../shared/stitches { Remnant, describe_stitch }
+import ../shared/threading_frame { HoleFace, ThreadingFrame, TwistFace, describe_hole }
 
 pub view SketchBoard() {
   <BoardFrame

@@ -5,11 +5,11 @@ import ../../rules/workshop/sketch { shown_title }
 import ../../rules/workshop/wear { Hidden, first_hidden }
 import ../../state/keys { commands, obey_in_workshop }
 import ../../state/studio
-import ../band/finale { BandScreen }
+import ../band/band_screen { BandScreen }
 import ../page/masthead { Masthead }
-import ../play/bench { BenchFrame, Brief }
-import ../play/tools { Toolbar }
+import ../shared/bench_frame { BenchFrame, Brief }
 import ../shared/stitches { Sample }
+import ../shared/toolbar { Toolbar }
 import ./offer { Offer }
 import ./sketch_board { SketchBoard }
 import ./sketch_form { SketchForm }

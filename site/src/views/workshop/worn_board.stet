@@ -3,12 +3,12 @@ import ../../rules/belt { Belt }
 import ../../rules/cursor { Direction, spot_id, step }
 import ../../rules/weaving { Cell }
 import ../../state/keys { arrow }
-import ../play/board { BoardFrame, StitchFace }
-import ../play/plan { PlanFrame, TopFace, TurnFace }
-import ../play/spot_button { GridButton }
-import ../play/threading { HoleFace, ThreadingFrame }
+import ../shared/board_frame { BoardFrame, StitchFace }
 import ../shared/dye_shape { DyeShape }
+import ../shared/plan_frame { PlanFrame, TopFace, TurnFace }
+import ../shared/spot_button { GridButton }
 import ../shared/stitches { Remnant, describe_stitch }
+import ../shared/threading_frame { HoleFace, ThreadingFrame }
 
 pub view WornBoard(belt: Belt, on.touch: Cell, on.step) {
   var current = Cell { row: 0, card: 0 }

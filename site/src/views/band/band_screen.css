@@ -2,7 +2,7 @@
 
 header { display: flex; flex-wrap: wrap; align-items: center; justify-content: space-between; gap: 0.6rem }
 h2 { margin: 0; min-width: 0; font-size: 1.6rem; overflow-wrap: anywhere; outline: none }
-.actions > :not(.ghost, .primary) { background: var(--panel); box-shadow: inset 0 0 0 1px var(--rule) }
+.actions > :global(:not(.ghost, .primary)) { background: var(--panel); box-shadow: inset 0 0 0 1px var(--rule) }
 
 .loom { overflow: hidden; padding-top: 0.5rem; border-radius: 0.9rem; background: var(--tray); color: var(--chalk) }
 .loom footer { display: flex; align-items: center; justify-content: end; gap: 0.75rem; padding: 0 0.75rem 0.6rem }

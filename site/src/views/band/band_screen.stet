@@ -1,13 +1,8 @@
-// The reward for a restored belt, in which its draft weaves a long band. The workshop has it too.
+// The screen on which a draft weaves a long band, above the sheet that's printed.
 import icons { Icon }
 import ../../rules/band { lengthen }
-import ../../rules/numbered/catalog { Kind }
-import ../../rules/origin { Origin }
 import ../../rules/weaving { Draft, first_top }
-import ../../rules/workshop/sketch { Sketch }
-import ../../state/chest
 import ../../state/shapes_switch
-import ../../state/studio
 import ./loom_scene { LoomScene }
 import ./printout { PlanChart, Strips, ThreadingChart, strip_count }
 
@@ -15,23 +10,6 @@ const row_time = 140ms
 
 // A strip of about this many rows has stitches of a lifelike size, across a sheet of paper.
 const strip_rows = 72
-
-pub view Finale(id: Origin, draft: Draft, on.back) {
-  <BandScreen
-    heading="{id.title()}, restored"
-    draft={draft}
-    way_back="Back to the belt"
-    on.back={on.back()}
-  >
-    if id is :numbered(belt) {
-      <a class="button" href={chest.link_to_next(belt.kind)}>"Another {belt.kind.name}"</a>
-      if Kind.all.get(Int(belt.kind) + 1) is some(harder) {
-        <a class="button" href={chest.link_to_next(harder)}>"Try a {harder.name}"</a>
-      }
-    }
-    <button on.click={studio.take_up(Sketch.of(id.title(), draft))}>"Open in the workshop"</button>
-  </BandScreen>
-}
 
 // The children are more things to do, and go between the way back and the button that prints.
 pub view BandScreen(heading: Str, draft: Draft, way_back: Str, children: view(), on.back) {

@@ -1,16 +1,8 @@
 // The top of the draft, where each card stands above its column of the belt.
 import ../../rules/notes { Thread }
 import ../../rules/weaving { Dye, Hole, Loom, Twist }
-import ../../state/game { game }
-import ../shared/dye_shape { DyeShape }
-import ../shared/packs { PackIcon }
-import ./spot_button { SpotButton }
-
-pub view Threading(game: game) {
-  <ThreadingFrame loom={game.loom}>
-    view hole(thread) { <HoleButton game={game} thread={thread}/> }
-  </ThreadingFrame>
-}
+import ./dye_shape { DyeShape }
+import ./packs { PackIcon }
 
 // A card's `foot` has its twist and its pack.
 pub view ThreadingFrame(
@@ -38,14 +30,6 @@ pub view ThreadingFrame(
 fn describe_card(loom: Loom, index: Size) -> Text {
   card = loom.cards[index]
   "Card {index + 1}, {loom.pack_name(card.pack)} pack, threaded {card.twist.letter}"
-}
-
-view HoleButton(game: game, thread: Thread) {
-  live dye = game.marks.threads.get(thread)
-
-  <SpotButton game={game} spot={:thread(thread)} aria-label={describe_hole(thread, @dye)}>
-    <HoleFace dye={@dye}/>
-  </SpotButton>
 }
 
 pub fn describe_hole(thread: Thread, dye: Dye?) -> Text {

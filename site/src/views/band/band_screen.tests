@@ -1,6 +1,6 @@
 import json
 import test_tabs { BrowserTab, css, open_tab, wait }
-import ../../rules/numbered/catalog { BeltId, first_belt }
+import ../../rules/numbered/catalog { BeltId, Kind, first_belt }
 import ../../rules/numbered/pattern { design }
 import ../../rules/weaving { Cell, Dye }
 import ../../testing/designing { open_workshop, put_in_pack, set_turns, turns_shown }

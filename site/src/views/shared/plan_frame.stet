@@ -2,18 +2,7 @@
 import icons { Icon }
 import ../../rules/notes { Move }
 import ../../rules/weaving { Hole, Loom, Turn, first_top }
-import ../../state/game { game }
-import ../shared/packs { PackIcon }
-import ./spot_button { SpotButton }
-
-pub view Plan(game: game) {
-  <PlanFrame loom={game.loom}>
-    view boxes(move) {
-      <TurnButton game={game} move={move}/>
-      <TopButton game={game} move={move}/>
-    }
-  </PlanFrame>
-}
+import ./packs { PackIcon }
 
 // A move's two `boxes` are its turn and then its top.
 pub view PlanFrame(loom: Loom, boxes: view(Move)) {
@@ -36,14 +25,6 @@ pub view PlanFrame(loom: Loom, boxes: view(Move)) {
   </div>
 }
 
-view TurnButton(game: game, move: Move) {
-  live turn = game.marks.turns.get(move)
-
-  <SpotButton game={game} spot={:turn(move)} aria-label={describe_turn(game.loom, move, @turn)}>
-    <TurnFace turn={@turn}/>
-  </SpotButton>
-}
-
 pub fn describe_turn(loom: Loom, move: Move, turn: Turn?) -> Text {
   "Row {move.row + 1}, {loom.pack_name(move.pack)} turn: {turn?.name else "blank"}"
 }
@@ -54,19 +35,6 @@ pub view TurnFace(turn: Turn?) {
   } else {
     <span class="turn"></span>
   }
-}
-
-view TopButton(game: game, move: Move) {
-  live hole = game.notes.tops.get(move)
-  live is_pinned = game.pins.has(move)
-
-  <SpotButton
-    game={game}
-    spot={:top(move)}
-    aria-label="Row {move.row + 1}, {game.loom.pack_name(move.pack)} top: {@hole?.letter else "unknown"}{if @is_pinned { ", pinned" } else { "" }}"
-  >
-    <TopFace hole={@hole} is_pinned={@is_pinned}/>
-  </SpotButton>
 }
 
 pub view TopFace(hole: Hole?, is_pinned: Bool = false) {
