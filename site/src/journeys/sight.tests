@@ -2,7 +2,6 @@
 import json
 import random
 import test_tabs { BoundingBox, BrowserTab, css }
-import ../rules/cursor { spot_id }
 import ../rules/notes { Move, Notes }
 import ../rules/numbered/catalog { BeltId, first_belt }
 import ../rules/origin { Origin }
@@ -38,7 +37,7 @@ const windows = [
 
 // The first is the spot that the hint would change.
 fn lit_by(loom: Loom, hint: Hint) -> List<Text> {
-  spots_of_hint(loom, hint).map(spot => css("#{spot_id(loom, spot)}.hinted"))
+  spots_of_hint(loom, hint).map(spot => css("#{spot.id()}.hinted"))
 }
 
 test "on a phone, each hint and the spot that it would change are in sight" {

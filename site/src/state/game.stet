@@ -2,15 +2,13 @@
 import storage
 import extra/undo
 import widgets/dialog
-import ../rules/cursor { Direction, spot_id, step }
 import ../rules/notes { Move, Notes, Thread }
 import ../rules/origin { Origin }
 import ../rules/play/clashes { find_clashes }
 import ../rules/play/counting { count_off }
 import ../rules/play/hint { next_hint }
-import ../rules/play/marking {
-  Spot, keep_on_board, move_at, put, spots_of_clashes, spots_of_hint, take_hint,
-}
+import ../rules/play/marking { keep_on_board, put, spots_of_clashes, spots_of_hint, take_hint }
+import ../rules/spot { Direction, Grid, Spot, move_at }
 import ../rules/weaving { Dye, Hole, Turn }
 import ./saved_marks
 
@@ -24,6 +22,7 @@ pub helper game(id: Origin) {
   pub live puzzle = id.puzzle()
   pub live belt = @puzzle.belt
   pub live loom = @belt.loom
+  live grid = Grid { loom: @loom, layout: :play }
   pub live marks = keep_on_board(@loom, @saved.value)
   pub live is_solved = @marks.spell_out(@puzzle.answer)
 
@@ -37,7 +36,7 @@ pub helper game(id: Origin) {
   pub live dyes = @belt.surviving_dyes()
 
   pub var brush = @dyes[0]
-  pub var cursor = Spot.thread(Thread { card: 0, hole: :a })
+  pub var cursor = Spot.hole(Thread { card: 0, hole: :a })
 
   var wants_hint = false
 
@@ -50,7 +49,7 @@ pub helper game(id: Origin) {
   // The focus can reach a spot without a click or an arrow, and the keys have to act there.
   pub fn follow_focus(spot: Spot) { @cursor = spot }
 
-  pub fn move_cursor(direction: Direction) { go_to(step(@loom, @cursor, direction)) }
+  pub fn move_cursor(direction: Direction) { go_to(@grid.step(@cursor, direction)) }
 
   // A click on a stitch picks up its dye.
   pub fn click(spot: Spot) {
@@ -62,13 +61,9 @@ pub helper game(id: Origin) {
   // Typing moves down, so that a card or a pack can be filled in without the arrows.
   pub fn type_dye(dye: Dye) {
     @brush = dye
-    :thread(thread) = copy @cursor else return
+    :hole(thread) = copy @cursor else return
     write(put(@marks, :thread(thread, dye)))
-    if thread.hole == :d and thread.card + 1 < @loom.cards.size {
-      go_to(:thread(Thread { card: thread.card + 1, hole: :a }))
-    } else {
-      move_cursor(:down)
-    }
+    go_to(@grid.next_to_type(thread))
   }
 
   pub fn type_turn(turn: Turn) {
@@ -120,7 +115,7 @@ pub helper game(id: Origin) {
 
   fn go_to(spot: Spot) {
     @cursor = spot
-    Window.focus(spot_id(@loom, spot))
+    Window.focus(spot.id())
   }
 
   // A stray click or key can't spoil a belt that's restored.

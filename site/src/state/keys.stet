@@ -1,6 +1,6 @@
 // The keyboard's commands. The help lists them from here too.
 import widgets/shortcuts { Command }
-import ../rules/cursor { Direction }
+import ../rules/spot { Direction }
 import ../rules/weaving { Dye, Turn }
 import ./game { game }
 import ./studio

@@ -4,10 +4,10 @@ import router
 import storage
 import extra/undo
 import widgets/dialog
-import ../rules/cursor { Direction }
 import ../rules/notes { Thread }
-import ../rules/place { Place, move_at, nearest, place_id, step }
-import ../rules/weaving { Cell, Dye, Turn }
+import ../rules/spot { Direction, Grid, Spot, move_at }
+import ../rules/weaving { Dye, Turn }
+import ../rules/workshop/editing
 import ../rules/workshop/kept_wear { KeptWear }
 import ../rules/workshop/sketch { Change, Sketch, max_title_length }
 import ./address
@@ -20,6 +20,7 @@ live saved = storage.slot("workshop", Sketch.starting(), on.outside_change: star
 pub live mine = @saved.value
 pub live draft = @mine.draft()
 pub live loom = @draft.loom
+live grid = Grid { loom: @loom, layout: :workshop }
 
 // The last draft that a belt's copy replaced, and that copy as it came.
 data Replacement is Json { before: Sketch, after: Sketch }
@@ -37,8 +38,8 @@ var is_typing = false
 
 pub var brush = Dye.red
 
-var last_place = Place.hole(Thread { card: 0, hole: :a })
-pub live cursor = nearest(@loom, @last_place)
+var last_spot = Spot.hole(Thread { card: 0, hole: :a })
+pub live cursor = @grid.nearest(@last_spot)
 
 // Undo lasts until the player leaves, as it does on a belt.
 task come_and_go {
@@ -56,15 +57,15 @@ fn start_steps_afresh() {
 
 pub fn pick_up(dye: Dye) { @brush = dye }
 
-pub fn follow_focus(to: Place) { @last_place = to }
+pub fn follow_focus(to: Spot) { @last_spot = to }
 
-pub fn move_cursor(direction: Direction) { go_to(step(@loom, @cursor, direction)) }
+pub fn move_cursor(direction: Direction) { go_to(@grid.step(@cursor, direction)) }
 
 // A click on a stitch picks up its dye.
-pub fn click(at: Place) {
+pub fn click(at: Spot) {
   go_to(at)
   if at is :stitch(cell) { @brush = @draft.stitch(cell).dye }
-  make(place.click(@draft, at, @brush) else return)
+  make(editing.click(@draft, at, @brush) else return)
 }
 
 // Typing moves down, as it does on a belt, and passes over a card's twist and pack.
@@ -72,13 +73,7 @@ pub fn type_dye(dye: Dye) {
   @brush = dye
   :hole(thread) = copy @cursor else return
   make(:dye(thread, dye))
-  if thread.hole != :d {
-    move_cursor(:down)
-  } else if thread.card + 1 < @loom.cards.size {
-    go_to(:hole(Thread { card: thread.card + 1, hole: :a }))
-  } else {
-    go_to(:stitch(Cell { row: 0, card: thread.card }))
-  }
+  go_to(@grid.next_to_type(thread))
 }
 
 pub fn type_turn(turn: Turn) {
@@ -135,9 +130,9 @@ pub fn redo_step() {
   if @history.redo(edit then) { save(then) }
 }
 
-fn go_to(to: Place) {
-  @last_place = to
-  Window.focus(place_id(@loom, to))
+fn go_to(to: Spot) {
+  @last_spot = to
+  Window.focus(to.id())
 }
 
 fn record(after: Sketch) {

@@ -1,39 +1,9 @@
-// The places on the board, and what a click on each one writes.
+// The marks that a player writes at each spot, and the spots that a clash or a hint points at.
 import ../deduction { Clue, move_of, possible_tops }
 import ../notes { Fact, Move, Notes, Thread, has_move }
-import ../weaving { Cell, Dye, Hole, Loom, Turn }
+import ../spot { Spot }
+import ../weaving { Dye, Hole, Loom, Turn }
 import ./hint { Hint }
-
-pub type Spot = thread(Thread) | turn(Move) | top(Move) | stitch(Cell)
-
-// The move that a spot is level with. The threading has none.
-pub fn move_at(loom: Loom, spot: Spot) -> Move? {
-  match spot {
-    :thread(_) => none
-    :turn(move) | :top(move) => move
-    :stitch(cell) => move_of(loom, cell)
-  }
-}
-
-// The card that a spot belongs to. In the turning plan, a pack's first card stands for the rest.
-pub fn card_at(loom: Loom, spot: Spot) -> Size {
-  match spot {
-    :thread(thread) => thread.card
-    :stitch(cell) => cell.card
-    :turn(move) | :top(move) =>
-      loom.cards.find_where(card => card.pack == move.pack) else panic("no pack is empty")
-  }
-}
-
-// Whether a spot has a direct bearing on the cursor's. A move goes with its pack's stitches in that
-// row, and a hole with the stitches that it's known to show in.
-pub fn are_linked(loom: Loom, notes: Notes, cursor: Spot, spot: Spot) -> Bool {
-  match (cursor, spot) {
-    (:thread(thread), :stitch(cell)) | (:stitch(cell), :thread(thread)) =>
-      thread.card == cell.card and notes.tops.get(move_of(loom, cell)) == thread.hole
-    else => move_at(loom, cursor) is some(move) and move_at(loom, spot) == move
-  }
-}
 
 fn spot_of_clue(clue: Clue) -> Spot {
   match clue {
@@ -57,7 +27,7 @@ pub fn spots_of_clashes(clashes: [Clue]) -> List<Spot> {
 
 pub fn spot_of_fact(fact: Fact) -> Spot {
   match fact {
-    :thread(thread, _) => :thread(thread)
+    :thread(thread, _) => :hole(thread)
     :turn(move, _) => :turn(move)
     :top(move, _) => :top(move)
   }
@@ -77,7 +47,7 @@ pub fn spots_of_hint(loom: Loom, hint: Hint) -> List<Spot> {
       (:slant(cell), _) => [Spot.stitch(cell)]
       (:dye(cell), :top(_, hole)) => [
         Spot.stitch(cell),
-        Spot.thread(Thread { card: cell.card, hole: hole.opposite() }),
+        Spot.hole(Thread { card: cell.card, hole: hole.opposite() }),
       ]
       (:dye(cell), _) => [Spot.stitch(cell), Spot.top(move_of(loom, cell))]
       (:move(move), _) if move.row == 0 => [Spot.top(move)]
@@ -86,13 +56,13 @@ pub fn spots_of_hint(loom: Loom, hint: Hint) -> List<Spot> {
   }
 }
 
-// What's written at a spot. Nothing ever is at a stitch.
+// What's written at a spot. Nothing ever is at a stitch, or at what a card is given.
 pub spec fn mark_at(marks: Notes, spot: Spot) -> Fact? {
   match spot {
-    :thread(thread) => :thread(thread, try marks.threads.get(thread))
+    :hole(thread) => :thread(thread, try marks.threads.get(thread))
     :turn(move) => :turn(move, try marks.turns.get(move))
     :top(move) => :top(move, try marks.tops.get(move))
-    :stitch(_) => none
+    :twist(_) | :pack(_) | :stitch(_) => none
   }
 }
 
@@ -105,7 +75,7 @@ pub spec fn differ_only_at(spot: Spot, before: Notes, after: Notes) -> Bool {
 // A hole takes the dye in hand. A turn or a letter steps through its two choices, and then blank.
 pub fn click(marks: Notes, spot: Spot, brush: Dye) -> Notes {
   claim differ_only_at(spot, marks, result)
-  claim if spot is :thread(thread) {
+  claim if spot is :hole(thread) {
     result.threads.get(thread)
       == if marks.threads.get(thread) == brush { none } else { some(brush) }
   }
@@ -130,13 +100,13 @@ pub fn click(marks: Notes, spot: Spot, brush: Dye) -> Notes {
   }
 
   match spot {
-    :thread(thread) => toggle(marks, :thread(thread, brush))
+    :hole(thread) => toggle(marks, :thread(thread, brush))
     :turn(move) => cycle(marks, :turn(move, :forward), :turn(move, :back))
     :top(move) => {
       (one, other) = possible_tops(move.row)
       cycle(marks, :top(move, one), :top(move, other))
     }
-    :stitch(_) => marks
+    :twist(_) | :pack(_) | :stitch(_) => marks
   }
 }
 
@@ -152,10 +122,10 @@ pub fn rub_out(take marks: Notes, spot: Spot) -> Notes {
   claim mark_at(result, spot) is none and differ_only_at(spot, old marks, result)
 
   match spot {
-    :thread(thread) => _ = marks.threads.swap_remove(thread)
+    :hole(thread) => _ = marks.threads.swap_remove(thread)
     :turn(move) => _ = marks.turns.swap_remove(move)
     :top(move) => _ = marks.tops.swap_remove(move)
-    :stitch(_) => {}
+    :twist(_) | :pack(_) | :stitch(_) => {}
   }
 
   marks

@@ -1,6 +1,5 @@
 // Tells the player what to look at next.
 import browser { window }
-import ../../rules/cursor { spot_id }
 import ../../rules/play/wording { explain_clash, explain_hint }
 import ../../rules/sight { Span, box_of, scroll_to_show }
 import ../../state/game { game }
@@ -15,7 +14,7 @@ pub view Advice(game: game, on.weave) {
     (panel, tray) = (box_of(".hinting"), box_of(".tray"))
     is_over_board = panel.x < tray.x + tray.width
     room = if is_over_board { Span.of(panel).top } else { Window.size().1 }
-    spots = game.hinted_spots.map(spot => Span.of(box_of("#{spot_id(game.loom, spot)}")))
+    spots = game.hinted_spots.map(spot => Span.of(box_of("#{spot.id()}")))
     window.scroll_by(top: scroll_to_show(spots, room), behavior: :instant)
   }
 

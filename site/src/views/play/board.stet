@@ -1,8 +1,7 @@
 // The board of a belt that's being played: what survives, and the player's marks.
-import ../../rules/cursor { spot_id }
 import ../../rules/notes { Move, Thread }
 import ../../rules/play/counting { dye_from, slant_from }
-import ../../rules/play/marking { Spot, are_linked }
+import ../../rules/spot { Spot, are_linked }
 import ../../rules/weaving { Cell }
 import ../../state/game { game }
 import ../../state/keys { arrow }
@@ -65,7 +64,7 @@ view Threading(game: game) {
 view HoleButton(game: game, thread: Thread) {
   live dye = game.marks.threads.get(thread)
 
-  <SpotButton game={game} spot={:thread(thread)} aria-label={describe_hole(thread, @dye)}>
+  <SpotButton game={game} spot={:hole(thread)} aria-label={describe_hole(thread, @dye)}>
     <HoleFace dye={@dye}/>
   </SpotButton>
 }
@@ -105,9 +104,9 @@ view SpotButton(game: game, spot: Spot, children: view(), ...GridButton) {
   live is_clashing = game.clashing_spots.has(spot)
 
   <GridButton
-    id={spot_id(game.loom, spot)}
+    id={spot.id()}
     is_current={game.cursor == spot}
-    is_linked={are_linked(game.loom, game.notes, game.cursor, spot)}
+    is_linked={are_linked(game.loom, game.cursor, spot, move => game.notes.tops.get(move))}
     aria-invalid={if @is_clashing { "true" }}
     class.hinted={game.hinted_spots.has(spot)}
     on.focus={game.follow_focus(spot)}

@@ -1,7 +1,7 @@
 // Shows the card that the cursor is on, turned as the player's marks have it.
 import ../../rules/deduction { possible_tops }
 import ../../rules/notes { Move, Notes, Thread }
-import ../../rules/play/marking { card_at, move_at }
+import ../../rules/spot { card_at, move_at }
 import ../../rules/weaving { Hole, first_top }
 import ../../state/game { game }
 import ../../state/shapes_switch

@@ -1,7 +1,7 @@
 // The line about a stitch that has to stay.
 import browser { window }
-import ../../rules/cursor { spot_id }
 import ../../rules/sight { box_of }
+import ../../rules/spot { Spot }
 import ../../rules/weaving { Cell, Loom }
 
 // The children are the board that has the stitch.
@@ -17,7 +17,7 @@ pub view RefusalFrame(loom: Loom, refused: Cell?, children: view(), on.dismiss) 
     loop {
       @is_high = false
       await next_draw()
-      neighbor = box_of("#{spot_id(loom, :stitch(below))}")
+      neighbor = box_of("#{Spot.stitch(below).id()}")
       @is_high = box_of(".refusal p").y < neighbor.y + neighbor.height
       await Window.wait_for(["scroll", "resize"])
     }

@@ -1,6 +1,6 @@
 // The workshop's board, on which the whole draft can be changed.
 import ../../rules/notes { Move, Thread }
-import ../../rules/place { Place, are_linked, place_id }
+import ../../rules/spot { Spot, are_linked }
 import ../../rules/weaving { Cell }
 import ../../state/keys { arrow }
 import ../../state/studio
@@ -87,11 +87,16 @@ view TurnBoxes(move: Move) {
   <TopFace hole={studio.draft.top(move.pack, move.row)}/>
 }
 
-view PlaceButton(at: Place, children: view(), ...GridButton) {
+view PlaceButton(at: Spot, children: view(), ...GridButton) {
   <GridButton
-    id={place_id(studio.loom, at)}
+    id={at.id()}
     is_current={studio.cursor == at}
-    is_linked={are_linked(studio.draft, studio.cursor, at)}
+    is_linked={are_linked(
+      studio.loom,
+      studio.cursor,
+      at,
+      move => studio.draft.top(move.pack, move.row),
+    )}
     on.focus={studio.follow_focus(at)}
     on.click={studio.click(at)}
     ...

@@ -1,6 +1,6 @@
 // The board as a player first finds it, whose stitches its setter can touch up.
 import ../../rules/belt { Belt }
-import ../../rules/cursor { Direction, spot_id, step }
+import ../../rules/spot { Direction, Grid, Spot }
 import ../../rules/weaving { Cell }
 import ../../state/keys { arrow }
 import ../shared/board_frame { BoardFrame, StitchFace }
@@ -15,12 +15,13 @@ pub view WornBoard(belt: Belt, on.touch: Cell, on.step) {
 
   fn go_to(cell: Cell) {
     @current = cell
-    Window.focus(spot_id(belt.loom, :stitch(cell)))
+    Window.focus(Spot.stitch(cell).id())
   }
 
   // The holes and the turns are only a picture here, so the cursor keeps to the stitches.
   fn move_cursor(direction: Direction) {
-    :stitch(next) = step(belt.loom, :stitch(@current), direction) else return
+    :stitch(next) =
+      Grid { loom: belt.loom, layout: :play }.step(:stitch(@current), direction) else return
     go_to(next)
     on.step()
   }
@@ -41,7 +42,7 @@ pub view WornBoard(belt: Belt, on.touch: Cell, on.step) {
     view stitch(cell) {
       (dye, slant) = (belt.dyes.get(cell), belt.slants.get(cell))
       <GridButton
-        id={spot_id(belt.loom, :stitch(cell))}
+        id={Spot.stitch(cell).id()}
         is_current={cell == @current}
         is_linked={false}
         class="stitch"
