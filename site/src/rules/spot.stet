@@ -76,14 +76,17 @@ pub fn Grid.step(self, from: Spot, direction: Direction) -> Spot {
 
 // Typing goes down each card's holes in turn, and from the last card to its stitches. So a whole
 // draft can be typed without the arrows.
-pub fn Grid.next_to_type(self, typed: Thread) -> Spot {
-  claim if @has(:hole(typed)) and @loom.row_count > 0 { @has(result) }
+pub fn next_to_type(loom: Loom, typed: Thread) -> Spot {
+  claim every layout: Layout {
+    grid = Grid { loom, layout }
+    if grid.has(:hole(typed)) and loom.row_count > 0 { grid.has(result) }
+  }
 
   if typed.hole != :d {
     return :hole(Thread { ..typed, hole: typed.hole.after(:forward) })
   }
 
-  if typed.card + 1 < @loom.cards.size { return :hole(Thread { card: typed.card + 1, hole: :a }) }
+  if typed.card + 1 < loom.cards.size { return :hole(Thread { card: typed.card + 1, hole: :a }) }
   :stitch(Cell { row: 0, card: typed.card })
 }
 

@@ -2,14 +2,15 @@
 import storage
 import extra/undo
 import widgets/dialog
-import ../rules/notes { Move, Notes, Thread }
+import ../rules/notes { Move, Notes }
 import ../rules/origin { Origin }
 import ../rules/play/clashes { find_clashes }
 import ../rules/play/counting { count_off }
 import ../rules/play/hint { next_hint }
 import ../rules/play/marking { keep_on_board, put, spots_of_clashes, spots_of_hint, take_hint }
-import ../rules/spot { Direction, Grid, Spot, move_at }
+import ../rules/spot { Grid, Spot, are_linked, move_at, next_to_type }
 import ../rules/weaving { Dye, Hole, Turn }
+import ./board_state { Lights, board_state, first_hole }
 import ./saved_marks
 
 // The view that has this needs the belt as its key, since the slot's name is only read once.
@@ -22,7 +23,6 @@ pub helper game(id: Origin) {
   pub live puzzle = id.puzzle()
   pub live belt = @puzzle.belt
   pub live loom = @belt.loom
-  live grid = Grid { loom: @loom, layout: :play }
   pub live marks = keep_on_board(@loom, @saved.value)
   pub live is_solved = @marks.spell_out(@puzzle.answer)
 
@@ -36,7 +36,6 @@ pub helper game(id: Origin) {
   pub live dyes = @belt.surviving_dyes()
 
   pub var brush = @dyes[0]
-  pub var cursor = Spot.hole(Thread { card: 0, hole: :a })
 
   var wants_hint = false
 
@@ -44,16 +43,21 @@ pub helper game(id: Origin) {
   pub live hint = if @wants_hint and not @is_solved { next_hint(@puzzle, @marks) } else { none }
   pub live hinted_spots = if @hint is some(hint) { spots_of_hint(@loom, hint) } else { [] }
 
+  pub live board =
+    board_state(Grid { loom: @loom, layout: :play }, first_hole, lights, on.click: click(value))
+
+  fn lights(cursor: Spot, spot: Spot) -> Lights {
+    Lights {
+      is_linked: are_linked(@loom, cursor, spot, move => @notes.tops.get(move)),
+      is_clashing: @clashing_spots.has(spot),
+      is_hinted: @hinted_spots.has(spot),
+    }
+  }
+
   pub fn pick_up(dye: Dye) { @brush = dye }
 
-  // The focus can reach a spot without a click or an arrow, and the keys have to act there.
-  pub fn follow_focus(spot: Spot) { @cursor = spot }
-
-  pub fn move_cursor(direction: Direction) { go_to(@grid.step(@cursor, direction)) }
-
   // A click on a stitch picks up its dye.
-  pub fn click(spot: Spot) {
-    go_to(spot)
+  fn click(spot: Spot) {
     if spot is :stitch(cell) and @belt.dyes.get(cell) is some(dye) { @brush = dye }
     write(marking.click(@marks, spot, @brush))
   }
@@ -61,23 +65,23 @@ pub helper game(id: Origin) {
   // Typing moves down, so that a card or a pack can be filled in without the arrows.
   pub fn type_dye(dye: Dye) {
     @brush = dye
-    :hole(thread) = copy @cursor else return
+    :hole(thread) = copy @board.cursor else return
     write(put(@marks, :thread(thread, dye)))
-    go_to(@grid.next_to_type(thread))
+    @board.go_to(next_to_type(@loom, thread))
   }
 
   pub fn type_turn(turn: Turn) {
-    write(put(@marks, :turn(move_at(@loom, @cursor) else return, turn)))
-    move_cursor(:down)
+    write(put(@marks, :turn(move_at(@loom, @board.cursor) else return, turn)))
+    @board.move_cursor(:down)
   }
 
-  pub fn rub_out() { write(marking.rub_out(@marks, @cursor)) }
+  pub fn rub_out() { write(marking.rub_out(@marks, @board.cursor)) }
 
   pub fn toggle_hint() { @wants_hint = not @wants_hint and not @is_solved }
 
   pub fn accept_hint() {
     after = take_hint(@marks, @hint else return)
-    go_to(@hinted_spots[0])
+    @board.go_to(@hinted_spots[0])
     write(after)
   }
 
@@ -106,17 +110,12 @@ pub helper game(id: Origin) {
     if is_sure { rub_out_all() }
 
     // Every key works on the board, and the button that asked may now be disabled.
-    go_to(@cursor)
+    @board.go_to(@board.cursor)
   }
 
   pub live is_asking = start_over.running
 
   fn rub_out_all() { record(Notes {}) }
-
-  fn go_to(spot: Spot) {
-    @cursor = spot
-    Window.focus(spot.id())
-  }
 
   // A stray click or key can't spoil a belt that's restored.
   fn write(after: Notes) {

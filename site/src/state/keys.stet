@@ -1,6 +1,5 @@
 // The keyboard's commands. The help lists them from here too.
 import widgets/shortcuts { Command }
-import ../rules/spot { Direction }
 import ../rules/weaving { Dye, Turn }
 import ./game { game }
 import ./studio
@@ -42,9 +41,4 @@ pub fn obey_in_workshop(order: Order) {
     :undo => studio.undo_step()
     :redo => studio.redo_step()
   }
-}
-
-pub fn arrow(press: KeyEvent) -> Direction? {
-  if press.alt or press.ctrl or press.meta { return none }
-  Direction.from_name((try press.key.strip_prefix("Arrow")).lower_ascii())
 }

@@ -4,13 +4,13 @@ import router
 import storage
 import extra/undo
 import widgets/dialog
-import ../rules/notes { Thread }
-import ../rules/spot { Direction, Grid, Spot, move_at }
+import ../rules/spot { Grid, Spot, are_linked, move_at, next_to_type }
 import ../rules/weaving { Dye, Turn }
 import ../rules/workshop/editing
 import ../rules/workshop/kept_wear { KeptWear }
 import ../rules/workshop/sketch { Change, Sketch, max_title_length }
 import ./address
+import ./board_state { Lights, board_state, first_hole }
 
 // Undo mustn't take back what was done in another tab.
 var history = undo.History<Sketch>.new()
@@ -20,7 +20,6 @@ live saved = storage.slot("workshop", Sketch.starting(), on.outside_change: star
 pub live mine = @saved.value
 pub live draft = @mine.draft()
 pub live loom = @draft.loom
-live grid = Grid { loom: @loom, layout: :workshop }
 
 // The last draft that a belt's copy replaced, and that copy as it came.
 data Replacement is Json { before: Sketch, after: Sketch }
@@ -38,8 +37,12 @@ var is_typing = false
 
 pub var brush = Dye.red
 
-var last_spot = Spot.hole(Thread { card: 0, hole: :a })
-pub live cursor = @grid.nearest(@last_spot)
+pub live board =
+  board_state(Grid { loom: @loom, layout: :workshop }, first_hole, lights, on.click: click(value))
+
+fn lights(cursor: Spot, spot: Spot) -> Lights {
+  Lights { is_linked: are_linked(@loom, cursor, spot, move => @draft.top(move.pack, move.row)) }
+}
 
 // Undo lasts until the player leaves, as it does on a belt.
 task come_and_go {
@@ -57,13 +60,8 @@ fn start_steps_afresh() {
 
 pub fn pick_up(dye: Dye) { @brush = dye }
 
-pub fn follow_focus(to: Spot) { @last_spot = to }
-
-pub fn move_cursor(direction: Direction) { go_to(@grid.step(@cursor, direction)) }
-
 // A click on a stitch picks up its dye.
-pub fn click(at: Spot) {
-  go_to(at)
+fn click(at: Spot) {
   if at is :stitch(cell) { @brush = @draft.stitch(cell).dye }
   make(editing.click(@draft, at, @brush) else return)
 }
@@ -71,15 +69,15 @@ pub fn click(at: Spot) {
 // Typing moves down, as it does on a belt, and passes over a card's twist and pack.
 pub fn type_dye(dye: Dye) {
   @brush = dye
-  :hole(thread) = copy @cursor else return
+  :hole(thread) = copy @board.cursor else return
   make(:dye(thread, dye))
-  go_to(@grid.next_to_type(thread))
+  @board.go_to(next_to_type(@loom, thread))
 }
 
 pub fn type_turn(turn: Turn) {
-  move = move_at(@loom, @cursor) else return
+  move = move_at(@loom, @board.cursor) else return
   make(:turn(move.row, @loom.emblems[move.pack], turn))
-  move_cursor(:down)
+  @board.move_cursor(:down)
 }
 
 pub fn make(change: Change) { record(@mine.changed(change)) }
@@ -128,11 +126,6 @@ pub fn undo_step() {
 pub fn redo_step() {
   var then = copy @mine
   if @history.redo(edit then) { save(then) }
-}
-
-fn go_to(to: Spot) {
-  @last_spot = to
-  Window.focus(to.id())
 }
 
 fn record(after: Sketch) {

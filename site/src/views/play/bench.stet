@@ -10,9 +10,9 @@ import ../shared/legend { Legend }
 import ../shared/progress { Progress }
 import ./advice { Advice }
 import ./belt_title { BeltTitle }
-import ./board { Board }
 import ./finale { Finale }
 import ./inspector { Inspector }
+import ./play_board { PlayBoard }
 import ./tools { Tools }
 
 // This is long enough to see the belt made whole, before the band takes its place.
@@ -50,7 +50,7 @@ pub view Bench(id: Origin) {
         <BenchFrame>
           view tray() {
             <Tools game={@work}/>
-            <Board game={@work}/>
+            <PlayBoard game={@work}/>
           }
           <BeltTitle id={id}/>
           <Brief>

@@ -8,9 +8,9 @@ import ../../state/shapes_switch
 import ../shared/card_face { CardFace }
 
 pub view Inspector(game: game) {
-  live index = card_at(game.loom, game.cursor)
+  live index = card_at(game.loom, game.board.cursor)
   live card = game.loom.cards[@index]
-  live move = move_at(game.loom, game.cursor)
+  live move = move_at(game.loom, game.board.cursor)
   live dyes = Hole.all.map(hole => game.marks.threads.get(Thread { card: @index, hole }))
   live quarters = if @move is some(move) { quarters_at(game.notes, move) } else { Int(first_top) }
 

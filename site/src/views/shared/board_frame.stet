@@ -1,4 +1,5 @@
 // The board that play, the workshop and a puzzle's screen all have.
+import ../../rules/spot { Direction }
 import ../../rules/weaving { Cell, Loom }
 
 // Lines up the cards, the belt and the plan, whatever is drawn in them.
@@ -8,6 +9,7 @@ pub view BoardFrame(
   threading: view(),
   stitch: view(Cell),
   plan: view(),
+  on.arrow: Direction,
   ...div,
 ) {
   <div
@@ -15,6 +17,10 @@ pub view BoardFrame(
     style.--cards={loom.cards.size}
     style.--packs={loom.pack_count}
     style.--rows={loom.row_count}
+    on.keydown={
+      on.arrow(arrow(event) else return)
+      event.prevent_default()
+    }
     ...
   >
     threading()
@@ -26,6 +32,12 @@ pub view BoardFrame(
     </div>
     plan()
   </div>
+}
+
+// An arrow with Alt, Ctrl or Meta is left to the browser.
+fn arrow(press: KeyEvent) -> Direction? {
+  if press.alt or press.ctrl or press.meta { return none }
+  Direction.from_name((try press.key.strip_prefix("Arrow")).lower_ascii())
 }
 
 pub view StitchFace(children: view()) {

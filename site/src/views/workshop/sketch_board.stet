@@ -1,14 +1,12 @@
 // The workshop's board, on which the whole draft can be changed.
 import ../../rules/notes { Move, Thread }
-import ../../rules/spot { Spot, are_linked }
 import ../../rules/weaving { Cell }
-import ../../state/keys { arrow }
 import ../../state/studio
 import ../shared/board_frame { BoardFrame, StitchFace }
 import ../shared/dye_shape { DyeShape }
 import ../shared/packs { PackIcon }
 import ../shared/plan_frame { PlanFrame, TopFace, TurnFace, describe_turn }
-import ../shared/spot_button { GridButton }
+import ../shared/spot_button { SpotButton }
 import ../shared/stitches { Remnant, describe_stitch }
 import ../shared/threading_frame { HoleFace, ThreadingFrame, TwistFace, describe_hole }
 
@@ -17,10 +15,7 @@ pub view SketchBoard() {
     loom={studio.loom}
     label="Your cloth"
     class="sketch"
-    on.keydown={
-      studio.move_cursor(arrow(event) else return)
-      event.prevent_default()
-    }
+    on.arrow={studio.board.move_cursor(value)}
   >
     view threading() {
       <ThreadingFrame loom={studio.loom}>
@@ -40,67 +35,56 @@ pub view SketchBoard() {
 view HoleButton(thread: Thread) {
   dye = studio.draft.threading[thread.card][Int(thread.hole)]
 
-  <PlaceButton at={:hole(thread)} aria-label={describe_hole(thread, dye)}>
+  <SpotButton board={studio.board} spot={:hole(thread)} aria-label={describe_hole(thread, dye)}>
     <HoleFace dye={dye}/>
-  </PlaceButton>
+  </SpotButton>
 }
 
 view CardButtons(index: Size) {
   card = studio.mine.cards[index]
 
-  <PlaceButton
-    at={:twist(index)}
+  <SpotButton
+    board={studio.board}
+    spot={:twist(index)}
     class="key"
     aria-label="Card {index + 1}, side: {card.twist.letter}"
   >
     <TwistFace twist={card.twist}/>
-  </PlaceButton>
-  <PlaceButton
-    at={:pack(index)}
+  </SpotButton>
+  <SpotButton
+    board={studio.board}
+    spot={:pack(index)}
     class="key"
     aria-label="Card {index + 1}, pack: {card.emblem.name}"
   >
     <PackIcon emblem={card.emblem}/>
-  </PlaceButton>
+  </SpotButton>
 }
 
 view StitchButton(cell: Cell) {
   live stitch = studio.draft.stitch(cell)
 
-  <PlaceButton
-    at={:stitch(cell)}
+  <SpotButton
+    board={studio.board}
+    spot={:stitch(cell)}
     class="stitch survives"
     aria-label={describe_stitch(cell, @stitch.dye, @stitch.slant)}
   >
     <StitchFace><Remnant dye={@stitch.dye} slant={@stitch.slant}/></StitchFace>
     <DyeShape dye={@stitch.dye}/>
-  </PlaceButton>
+  </SpotButton>
 }
 
 // The hole on top follows from the turns, so there's nothing to click there.
 view TurnBoxes(move: Move) {
   turn = studio.draft.plan[move.pack][move.row]
 
-  <PlaceButton at={:turn(move)} aria-label={describe_turn(studio.loom, move, turn)}>
-    <TurnFace turn={turn}/>
-  </PlaceButton>
-  <TopFace hole={studio.draft.top(move.pack, move.row)}/>
-}
-
-view PlaceButton(at: Spot, children: view(), ...GridButton) {
-  <GridButton
-    id={at.id()}
-    is_current={studio.cursor == at}
-    is_linked={are_linked(
-      studio.loom,
-      studio.cursor,
-      at,
-      move => studio.draft.top(move.pack, move.row),
-    )}
-    on.focus={studio.follow_focus(at)}
-    on.click={studio.click(at)}
-    ...
+  <SpotButton
+    board={studio.board}
+    spot={:turn(move)}
+    aria-label={describe_turn(studio.loom, move, turn)}
   >
-    children()
-  </GridButton>
+    <TurnFace turn={turn}/>
+  </SpotButton>
+  <TopFace hole={studio.draft.top(move.pack, move.row)}/>
 }

@@ -1,39 +1,31 @@
 // The board as a player first finds it, whose stitches its setter can touch up.
 import ../../rules/belt { Belt }
-import ../../rules/spot { Direction, Grid, Spot }
+import ../../rules/spot { Direction, Grid }
 import ../../rules/weaving { Cell }
-import ../../state/keys { arrow }
+import ../../state/board_state { Lights, board_state }
 import ../shared/board_frame { BoardFrame, StitchFace }
 import ../shared/dye_shape { DyeShape }
 import ../shared/plan_frame { PlanFrame, TopFace, TurnFace }
-import ../shared/spot_button { GridButton }
+import ../shared/spot_button { SpotButton }
 import ../shared/stitches { Remnant, describe_stitch }
 import ../shared/threading_frame { HoleFace, ThreadingFrame }
 
 pub view WornBoard(belt: Belt, on.touch: Cell, on.step) {
-  var current = Cell { row: 0, card: 0 }
-
-  fn go_to(cell: Cell) {
-    @current = cell
-    Window.focus(Spot.stitch(cell).id())
-  }
+  live board = board_state(
+    Grid { loom: belt.loom, layout: :play },
+    :stitch(Cell { row: 0, card: 0 }),
+    (_, _) => Lights {},
+    on.click: if value is :stitch(cell) { on.touch(cell) },
+  )
 
   // The holes and the turns are only a picture here, so the cursor keeps to the stitches.
   fn move_cursor(direction: Direction) {
-    :stitch(next) =
-      Grid { loom: belt.loom, layout: :play }.step(:stitch(@current), direction) else return
-    go_to(next)
+    if @board.next_spot(direction) is not :stitch(_) { return }
+    @board.move_cursor(direction)
     on.step()
   }
 
-  <BoardFrame
-    loom={belt.loom}
-    label="The worn belt"
-    on.keydown={
-      move_cursor(arrow(event) else return)
-      event.prevent_default()
-    }
-  >
+  <BoardFrame loom={belt.loom} label="The worn belt" on.arrow={move_cursor(value)}>
     view threading() {
       <ThreadingFrame loom={belt.loom}>
         view hole(_) { <span class="slot"><HoleFace dye={none}/></span> }
@@ -41,22 +33,16 @@ pub view WornBoard(belt: Belt, on.touch: Cell, on.step) {
     }
     view stitch(cell) {
       (dye, slant) = (belt.dyes.get(cell), belt.slants.get(cell))
-      <GridButton
-        id={Spot.stitch(cell).id()}
-        is_current={cell == @current}
-        is_linked={false}
+      <SpotButton
+        board={@board}
+        spot={:stitch(cell)}
         class="stitch"
         class.survives={dye is not none or slant is not none}
         aria-label={describe_stitch(cell, dye, slant)}
-        on.focus={@current = cell}
-        on.click={
-          go_to(cell)
-          on.touch(cell)
-        }
       >
         <StitchFace><Remnant dye={dye} slant={slant}/></StitchFace>
         <DyeShape dye={dye}/>
-      </GridButton>
+      </SpotButton>
     }
     view plan() {
       <PlanFrame loom={belt.loom}>

@@ -1,26 +1,17 @@
 // The board of a belt that's being played: what survives, and the player's marks.
 import ../../rules/notes { Move, Thread }
 import ../../rules/play/counting { dye_from, slant_from }
-import ../../rules/spot { Spot, are_linked }
 import ../../rules/weaving { Cell }
 import ../../state/game { game }
-import ../../state/keys { arrow }
 import ../shared/board_frame { BoardFrame, StitchFace }
 import ../shared/dye_shape { DyeShape }
 import ../shared/plan_frame { PlanFrame, TopFace, TurnFace, describe_turn }
-import ../shared/spot_button { GridButton }
+import ../shared/spot_button { SpotButton }
 import ../shared/stitches { Mend, Remnant, describe_stitch }
 import ../shared/threading_frame { HoleFace, ThreadingFrame, describe_hole }
 
-pub view Board(game: game) {
-  <BoardFrame
-    loom={game.loom}
-    label="The worn belt"
-    on.keydown={
-      game.move_cursor(arrow(event) else return)
-      event.prevent_default()
-    }
-  >
+pub view PlayBoard(game: game) {
+  <BoardFrame loom={game.loom} label="The worn belt" on.arrow={game.board.move_cursor(value)}>
     view threading() { <Threading game={game}/> }
     view stitch(cell) { <BeltCell game={game} cell={cell}/> }
     view plan() { <Plan game={game}/> }
@@ -34,7 +25,7 @@ view BeltCell(game: game, cell: Cell) {
   live woven_slant = slant_from(game.loom, game.notes, cell)
 
   <SpotButton
-    game={game}
+    board={game.board}
     spot={:stitch(cell)}
     class="stitch"
     class.survives={@dye is not none or @slant is not none or game.is_solved}
@@ -64,7 +55,7 @@ view Threading(game: game) {
 view HoleButton(game: game, thread: Thread) {
   live dye = game.marks.threads.get(thread)
 
-  <SpotButton game={game} spot={:hole(thread)} aria-label={describe_hole(thread, @dye)}>
+  <SpotButton board={game.board} spot={:hole(thread)} aria-label={describe_hole(thread, @dye)}>
     <HoleFace dye={@dye}/>
   </SpotButton>
 }
@@ -81,7 +72,11 @@ view Plan(game: game) {
 view TurnButton(game: game, move: Move) {
   live turn = game.marks.turns.get(move)
 
-  <SpotButton game={game} spot={:turn(move)} aria-label={describe_turn(game.loom, move, @turn)}>
+  <SpotButton
+    board={game.board}
+    spot={:turn(move)}
+    aria-label={describe_turn(game.loom, move, @turn)}
+  >
     <TurnFace turn={@turn}/>
   </SpotButton>
 }
@@ -91,28 +86,10 @@ view TopButton(game: game, move: Move) {
   live is_pinned = game.pins.has(move)
 
   <SpotButton
-    game={game}
+    board={game.board}
     spot={:top(move)}
     aria-label="Row {move.row + 1}, {game.loom.pack_name(move.pack)} top: {@hole?.letter else "unknown"}{if @is_pinned { ", pinned" } else { "" }}"
   >
     <TopFace hole={@hole} is_pinned={@is_pinned}/>
   </SpotButton>
-}
-
-// One place on the board.
-view SpotButton(game: game, spot: Spot, children: view(), ...GridButton) {
-  live is_clashing = game.clashing_spots.has(spot)
-
-  <GridButton
-    id={spot.id()}
-    is_current={game.cursor == spot}
-    is_linked={are_linked(game.loom, game.cursor, spot, move => game.notes.tops.get(move))}
-    aria-invalid={if @is_clashing { "true" }}
-    class.hinted={game.hinted_spots.has(spot)}
-    on.focus={game.follow_focus(spot)}
-    on.click={game.click(spot)}
-    ...
-  >
-    children()
-  </GridButton>
 }
