@@ -1,6 +1,5 @@
 // The state of the work on one belt.
 import storage
-import extra/undo
 import widgets/dialog
 import ../rules/notes { Move, Notes }
 import ../rules/origin { Origin }
@@ -8,17 +7,18 @@ import ../rules/play/clashes { find_clashes }
 import ../rules/play/counting { count_off }
 import ../rules/play/hint { next_hint }
 import ../rules/play/marking { keep_on_board, put, spots_of_clashes, spots_of_hint, take_hint }
-import ../rules/spot { Grid, Spot, are_linked, move_at, next_to_type }
-import ../rules/weaving { Dye, Hole, Turn }
+import ../rules/spot { Grid, Spot, are_linked }
+import ../rules/weaving { Hole }
 import ./board_state { Lights, board_state, first_hole }
+import ./hand_state { hand_state }
 import ./saved_marks
+import ./undo_steps { undo_steps }
 
 // The view that has this needs the belt as its key, since the slot's name is only read once.
 pub helper game(id: Origin) {
   // Undo mustn't take back what was done in another tab.
-  var history = undo.History<Notes>.new()
-
-  live saved = storage.slot(saved_marks.key_for(id), Notes {}, on.outside_change: @history.clear())
+  live saved =
+    storage.slot(saved_marks.key_for(id), Notes {}, on.outside_change: @steps.start_afresh())
 
   pub live puzzle = id.puzzle()
   pub live belt = @puzzle.belt
@@ -32,19 +32,24 @@ pub helper game(id: Origin) {
   pub live clashes = find_clashes(@belt, @notes)
   pub live clashing_spots = spots_of_clashes(@clashes)
 
-  // Every hole's dye survives somewhere, so these are all that the draft needs.
-  pub live dyes = @belt.surviving_dyes()
-
-  pub var brush = @dyes[0]
-
   var wants_hint = false
 
   // Another tab may restore the belt while a hint is open.
   pub live hint = if @wants_hint and not @is_solved { next_hint(@puzzle, @marks) } else { none }
   pub live hinted_spots = if @hint is some(hint) { spots_of_hint(@loom, hint) } else { [] }
 
+  pub live steps = undo_steps<Notes>(() => @marks, on.save: save(value))
+
   pub live board =
     board_state(Grid { loom: @loom, layout: :play }, first_hole, lights, on.click: click(value))
+
+  // Every hole's dye survives somewhere, so these spools are all that the draft needs.
+  pub live hand = hand_state(
+    @board,
+    @belt.surviving_dyes(),
+    on.thread: write(put(@marks, :thread(value.0, value.1))),
+    on.turn: write(put(@marks, :turn(value.0, value.1))),
+  )
 
   fn lights(cursor: Spot, spot: Spot) -> Lights {
     Lights {
@@ -54,25 +59,10 @@ pub helper game(id: Origin) {
     }
   }
 
-  pub fn pick_up(dye: Dye) { @brush = dye }
-
   // A click on a stitch picks up its dye.
   fn click(spot: Spot) {
-    if spot is :stitch(cell) and @belt.dyes.get(cell) is some(dye) { @brush = dye }
-    write(marking.click(@marks, spot, @brush))
-  }
-
-  // Typing moves down, so that a card or a pack can be filled in without the arrows.
-  pub fn type_dye(dye: Dye) {
-    @brush = dye
-    :hole(thread) = copy @board.cursor else return
-    write(put(@marks, :thread(thread, dye)))
-    @board.go_to(next_to_type(@loom, thread))
-  }
-
-  pub fn type_turn(turn: Turn) {
-    write(put(@marks, :turn(move_at(@loom, @board.cursor) else return, turn)))
-    @board.move_cursor(:down)
+    if spot is :stitch(cell) and @belt.dyes.get(cell) is some(dye) { @hand.pick_up(dye) }
+    write(marking.click(@marks, spot, @hand.brush))
   }
 
   pub fn rub_out() { write(marking.rub_out(@marks, @board.cursor)) }
@@ -83,19 +73,6 @@ pub helper game(id: Origin) {
     after = take_hint(@marks, @hint else return)
     @board.go_to(@hinted_spots[0])
     write(after)
-  }
-
-  pub live can_undo = @history.can_undo()
-  pub live can_redo = @history.can_redo()
-
-  pub fn undo_step() {
-    var marks_then = copy @marks
-    if @history.undo(edit marks_then) { save(marks_then) }
-  }
-
-  pub fn redo_step() {
-    var marks_then = copy @marks
-    if @history.redo(edit marks_then) { save(marks_then) }
   }
 
   pub action start_over() {
@@ -115,17 +92,11 @@ pub helper game(id: Origin) {
 
   pub live is_asking = start_over.running
 
-  fn rub_out_all() { record(Notes {}) }
+  fn rub_out_all() { @steps.step_to(Notes {}) }
 
   // A stray click or key can't spoil a belt that's restored.
   fn write(after: Notes) {
-    if not @is_solved { record(after) }
-  }
-
-  fn record(after: Notes) {
-    if after == @marks { return }
-    @history.record(@marks)
-    save(after)
+    if not @is_solved { @steps.step_to(after) }
   }
 
   fn save(after: Notes) {

@@ -1,10 +1,9 @@
 // The keyboard's commands. The help lists them from here too.
 import widgets/shortcuts { Command }
-import ../rules/weaving { Dye, Turn }
-import ./game { game }
-import ./studio
+import ../rules/weaving { Turn }
+import ./hand_state { hand_state }
 
-// A spool is a position among the belt's dyes.
+// A spool is a position among the toolbar's dyes.
 pub type Order = turn(Turn) | spool(Size) | rub_out | hint | undo | redo
 
 pub const commands: List<Command<Order>> = [
@@ -21,24 +20,19 @@ pub const commands: List<Command<Order>> = [
   Command { id: :redo, label: "Redo", keys: "mod+shift+z" },
 ]
 
-pub fn obey(game: game, order: Order) {
-  match order {
-    :turn(turn) => game.type_turn(turn)
-    :spool(at) => game.type_dye(game.dyes.get(at) else return)
-    :rub_out => game.rub_out()
-    :hint => game.toggle_hint()
-    :undo => game.undo_step()
-    :redo => game.redo_step()
-  }
-}
+// A screen leaves out the handlers of any commands that it has no use for.
+pub helper keyboard(hand: hand_state, on.rub_out, on.hint, on.undo, on.redo) {
+  var listener = shortcuts.Listener()
 
-// A draft has nothing to rub out, and needs no hints.
-pub fn obey_in_workshop(order: Order) {
-  match order {
-    :turn(turn) => studio.type_turn(turn)
-    :spool(at) => studio.type_dye(Dye.all[at])
-    :rub_out | :hint => {}
-    :undo => studio.undo_step()
-    :redo => studio.redo_step()
+  pub fn hear(key: KeyEvent) {
+    order = @listener.press(key, commands) else return
+    match order {
+      :turn(turn) => hand.type_turn(turn)
+      :spool(at) => hand.type_spool(at)
+      :rub_out => on.rub_out()
+      :hint => on.hint()
+      :undo => on.undo()
+      :redo => on.redo()
+    }
   }
 }

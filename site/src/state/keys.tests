@@ -1,6 +1,7 @@
 import test_tabs { css, open_tab, role }
 import ../rules/numbered/catalog { BeltId }
 import ../rules/numbered/pattern { design }
+import ../rules/weaving { Dye }
 import ../testing/playing {
   advice, expect_walk, hole, letters, press_all, reading, stitch, top, turn,
 }

@@ -2,19 +2,18 @@
 import json { Json }
 import router
 import storage
-import extra/undo
 import widgets/dialog
-import ../rules/spot { Grid, Spot, are_linked, move_at, next_to_type }
-import ../rules/weaving { Dye, Turn }
+import ../rules/spot { Grid, Spot, are_linked }
+import ../rules/weaving { Dye }
 import ../rules/workshop/editing
 import ../rules/workshop/kept_wear { KeptWear }
 import ../rules/workshop/sketch { Change, Sketch, max_title_length }
 import ./address
 import ./board_state { Lights, board_state, first_hole }
+import ./hand_state { hand_state }
+import ./undo_steps { undo_steps }
 
 // Undo mustn't take back what was done in another tab.
-var history = undo.History<Sketch>.new()
-
 live saved = storage.slot("workshop", Sketch.starting(), on.outside_change: start_steps_afresh())
 
 pub live mine = @saved.value
@@ -35,10 +34,17 @@ pub live kept_wear = @saved_wear.value
 // A spell of typing in the title is one step.
 var is_typing = false
 
-pub var brush = Dye.red
+pub live steps = undo_steps<Sketch>(() => @mine, on.save: save(value))
 
 pub live board =
   board_state(Grid { loom: @loom, layout: :workshop }, first_hole, lights, on.click: click(value))
+
+pub live hand = hand_state(
+  @board,
+  Dye.all,
+  on.thread: make(:dye(value.0, value.1)),
+  on.turn: make(:turn(value.0.row, @loom.emblems[value.0.pack], value.1)),
+)
 
 fn lights(cursor: Spot, spot: Spot) -> Lights {
   Lights { is_linked: are_linked(@loom, cursor, spot, move => @draft.top(move.pack, move.row)) }
@@ -53,39 +59,28 @@ task come_and_go {
 
 // The one step that lasts is from a belt's unchanged copy back to the draft that it replaced.
 fn start_steps_afresh() {
-  @history.clear()
-  if @replacement.value is some(last) and last.after == @mine { @history.record(last.before) }
+  @steps.start_afresh(
+    earlier: if @replacement.value is some(last) and last.after == @mine {
+      last.before
+    } else {
+      none
+    }
+  )
   stop_typing()
 }
 
-pub fn pick_up(dye: Dye) { @brush = dye }
-
 // A click on a stitch picks up its dye.
 fn click(at: Spot) {
-  if at is :stitch(cell) { @brush = @draft.stitch(cell).dye }
-  make(editing.click(@draft, at, @brush) else return)
+  if at is :stitch(cell) { @hand.pick_up(@draft.stitch(cell).dye) }
+  make(editing.click(@draft, at, @hand.brush) else return)
 }
 
-// Typing moves down, as it does on a belt, and passes over a card's twist and pack.
-pub fn type_dye(dye: Dye) {
-  @brush = dye
-  :hole(thread) = copy @board.cursor else return
-  make(:dye(thread, dye))
-  @board.go_to(next_to_type(@loom, thread))
-}
-
-pub fn type_turn(turn: Turn) {
-  move = move_at(@loom, @board.cursor) else return
-  make(:turn(move.row, @loom.emblems[move.pack], turn))
-  @board.move_cursor(:down)
-}
-
-pub fn make(change: Change) { record(@mine.changed(change)) }
+pub fn make(change: Change) { @steps.step_to(@mine.changed(change)) }
 
 pub fn type_title(typed: Str) {
   after = @mine.changed(:title(typed.first_chars(max_title_length)))
   if after == @mine { return }
-  if @is_typing { @saved.set(after) } else { record(after) }
+  if @is_typing { @saved.set(after) } else { @steps.step_to(after) }
   @is_typing = true
 }
 
@@ -113,25 +108,6 @@ fn replace_draft(other: Sketch) {
   if other == @mine { return }
   @replacement.set(Replacement { before: @mine, after: other })
   save(other)
-}
-
-pub live can_undo = @history.can_undo()
-pub live can_redo = @history.can_redo()
-
-pub fn undo_step() {
-  var then = copy @mine
-  if @history.undo(edit then) { save(then) }
-}
-
-pub fn redo_step() {
-  var then = copy @mine
-  if @history.redo(edit then) { save(then) }
-}
-
-fn record(after: Sketch) {
-  if after == @mine { return }
-  @history.record(@mine)
-  save(after)
 }
 
 fn save(after: Sketch) {

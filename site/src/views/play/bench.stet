@@ -1,9 +1,8 @@
 // The work on one belt.
-import widgets/shortcuts
 import ../../rules/origin { Origin }
 import ../../state/chest
 import ../../state/game { game }
-import ../../state/keys { commands, obey }
+import ../../state/keys { keyboard }
 import ../page/masthead { Masthead }
 import ../shared/bench_frame { BenchFrame, Brief }
 import ../shared/legend { Legend }
@@ -21,8 +20,14 @@ const pause_to_admire = 1.5s
 // The masthead is drawn here so that the belt's keys are heard from it too.
 pub view Bench(id: Origin) {
   live work = game(id)
+  live keys = keyboard(
+    @work.hand,
+    on.rub_out: @work.rub_out(),
+    on.hint: @work.toggle_hint(),
+    on.undo: @work.steps.undo_step(),
+    on.redo: @work.steps.redo_step(),
+  )
 
-  var listener = shortcuts.Listener()
   var shows_band = false
 
   task start_weaving {
@@ -36,12 +41,7 @@ pub view Bench(id: Origin) {
     @shows_band = true
   }
 
-  fn hear(key: KeyEvent) {
-    if @shows_band { return }
-    obey(@work, @listener.press(key, commands) else return)
-  }
-
-  <div on.keydown={hear(event)}>
+  <div on.keydown={if not @shows_band { @keys.hear(event) }}>
     <Masthead on.resume={@shows_band = false}/>
     <main>
       if @shows_band {

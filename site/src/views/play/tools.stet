@@ -6,15 +6,7 @@ import ../../state/game { game }
 import ../shared/toolbar { Tool, Toolbar }
 
 pub view Tools(game: game) {
-  <Toolbar
-    dyes={game.dyes}
-    brush={game.brush}
-    can_undo={game.can_undo}
-    can_redo={game.can_redo}
-    on.pick_up={game.pick_up(value)}
-    on.undo={game.undo_step()}
-    on.redo={game.redo_step()}
-  >
+  <Toolbar hand={game.hand} steps={game.steps}>
     <Tool
       label="Start over"
       icon={icons.eraser}
@@ -22,7 +14,7 @@ pub view Tools(game: game) {
       on.click={game.start_over()}
     />
     <button
-      class.crowded={game.dyes.size == Dye.all.size}
+      class.crowded={game.hand.spools.size == Dye.all.size}
       disabled={game.is_solved}
       aria-pressed={game.hint is not none}
       on.click={game.toggle_hint()}

@@ -1,35 +1,41 @@
 // The spools and the tools along the top of the tray.
 import icons { Icon }
-import ../../rules/weaving { Dye }
+import ../../state/hand_state { hand_state }
 import ../../state/shapes_switch
+import ../../state/undo_steps { undo_steps }
 import ./dye_shape { DyeShape }
 
-pub view Toolbar(
-  dyes: [Dye],
-  brush: Dye,
-  can_undo: Bool,
-  can_redo: Bool,
+pub view Toolbar<T: Copy + Equal + Owned>(
+  hand: hand_state,
+  steps: undo_steps<T>,
   children: view(),
-  on.pick_up: Dye,
-  on.undo,
-  on.redo,
 ) {
   <div class="tools">
     <div class="spools" role="group" aria-label="Dye in hand">
-      for dye in dyes {
+      for dye in hand.spools {
         <button
           class="plain spool dye-{dye.name}"
           aria-label="Pick up {dye.label}"
-          aria-pressed={brush == dye}
-          on.click={on.pick_up(dye)}
+          aria-pressed={hand.brush == dye}
+          on.click={hand.pick_up(dye)}
         >
           <DyeShape dye={dye}/>
         </button>
       }
     </div>
     <ShapesTool/>
-    <Tool label="Undo" icon={icons.undo_2} disabled={not can_undo} on.click={on.undo()}/>
-    <Tool label="Redo" icon={icons.redo_2} disabled={not can_redo} on.click={on.redo()}/>
+    <Tool
+      label="Undo"
+      icon={icons.undo_2}
+      disabled={not steps.can_undo}
+      on.click={steps.undo_step()}
+    />
+    <Tool
+      label="Redo"
+      icon={icons.redo_2}
+      disabled={not steps.can_redo}
+      on.click={steps.redo_step()}
+    />
     children()
   </div>
 }

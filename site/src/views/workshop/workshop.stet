@@ -1,9 +1,7 @@
 // The workshop, where a player designs a draft of their own.
-import widgets/shortcuts
-import ../../rules/weaving { Dye }
 import ../../rules/workshop/sketch { shown_title }
 import ../../rules/workshop/wear { Hidden, first_hidden }
-import ../../state/keys { commands, obey_in_workshop }
+import ../../state/keys { keyboard }
 import ../../state/studio
 import ../band/band_screen { BandScreen }
 import ../page/masthead { Masthead }
@@ -17,10 +15,13 @@ import ./sketch_form { SketchForm }
 type Screen = draft | band | puzzle
 
 pub view Workshop() {
-  var listener = shortcuts.Listener()
   var screen = Screen.draft
 
   live hidden = first_hidden(studio.draft)
+
+  // A draft has nothing to rub out, and needs no hints.
+  live keys =
+    keyboard(studio.hand, on.undo: studio.steps.undo_step(), on.redo: studio.steps.redo_step())
 
   // Another tab may hide a hole while the puzzle is showing.
   task withdraw_puzzle {
@@ -29,12 +30,7 @@ pub view Workshop() {
     @screen = :draft
   }
 
-  fn hear(key: KeyEvent) {
-    if @screen != :draft { return }
-    obey_in_workshop(@listener.press(key, commands) else return)
-  }
-
-  <div on.keydown={hear(event)}>
+  <div on.keydown={if @screen == :draft { @keys.hear(event) }}>
     <Masthead on.workshop={@screen = :draft}/>
     <main>
       if @screen == :band {
@@ -71,15 +67,7 @@ view Drafting(hidden: Hidden?, on.weave, on.set) {
 
   <BenchFrame>
     view tray() {
-      <Toolbar
-        dyes={Dye.all}
-        brush={studio.brush}
-        can_undo={studio.can_undo}
-        can_redo={studio.can_redo}
-        on.pick_up={studio.pick_up(value)}
-        on.undo={studio.undo_step()}
-        on.redo={studio.redo_step()}
-      />
+      <Toolbar hand={studio.hand} steps={studio.steps}/>
       <SketchBoard/>
     }
     <h2>"Your workshop"</h2>
