@@ -3,7 +3,7 @@ import widgets/dialog
 import widgets/tooltips
 import ./state/address
 import ./state/game
-import ./state/studio
+import ./state/my_draft
 import ./views/page/damaged { Damaged }
 import ./views/play/bench { Bench }
 import ./views/shared/stitches { StitchOutlines }
@@ -15,7 +15,7 @@ const config = site.Config { base: "./" }
 claim before game.game.rub_out_all() { dialog.confirm returned true }
 
 // Nor does a belt's draft take the place of the player's own.
-claim before studio.replace_draft(_) { dialog.confirm returned true }
+claim before my_draft.replace_draft(_) { dialog.confirm returned true }
 
 view Page() {
   match address.destination {

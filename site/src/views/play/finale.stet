@@ -4,7 +4,7 @@ import ../../rules/origin { Origin }
 import ../../rules/weaving { Draft }
 import ../../rules/workshop/sketch { Sketch }
 import ../../state/chest
-import ../../state/studio
+import ../../state/my_draft
 import ../band/band_screen { BandScreen }
 
 pub view Finale(id: Origin, draft: Draft, on.back) {
@@ -20,6 +20,8 @@ pub view Finale(id: Origin, draft: Draft, on.back) {
         <a class="button" href={chest.link_to_next(harder)}>"Try a {harder.name}"</a>
       }
     }
-    <button on.click={studio.take_up(Sketch.of(id.title(), draft))}>"Open in the workshop"</button>
+    <button on.click={my_draft.take_up(Sketch.of(id.title(), draft))}>
+      "Open in the workshop"
+    </button>
   </BandScreen>
 }

@@ -2,12 +2,12 @@
 import browser { window }
 import icons { Icon }
 import ../../rules/challenge { code_for }
+import ../../rules/puzzle { Puzzle }
 import ../../rules/weaving { Cell, Draft }
-import ../../rules/workshop/kept_wear { KeptWear }
 import ../../rules/workshop/sketch { Title, shown_title }
 import ../../rules/workshop/wear { Decay, Wear }
 import ../../state/address
-import ../../state/studio
+import ../../state/saved_wear
 import ../shared/bench_frame { BenchFrame, Brief }
 import ../shared/legend { Legend }
 import ../shared/toolbar { ShapesTool }
@@ -25,22 +25,22 @@ pub view Offer(title: Title, draft: Draft, on.back) {
   var refused: Cell? = none
 
   live decay = Decay.plan(draft) else panic("a draft with no hidden hole can be set")
-  live kept = studio.kept_wear?.setting_for(draft)
+  live kept = saved_wear.setting_for(draft)
   live wear = @kept?.wear else Wear.heavy
   live untouched = @decay.worn(@wear)
   live shown = @kept?.puzzle else @untouched
   live link = address.link_to_code(code_for(title, @shown.belt))
 
-  fn keep(latest: KeptWear) {
+  fn keep(wear: Wear, puzzle: Puzzle) {
     @refused = none
-    studio.keep_wear(latest)
+    saved_wear.keep(wear, puzzle)
   }
 
-  fn choose(choice: Wear) { keep(KeptWear(choice, @decay.worn(choice))) }
+  fn choose(choice: Wear) { keep(choice, @decay.worn(choice)) }
 
   fn touch(cell: Cell) {
     var after = copy @shown
-    if after.touch(cell) { keep(KeptWear(@wear, after)) } else { @refused = cell }
+    if after.touch(cell) { keep(@wear, after) } else { @refused = cell }
   }
 
   <BenchFrame>

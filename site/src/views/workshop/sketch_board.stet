@@ -1,6 +1,7 @@
 // The workshop's board, on which the whole draft can be changed.
 import ../../rules/notes { Move, Thread }
 import ../../rules/weaving { Cell }
+import ../../state/my_draft
 import ../../state/studio
 import ../shared/board_frame { BoardFrame, StitchFace }
 import ../shared/dye_shape { DyeShape }
@@ -12,20 +13,20 @@ import ../shared/threading_frame { HoleFace, ThreadingFrame, TwistFace, describe
 
 pub view SketchBoard() {
   <BoardFrame
-    loom={studio.loom}
+    loom={my_draft.loom}
     label="Your cloth"
     class="sketch"
     on.arrow={studio.board.move_cursor(value)}
   >
     view threading() {
-      <ThreadingFrame loom={studio.loom}>
+      <ThreadingFrame loom={my_draft.loom}>
         view hole(thread) { <HoleButton thread={thread}/> }
         view foot(card) { <CardButtons index={card}/> }
       </ThreadingFrame>
     }
     view stitch(cell) { <StitchButton cell={cell}/> }
     view plan() {
-      <PlanFrame loom={studio.loom}>
+      <PlanFrame loom={my_draft.loom}>
         view boxes(move) { <TurnBoxes move={move}/> }
       </PlanFrame>
     }
@@ -33,7 +34,7 @@ pub view SketchBoard() {
 }
 
 view HoleButton(thread: Thread) {
-  dye = studio.draft.threading[thread.card][Int(thread.hole)]
+  dye = my_draft.draft.threading[thread.card][Int(thread.hole)]
 
   <SpotButton board={studio.board} spot={:hole(thread)} aria-label={describe_hole(thread, dye)}>
     <HoleFace dye={dye}/>
@@ -41,7 +42,7 @@ view HoleButton(thread: Thread) {
 }
 
 view CardButtons(index: Size) {
-  card = studio.mine.cards[index]
+  card = my_draft.sketch.cards[index]
 
   <SpotButton
     board={studio.board}
@@ -62,7 +63,7 @@ view CardButtons(index: Size) {
 }
 
 view StitchButton(cell: Cell) {
-  live stitch = studio.draft.stitch(cell)
+  live stitch = my_draft.draft.stitch(cell)
 
   <SpotButton
     board={studio.board}
@@ -77,14 +78,14 @@ view StitchButton(cell: Cell) {
 
 // The hole on top follows from the turns, so there's nothing to click there.
 view TurnBoxes(move: Move) {
-  turn = studio.draft.plan[move.pack][move.row]
+  turn = my_draft.draft.plan[move.pack][move.row]
 
   <SpotButton
     board={studio.board}
     spot={:turn(move)}
-    aria-label={describe_turn(studio.loom, move, turn)}
+    aria-label={describe_turn(my_draft.loom, move, turn)}
   >
     <TurnFace turn={turn}/>
   </SpotButton>
-  <TopFace hole={studio.draft.top(move.pack, move.row)}/>
+  <TopFace hole={my_draft.draft.top(move.pack, move.row)}/>
 }

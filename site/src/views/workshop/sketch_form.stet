@@ -1,11 +1,11 @@
 // The draft's title, and how many cards and rows it has.
 import icons { Icon }
 import ../../rules/workshop/sketch { CardCount, RowCount, shown_title }
-import ../../state/studio
+import ../../state/my_draft
 
 pub view SketchForm() {
-  live cards = studio.mine.cards.size
-  live rows = studio.mine.rows.size
+  live cards = my_draft.sketch.cards.size
+  live rows = my_draft.sketch.rows.size
 
   <div class="form panel">
     <label>
@@ -13,9 +13,9 @@ pub view SketchForm() {
       <input
         placeholder={shown_title("")}
         autocomplete="off"
-        value={studio.mine.title[..]}
-        on.input={studio.type_title(value)}
-        on.blur={studio.stop_typing()}
+        value={my_draft.sketch.title[..]}
+        on.input={my_draft.type_title(value)}
+        on.blur={my_draft.stop_typing()}
       />
     </label>
     <Stepper
@@ -23,14 +23,14 @@ pub view SketchForm() {
       count={@cards}
       is_least={CardCount.of(@cards - 1) is none}
       is_most={CardCount.of(@cards + 1) is none}
-      on.step={studio.make(:card_count(CardCount.of(@cards + value) else return))}
+      on.step={my_draft.make(:card_count(CardCount.of(@cards + value) else return))}
     />
     <Stepper
       noun="row"
       count={@rows}
       is_least={RowCount.of(@rows - 1) is none}
       is_most={RowCount.of(@rows + 1) is none}
-      on.step={studio.make(:row_count(RowCount.of(@rows + value) else return))}
+      on.step={my_draft.make(:row_count(RowCount.of(@rows + value) else return))}
     />
   </div>
 }

@@ -2,6 +2,7 @@
 import ../../rules/workshop/sketch { shown_title }
 import ../../rules/workshop/wear { Hidden, first_hidden }
 import ../../state/keys { keyboard }
+import ../../state/my_draft
 import ../../state/studio
 import ../band/band_screen { BandScreen }
 import ../page/masthead { Masthead }
@@ -17,11 +18,11 @@ type Screen = draft | band | puzzle
 pub view Workshop() {
   var screen = Screen.draft
 
-  live hidden = first_hidden(studio.draft)
+  live hidden = first_hidden(my_draft.draft)
 
   // A draft has nothing to rub out, and needs no hints.
   live keys =
-    keyboard(studio.hand, on.undo: studio.steps.undo_step(), on.redo: studio.steps.redo_step())
+    keyboard(studio.hand, on.undo: my_draft.steps.undo_step(), on.redo: my_draft.steps.redo_step())
 
   // Another tab may hide a hole while the puzzle is showing.
   task withdraw_puzzle {
@@ -36,18 +37,18 @@ pub view Workshop() {
       if @screen == :band {
         // Another tab may shorten the band, so it's then woven afresh.
         <BandScreen
-          heading={shown_title(studio.mine.title)}
-          draft={studio.draft}
+          heading={shown_title(my_draft.sketch.title)}
+          draft={my_draft.draft}
           way_back="Back to the draft"
-          key={studio.loom.row_count}
+          key={my_draft.loom.row_count}
           on.back={@screen = :draft}
         />
       } else if @screen == :puzzle and @hidden is none {
         // Another tab may change the draft, and that's a new puzzle.
         <Offer
-          title={studio.mine.title}
-          draft={studio.draft}
-          key={studio.draft}
+          title={my_draft.sketch.title}
+          draft={my_draft.draft}
+          key={my_draft.draft}
           on.back={@screen = :draft}
         />
       } else {
@@ -67,7 +68,7 @@ view Drafting(hidden: Hidden?, on.weave, on.set) {
 
   <BenchFrame>
     view tray() {
-      <Toolbar hand={studio.hand} steps={studio.steps}/>
+      <Toolbar hand={studio.hand} steps={my_draft.steps}/>
       <SketchBoard/>
     }
     <h2>"Your workshop"</h2>
@@ -78,14 +79,14 @@ view Drafting(hidden: Hidden?, on.weave, on.set) {
     <SketchForm/>
     <div class="panel">
       <h3>"Your band"</h3>
-      <Sample draft={studio.draft}/>
+      <Sample draft={my_draft.draft}/>
       <div class="row">
         <button on.click={on.weave()}>"Weave the band"</button>
         <button class="primary" on.click={set_puzzle()}>"Set as a puzzle"</button>
       </div>
       if @was_refused and hidden is some(first) {
         <p class="alert warning" role="alert">
-          "The {studio.loom.pack_name(first.pack)} pack never shows hole {first.hole.letter}, so "
+          "The {my_draft.loom.pack_name(first.pack)} pack never shows hole {first.hole.letter}, so "
           "nobody could recover it."
         </p>
       }
