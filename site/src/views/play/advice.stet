@@ -1,8 +1,11 @@
 // Tells the player what to look at next.
 import browser { window }
+import ../../rules/play/scrolling { scroll_to_show }
 import ../../rules/play/wording { explain_clash, explain_hint }
-import ../../rules/sight { Span, box_of, scroll_to_show }
+import ../../rules/spot { Spot }
 import ../../state/game { game }
+import ../shared/bench_frame { room_for_tray }
+import ../shared/measuring { edges_of, edges_of_spot }
 
 pub view Advice(game: game, on.weave) {
   // The hint's panel stays in the window by its styles, so it's the lit spots that have to come.
@@ -11,11 +14,7 @@ pub view Advice(game: game, on.weave) {
     restart on game.hint
 
     await next_draw()
-    (panel, tray) = (box_of(".hinting"), box_of(".tray"))
-    is_over_board = panel.x < tray.x + tray.width
-    room = if is_over_board { Span.of(panel).top } else { Window.size().1 }
-    spots = game.hinted_spots.map(spot => Span.of(box_of("#{spot.id()}")))
-    window.scroll_by(top: scroll_to_show(spots, room), behavior: :instant)
+    scroll_beside_hint(game.hinted_spots)
   }
 
   <div
@@ -59,4 +58,10 @@ pub view Advice(game: game, on.weave) {
       </p>
     }
   </div>
+}
+
+fn scroll_beside_hint(spots: [Spot]) {
+  spans = spots.map(spot => edges_of_spot(spot).span())
+  room = room_for_tray(edges_of(".hinting"))
+  window.scroll_by(top: scroll_to_show(spans, room), behavior: :instant)
 }

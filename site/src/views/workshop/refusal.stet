@@ -1,8 +1,7 @@
 // The line about a stitch that has to stay.
 import browser { window }
-import ../../rules/sight { box_of }
-import ../../rules/spot { Spot }
 import ../../rules/weaving { Cell, Loom }
+import ../shared/measuring { edges_of, edges_of_spot }
 
 // The children are the board that has the stitch.
 pub view RefusalFrame(loom: Loom, refused: Cell?, children: view(), on.dismiss) {
@@ -13,12 +12,11 @@ pub view RefusalFrame(loom: Loom, refused: Cell?, children: view(), on.dismiss) 
     restart on refused
 
     cell = refused else return
-    below = Cell { ..cell, row: min(cell.row + 1, loom.row_count - 1) }
     loop {
+      // Its styles decide where it would lie when low, so it has to be drawn there to be measured.
       @is_high = false
       await next_draw()
-      neighbor = box_of("#{Spot.stitch(below).id()}")
-      @is_high = box_of(".refusal p").y < neighbor.y + neighbor.height
+      @is_high = line_reaches_neighbors(loom, cell)
       await Window.wait_for(["scroll", "resize"])
     }
   }
@@ -44,4 +42,10 @@ pub view RefusalFrame(loom: Loom, refused: Cell?, children: view(), on.dismiss) 
       }
     </div>
   </div>
+}
+
+// A line that's low comes up from below, so the stitch under this one is the first that it reaches.
+fn line_reaches_neighbors(loom: Loom, cell: Cell) -> Bool {
+  below = Cell { ..cell, row: min(cell.row + 1, loom.row_count - 1) }
+  edges_of(".refusal p").top < edges_of_spot(:stitch(below)).bottom
 }

@@ -1,21 +1,10 @@
-// Keeps what a message points at in sight.
-import page { Rect }
+// How far to scroll, to bring a hint's lit spots into sight.
 
 // The pixels that something covers, counted down from the window's top.
 pub data Span { top: Int, bottom: Int }
 
 // A lit spot's glow reaches about this far.
 const glow = 12
-
-pub fn box_of(selector: Str) -> Rect {
-  page.rect(selector) else panic("only what's drawn is measured")
-}
-
-pub fn Span.of(box: Rect) -> Span {
-  Span { top: pixels(box.y.floor()), bottom: pixels((box.y + box.height).ceil()) }
-}
-
-fn pixels(whole: F64) -> Int { whole.to_int() else panic("a page is of finite height") }
 
 spec fn is_within(spot: Span, top: Int, bottom: Int) -> Bool {
   top <= spot.top and spot.bottom <= bottom
