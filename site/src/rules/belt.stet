@@ -47,8 +47,12 @@ pub fn Belt.woven_from(draft: Draft) -> Belt {
   belt
 }
 
-// What's left of one stitch.
+// What's left of one stitch, or as much of one as a player's marks would weave.
 pub data Remains { dye: Dye?, slant: Slant? }
+
+pub const lost = Remains { dye: none, slant: none }
+
+pub fn Remains.whole(stitch: Stitch) -> Remains { Remains { dye: stitch.dye, slant: stitch.slant } }
 
 pub fn Belt.remains(self, cell: Cell) -> Remains {
   Remains { dye: @dyes.get(cell), slant: @slants.get(cell) }
@@ -67,8 +71,7 @@ pub fn Belt.of(loom: Loom, stitches: [Remains]) -> Belt {
   for at, cell in cells {
     invariant belt.loom == loom
     invariant every other, later in cells {
-      belt.remains(later)
-        == if other < at { stitches[other] } else { Remains { dye: none, slant: none } }
+      belt.remains(later) == if other < at { stitches[other] } else { lost }
     }
 
     if stitches[at].dye is some(dye) { belt.dyes[cell] = dye }

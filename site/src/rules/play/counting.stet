@@ -1,5 +1,6 @@
 // What follows from a player's marks: the letters in the "top" column, and the stitches that
 // they'd weave.
+import ../belt { Remains }
 import ../deduction { follow_move, move_of, top_before }
 import ../notes { Move, Notes, Thread }
 import ../weaving { Cell, Draft, Dye, Loom, Slant }
@@ -76,4 +77,8 @@ pub fn dye_from(loom: Loom, notes: Notes, cell: Cell) -> Dye? {
 
 pub fn slant_from(loom: Loom, notes: Notes, cell: Cell) -> Slant? {
   loom.cards[cell.card].twist.slant(try notes.turns.get(move_of(loom, cell)))
+}
+
+pub fn stitch_from(loom: Loom, notes: Notes, cell: Cell) -> Remains {
+  Remains { dye: dye_from(loom, notes, cell), slant: slant_from(loom, notes, cell) }
 }

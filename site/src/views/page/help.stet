@@ -2,6 +2,7 @@
 import icons { Icon }
 import widgets/dialog
 import widgets/shortcuts
+import ../../rules/belt { Remains }
 import ../../rules/weaving { Dye, Turn, Twist, first_top, net_turn, top_after }
 import ../../state/keys { commands }
 import ../shared/card_face { CardFace }
@@ -93,9 +94,10 @@ view Practice() {
     <ol aria-label="The latest stitches" aria-live="polite">
       for row in max(0, @turns.size - practice_rows)..@turns.size {
         top = top_after(@turns[..row + 1])
+        slant = Twist.s.slant(@turns[row])
         <li>
           <svg viewBox="-10 -10 20 20" aria-hidden="true">
-            <Remnant dye={practice_dyes[Int(top)]} slant={Twist.s.slant(@turns[row])}/>
+            <Remnant remains={Remains { dye: practice_dyes[Int(top)], slant }}/>
           </svg>
           "{@turns[row].name} to {top.letter}"
         </li>

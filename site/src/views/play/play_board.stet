@@ -1,13 +1,12 @@
 // The board of a belt that's being played: what survives, and the player's marks.
 import ../../rules/notes { Move, Thread }
-import ../../rules/play/counting { dye_from, slant_from }
+import ../../rules/play/counting { stitch_from }
 import ../../rules/weaving { Cell }
 import ../../state/game { game }
-import ../shared/board_frame { BoardFrame, StitchFace }
-import ../shared/dye_shape { DyeShape }
+import ../shared/board_frame { BoardFrame }
 import ../shared/plan_frame { PlanFrame, TopFace, TurnFace, describe_turn }
 import ../shared/spot_button { SpotButton }
-import ../shared/stitches { Mend, Remnant, describe_stitch }
+import ../shared/stitch_button { StitchButton }
 import ../shared/threading_frame { HoleFace, ThreadingFrame, describe_hole }
 
 pub view PlayBoard(game: game) {
@@ -19,31 +18,15 @@ pub view PlayBoard(game: game) {
 }
 
 view BeltCell(game: game, cell: Cell) {
-  live dye = game.belt.dyes.get(cell)
-  live slant = game.belt.slants.get(cell)
-  live woven_dye = dye_from(game.loom, game.notes, cell)
-  live woven_slant = slant_from(game.loom, game.notes, cell)
+  live woven = stitch_from(game.loom, game.notes, cell)
 
-  <SpotButton
+  <StitchButton
     board={game.board}
-    spot={:stitch(cell)}
-    class="stitch"
-    class.survives={@dye is not none or @slant is not none or game.is_solved}
-    aria-label={describe_stitch(cell, @dye, @slant)}
-  >
-    <StitchFace>
-      if game.is_solved {
-        <Remnant dye={@woven_dye} slant={@woven_slant}/>
-      } else {
-        <Remnant dye={@dye} slant={@slant}/>
-        if @dye is none or @slant is none { <Mend dye={@woven_dye} slant={@woven_slant}/> }
-      }
-    </StitchFace>
-    <DyeShape
-      dye={if @dye is none { @woven_dye } else { @dye }}
-      is_mend={@dye is none and not game.is_solved}
-    />
-  </SpotButton>
+    cell={cell}
+    remains={game.belt.remains(cell)}
+    woven={@woven}
+    is_restored={game.is_solved}
+  />
 }
 
 view Threading(game: game) {

@@ -41,7 +41,6 @@
 }
 
 .belt :global(.survives) { background: #ffffff12; border-radius: 0 }
-svg { z-index: 1; position: absolute; inset: 0; width: 100%; height: 100%; overflow: visible; pointer-events: none }
 
 /* The warp runs from the cards into the belt, and out of it again as a fringe. */
 .belt::before, .belt::after {

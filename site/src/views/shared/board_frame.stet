@@ -39,7 +39,3 @@ fn arrow(press: KeyEvent) -> Direction? {
   if press.alt or press.ctrl or press.meta { return none }
   Direction.from_name((try press.key.strip_prefix("Arrow")).lower_ascii())
 }
-
-pub view StitchFace(children: view()) {
-  <svg viewBox="-10 -10 20 20" preserveAspectRatio="none" aria-hidden="true">children()</svg>
-}

@@ -1,12 +1,17 @@
 // Says what each kind of stitch on the board means.
+import ../../rules/belt { Remains }
 import ./stitches { Mend, Remnant }
+
+const whole = Remains { dye: :red, slant: :left }
+const faded = Remains { ..whole, dye: none }
+const frayed = Remains { ..whole, slant: none }
 
 pub view Legend() {
   <ul class="legend panel" aria-label="Kinds of stitch">
-    <Entry name="Whole" meaning="color and slant"><Remnant dye={:red} slant={:left}/></Entry>
-    <Entry name="Faded" meaning="slant only"><Remnant dye={none} slant={:left}/></Entry>
-    <Entry name="Frayed" meaning="color only"><Remnant dye={:red} slant={none}/></Entry>
-    <Entry name="Mended" meaning="by your draft"><Mend dye={:red} slant={:left}/></Entry>
+    <Entry name="Whole" meaning="color and slant"><Remnant remains={whole}/></Entry>
+    <Entry name="Faded" meaning="slant only"><Remnant remains={faded}/></Entry>
+    <Entry name="Frayed" meaning="color only"><Remnant remains={frayed}/></Entry>
+    <Entry name="Mended" meaning="by your draft"><Mend remains={whole}/></Entry>
   </ul>
 }
 

@@ -1,6 +1,7 @@
 // Draws stitches. A single one is centered on the origin.
 import ../../rules/band { lengthen }
-import ../../rules/weaving { Cell, Draft, Dye, Slant }
+import ../../rules/belt { Remains }
+import ../../rules/weaving { Draft, Dye }
 import ./yarn { Layer, lay_out, outline, path_of, pitch }
 
 // The outlines that the views below refer to. The page draws this once.
@@ -27,11 +28,25 @@ pub view StitchOutlines() {
 }
 
 // What's left of a stitch, which may be all of it, or nothing.
-pub view Remnant(dye: Dye?, slant: Slant?) {
-  match (dye, slant) {
+pub view Remnant(remains: Remains) {
+  match (remains.dye, remains.slant) {
     (some(color), some(lean)) => <use href="#yarn" class="yarn dye-{color.name} lean-{lean.name}"/>
     (none, some(lean)) => <use href="#leaf" class="faded lean-{lean.name}"/>
     (some(color), none) => <use href="#tuft" class="frayed dye-{color.name}"/>
+    (none, none) => {}
+  }
+}
+
+// As much of a stitch as the player's marks give. It's thin, so that it's never taken for evidence.
+pub view Mend(remains: Remains) {
+  match (remains.dye, remains.slant) {
+    (some(color), some(lean)) => <ellipse
+      rx="12"
+      ry="3"
+      class="mend dye-{color.name} lean-{lean.name}"
+    />
+    (none, some(lean)) => <path d="M-8 0H8" class="chalk lean-{lean.name}"/>
+    (some(color), none) => <circle r="2.4" class="mend dye-{color.name}"/>
     (none, none) => {}
   }
 }
@@ -64,32 +79,5 @@ pub view WovenRows(band: Draft, first: Size, end: Size) {
         <path class="layer-{layer.name}" d={path_of(of_dye, layer)}/>
       }
     </g>
-  }
-}
-
-// As much of a stitch as the player's marks give. It's thin, so that it's never taken for evidence.
-pub view Mend(dye: Dye?, slant: Slant?) {
-  match (dye, slant) {
-    (some(color), some(lean)) => <ellipse
-      rx="12"
-      ry="3"
-      class="mend dye-{color.name} lean-{lean.name}"
-    />
-    (none, some(lean)) => <path d="M-8 0H8" class="chalk lean-{lean.name}"/>
-    (some(color), none) => <circle r="2.4" class="mend dye-{color.name}"/>
-    (none, none) => {}
-  }
-}
-
-pub fn describe_stitch(cell: Cell, dye: Dye?, slant: Slant?) -> Text {
-  "Row {cell.row + 1}, card {cell.card + 1}: {describe_remnant(dye, slant)}"
-}
-
-fn describe_remnant(dye: Dye?, slant: Slant?) -> Text {
-  match (dye, slant) {
-    (some(color), some(lean)) => "{color.label}, leaning {lean.name}"
-    (none, some(lean)) => "faded, leaning {lean.name}"
-    (some(color), none) => "{color.label}, frayed"
-    (none, none) => "lost"
   }
 }

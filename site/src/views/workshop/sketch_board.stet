@@ -1,14 +1,14 @@
 // The workshop's board, on which the whole draft can be changed.
+import ../../rules/belt { Remains }
 import ../../rules/notes { Move, Thread }
 import ../../rules/weaving { Cell }
 import ../../state/my_draft
 import ../../state/studio
-import ../shared/board_frame { BoardFrame, StitchFace }
-import ../shared/dye_shape { DyeShape }
+import ../shared/board_frame { BoardFrame }
 import ../shared/packs { PackIcon }
 import ../shared/plan_frame { PlanFrame, TopFace, TurnFace, describe_turn }
 import ../shared/spot_button { SpotButton }
-import ../shared/stitches { Remnant, describe_stitch }
+import ../shared/stitch_button { StitchButton }
 import ../shared/threading_frame { HoleFace, ThreadingFrame, TwistFace, describe_hole }
 
 pub view SketchBoard() {
@@ -24,7 +24,7 @@ pub view SketchBoard() {
         view foot(card) { <CardButtons index={card}/> }
       </ThreadingFrame>
     }
-    view stitch(cell) { <StitchButton cell={cell}/> }
+    view stitch(cell) { <ClothCell cell={cell}/> }
     view plan() {
       <PlanFrame loom={my_draft.loom}>
         view boxes(move) { <TurnBoxes move={move}/> }
@@ -62,18 +62,10 @@ view CardButtons(index: Size) {
   </SpotButton>
 }
 
-view StitchButton(cell: Cell) {
-  live stitch = my_draft.draft.stitch(cell)
+view ClothCell(cell: Cell) {
+  live remains = Remains.whole(my_draft.draft.stitch(cell))
 
-  <SpotButton
-    board={studio.board}
-    spot={:stitch(cell)}
-    class="stitch survives"
-    aria-label={describe_stitch(cell, @stitch.dye, @stitch.slant)}
-  >
-    <StitchFace><Remnant dye={@stitch.dye} slant={@stitch.slant}/></StitchFace>
-    <DyeShape dye={@stitch.dye}/>
-  </SpotButton>
+  <StitchButton board={studio.board} cell={cell} remains={@remains}/>
 }
 
 // The hole on top follows from the turns, so there's nothing to click there.

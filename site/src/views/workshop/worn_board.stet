@@ -3,11 +3,9 @@ import ../../rules/belt { Belt }
 import ../../rules/spot { Direction, Grid }
 import ../../rules/weaving { Cell }
 import ../../state/board_state { Lights, board_state }
-import ../shared/board_frame { BoardFrame, StitchFace }
-import ../shared/dye_shape { DyeShape }
+import ../shared/board_frame { BoardFrame }
 import ../shared/plan_frame { PlanFrame, TopFace, TurnFace }
-import ../shared/spot_button { SpotButton }
-import ../shared/stitches { Remnant, describe_stitch }
+import ../shared/stitch_button { StitchButton }
 import ../shared/threading_frame { HoleFace, ThreadingFrame }
 
 pub view WornBoard(belt: Belt, on.touch: Cell, on.step) {
@@ -32,17 +30,7 @@ pub view WornBoard(belt: Belt, on.touch: Cell, on.step) {
       </ThreadingFrame>
     }
     view stitch(cell) {
-      (dye, slant) = (belt.dyes.get(cell), belt.slants.get(cell))
-      <SpotButton
-        board={@board}
-        spot={:stitch(cell)}
-        class="stitch"
-        class.survives={dye is not none or slant is not none}
-        aria-label={describe_stitch(cell, dye, slant)}
-      >
-        <StitchFace><Remnant dye={dye} slant={slant}/></StitchFace>
-        <DyeShape dye={dye}/>
-      </SpotButton>
+      <StitchButton board={@board} cell={cell} remains={belt.remains(cell)}/>
     }
     view plan() {
       <PlanFrame loom={belt.loom}>
