@@ -10,11 +10,7 @@ import ./workshop/sketch { CardCount, RowCount, Title, are_in_order, is_within_l
 
 part proofs/challenge
 
-pub type Challenge {
-  pub readonly code: Text,
-  pub readonly title: Title,
-  pub readonly puzzle: Puzzle,
-}
+pub type Challenge { pub readonly title: Title, pub readonly puzzle: Puzzle }
   claim is_within_limits(@puzzle.belt.loom)
 
 // It's given only the worn belt, so it can't carry the answer.
@@ -33,7 +29,7 @@ pub fn code_for(title: Title, belt: Belt) -> Text {
 // There's none if the code is damaged, or its belt breaks the limits or isn't a fair puzzle.
 pub fn Challenge.open(code: Str) -> Challenge? {
   (title, belt) = try read_code(code)
-  Challenge { code, title, puzzle: try Puzzle.recover(belt) }
+  Challenge { title, puzzle: try Puzzle.recover(belt) }
 }
 
 // A link that's set opens its own belt under its own title, and its answer is the setter's draft.
@@ -67,12 +63,10 @@ fn checksum(body: Str) -> Text { crc.crc32(0, body).hex(8) }
 
 fn spell_packs(loom: Loom) -> Text { spell(loom.emblems.map(emblem => Int(emblem))) }
 
-fn spell_cards(loom: Loom) -> Text {
-  spell(loom.cards.map(card => card.pack * 2 + Int(card.twist)))
-}
+fn spell_cards(loom: Loom) -> Text { spell(loom.cards.map(card => number_of_card(card))) }
 
 fn spell_stitches(belt: Belt) -> Text {
-  spell(belt.loom.cells().map(cell => number_of(belt.remains(cell))))
+  spell(belt.loom.cells().map(cell => number_of_remains(belt.remains(cell))))
 }
 
 fn read_code(code: Str) -> (Title, Belt)? {
@@ -90,28 +84,39 @@ fn read_belt(packs: Str, cards: Str, stitches: Str) -> Belt? {
   width = try CardCount.of(cards.size)
   rows = try RowCount.of(stitches.size / width)
   if stitches.size != rows * width { return none }
-  emblems = (try read_letters(packs, 3)).map(number => Emblem.all[number])
+  emblems = (try read_letters(packs, Emblem.all.size)).map(number => Emblem.all[number])
   if not are_in_order(emblems) { return none }
-  strung = (try read_letters(cards, emblems.size * 2)).map(number => {
-    Card { pack: number / 2, twist: Twist.all[number % 2] }
-  })
+  strung = (try read_letters(cards, emblems.size * twist_choices)).map(number => card_of(number))
 
   // A pack with no cards has no slants to give its turns away, so no such belt is a puzzle.
   Belt.of(
     Loom(strung, emblems, rows),
-    (try read_letters(stitches, 18)).map(number => remains_of(number)),
+    (try read_letters(stitches, dye_choices * slant_choices)).map(number => remains_of(number)),
   )
 }
 
-// There are five dyes and two slants, and either may be lost.
-fn number_of(remains: Remains) -> Int {
+// A card's number has two digits: its pack, and then its twist.
+const twist_choices = Twist.all.size
+
+fn number_of_card(card: Card) -> Int { card.pack * twist_choices + Int(card.twist) }
+
+fn card_of(number: Int) -> Card {
+  Card { pack: number / twist_choices, twist: Twist.all[number % twist_choices] }
+}
+
+// So has a stitch's: its dye, and then its slant. Either may be lost, which is 0.
+const dye_choices = Dye.all.size + 1
+const slant_choices = Slant.all.size + 1
+
+fn number_of_remains(remains: Remains) -> Int {
   dye = if remains.dye is some(it) { Int(it) + 1 } else { 0 }
   slant = if remains.slant is some(it) { Int(it) + 1 } else { 0 }
-  dye * 3 + slant
+  dye * slant_choices + slant
 }
 
 fn remains_of(number: Int) -> Remains {
-  Remains { dye: Dye.all.get(number / 3 - 1), slant: Slant.all.get(number % 3 - 1) }
+  (dye, slant) = (number / slant_choices, number % slant_choices)
+  Remains { dye: Dye.all.get(dye - 1), slant: Slant.all.get(slant - 1) }
 }
 
 // Writes 0 as a, 1 as b, and so on.

@@ -90,8 +90,9 @@ test "whatever is put in a handmade code, it's refused or is the one code for it
   body = "QXNo.ac.aaac.eeeeeeeeeeeeeeeeeeee"
   (before, after) = (body[..at % body.size], body[at % body.size + 1..])
   for put in ["{text}", "{Char('a' + letter % 20)}"] {
-    opened = Challenge.open(sealed("{before}{put}{after}")) else continue
-    expect code_for(opened.title, opened.puzzle.belt) == opened.code
+    code = sealed("{before}{put}{after}")
+    opened = Challenge.open(code) else continue
+    expect code_for(opened.title, opened.puzzle.belt) == code
   }
 }
 
