@@ -9,9 +9,7 @@ pub fn lengthen(draft: Draft, repeats: Size) -> Draft {
   claim result.threading == draft.threading and result.loom.cards == draft.loom.cards
   claim result.loom.emblems == draft.loom.emblems
   claim result.loom.row_count == 2 * repeats * draft.loom.row_count
-  claim every pack, turns in draft.plan {
-    result.plan[pack][..turns.size] == turns and net_turn(result.plan[pack]) == 0
-  }
+  claim every turns in result.plan { net_turn(turns) == 0 }
 
   // Every row has the turn that the printed sheet calls for.
   claim every pack, turns in draft.plan {
@@ -33,7 +31,6 @@ spec fn turn_as_printed(plan: [Turn], row: Size) -> Turn {
 
 fn there_and_back(turns: [Turn], repeats: Size) -> List<Turn> {
   claim result.size == 2 * repeats * turns.size and net_turn(result) == 0
-  claim if repeats > 0 { result[..turns.size] == turns }
   claim every row, turn in result { turn == turn_as_printed(turns, row) }
 
   once = turns + undoing(turns)

@@ -32,13 +32,6 @@ pub fn top_before(notes: Notes, move: Move) -> Hole? {
   notes.tops.get(Move { ..move, row: move.row - 1 })
 }
 
-// Whether a fact holds for every draft that agrees with the belt and the notes.
-pub spec fn follows(belt: Belt, notes: Notes, fact: Fact) -> Bool {
-  every draft: Draft {
-    if belt.fits(draft) and notes.are_true_of(draft) { fact.is_true_of(draft) }
-  }
-}
-
 // Whether a draft agrees with this one clue, whatever it makes of the rest of the belt. A move
 // isn't evidence, so any draft on the loom agrees with it.
 pub spec fn agrees_with_clue(belt: Belt, clue: Clue, draft: Draft) -> Bool {
@@ -84,7 +77,6 @@ pub spec fn is_dead_end(belt: Belt, notes: Notes) -> Bool {
 
 // Returns something new that follows from this clue and the notes, if anything does.
 pub fn deduce(belt: Belt, notes: Notes, clue: Clue) -> Fact? {
-  claim if result is some(fact) { follows(belt, notes, fact) }
   claim if result is some(fact) { follows_from_clue(belt, notes, clue, fact) }
   claim if result is some(fact) { notes.leave_open(fact) }
   claim if result is some(:thread(_, dye)) { belt.shows(dye) }
@@ -113,7 +105,6 @@ pub fn deduce(belt: Belt, notes: Notes, clue: Clue) -> Fact? {
 
 // A slant gives away the turn of its card's whole pack.
 fn read_slant(belt: Belt, notes: Notes, cell: Cell) -> Fact? {
-  claim if result is some(fact) { follows(belt, notes, fact) }
   claim if result is some(fact) { follows_from_clue(belt, notes, :slant(cell), fact) }
 
   slant = try belt.slants.get(cell)
@@ -125,7 +116,6 @@ fn read_slant(belt: Belt, notes: Notes, cell: Cell) -> Fact? {
 // A dye belongs to the hole that's on top. If that isn't known, the dye may rule out one of the two
 // that it could be.
 fn read_dye(belt: Belt, notes: Notes, cell: Cell) -> Fact? {
-  claim if result is some(fact) { follows(belt, notes, fact) }
   claim if result is some(fact) { follows_from_clue(belt, notes, :dye(cell), fact) }
 
   dye = try belt.dyes.get(cell)
