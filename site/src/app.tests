@@ -1,22 +1,22 @@
-import test_tabs { BrowserTab, css, open_blank_tab, open_tab, wait }
+import test_tabs { css, open_blank_tab, open_tab }
 import ./rules/numbered/catalog { BeltId, first_belt }
 import ./testing/playing {
-  hole, letters, mark_turns, reading, restore_first_belt, save_restored, start_over, stitch, top,
-  turn,
+  belt_title, hole, letters, mark_turns, open_band, reach_band, reading, restore_first_belt,
+  start_over, stitch, top, turn, wait_for_band,
 }
+import ./testing/saving { save_restored }
 
 with test_tabs
 
-fn title(tab: BrowserTab) -> Text { tab.texts(css(".belt-title h2")).join("") }
-
 test "the address chooses the belt, and a bad one gives the first" {
   tab = open_tab("/?belt=scarf-9")
-  expect title(tab) == "Bookmark no. 1" and tab.count(css("[aria-label=\"Previous belt\"]")) == 0
+  expect belt_title(tab) == "Bookmark no. 1"
+    and tab.count(css("[aria-label=\"Previous belt\"]")) == 0
   tab.visit("/?belt=garter-999")
-  expect title(tab) == "Garter no. 999" and tab.count(css(".stitch")) == 8 * 12
+  expect belt_title(tab) == "Garter no. 999" and tab.count(css(".stitch")) == 8 * 12
   expect tab.count(css("[aria-label=\"Next belt\"]")) == 0
   tab.click("Previous belt")
-  expect title(tab) == "Garter no. 998"
+  expect belt_title(tab) == "Garter no. 998"
 }
 
 test "moving to a smaller belt leaves the cursor, the hint and the undo steps behind" {
@@ -26,7 +26,7 @@ test "moving to a smaller belt leaves the cursor, the hint and the undo steps be
   tab.click(stitch(16, 12))
   tab.click("Hint")
   tab.back()
-  expect title(tab) == "Bookmark no. 1" and letters(tab) == "········"
+  expect belt_title(tab) == "Bookmark no. 1" and letters(tab) == "········"
   expect tab.is_disabled("Undo") and tab.count(css(".hinted")) == 0
 }
 
@@ -34,7 +34,7 @@ test "the page opens at the last belt, but doesn't follow another tab" {
   first = open_tab("/")
   second = open_tab("/?belt=garter-4")
   second.click("Next belt")
-  expect title(first) == "Bookmark no. 1" and title(open_tab("/")) == "Garter no. 5"
+  expect belt_title(first) == "Bookmark no. 1" and belt_title(open_tab("/")) == "Garter no. 5"
 }
 
 test "a restored belt goes in the chest once, and stays when it's started over" {
@@ -54,7 +54,7 @@ test "a restored belt goes in the chest once, and stays when it's started over" 
   expect tab.attribute(css("dialog .cloth"), "viewBox") == "0 -4 960 128"
   expect tab.count(css("dialog .dye-red > .layer-body[d^=\"M10 90m\"]")) == 1
   tab.click("Bookmark no. 1")
-  expect title(tab) == "Bookmark no. 1" and tab.count(css("dialog")) == 0
+  expect belt_title(tab) == "Bookmark no. 1" and tab.count(css("dialog")) == 0
 }
 
 test "a belt in the chest can be printed again after it's started over" {
@@ -69,16 +69,14 @@ test "a belt in the chest can be printed again after it's started over" {
 }
 
 test "the links lead to belts that are still to be restored" {
-  tab = open_tab("/?belt=garter-1")
-  save_restored(tab, BeltId { kind: :garter, number: 1 })
-  wait(2s)
+  tab = open_band(BeltId { kind: :garter, number: 1 })
   tab.click("Another garter")
-  expect title(tab) == "Garter no. 2"
+  expect belt_title(tab) == "Garter no. 2"
   tab.click("Bookmark")
   restore_first_belt(tab)
-  wait(2s)
+  wait_for_band()
   tab.click("Try a garter")
-  expect title(tab) == "Garter no. 2"
+  expect belt_title(tab) == "Garter no. 2"
 }
 
 test "the address comes to name the open belt" {
@@ -92,8 +90,7 @@ test "the largest belt, its hint and its band all fit a phone" {
   tab.click("Hint")
   box = tab.bounding_box("Mark it")
   expect not tab.overflows_horizontally(css("html")) and box.y + box.height < 700.0
-  save_restored(tab, BeltId { kind: :sash, number: 1 })
-  wait(2s)
+  reach_band(tab, BeltId { kind: :sash, number: 1 })
   expect tab.is_visible("Print the band") and not tab.overflows_horizontally(css("html"))
 }
 
@@ -118,7 +115,7 @@ test "what an earlier visit saved is still read" {
   tab.store(:local, "chest", `{"slugs":["sash-12","bookmark-2"]}`)
   tab.store(:local, "marks-garter-3", marks)
   tab.visit("/")
-  expect title(tab) == "Garter no. 3"
+  expect belt_title(tab) == "Garter no. 3"
     and tab.attribute("Shapes for colors", "aria-pressed") == "true"
   expect reading(tab, hole(3, "B")) == "gold" and reading(tab, turn(2, pack: "moon")) == "back"
   expect reading(tab, top(5)) == "C, pinned"
@@ -130,20 +127,20 @@ test "what an earlier visit saved is still read" {
 test "an address opens a numbered belt before a link, and a link before the workshop" {
   set_time_limit(120s)
   tab = open_tab("/?belt=garter-5")
-  expect title(tab) == "Garter no. 5"
+  expect belt_title(tab) == "Garter no. 5"
   tab.visit("/?belt=sash-1000")
-  expect title(tab) == "Garter no. 5" and tab.address() == "/?belt=garter-5"
+  expect belt_title(tab) == "Garter no. 5" and tab.address() == "/?belt=garter-5"
   tab.visit("/?belt=sash-3&puzzle=junk")
-  expect title(tab) == "Sash no. 3"
+  expect belt_title(tab) == "Sash no. 3"
   for damaged in ["/?workshop&puzzle=junk", "/?puz"] {
     tab.visit(damaged)
     expect tab.is_visible("This link is damaged.")
   }
 
   tab.visit("/?workshop&belt=girdle-2")
-  expect title(tab) == "Girdle no. 2"
+  expect belt_title(tab) == "Girdle no. 2"
   tab.visit("/?workshop")
   expect tab.is_visible("Your workshop")
   tab.visit("/")
-  expect title(tab) == "Girdle no. 2"
+  expect belt_title(tab) == "Girdle no. 2"
 }

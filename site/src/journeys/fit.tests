@@ -1,8 +1,9 @@
 // That the page fits its window from 320 pixels up, in Chromium.
-import test_tabs { BoundingBox, BrowserTab, css, wait }
+import test_tabs { BoundingBox, BrowserTab, css }
 import ../rules/numbered/catalog { BeltId }
-import ../testing/designing { largest_sketch, save_sketch, set_turns }
-import ../testing/playing { open_touch_tab, save_restored, stitch, tool, turn }
+import ../testing/designing { largest_sketch, set_turns }
+import ../testing/playing { open_touch_tab, reach_band, stitch, tool, turn }
+import ../testing/saving { save_sketch }
 
 with test_tabs
 
@@ -69,8 +70,7 @@ test "every screen fits its window, and every control its panel" {
   tour(tab, ["Copy link", "Play it", turn(1), turn(1), stitch(1, 12), tool("Hint")])
   tour(tab, [tool("Start over"), "Keep them", "Bookmark", "Garter", "Girdle", "Sash"])
 
-  save_restored(tab, BeltId { kind: :sash, number: 1 })
-  wait(2s)
+  reach_band(tab, BeltId { kind: :sash, number: 1 })
   expect_screen_to_fit(tab, "a sash's band")
   tour(tab, ["Open in the workshop", "Keep mine", "Back to the belt"])
   tour(tab, [tool("Start over"), "Rub them out", "Chest", "Close"])

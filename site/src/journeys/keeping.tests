@@ -6,11 +6,13 @@ import ../rules/challenge { code_for }
 import ../rules/numbered/catalog { BeltId }
 import ../rules/numbered/pattern { design }
 import ../rules/puzzle { Puzzle }
-import ../rules/weaving { Cell, Draft }
+import ../rules/weaving { Cell }
 import ../rules/workshop/sketch { Sketch }
-import ../rules/workshop/wear { Decay, Wear }
-import ../testing/designing { link_shown, side, wear_shown }
-import ../testing/playing { reading, save_restored, stitch, tool }
+import ../rules/workshop/wear { Wear }
+import ../testing/designing { copy_to_workshop, link_shown, side, wear_shown }
+import ../testing/playing { reading, stitch, tool }
+import ../testing/samples { worn_puzzle }
+import ../testing/saving { save_restored }
 
 with test_tabs
 
@@ -31,13 +33,9 @@ type Model {
   kept: (Wear, Puzzle)? = none,
 }
 
-fn plain(draft: Draft, wear: Wear) -> Puzzle {
-  (Decay.plan(draft) else panic("no edit hides a hole")).worn(wear)
-}
-
 fn Model.setting(self) -> (Wear, Puzzle) {
   if @kept is some((wear, puzzle)) and puzzle.answer == @mine.draft() { return (wear, puzzle) }
-  (:heavy, plain(@mine.draft(), :heavy))
+  (:heavy, worn_puzzle(@mine.draft(), :heavy))
 }
 
 fn Model.edited(self, change: Edit) -> Sketch {
@@ -56,7 +54,8 @@ fn Model.arrive(edit self) {
 
 fn Model.follow(edit self, action: Action) {
   match action {
-    :here(:press(wear)) | :in_other_tab(:press(wear)) => @kept = (wear, plain(@mine.draft(), wear))
+    :here(:press(wear)) | :in_other_tab(:press(wear)) =>
+      @kept = (wear, worn_puzzle(@mine.draft(), wear))
     :here(:touch) | :in_other_tab(:touch) => {
       var setting = @setting()
       if setting.1.touch(Cell { row: 1, card: 3 }) { @kept = setting }
@@ -88,10 +87,7 @@ fn make(tab: BrowserTab, change: Edit) {
       tab.type("Title", if tab.value("Title") == "Mine" { "Ash" } else { "Mine" })
       tab.focus(side(1))
     }
-    :replace(source) => {
-      tab.visit("/?belt={source.id.slug()}")
-      for step in ["Weave the band", "Open in the workshop", "Replace it"] { tab.click(step) }
-    }
+    :replace(source) => copy_to_workshop(tab, source.id)
     :press(wear) => click_in_puzzle(tab, wear.label)
     :touch => click_in_puzzle(tab, stitch(2, 4))
   }
@@ -126,7 +122,7 @@ fn work(actions: [Action]) {
     expect (action, link_shown(tab))
       == (action, "/?puzzle={code_for(model.mine.title, puzzle.belt)}")
     expect wear_shown(tab).starts_with(wear.label)
-    expect tab.is_visible("Worn by hand.") == (puzzle.belt != plain(puzzle.answer, wear).belt)
+    expect tab.is_visible("Worn by hand.") == (puzzle.belt != worn_puzzle(puzzle.answer, wear).belt)
     tab.click("Back to the draft")
   }
 }

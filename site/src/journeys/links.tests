@@ -1,12 +1,13 @@
-import test_tabs { BrowserTab, css, open_tab, wait }
+import test_tabs { BrowserTab, css, open_tab }
 import ../rules/challenge { code_for }
 import ../rules/notes { Thread }
 import ../rules/puzzle { Puzzle }
 import ../rules/workshop/sketch { Sketch, Title }
-import ../rules/workshop/wear { Decay }
-import ../testing/designing { card_dyes, cloth_shown, columns }
-import ../testing/playing { advice, hole, reading, start_over, take_all_hints, turn }
-import ../testing/samples { remains }
+import ../testing/designing { card_dyes, cloth_shown, columns, open_in_workshop }
+import ../testing/playing {
+  advice, belt_title, hole, reading, start_over, take_all_hints, turn, wait_for_band,
+}
+import ../testing/samples { remains, worn_puzzle }
 
 with test_tabs
 
@@ -22,23 +23,21 @@ fn sample_puzzle() -> Puzzle {
     .changed(:dye(Thread { card: 0, hole: :c }, :blue))
     .changed(:dye(Thread { card: 0, hole: :d }, :green))
     .changed(:turn(4, :star, :back))
-  (Decay.plan(sketch.draft()) else panic("every hole shows")).worn(:heavy)
+  worn_puzzle(sketch.draft(), :heavy)
 }
 
 fn address(title: Title) -> Text { "/?puzzle={code_for(title, sample_puzzle().belt)}" }
 
-fn title_of(tab: BrowserTab) -> List<Text> { tab.texts(css(".belt-title h2")) }
-
 test "a link's belt is played, hinted, restored and kept like any other" {
   set_time_limit(120s)
   tab = open_tab(address("Ash"))
-  expect title_of(tab) == ["Ash"] and cloth_shown(tab) == remains(sample_puzzle().belt)
+  expect belt_title(tab) == "Ash" and cloth_shown(tab) == remains(sample_puzzle().belt)
   expect columns(tab) == ["moon", "star"] and tab.count(css("nav [aria-current]")) == 0
   tab.click("Hint")
   expect advice(tab)[1].contains("the moon pack") or advice(tab)[1].contains("the star pack")
   tab.click("Hint")
   take_all_hints(tab)
-  wait(2s)
+  wait_for_band()
   expect tab.texts(css(".finale h2")) == ["Ash, restored"]
   tab.click("Back to the belt")
   start_over(tab)
@@ -47,8 +46,7 @@ test "a link's belt is played, hinted, restored and kept like any other" {
   expect tab.texts(css("dialog li")) == ["Ash"] and tab.count(css("dialog .cloth")) == 1
   tab.click("Ash")
   tab.click("See its band")
-  tab.click("Open in the workshop")
-  tab.click("Replace it")
+  open_in_workshop(tab)
   expect tab.value("Title") == "Ash" and columns(tab) == ["moon", "star"]
   expect card_dyes(tab, 1) == "red gold blue green"
 }
@@ -57,7 +55,7 @@ test "the page opens again at a link's belt, with its marks" {
   tab = open_tab(address(" "))
   tab.press("5")
   again = open_tab("/")
-  expect title_of(again) == ["Untitled"] and again.address() == address(" ")
+  expect belt_title(again) == "Untitled" and again.address() == address(" ")
   expect reading(again, hole(1, "A")) == "white"
 }
 
@@ -97,12 +95,12 @@ test "a damaged link says so, saves nothing, and leads to the numbered belts" {
   }
 
   tab.click("Go to the numbered belts")
-  expect title_of(tab) == ["Bookmark no. 1"]
+  expect belt_title(tab) == "Bookmark no. 1"
 }
 
 test "what another site adds to an address does no harm" {
   tab = open_tab("{address("Ash")}&utm_source=mail")
-  expect title_of(tab) == ["Ash"]
+  expect belt_title(tab) == "Ash"
   tab.visit("/?utm_source=puzzles")
-  expect title_of(tab) == ["Ash"]
+  expect belt_title(tab) == "Ash"
 }

@@ -1,16 +1,15 @@
 // What a player really sees, once the style sheets have had their say. These need `--scripts`.
-import json
-import test_tabs { BoundingBox, BrowserTab, css, open_blank_tab, wait }
+import test_tabs { BoundingBox, BrowserTab, css, open_blank_tab }
 import ../rules/band { lengthen }
 import ../rules/notes { Fact, Move, Thread }
 import ../rules/numbered/aging { unearth }
 import ../rules/numbered/catalog { BeltId, Kind, first_belt }
 import ../rules/numbered/pattern { design }
 import ../rules/weaving { Cell, Dye, Slant }
-import ../rules/workshop/wear { Decay }
-import ../testing/designing { largest_sketch, save_sketch }
-import ../testing/playing { save_restored, stitch }
-import ../testing/samples { facts_of, notes_of }
+import ../testing/designing { largest_sketch }
+import ../testing/playing { reach_band, stitch }
+import ../testing/samples { facts_of, notes_of, worn_puzzle }
+import ../testing/saving { save_marks, save_restored, save_shapes_on, save_sketch }
 import ../testing/seeing { Picture, Screenshots, difference, dye_of, lightness, look_at }
 
 with test_tabs, Screenshots = process("../../host/screenshots.mjs")
@@ -78,7 +77,7 @@ test "the stroke on an S card is seen as \\, and on a Z card as /" {
 
 fn open_first_belt_with(marks: [Fact]) -> BrowserTab {
   tab = open_belt(first_belt, :desk)
-  tab.store(:local, "marks-bookmark-1", json.encode(notes_of(marks)))
+  save_marks(tab, first_belt, notes_of(marks))
   tab
 }
 
@@ -150,8 +149,8 @@ test "with shapes on, a mend keeps its slant, and is seen to be far slighter tha
   id = BeltId { kind: :sash, number: 1 }
   puzzle = unearth(id)
   tab = open_belt(id, screen)
-  tab.store(:local, "marks-sash-1", json.encode(notes_of(facts_of(puzzle.answer)[1..])))
-  tab.store(:local, "shows-signs", "true")
+  save_marks(tab, id, notes_of(facts_of(puzzle.answer)[1..]))
+  save_shapes_on(tab)
   picture = look_at(tab, "shaped-mends-{screen.name}")
   var mends = List<F64>(), whole = List<F64>()
   for cell, box in cell_boxes(tab) {
@@ -175,7 +174,7 @@ test "a shape stands out from a mend of any color, on a lost stitch and on a fra
   dye = each(Dye.all)
   facts = facts_of(design(first_belt)) + [Fact.thread(Thread { card: 2, hole: :b }, dye)]
   tab = open_first_belt_with(facts[1..])
-  tab.store(:local, "shows-signs", "true")
+  save_shapes_on(tab)
   picture = look_at(tab, "shape-on-{dye.name}")
 
   // These are card 3's stitches in rows 2 and 8. Its mend crosses each shape's upper left corner.
@@ -194,7 +193,7 @@ test "a shape stands out from a mend of any color, on a lost stitch and on a fra
 test "however the card in hand is turned, each shape is upright and clear of its letter" {
   set_time_limit(120s)
   tab = open_first_belt_with(facts_of(design(first_belt))[..31])
-  tab.store(:local, "shows-signs", "true")
+  save_shapes_on(tab)
   for row in 1..=4 {
     tab.focus(stitch(row + 3, 1))
     picture = look_at(tab, "in-hand-{row}")
@@ -227,8 +226,7 @@ test "with print styles, the strips and the threading are seen as the draft has 
   id = BeltId { kind: :girdle, number: 7 }
   band = lengthen(design(id), 6)
   tab = open_belt(id, :desk)
-  save_restored(tab, id)
-  wait(2s)
+  reach_band(tab, id)
   tab.set_printing(true)
   picture = look_at(tab, "printed")
   strips = tab.bounding_boxes(css(".strip .cloth"))
@@ -265,7 +263,7 @@ test "the workshop's cloth, and then its worn belt, are seen as the draft has th
     expect (cell, stitch_slant(cloth, box)) == (cell, some(woven.slant))
   }
 
-  belt = (Decay.plan(sketch.draft()) else panic("every hole shows")).worn(:heavy).belt
+  belt = worn_puzzle(sketch.draft(), :heavy).belt
   for step in ["Set as a puzzle", "Play it"] {
     tab.click(step)
     picture = look_at(tab, "{step[..3]}-{screen.name}")

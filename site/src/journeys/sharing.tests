@@ -1,14 +1,15 @@
 // A puzzle's whole way, from the workshop to a player's chest.
-import test_tabs { BrowserTab, css, open_tab, wait }
+import test_tabs { BrowserTab, css, open_tab }
 import ../rules/numbered/catalog { first_belt }
-import ../testing/designing { card_dyes, cloth_shown, columns, open_workshop, put_in_pack, set_as }
+import ../testing/designing {
+  card_dyes, cloth_shown, columns, open_in_workshop, open_workshop, put_in_pack, set_as,
+}
 import ../testing/playing {
-  advice, hole, mark_hole, mark_turns, press_all, reading, save_restored, take_all_hints, turn,
+  advice, belt_title, hole, mark_hole, mark_turns, open_band, press_all, reading, take_all_hints,
+  tallies, turn, unfinished_shown, wait_for_band,
 }
 
 with test_tabs
-
-fn tallies(tab: BrowserTab) -> List<Text> { tab.texts(css("aside .tally b")) }
 
 test "twelve cards in the sun and star packs have no moon, on the sheet or the puzzle's board" {
   set_time_limit(120s)
@@ -35,14 +36,14 @@ test "a friend opens my link in another browser, and restores my draft" {
   link = set_as(mine, "Bare")
 
   tab = open_tab(link, browser: "friend")
-  expect tab.texts(css(".belt-title h2")) == [title] and cloth_shown(tab) == cloth_shown(mine)
+  expect belt_title(tab) == title and cloth_shown(tab) == cloth_shown(mine)
   expect tallies(tab) == ["0 of 32", "0 of 8"] and tab.count(css(".spool")) == 5
   press_all(tab, "1 2 3 4 5")
   expect card_dyes(tab, 1) == "red gold blue green" and reading(tab, hole(2, "A")) == "white"
   for _ in 0..5 { tab.press("ctrl+z") }
 
   take_all_hints(tab)
-  wait(2s)
+  wait_for_band()
   expect tab.texts(css(".finale h2")) == ["{title}, restored"]
   expect tab.texts(css(".swatch")).chunks(8).map(row => row.join(" ")) == [
     "red white white white white white white red",
@@ -58,12 +59,11 @@ test "a friend opens my link in another browser, and restores my draft" {
   expect card_dyes(tab, 1) == "red white white white" and tab.value("Title") == ""
 }
 
-// Each unfinished belt's title and its tally of turns.
-fn chest_of(tab: BrowserTab) -> List<Text> {
+fn look_in_chest(tab: BrowserTab) -> List<Text> {
   tab.click("Chest")
-  found = tab.texts(css(".unfinished .title, .unfinished .tally b"))
+  listed = unfinished_shown(tab)
   tab.click("Close")
-  found.chunks(3).map(entry => "{entry[0]}, {entry[2]}")
+  listed
 }
 
 test "each link has its own marks, which no change to the draft and no damaged link disturbs" {
@@ -83,9 +83,9 @@ test "each link has its own marks, which no change to the draft and no damaged l
 
   tab.visit("/?belt=sash-40")
   tab.click(turn(1))
-  listed = chest_of(tab)
-  expect listed[..2] == ["Sash no. 40, 1 of 48", "Alder, 3 of 8"]
-  expect listed[2..].sorted() == ["Ash, 1 of 8", "Ash, 2 of 8"]
+  listed = look_in_chest(tab)
+  expect listed[..2] == ["Sash no. 40, 0 of 48, 1 of 48", "Alder, 0 of 32, 3 of 8"]
+  expect listed[2..].sorted() == ["Ash, 0 of 32, 1 of 8", "Ash, 0 of 32, 2 of 8"]
 
   tab.click("Workshop")
   tab.click(turn(2))
@@ -101,21 +101,18 @@ test "each link has its own marks, which no change to the draft and no damaged l
   changed = "{first[..middle]}{if first[middle] == 'a' { "b" } else { "a" }}{first[middle + 1..]}"
   for damaged in [first[..first.size - 1], first[..first.size - 20], changed] {
     tab.visit(damaged)
-    expect tab.is_visible("This link is damaged.") and chest_of(tab) == listed
+    expect tab.is_visible("This link is damaged.") and look_in_chest(tab) == listed
   }
 }
 
 test "a puzzle made from a numbered belt is apart from that belt" {
   set_time_limit(120s)
-  tab = open_tab("/")
-  save_restored(tab, first_belt)
-  wait(2s)
-  tab.click("Open in the workshop")
-  tab.click("Replace it")
+  tab = open_band(first_belt)
+  open_in_workshop(tab)
   mark_hole(tab, 1, "A", "blue")
   tab.click("Set as a puzzle")
   tab.click("Play it")
-  expect tab.texts(css(".belt-title h2")) == ["Bookmark no. 1"] and tab.is_visible("Pick up blue")
+  expect belt_title(tab) == "Bookmark no. 1" and tab.is_visible("Pick up blue")
   expect tallies(tab) == ["0 of 24", "0 of 8"] and not tab.is_visible("See its band")
   tab.visit("/?belt=bookmark-1")
   expect advice(tab)[0] == "Restored" and tab.count(css(".tray .dye-blue")) == 0

@@ -1,5 +1,4 @@
 // What a player can see of a message, and of what it points at, in Chromium.
-import json
 import random
 import test_tabs { BoundingBox, BrowserTab, css }
 import ../rules/notes { Move, Notes }
@@ -8,9 +7,10 @@ import ../rules/origin { Origin }
 import ../rules/play/hint { Hint, next_hint }
 import ../rules/play/marking { spots_of_hint, take_hint }
 import ../rules/weaving { Cell, Loom }
-import ../rules/workshop/wear { Decay }
-import ../testing/designing { largest_sketch, link_shown, save_sketch, set_as }
+import ../testing/designing { largest_sketch, link_shown, set_as }
 import ../testing/playing { open_touch_tab, reading, stitch, tool, turn }
+import ../testing/samples { worn_puzzle }
+import ../testing/saving { save_marks, save_sketch }
 
 with test_tabs
 
@@ -94,7 +94,7 @@ test "in any window, however it's scrolled, a hint shows its spot, and the rest 
     }
 
     hint = next_hint(puzzle, marks) else break
-    tab.store(:local, "marks-{id.slug()}", json.encode(marks))
+    save_marks(tab, id, marks)
     tab.scroll_by(css("main"), 0.0, F64(rng.below(2000) - 1000))
     tab.press("h")
     screen.expect_hint_in_sight(lit_by(puzzle.belt.loom, hint))
@@ -156,7 +156,7 @@ test "wherever a stitch is in any window, its refusal is in sight, clear of it, 
   (tab, sketch) = (screen.tab, largest_sketch())
   save_sketch(tab, sketch)
   tab.tap("Set as a puzzle")
-  heavy = (Decay.plan(sketch.draft()) else panic("it hides no hole")).worn(:heavy)
+  heavy = worn_puzzle(sketch.draft(), :heavy)
   needed = heavy.belt.loom.cells().filter(cell => {
     var tried = copy heavy
     not tried.touch(cell)

@@ -1,11 +1,11 @@
 import random
-import ../testing/samples { random_sketch }
+import ../testing/samples { random_sketch, worn_puzzle }
 import ./weaving { Draft }
 import ./workshop/sketch { Sketch }
 import ./workshop/wear { Decay, Wear }
 
 fn set(title: Title, draft: Draft, wear: Wear) -> Text {
-  code_for(title, (Decay.plan(draft) else panic("every hole shows")).worn(wear).belt)
+  code_for(title, worn_puzzle(draft, wear).belt)
 }
 
 test "a code opens the belt that was set, and its answer is the draft" {

@@ -1,7 +1,10 @@
-import test_tabs { BrowserTab, css, open_tab, wait }
+import test_tabs { BrowserTab, css, open_tab }
 import ../rules/numbered/catalog { first_belt }
-import ../testing/designing { card_count, card_dyes, open_workshop, turns_shown }
-import ../testing/playing { save_restored, start_over, tool, turn }
+import ../testing/designing {
+  card_count, card_dyes, copy_to_workshop, open_in_workshop, open_workshop, turns_shown,
+}
+import ../testing/playing { reach_band, start_over, tool, turn }
+import ../testing/saving { save_restored }
 
 with test_tabs
 
@@ -12,8 +15,7 @@ fn open_restored_bookmark() -> BrowserTab {
   tab.click(turn(3))
   tab.click("Bookmark")
   expect not tab.is_visible("Open in the workshop")
-  save_restored(tab, first_belt)
-  wait(2s)
+  reach_band(tab, first_belt)
   tab
 }
 
@@ -38,8 +40,7 @@ test "declining to open a belt in the workshop keeps my draft" {
 test "accepting copies the belt's draft and title, and can be undone" {
   set_time_limit(120s)
   tab = open_restored_bookmark()
-  tab.click("Open in the workshop")
-  tab.click("Replace it")
+  open_in_workshop(tab)
   expect tab.value("Title") == "Bookmark no. 1" and card_count(tab) == 6
   expect card_dyes(tab, 1) == "white gold white red" and turns_shown(tab) == "FFFBFFFF"
   tab.press("ctrl+z")
@@ -60,19 +61,12 @@ test "playing a belt, and starting it over, saves nothing for the workshop" {
   expect tab.stored(:local, "workshop") is not none
 }
 
-fn open_in_workshop(tab: BrowserTab) {
-  tab.visit("/?belt=bookmark-1")
-  wait(2s)
-  tab.click("Open in the workshop")
-  tab.click("Replace it")
-}
-
 fn replace_mine() -> BrowserTab {
   tab = open_tab("/?workshop")
   tab.type("Title", "Mine")
   tab.click(turn(3))
   save_restored(tab, first_belt)
-  open_in_workshop(tab)
+  copy_to_workshop(tab, first_belt)
   tab
 }
 
@@ -96,7 +90,7 @@ test "Undo brings back a replaced draft after Back, Forward and a reload" {
 test "replacing a belt's copy with itself, and playing it, lose nothing" {
   set_time_limit(120s)
   tab = replace_mine()
-  open_in_workshop(tab)
+  copy_to_workshop(tab, first_belt)
   for step in ["Set as a puzzle", "Play it", "Workshop"] { tab.click(step) }
   expect tab.is_enabled(tool("Undo"))
   tab.click(tool("Undo"))
@@ -123,8 +117,7 @@ test "Undo brings back a replaced draft when nothing can be saved" {
   set_time_limit(120s)
   tab = open_restored_bookmark()
   tab.set_storage_full(true)
-  tab.click("Open in the workshop")
-  tab.click("Replace it")
+  open_in_workshop(tab)
   expect card_count(tab) == 6
   tab.click(tool("Undo"))
   expect draft_shown(tab) == ("", 8, "FFBFFFFF")

@@ -1,10 +1,11 @@
-import test_tabs { BrowserTab, css, open_blank_tab, open_tab, wait }
+import test_tabs { BrowserTab, css, open_blank_tab, open_tab }
 import ../rules/numbered/catalog { first_belt }
 import ../rules/workshop/sketch { Sketch }
 import ../testing/designing {
-  cloth_shown, link_shown, pack_of, save_sketch, set_as, set_starting_draft, side, wear_shown,
+  cloth_shown, link_shown, pack_of, set_as, set_starting_draft, side, wear_shown,
 }
-import ../testing/playing { hole, reading, save_restored, stitch, tool, turn }
+import ../testing/playing { hole, reach_band, reading, stitch, tool, turn }
+import ../testing/saving { save_sketch }
 
 with test_tabs
 
@@ -90,8 +91,7 @@ test "opening a belt in the workshop puts the touches by only if I say yes" {
   (answer, shown) = each(("Keep mine", "Light: Worn by hand."), ("Replace it", plain_heavy))
   tab = touch_light()
   tab.click("Bookmark")
-  save_restored(tab, first_belt)
-  wait(2s)
+  reach_band(tab, first_belt)
   tab.click("Open in the workshop")
   tab.click(answer)
   expect set_again(tab) == shown

@@ -1,7 +1,7 @@
 // Steps and questions for the workshop's page tests. Rows and cards count from 1.
-import json
 import test_tabs { BrowserTab, css, open_tab }
 import ../rules/notes { Thread }
+import ../rules/numbered/catalog { BeltId }
 import ../rules/weaving { Dye, Emblem }
 import ../rules/workshop/sketch { Sketch }
 import ./playing { hole, labeled, reading, turn }
@@ -13,8 +13,17 @@ pub fn open_workshop() -> BrowserTab {
   tab
 }
 
-pub fn save_sketch(tab: BrowserTab, sketch: Sketch) {
-  tab.store(:local, "workshop", json.encode(sketch))
+// A belt's band has to be showing.
+pub fn open_in_workshop(tab: BrowserTab) {
+  tab.click("Open in the workshop")
+  tab.click("Replace it")
+}
+
+// The belt has to be restored.
+pub fn copy_to_workshop(tab: BrowserTab, id: BeltId) {
+  tab.visit("/?belt={id.slug()}")
+  tab.click("Weave the band")
+  open_in_workshop(tab)
 }
 
 // It has the most cards, packs, dyes and rows, and the widest title.

@@ -1,15 +1,20 @@
 // Steps and questions for the page tests. Rows and cards count from 1, as they do on the page.
-import json
-import test_tabs { BrowserTab, css, open_blank_tab, role }
+import test_tabs { BrowserTab, css, open_blank_tab, open_tab, role, wait }
 import ../rules/numbered/catalog { BeltId }
-import ../rules/numbered/pattern { design }
-import ./samples { facts_of, notes_of }
+import ./saving { save_restored }
 
 pub fn open_touch_tab(address: Str, width: Int, height: Int) -> BrowserTab {
   tab = open_blank_tab()
   tab.resize(width, height)
   tab.add_touch_screen()
   tab.visit(address)
+  tab
+}
+
+// Only the real browser knows where a key goes as the focus moves, or a dialog opens and closes.
+// Asking for a size moves a test there.
+pub fn in_chromium(take tab: BrowserTab) -> BrowserTab {
+  _ = tab.bounding_box(css(".board"))
   tab
 }
 
@@ -63,6 +68,16 @@ pub fn take_all_hints(tab: BrowserTab) {
   }
 }
 
+pub fn belt_title(tab: BrowserTab) -> Text { tab.texts(css(".belt-title h2")).join("") }
+
+// The open belt's holes, and then its turns.
+pub fn tallies(tab: BrowserTab) -> List<Text> { tab.texts(css("aside .tally b")) }
+
+// Each of the open chest's unfinished belts: its title, and then its tallies of holes and turns.
+pub fn unfinished_shown(tab: BrowserTab) -> List<Text> {
+  tab.texts(css(".unfinished .title, .unfinished .tally b")).chunks(3).map(it => it.join(", "))
+}
+
 pub fn advice(tab: BrowserTab) -> List<Text> { tab.texts(css(".advice h3, .advice p")) }
 
 // The classes of the shapes that match, which give their dyes and slants.
@@ -103,15 +118,25 @@ pub fn restore_first_belt(tab: BrowserTab) {
   mark_turns(tab, first_turns)
 }
 
-// Saves the whole of a belt's draft, as if it had been restored on an earlier visit.
-pub fn save_restored(tab: BrowserTab, id: BeltId) {
-  tab.store(:local, "marks-{id.slug()}", json.encode(notes_of(facts_of(design(id)))))
-}
-
 // Presses a key once for each spot, which has to have the focus then.
 pub fn expect_walk(tab: BrowserTab, key: Str, spots: [Text]) {
   for spot in spots {
     tab.press(key)
     expect (key, spot, tab.is_focused(spot)) == (key, spot, true)
   }
+}
+
+// A belt that's just been restored is left for a second and a half, before its band takes over.
+pub fn wait_for_band() { wait(1.6s) }
+
+// The belt has to be open.
+pub fn reach_band(tab: BrowserTab, id: BeltId) {
+  save_restored(tab, id)
+  wait_for_band()
+}
+
+pub fn open_band(id: BeltId) -> BrowserTab {
+  tab = open_tab("/?belt={id.slug()}")
+  reach_band(tab, id)
+  tab
 }

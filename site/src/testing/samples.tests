@@ -2,8 +2,10 @@
 import random { Rng }
 import ../rules/belt { Belt }
 import ../rules/notes { Fact, Move, Notes, Thread }
+import ../rules/puzzle { Puzzle }
 import ../rules/weaving { Card, Cell, Draft, Dye, Emblem, Hole, Loom, Turn, Twist }
 import ../rules/workshop/sketch { CardCount, RowCount, Sketch }
+import ../rules/workshop/wear { Decay, Wear }
 
 // Reads turns such as "FFB".
 pub fn turns(letters: Str) -> List<Turn> {
@@ -44,7 +46,15 @@ pub fn cloth(draft: Draft) -> List<Text> {
   })
 }
 
-// The same for a worn belt, with a dot for whatever is lost.
+// The workshop's starting draft weaves this twice.
+pub const chevron: List<Text> = [
+  "r< w< w< w< w> w> w> r>",
+  "w< r< w< w< w> w> r> w>",
+  "w< w< r< w< w> r> w> w>",
+  "w< w< w< r< r> w> w> w>",
+]
+
+// A worn belt is written as cloth is, with a dot for whatever is lost.
 pub fn remains(belt: Belt) -> List<Text> {
   belt.loom.cells()
     .map(cell => {
@@ -118,4 +128,8 @@ pub fn random_sketch(cards: CardCount, rows: RowCount, edit rng: Rng) -> Sketch 
   }
 
   sketch
+}
+
+pub fn worn_puzzle(draft: Draft, wear: Wear) -> Puzzle {
+  (Decay.plan(draft) else panic("every hole shows")).worn(wear)
 }

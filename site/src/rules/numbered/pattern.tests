@@ -9,7 +9,7 @@ test "every design has its kind's size, uses every pack and shows every hole" {
       expect draft.loom.cards.size == kind.cards and draft.loom.row_count == kind.rows
       expect Set.of(draft.plan).size == kind.packs
 
-      // There are keys for only four spools.
+      // A numbered belt has at most four spools.
       expect Set.of(draft.threading.flat_map(dyes => dyes[..].map(dye => dye))).size <= 4
       for pack in 0..kind.packs {
         expect draft.loom.cards.any(card => card.pack == pack)

@@ -1,15 +1,9 @@
-import ../../testing/samples { cloth, turns }
+import ../../testing/samples { chevron, cloth, turns }
 import ../numbered/catalog { BeltId }
 import ../numbered/pattern { design }
 
 test "the starting draft weaves a red chevron on white" {
   draft = Sketch.starting().draft()
-  chevron: List<Text> = [
-    "r< w< w< w< w> w> w> r>",
-    "w< r< w< w< w> w> r> w>",
-    "w< w< r< w< w> r> w> w>",
-    "w< w< w< r< r> w> w> w>",
-  ]
   expect cloth(draft) == chevron + chevron
   expect draft.loom.emblems == [:sun] and draft.plan == [turns("FFFFFFFF")]
 }

@@ -5,18 +5,12 @@ import ../../rules/numbered/pattern { design }
 import ../../rules/weaving { Cell, Dye }
 import ../../testing/designing { open_workshop, put_in_pack, set_turns, turns_shown }
 import ../../testing/playing {
-  advice, drawn, mark_hole, restore_first_belt, save_restored, start_over,
+  advice, drawn, mark_hole, open_band, reach_band, restore_first_belt, start_over,
 }
 import ../../testing/samples { facts_of, initial, notes_of }
+import ../../testing/saving { save_marks_text, saved_marks_text }
 
 with test_tabs
-
-fn open_band(id: BeltId) -> BrowserTab {
-  tab = open_tab("/?belt={id.slug()}")
-  save_restored(tab, id)
-  wait(1.6s)
-  tab
-}
 
 // Reads a drawing's stitches back from its paths, by their centers. Each is a dye's initial and a
 // lean. On a band that runs to the right, a stitch that leans left begins below its center.
@@ -114,7 +108,7 @@ test "whatever an unfinished belt's marks are, its band is on offer just if it's
   facts = facts_of(design(id))
   marks = each(none, some("nonsense"), some("\{}"), some(json.encode(notes_of(facts[1..]))))
   tab = open_tab("/?belt=garter-7")
-  tab.store(:local, "marks-garter-7", marks)
+  save_marks_text(tab, id.slug(), marks)
   tab.store(:local, "chest", `{"slugs":["garter-8","sash-7"]}`)
   wait(2s)
   expect not tab.is_visible("See its band") and not tab.is_visible("Weave the band")
@@ -128,7 +122,7 @@ test "whatever an unfinished belt's marks are, its band is on offer just if it's
 
   // Looking at the band leaves a second attempt as it was.
   tab.click("Back to the belt")
-  expect tab.stored(:local, "marks-garter-7") == marks and tab.is_visible("See its band")
+  expect saved_marks_text(tab, id) == marks and tab.is_visible("See its band")
 }
 
 test "undoing the last mark in time calls off the weaving" {
@@ -163,8 +157,7 @@ test "a weaver is warned about a real loom, on the screen and on paper" {
 test "with reduced motion, the band is simply there" {
   tab = open_tab("/")
   tab.set_reduced_motion(true)
-  save_restored(tab, first_belt)
-  wait(1.6s)
+  reach_band(tab, first_belt)
   expect tab.texts(css(".count")) == ["Row 192 of 192"]
 }
 

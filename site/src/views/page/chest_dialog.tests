@@ -1,19 +1,16 @@
-import json
 import random
 import test_tabs { BrowserTab, css, open_blank_tab, open_tab }
 import ../../rules/numbered/catalog { BeltId, Kind, first_belt }
 import ../../rules/numbered/pattern { design }
-import ../../testing/playing { hole, reading, save_restored, start_over, top, turn }
+import ../../testing/playing {
+  belt_title, hole, reading, start_over, tallies, top, turn, unfinished_shown,
+}
 import ../../testing/samples { scribble }
+import ../../testing/saving { save_marks, save_marks_text, save_restored }
 
 with test_tabs
 
 fn headings(tab: BrowserTab) -> List<Text> { tab.texts(css("dialog h3")) }
-
-// Each entry's title, and then its tallies of holes and turns.
-fn unfinished(tab: BrowserTab) -> List<Text> {
-  tab.texts(css(".unfinished .title, .unfinished .tally b")).chunks(3).map(it => it.join(", "))
-}
 
 fn restored(tab: BrowserTab) -> List<Text> { tab.texts(css(".restored li")) }
 
@@ -33,7 +30,7 @@ test "the belts that were left half done are listed, and lead back to their mark
   tab.reload()
   tab.click("Chest")
   expect headings(tab) == ["Unfinished"] and not says_empty(tab)
-  expect unfinished(tab) == [
+  expect unfinished_shown(tab) == [
     "Garter no. 7, 0 of 32, 0 of 24",
     "Garter no. 12, 1 of 32, 0 of 24",
     "Sash no. 40, 0 of 48, 1 of 48",
@@ -65,7 +62,7 @@ test "a belt that's restored, started over and marked again is in both lists" {
   tab.click("See its band")
   tab.click("Chest")
   expect restored(tab) == ["Bookmark no. 1"] and headings(tab) == ["Unfinished", "Restored"]
-  expect unfinished(tab) == ["Bookmark no. 1, 0 of 24, 1 of 8"]
+  expect unfinished_shown(tab) == ["Bookmark no. 1, 0 of 24, 1 of 8"]
   expect tab.bounding_box(css(".unfinished")).y < tab.bounding_box(css(".restored")).y
 
   // The entry leads to the board, even from that belt's own band.
@@ -81,16 +78,16 @@ test "an entry has the tallies of its belt's board, whatever is saved" {
 
   // The marks are a sash's, so some are off a smaller belt's board.
   for id in ids {
-    tab.store(:local, "marks-{id.slug()}", json.encode(scribble(design(ids[3]).loom, 60, edit rng)))
+    save_marks(tab, id, scribble(design(ids[3]).loom, 60, edit rng))
   }
 
   boards = ids.map(id => {
     tab.visit("/?belt={id.slug()}")
-    tab.texts(css(".belt-title h2, .tally b")).join(", ")
+    "{belt_title(tab)}, {tallies(tab).join(", ")}"
   })
 
   tab.click("Chest")
-  expect unfinished(tab) == boards
+  expect unfinished_shown(tab) == boards
 }
 
 // The text is written out, since it's what's in players' browsers already.
@@ -99,16 +96,16 @@ const old_pin = `{"threads":[],"turns":[],"tops":[[{"pack":0,"row":4},"c"]]}`
 test "a save that no board would show isn't listed, and the open chest follows another tab" {
   set_time_limit(120s)
   tab = open_tab("/")
-  tab.store(:local, "marks-garter-1", "nonsense")
-  tab.store(:local, "marks-garter-2", `{"turns":[[{"pack":7,"row":99},"back"]]}`)
+  save_marks_text(tab, "garter-1", "nonsense")
+  save_marks_text(tab, "garter-2", `{"turns":[[{"pack":7,"row":99},"back"]]}`)
   for slug in ["garter-3.unread", "garter-03", "garter-1000", "scarf-1"] {
-    tab.store(:local, "marks-{slug}", old_pin)
+    save_marks_text(tab, slug, old_pin)
   }
 
   tab.click("Chest")
   expect says_empty(tab) and headings(tab) == []
-  tab.store(:local, "marks-garter-3", old_pin)
-  expect unfinished(tab) == ["Garter no. 3, 0 of 32, 0 of 24"] and not says_empty(tab)
+  save_marks_text(tab, "garter-3", old_pin)
+  expect unfinished_shown(tab) == ["Garter no. 3, 0 of 32, 0 of 24"] and not says_empty(tab)
   save_restored(tab, BeltId { kind: :garter, number: 3 })
   expect headings(tab) == []
 }

@@ -1,6 +1,7 @@
 import test_tabs { BrowserTab, css, open_tab }
 import ../../testing/playing {
-  advice, first_turns, hole, mark_hole, mark_turns, reading, stitch, thread_first_belt, top, turn,
+  advice, first_turns, hole, mark_hole, mark_turns, reading, stitch, take_all_hints, tallies,
+  thread_first_belt, top, turn,
 }
 
 with test_tabs
@@ -59,12 +60,8 @@ test "a hint finds a wrong guess that doesn't clash yet" {
 test "every hint on the way through a belt of two packs can be shown and taken" {
   set_time_limit(120s)
   tab = open_tab("/?belt=garter-2")
-  while not tab.is_disabled("Hint") {
-    tab.click("Hint")
-    tab.click("Mark it")
-  }
-
-  expect tab.texts(css(".tally b")) == ["32 of 32", "24 of 24"] and advice(tab)[0] == "Restored"
+  take_all_hints(tab)
+  expect tallies(tab) == ["32 of 32", "24 of 24"] and advice(tab)[0] == "Restored"
 }
 
 test "with every turn marked, the advice is about the threading" {

@@ -1,7 +1,8 @@
 import test_tabs { css, open_tab }
 import ../../testing/playing {
-  hole, letters, mark_hole, mark_turns, reading, start_over, stitch, top, turn,
+  hole, letters, mark_hole, mark_turns, reading, start_over, stitch, tallies, top, turn,
 }
+import ../../testing/saving { save_marks_text }
 
 with test_tabs
 
@@ -90,14 +91,11 @@ test "two tabs share a belt, and neither can undo the other's work" {
 
 test "damaged saves don't stop play" {
   tab = open_tab("/")
-  tab.store(
-    :local,
-    "marks-bookmark-1",
-    each("nonsense", `{"turns":[[{"pack":7,"row":99},"back"]]}`),
-  )
+  damaged = each("nonsense", `{"turns":[[{"pack":7,"row":99},"back"]]}`)
+  save_marks_text(tab, "bookmark-1", damaged)
   tab.reload()
   mark_turns(tab, "F")
-  expect tab.texts(css(".tally b")) == ["0 of 24", "1 of 8"]
+  expect tallies(tab) == ["0 of 24", "1 of 8"]
 }
 
 test "play goes on when nothing can be saved" {

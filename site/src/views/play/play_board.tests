@@ -1,13 +1,13 @@
-import json
 import random
 import test_tabs { css, open_tab }
 import ../../rules/numbered/aging { unearth }
 import ../../rules/numbered/catalog { BeltId, Kind }
 import ../../testing/playing {
-  advice, drawn, first_turns, hole, mark_hole, mark_turns, reading, stitch, thread_first_belt, top,
-  turn,
+  advice, drawn, first_turns, hole, mark_hole, mark_turns, reading, stitch, tallies,
+  thread_first_belt, top, turn,
 }
 import ../../testing/samples { scribble }
+import ../../testing/saving { save_marks }
 
 with test_tabs
 
@@ -43,7 +43,7 @@ test "a lost stitch is mended as far as the marks go" {
   mark_hole(tab, 1, "D", "red")
   expect drawn(tab, shape(2, 1, ".mend")) == "dye-red lean-right"
   expect reading(tab, stitch(2, 1)) == "lost"
-  expect tab.texts(css(".tally b")) == ["1 of 24", "2 of 8"]
+  expect tallies(tab) == ["1 of 24", "2 of 8"]
 }
 
 test "a turn against the slants clashes until it's put right" {
@@ -80,7 +80,7 @@ test "whatever the marks are, the number of clashes that's told is the number of
   var rng = random.new(Int(id.kind))
   tab = open_tab("/?belt={id.slug()}")
   for percent in 0..=100 by 10 {
-    tab.store(:local, "marks-{id.slug()}", json.encode(scribble(loom, percent, edit rng)))
+    save_marks(tab, id, scribble(loom, percent, edit rng))
     told = advice(tab)[0].cut(' ').0.to_int() else 0
     expect told == tab.count(css("[aria-invalid]"))
   }
@@ -139,7 +139,7 @@ test "a full board that's wrong only in the lost row isn't restored, and shows a
   tab = open_tab("/")
   thread_first_belt(tab)
   mark_turns(tab, "FBFBFFFF")
-  expect tab.texts(css(".tally b")) == ["24 of 24", "8 of 8"]
+  expect tallies(tab) == ["24 of 24", "8 of 8"]
   expect advice(tab)[1] == "In row 3, card 5 shows gold, but your draft has A on top, which is red."
 
   // Pinning the right letter below the gap only moves the clash.

@@ -1,8 +1,10 @@
 import test_tabs { BrowserTab, css, open_tab, wait }
 import ../../rules/numbered/catalog { first_belt }
 import ../../testing/playing {
-  hole, letters, mark_turns, reading, save_restored, start_over, thread_first_belt, tool, turn,
+  hole, in_chromium, letters, mark_turns, reading, start_over, tallies, thread_first_belt, tool,
+  turn,
 }
+import ../../testing/saving { save_restored, saved_marks_text }
 
 with test_tabs
 
@@ -11,8 +13,6 @@ const question = "Rub out all your marks on this belt?"
 fn threading(tab: BrowserTab) -> List<Text> {
   [1, 2, 3, 4, 5, 6].flat_map(card => ["A", "B", "C", "D"].map(at => reading(tab, hole(card, at))))
 }
-
-fn holes_done(tab: BrowserTab) -> Text { tab.texts(css(".tally b"))[0] }
 
 test "Start over asks first, and can still be undone" {
   set_time_limit(120s)
@@ -23,28 +23,20 @@ test "Start over asks first, and can still be undone" {
   expect tab.is_visible(question) and tab.is_focused("Keep them")
   expect tab.texts(css("dialog button")) == ["Keep them", "Rub them out"]
   for key in ["1", "backspace", "escape"] { tab.press(key) }
-  expect not tab.is_visible(question) and holes_done(tab) == "24 of 24" and threading(tab) == before
+  expect not tab.is_visible(question) and tallies(tab)[0] == "24 of 24" and threading(tab) == before
   start_over(tab)
-  expect holes_done(tab) == "0 of 24"
+  expect tallies(tab)[0] == "0 of 24"
   tab.press("ctrl+z")
-  expect holes_done(tab) == "24 of 24" and threading(tab) == before
-}
-
-// The real browser decides where a key goes as a dialog opens and closes. Asking for a size moves a
-// test there.
-fn open_in_chromium() -> BrowserTab {
-  tab = open_tab("/")
-  _ = tab.bounding_box(css(".board"))
-  tab
+  expect tallies(tab)[0] == "24 of 24" and threading(tab) == before
 }
 
 test "while the question is open, no key changes a mark, wherever the focus is" {
   set_time_limit(120s)
-  tab = open_in_chromium()
+  tab = in_chromium(open_tab("/"))
   mark_turns(tab, "FFB")
   tab.click(each(hole(1, "A"), turn(2)))
   tab.click(tool("Undo"))
-  saved = tab.stored(:local, "marks-bookmark-1")
+  saved = saved_marks_text(tab, first_belt)
   tab.click(tool("Start over"))
   for stray in ["none", "tab", "tab", "shift+tab", "words", "outside"] {
     match stray {
@@ -60,7 +52,7 @@ test "while the question is open, no key changes a mark, wherever the focus is" 
 
     for key in "f b 1 2 3 4 backspace ctrl+z ctrl+shift+z".words() {
       tab.press(key)
-      expect (stray, key, tab.stored(:local, "marks-bookmark-1")) == (stray, key, saved)
+      expect (stray, key, saved_marks_text(tab, first_belt)) == (stray, key, saved)
     }
 
     expect tab.is_visible(question)
@@ -71,7 +63,7 @@ test "after either answer, the keys work at once" {
   set_time_limit(120s)
   (answer, expected) =
     each(("Keep them", "AD······"), ("escape", "AD······"), ("Rub them out", "········"))
-  tab = open_in_chromium()
+  tab = in_chromium(open_tab("/"))
   tab.click(turn(1))
   tab.click(tool("Start over"))
   if answer == "escape" { tab.press(answer) } else { tab.click(answer) }
@@ -82,7 +74,7 @@ test "after either answer, the keys work at once" {
 
 test "an Enter that's held on Keep them doesn't go on to click the board" {
   set_time_limit(120s)
-  tab = open_in_chromium()
+  tab = in_chromium(open_tab("/"))
   tab.click(turn(1))
   tab.click(tool("Start over"))
   tab.key_down("enter")

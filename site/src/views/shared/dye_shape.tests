@@ -1,7 +1,7 @@
-import test_tabs { BrowserTab, css, open_tab, wait }
+import test_tabs { BrowserTab, css, open_tab }
 import ../../rules/numbered/catalog { first_belt }
 import ../../testing/playing {
-  first_turns, hole, mark_hole, mark_turns, restore_first_belt, save_restored, shapes_in,
+  first_turns, hole, mark_hole, mark_turns, open_band, restore_first_belt, shapes_in,
   thread_first_belt, tool,
 }
 
@@ -74,9 +74,7 @@ fn shapes_in_chart_row_a(tab: BrowserTab) -> List<Text> {
 test "the band's screen has the same switch, which puts shapes in its chart and isn't printed" {
   set_time_limit(120s)
   switch = tool("Shapes for colors")
-  tab = open_tab("/")
-  save_restored(tab, first_belt)
-  wait(1.6s)
+  tab = open_band(first_belt)
   expect shapes_in_chart_row_a(tab) == ["", "", "", "", "", ""]
   tab.click(switch)
   expect shapes_in_chart_row_a(tab) == ["bar", "dot", "bar", "bar", "dot", "bar"]

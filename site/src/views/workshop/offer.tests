@@ -1,8 +1,9 @@
 import test_tabs { BrowserTab, css, open_tab, role }
 import ../../testing/designing {
-  cloth_shown, columns, largest_sketch, open_workshop, put_in_pack, save_sketch, set_as, set_turns,
+  cloth_shown, columns, largest_sketch, open_workshop, put_in_pack, set_as, set_turns,
 }
 import ../../testing/playing { hole, shapes_in, tool, turn }
+import ../../testing/saving { save_sketch }
 
 with test_tabs
 

@@ -1,19 +1,14 @@
-import test_tabs { BrowserTab, css, open_tab }
+import test_tabs { css, open_tab }
 import ../../testing/designing {
   cloth_shown, columns, open_workshop, pack_of, put_in_pack, side, turns_shown,
 }
 import ../../testing/playing {
-  expect_walk, hole, letters, mark_hole, press_all, reading, shapes_in, stitch, tool, turn,
+  expect_walk, hole, in_chromium, letters, mark_hole, press_all, reading, shapes_in, stitch, tool,
+  turn,
 }
+import ../../testing/samples { chevron }
 
 with test_tabs
-
-const chevron: List<Text> = [
-  "r< w< w< w< w> w> w> r>",
-  "w< r< w< w< w> w> r> w>",
-  "w< w< r< w< w> r> w> w>",
-  "w< w< w< r< r> w> w> w>",
-]
 
 test "the cloth is rewoven at a change, which is undone, redone and kept" {
   set_time_limit(120s)
@@ -85,16 +80,9 @@ test "a card stays under the pointer as it goes from pack to pack" {
   }
 }
 
-// The real browser decides where a key goes. Asking for a size moves a test there.
-fn open_in_chromium() -> BrowserTab {
-  tab = open_workshop()
-  _ = tab.bounding_box(css(".board"))
-  tab
-}
-
 test "a draft can be designed from the keyboard alone" {
   set_time_limit(120s)
-  tab = open_in_chromium()
+  tab = in_chromium(open_workshop())
   press_all(tab, "1 2 3 4  5 4 3 2  down down down down enter down space space")
   expect tab.is_focused(pack_of(3)) and columns(tab) == ["sun", "star"]
   press_all(tab, "down b f b up right right right right right right up up b backspace h")
@@ -116,7 +104,7 @@ test "typing the last card's last hole goes on to its stitches" {
 
 test "keys that are typed in the title leave the board alone" {
   set_time_limit(120s)
-  tab = open_in_chromium()
+  tab = in_chromium(open_workshop())
   tab.click(each(hole(1, "B"), turn(1)))
   before = cloth_shown(tab)
   tab.focus("Title")
@@ -126,7 +114,7 @@ test "keys that are typed in the title leave the board alone" {
 
 test "the keys still work once the button or the place that had the focus is no more" {
   set_time_limit(120s)
-  tab = open_in_chromium()
+  tab = in_chromium(open_workshop())
   tab.focus("Add a card")
   press_all(tab, "enter enter enter enter ctrl+z")
   expect tab.count(css(".tablet")) == 11

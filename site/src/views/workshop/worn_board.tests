@@ -1,7 +1,9 @@
-import test_tabs { BrowserTab, css, open_tab, wait }
+import test_tabs { BrowserTab, css, open_tab }
 import ../../rules/workshop/sketch { Sketch }
 import ../../testing/designing { cloth_shown, link_shown, set_as, set_starting_draft, wear_shown }
-import ../../testing/playing { open_touch_tab, press_all, reading, stitch, take_all_hints, tool }
+import ../../testing/playing {
+  open_touch_tab, press_all, reading, stitch, take_all_hints, tallies, tool, wait_for_band,
+}
 import ../../testing/samples { cloth }
 
 with test_tabs
@@ -25,7 +27,7 @@ test "a click wears away one whole stitch, and a friend can restore that belt" {
   friend = open_tab(link_shown(tab), browser: "friend")
   expect cloth_shown(friend) == belt
   take_all_hints(friend)
-  wait(2s)
+  wait_for_band()
   friend.click("Back to the belt")
   expect cloth_shown(friend) == cloth(Sketch.starting().draft())
 }
@@ -49,7 +51,7 @@ test "a click makes a lost, faded or frayed stitch whole" {
   shown = cloth_shown(tab)
   tab.click("Play it")
   expect three.map(it => reading(tab, it)) == whole and cloth_shown(tab) == shown
-  expect tab.texts(css("aside .tally b")) == ["0 of 32", "0 of 8"]
+  expect tallies(tab) == ["0 of 32", "0 of 8"]
 }
 
 test "a row can be worn away by keys alone, and the draft is as it was" {
