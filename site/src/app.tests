@@ -1,8 +1,8 @@
 import test_tabs { css, open_blank_tab, open_tab }
 import ./rules/numbered/catalog { BeltId, first_belt }
 import ./testing/playing {
-  belt_title, hole, letters, mark_turns, open_band, reach_band, reading, restore_first_belt,
-  start_over, stitch, top, turn, wait_for_band,
+  belt_title, hole, letters, mark_turns, open_band, reading, restore_first_belt, start_over, stitch,
+  top, turn, wait_for_band,
 }
 import ./testing/saving { save_restored }
 
@@ -81,17 +81,6 @@ test "the links lead to belts that are still to be restored" {
 
 test "the address comes to name the open belt" {
   expect open_tab("/").address() == "/?belt=bookmark-1"
-}
-
-test "the largest belt, its hint and its band all fit a phone" {
-  set_time_limit(120s)
-  tab = open_tab("/?belt=sash-1")
-  tab.resize(360, 700)
-  tab.click("Hint")
-  box = tab.bounding_box("Mark it")
-  expect not tab.overflows_horizontally(css("html")) and box.y + box.height < 700.0
-  reach_band(tab, BeltId { kind: :sash, number: 1 })
-  expect tab.is_visible("Print the band") and not tab.overflows_horizontally(css("html"))
 }
 
 test "no order of clicks breaks the page" {

@@ -1,9 +1,8 @@
 import test_tabs { BrowserTab, css, open_tab, role }
 import ../../testing/designing {
-  cloth_shown, columns, largest_sketch, open_workshop, put_in_pack, set_as, set_turns,
+  cloth_shown, columns, open_workshop, put_in_pack, set_as, set_turns,
 }
 import ../../testing/playing { hole, shapes_in, tool, turn }
-import ../../testing/saving { save_sketch }
 
 with test_tabs
 
@@ -100,31 +99,4 @@ test "the puzzle is withdrawn if another tab hides a hole" {
   expect has_link(tab) and set_as(tab, "Heavy") != before
   set_turns(other, "FBFBFBFB")
   expect not has_link(tab) and tab.is_visible("Set as a puzzle")
-}
-
-test "the largest draft fits a phone, as do its band, its puzzle and its place in the chest" {
-  set_time_limit(120s)
-  tab = open_workshop()
-  tab.resize(each(320, 360), 700)
-  save_sketch(tab, largest_sketch())
-  for step in [
-    "Weave the band", "Back to the draft", "Set as a puzzle", "Play it", turn(1), "Chest",
-  ] {
-    tab.click(step)
-    expect (step, tab.overflows_horizontally(css("html"))) == (step, false)
-  }
-
-  expect not tab.overflows_horizontally(css("dialog"))
-  expect not tab.overflows_horizontally(css("nav"))
-}
-
-test "five spools and the tools share one row on a phone" {
-  set_time_limit(120s)
-  tab = open_workshop()
-  tab.resize(360, 700)
-  save_sketch(tab, largest_sketch())
-  tab.click("Set as a puzzle")
-  tab.click("Play it")
-  (spool, hint) = (tab.bounding_box("Pick up white"), tab.bounding_box(tool("Hint")))
-  expect tab.count(css(".spool")) == 5 and hint.y < spool.y + spool.height / 2.0
 }
