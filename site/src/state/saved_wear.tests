@@ -47,10 +47,23 @@ test "touches outlast playing, a reload and a new title, but don't show on a cha
 test "each kind of change puts the touches by, and undoing it brings them back" {
   set_time_limit(120s)
   tab = touch_light()
+  expect link_shown(tab).ends_with(".bb0f86b5")
+  (change, is_set_meanwhile) = each(
+    (hole(1, "B"), true),
+    (side(1), true),
+    (pack_of(1), true),
+    (turn(8), true),
+    (Text("Add a card"), true),
+    (Text("Remove a row"), true),
+    (turn(3), false),
+  )
   tab.click("Back to the draft")
-  tab.click(each(hole(1, "B"), side(1), pack_of(1), turn(8), "Add a card", "Remove a row"))
-  expect set_again(tab) == plain_heavy
-  tab.click("Back to the draft")
+  tab.click(change)
+  if is_set_meanwhile {
+    expect set_again(tab) == plain_heavy
+    tab.click("Back to the draft")
+  }
+
   tab.click(tool("Undo"))
   expect set_again(tab) == "Light: Worn by hand." and link_shown(tab).ends_with(".bb0f86b5")
 }
@@ -159,14 +172,6 @@ fn turn_row_3_and_set(tab: BrowserTab) -> Text {
   tab.click("Workshop")
   tab.click(turn(3))
   set_again(tab)
-}
-
-test "a stray click that's undone leaves my touches" {
-  set_time_limit(120s)
-  tab = touch_light()
-  expect link_shown(tab).ends_with(".bb0f86b5")
-  for step in ["Back to the draft", turn(3), tool("Undo")] { tab.click(step) }
-  expect set_again(tab) == "Light: Worn by hand." and link_shown(tab).ends_with(".bb0f86b5")
 }
 
 test "touches wait for their draft, until a wear is pressed in another's puzzle" {

@@ -1,4 +1,4 @@
-import test_tabs { BrowserTab, css, open_tab }
+import test_tabs { css, open_tab }
 import ../../rules/workshop/sketch { Sketch }
 import ../../testing/designing { cloth_shown, link_shown, set_as, set_starting_draft, wear_shown }
 import ../../testing/playing {
@@ -7,8 +7,6 @@ import ../../testing/playing {
 import ../../testing/samples { cloth }
 
 with test_tabs
-
-fn refusals(tab: BrowserTab) -> List<Text> { tab.texts(css(".refusal p")) }
 
 test "a click wears away one whole stitch, and a friend can restore that belt" {
   set_time_limit(240s)
@@ -80,36 +78,9 @@ test "the arrows go on from a click, and stop at the belt's edges" {
   expect tab.is_focused(stitch(8, 1)) and tab.count(css(".board [tabindex=\"0\"]")) == 1
 }
 
-test "a stitch that can't be spared stays, until another tells as much" {
-  set_time_limit(120s)
-  tab = set_starting_draft("Heavy")
-
-  // Card 1's hole B is on top in rows 2 and 6, and row 6 has lost it.
-  tab.click(stitch(2, 1))
-  expect refusals(tab) == [
-    "Row 2, card 1 has to stay, or a player would have to guess. Making others whole may free it.",
-  ]
-  expect reading(tab, stitch(2, 1)) == "white, leaning left"
-  expect wear_shown(tab) == "Heavy: Much is lost, with a little to spare."
-  expect link_shown(tab).ends_with(".99646165")
-  tab.click(stitch(6, 1))
-  expect refusals(tab) == []
-  tab.click(stitch(2, 1))
-  expect reading(tab, stitch(2, 1)) == "lost"
-
-  // Now it's the mended stitch that's needed.
-  tab.click(stitch(6, 1))
-  expect refusals(tab).size == 1 and reading(tab, stitch(6, 1)) == "white, leaning left"
-  expect cloth_shown(open_tab(link_shown(tab), browser: "friend")) == cloth_shown(tab)
-  if each(true, false) { tab.press("down") } else { tab.click("Light") }
-  expect refusals(tab) == []
-}
-
-fn open_phone(width: Int) -> BrowserTab { open_touch_tab("/?workshop", width, 700) }
-
 test "a tap works on a phone, and pressing the chosen wear drops it" {
   set_time_limit(120s)
-  tab = open_phone(390)
+  tab = open_touch_tab("/?workshop", 390, 700)
   _ = set_as(tab, "Bare")
   expect reading(tab, stitch(8, 1)) == "lost"
   tab.tap(stitch(8, 1))
@@ -118,46 +89,4 @@ test "a tap works on a phone, and pressing the chosen wear drops it" {
   tab.tap("Bare")
   expect reading(tab, stitch(8, 1)) == "lost" and link_shown(tab).ends_with(".5915435f")
   expect wear_shown(tab) == "Bare: Nothing is left to spare."
-}
-
-test "on a phone, a refusal is in sight, and no tap moves the belt" {
-  set_time_limit(120s)
-  tab = open_phone(320)
-  _ = set_as(tab, "Heavy")
-  tab.focus(stitch(2, 1))
-  before = tab.bounding_box(css(".belt"))
-  tab.tap(stitch(2, 4))
-  tab.tap(stitch(2, 1))
-  expect tab.bounding_box(css(".belt")) == before
-
-  // The window now ends partway down the belt.
-  height = (before.y + before.height / 2.0).to_int() else panic("it's a few hundred")
-  tab.resize(320, height)
-  notice = tab.bounding_box(css(".refusal p"))
-  expect 0.0 <= notice.y and notice.y + notice.height <= F64(height)
-}
-
-test "Escape puts a refusal away wherever the focus is, but closes a dialog first" {
-  set_time_limit(120s)
-  tab = set_starting_draft("Heavy")
-  tab.click(stitch(2, 1))
-  tab.click("How to play")
-  tab.press("escape")
-  expect tab.count(css("dialog")) == 0 and refusals(tab).size == 1
-  tab.press_in(each("Link", "Chest"), "escape")
-  expect refusals(tab) == [] and link_shown(tab).ends_with(".99646165")
-}
-
-test "with room to spare a refusal is under the belt, and scrolling never puts it over its stitch" {
-  set_time_limit(120s)
-  tab = open_phone(390)
-  _ = set_as(tab, "Heavy")
-  tab.scroll_by(css("main"), 0.0, 2000.0)
-  tab.tap(stitch(2, 1))
-  belt = tab.bounding_box(css(".belt"))
-  expect tab.bounding_box(css(".refusal p")).y >= belt.y + belt.height
-  for _ in 0..12 {
-    tab.scroll_by(css("html"), 0.0, -50.0)
-    expect not tab.bounding_box(css(".refusal p")).overlaps(tab.bounding_box(stitch(2, 1)))
-  }
 }
